@@ -1,0 +1,57 @@
+import ./units { kilometer, mile }
+
+test "times show hours only when there are some" {
+  expect [0, 59, 3599, 3600, 12_605].map(time_text)
+    == ["0:00", "0:59", "59:59", "1:00:00", "3:30:05"]
+}
+
+test "distances drop their trailing zeros" {
+  expect distance_text(42_195_000, :mi) == "26.22"
+  expect distance_text(42_195_000, :km, places: 3) == "42.195"
+  expect distance_text(100 * kilometer, :km) == "100"
+  expect distance_text(0, :mi) == "0"
+}
+
+test "a pace converts between units" {
+  expect read_pace("8:00", :mi).map(pace => pace_with_unit(pace, :km)) == "4:58/km"
+  expect read_pace("5", :km).map(pace => pace_with_unit(pace, :mi)) == "8:03/mi"
+  expect read_pace(" 8.30 ", :mi) == read_pace("8:30", :mi)
+}
+
+test "a goal is read as hours or minutes, whichever suits the race" {
+  expect read_goal("25:00", 5 * kilometer) == 1500
+  expect read_goal("3:30", 42_195_000) == 12_600
+  expect read_goal("4", 42_195_000) == 14_400
+  expect read_goal("45", 10 * kilometer) == 2700
+  expect read_goal("24:00", 100 * mile) == 86_400
+  expect read_goal("0:03:30", 42_195_000) == 210
+}
+
+test "what isn't a time is refused" {
+  text = each("", "soon", "8:5", "8.5", "8:60", "-8:00", ":30", "8:", "1:00:00:00", "0", "99999999")
+  expect read_pace(text, :mi) is none
+  expect read_goal(text, 5 * kilometer) is none
+}
+
+test "distances and heights take either decimal mark" {
+  expect read_position("21,1", :km) == 21_100_000
+  expect read_position("2", :mi) == 2 * mile
+  expect read_height("1,250", :mi) == 381_000
+  expect read_height("-12,5", :km) == -12_500
+}
+
+test "numbers out of range are refused" {
+  text = each("", "far", "-600", "9001", "1e400", "NaN")
+  expect read_position(text, :km) is none
+  expect read_height(text, :km) is none
+}
+
+test "a pace reads back as it was written" (pace: Pace) {
+  text = pace_text(pace, :km)
+  expect read_pace(text, :km).map(again => pace_text(again, :km)) == text
+}
+
+test "no text makes a reader panic" (text: Text, unit: Unit, length: RaceLength) {
+  _ = (read_goal(text, length), read_pace(text, unit))
+  _ = (read_position(text, unit), read_height(text, unit))
+}
