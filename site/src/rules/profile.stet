@@ -1,0 +1,89 @@
+// The shape of the ground. It runs straight from each elevation point to the next, and is level
+// before the first and after the last.
+import json { Json }
+import ./curve
+import ./units { Height, Position }
+
+pub data Point { at: Position, height: Height }
+pub Point is Json
+
+// A plan can come from someone else's link, so its size is limited to keep the page quick.
+pub const max_points = 100
+
+// Points stay in the order they were added, so that one keeps its index while it's being moved.
+pub type Profile { pub readonly points: List<Point> } where points.size <= max_points
+  // The ground has one height at each place.
+  claim every i, a in @points {
+    every j, b in @points { i == j or a.at != b.at }
+  }
+
+pub Profile is Json
+
+// Of several points at one place, the first is kept.
+pub fn Profile.new(points: [Point]) -> Profile {
+  var profile = Profile { points: [] }
+  for point in points { _ = profile.add(point) }
+  profile
+}
+
+// Returns false if there's already a point at that place, or no room for another.
+pub fn Profile.add(edit self, point: Point) -> Bool {
+  if @points.size == max_points or @points.any(other => other.at == point.at) { return false }
+  @points.push(point)
+  true
+}
+
+// Returns false if there's no such point, or another is in the way.
+pub fn Profile.move(edit self, index: Int, point: Point) -> Bool {
+  current = @points.get(index) else return false
+  if point.at != current.at and @points.any(other => other.at == point.at) { return false }
+  @points[index] = point
+  true
+}
+
+pub fn Profile.remove(edit self, index: Int) {
+  if 0 <= index < @points.size { _ = @points.remove(index) }
+}
+
+fn Profile.point_behind(self, at: Int) -> Point? {
+  @points.filter(point => point.at <= at).max_by(point => point.at)
+}
+
+fn Profile.point_ahead(self, at: Int) -> Point? {
+  @points.filter(point => point.at > at).min_by(point => point.at)
+}
+
+pub fn Profile.height_at(self, at: Position) -> Height {
+  match (@point_behind(at), @point_ahead(at)) {
+    (some(a), some(b)) => a.height + (b.height - a.height) * (at - a.at) / (b.at - a.at)
+    (some(only), none) | (none, some(only)) => only.height
+    (none, none) => 0
+  }
+}
+
+// The grade of the ground just ahead of a runner who's at this place.
+pub fn Profile.grade_at(self, at: Position) -> Int {
+  behind = @point_behind(at) else return 0
+  ahead = @point_ahead(at) else return 0
+  (ahead.height - behind.height) * 100 * curve.one_percent / (ahead.at - behind.at)
+}
+
+// The corners of the ground between two places, in order, with both ends.
+pub fn Profile.outline(self, from: Position, to: Position) -> List<Point> {
+  var corners = @points.filter(point => from < point.at < to).sorted_by(point => point.at)
+  corners.insert(0, Point { at: from, height: @height_at(from) })
+  corners.push(Point { at: to, height: @height_at(to) })
+  corners
+}
+
+// How far the ground goes up between two places, and how far down.
+pub fn Profile.gain_and_loss(self, from: Position, to: Position) -> (Int, Int) {
+  corners = @outline(from, to)
+  var gain = 0, loss = 0
+  for i in 1..corners.size {
+    rise = corners[i].height - corners[i - 1].height
+    if rise > 0 { gain += rise } else { loss -= rise }
+  }
+
+  (gain, loss)
+}
