@@ -1,0 +1,31 @@
+// Small plans whose answers can be worked out by hand.
+import ./pins { Pin }
+import ./plan { Plan, Stop }
+import ./profile { Point, Profile }
+import ./span { Span }
+import ./units { Pace, Unit, kilometer, meter }
+
+pub fn per_km(seconds: Int) -> Pace { seconds * Unit.km.pace_step() }
+
+pub fn pin_km(from: Int, to: Int, seconds: Int) -> Pin {
+  Pin { span: Span { from: from * kilometer, to: to * kilometer }, pace: per_km(seconds) }
+}
+
+// One flat kilometer, one up at 5%, one down at 5%, and a flat one and a half. That's as hard as
+// 1 + 1.17 + 0.91 + 1.5 = 4.58 flat kilometers, which take 1,374 seconds at 5:00. A stop of 26
+// seconds in the fourth kilometer makes 23:20.
+pub fn one_hill() -> Plan {
+  Plan {
+    name: "One Hill",
+    unit: :km,
+    length: 4500 * meter,
+    goal: 1400,
+    flat_pace: per_km(300),
+    profile: Profile([
+      Point { at: 1 * kilometer, height: 10 * meter },
+      Point { at: 2 * kilometer, height: 60 * meter },
+      Point { at: 3 * kilometer, height: 10 * meter },
+    ]),
+    stops: [Stop { at: 3500 * meter, seconds: 26 }],
+  }
+}

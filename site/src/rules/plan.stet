@@ -1,0 +1,51 @@
+// All that a runner enters. Everything else on the page is worked out from one of these.
+import json { Json }
+import ./curve { Curve }
+import ./pins { Pins }
+import ./profile { Profile }
+import ./units { Goal, Pace, Position, RaceLength, Unit }
+
+pub const max_stops = 100
+pub const longest_stop = 6 * 3600
+pub type StopTime = Int where 0 <= it <= longest_stop
+
+pub data Stop { at: Position, seconds: StopTime }
+pub Stop is Json
+
+// Whether the runner gives a finish time and wants a pace, or the other way round.
+pub type Aim = goal_time | flat_pace
+
+// Points, stops and pins that lie past the finish are kept but ignored, so that shortening the race
+// by mistake loses nothing.
+pub data Plan {
+  name: Text,
+  unit: Unit,
+  length: RaceLength,
+  aim: Aim = :goal_time,
+  goal: Goal,
+  flat_pace: Pace,
+  limit: Pace? = none,
+  profile: Profile = Profile([]),
+  stops: List<Stop> = [],
+  pins: Pins = Pins(),
+  curve: Curve = Curve(:typical),
+} where stops.size <= max_stops
+
+pub Plan is Json
+
+// Nobody stops for water on the start line or the finish line with the clock running.
+pub fn Stop.is_on_course(self, length: Int) -> Bool { 0 < @at < length }
+
+// The seconds spent at water stops by the time the runner leaves this place.
+pub fn Plan.stopped_by(self, at: Int) -> Int {
+  @stops.sum(stop => if stop.is_on_course(@length) and stop.at <= at { stop.seconds } else { 0 })
+}
+
+// Replaces the stops with evenly spaced ones. Returns false if there would be none or too many.
+pub fn Plan.space_stops(edit self, spacing: Position, seconds: StopTime) -> Bool {
+  if spacing == 0 { return false }
+  count = (@length - 1) / spacing
+  if not 1 <= count <= max_stops { return false }
+  @stops = List.filled_by(count, i => Stop { at: (i + 1) * spacing, seconds })
+  true
+}
