@@ -1,6 +1,6 @@
 // Small plans whose answers can be worked out by hand.
-import ./pins { Pin }
-import ./plan { Plan, Stop }
+import ./pins { Pin, Pins }
+import ./plan { Aim, Plan, Stop, max_stops }
 import ./profile { Point, Profile }
 import ./span { Span }
 import ./units { Pace, Unit, kilometer, meter }
@@ -27,5 +27,49 @@ pub fn one_hill() -> Plan {
       Point { at: 3 * kilometer, height: 10 * meter },
     ]),
     stops: [Stop { at: 3500 * meter, seconds: 26 }],
+  }
+}
+
+// The parts of a plan, in sizes small enough that generated ones fall on the course and collide.
+type Hectometers = Int where 0 <= it <= 90
+type Meters = Int where 0 <= it <= 150
+type SecondsPerKm = Int where 180 <= it <= 600
+
+pub data Sketch {
+  unit: Unit,
+  aim: Aim,
+  length: Hectometers,
+  pace: SecondsPerKm,
+  limit: SecondsPerKm?,
+  points: List<(Hectometers, Meters)>,
+  stops: List<(Hectometers, u8)>,
+  pins: List<(Hectometers, Hectometers, SecondsPerKm)>,
+}
+
+pub const hectometer = 100 * meter
+
+pub fn Sketch.plan(self) -> Plan {
+  var pins = Pins()
+  for (from, to, pace) in @pins {
+    span = Span.between(from * hectometer, to * hectometer) else continue
+    _ = pins.add(Pin { span, pace: per_km(pace) })
+  }
+
+  var stops = @stops.map(((at, seconds)) => Stop { at: at * hectometer, seconds })
+  stops.truncate(max_stops)
+  Plan {
+    name: "Sketch",
+    unit: @unit,
+    length: (@length + 10) * hectometer,
+    aim: @aim,
+    goal: (@length + 10) * @pace / 10,
+    flat_pace: per_km(@pace),
+    limit: @limit.map(per_km),
+    profile: Profile(@points.map(((at, height)) => Point {
+      at: at * hectometer,
+      height: height * meter,
+    })),
+    stops,
+    pins,
   }
 }

@@ -1,0 +1,68 @@
+// A leg is a stretch with one slope that's either all pinned or all free, so it has just one pace.
+import ./curve { Cost, flat_cost }
+import ./pins { Pins }
+import ./plan { Plan }
+import ./span { Span }
+import ./units { Pace, Position }
+
+pub data Leg { span: Span, cost: Cost, pinned: Pace? }
+
+// This is what even effort means: every free leg is run at one flat pace, times its slope's cost.
+// It rounds up, so that rounding never makes a leg look faster than the runner's limit.
+pub fn Leg.pace(self, flat_pace: Pace) -> Int {
+  @pinned else (flat_pace * @cost).ceil_div(flat_cost)
+}
+
+// The legs run from the start to `end`, with no gap and no overlap.
+pub spec fn run_to(legs: [Leg], end: Int) -> Bool {
+  if legs.is_empty() { return end == 0 }
+  legs[0].span.from == 0
+    and legs[legs.size - 1].span.to == end
+    and every i in 1..legs.size { legs[i].span.from == legs[i - 1].span.to }
+}
+
+// A leg has the pace of any pin that it overlaps, and is free if there's none.
+pub spec fn follows_pins(leg: Leg, pins: Pins) -> Bool {
+  (every pin in pins.all {
+    if pin.span.overlaps(leg.span) { leg.pinned == pin.pace }
+  }) and (leg.pinned is none or any pin in pins.all { pin.span.covers(leg.span) })
+}
+
+pub fn cut(plan: Plan) -> List<Leg> {
+  claim run_to(result, plan.length)
+  claim every leg in result { follows_pins(leg, plan.pins) }
+
+  var legs = List<Leg>(), from: Position = 0
+  while from < plan.length {
+    leg = leg_from(plan, from)
+    legs.push(leg)
+    from = leg.span.to
+  }
+
+  legs
+}
+
+// The longest leg that starts here.
+fn leg_from(plan: Plan, from: Position) -> Leg {
+  require from < plan.length
+  claim result.span.from == from and result.span.to <= plan.length
+  claim follows_pins(result, plan.pins)
+  claim every point in plan.profile.points { not from < point.at < result.span.to }
+
+  var to: Position = plan.length
+  for point in plan.profile.points {
+    if from < point.at < to { to = point.at }
+  }
+
+  for i, pin in plan.pins.all {
+    invariant every seen in plan.pins.all[..i] {
+      not from < seen.span.from < to and not from < seen.span.to < to
+    }
+
+    if from < pin.span.from < to { to = pin.span.from }
+    if from < pin.span.to < to { to = pin.span.to }
+  }
+
+  cost = plan.curve.cost(plan.profile.grade_at(from))
+  Leg { span: Span { from, to }, cost, pinned: plan.pins.pace_at(from) }
+}

@@ -1,0 +1,61 @@
+// A plan with a pace for every leg, from which the clock can be read at any place on the course.
+import ./curve { flat_cost }
+import ./legs { Leg, follows_pins, run_to }
+import ./plan { Plan }
+import ./units { Pace, fastest_pace, nearest_second, slowest_pace, ticks_per_second }
+
+pub type Schedule {
+  pub readonly plan: Plan,
+  pub readonly legs: List<Leg>,
+  pub readonly flat_pace: Pace,
+}
+  claim run_to(@legs, @plan.length)
+  claim every leg in @legs { follows_pins(leg, @plan.pins) }
+
+// If no flat pace meets the goal, this is the schedule that comes closest.
+pub fn Schedule.new(plan: Plan) -> Schedule {
+  claim result.plan == plan
+  claim if plan.aim is :flat_pace { result.flat_pace == plan.flat_pace }
+
+  course = legs.cut(plan)
+  flat_pace = match plan.aim {
+    :flat_pace => plan.flat_pace
+    :goal_time => flat_pace_for(course, plan.goal - plan.stopped_by(plan.length))
+  }
+
+  Schedule { plan, legs: course, flat_pace }
+}
+
+// The flat pace at which these legs take this many seconds. The free legs share whatever time the
+// pinned ones leave, in proportion to their effort.
+fn flat_pace_for(course: [Leg], seconds: Int) -> Pace {
+  effort = course.sum(free_effort)
+  if effort == 0 { return slowest_pace }
+
+  free_ticks = seconds * ticks_per_second - course.sum(pinned_ticks)
+  exact = (i128(free_ticks) * flat_cost + effort - 1) / effort
+  Int(exact.clamp(fastest_pace, slowest_pace))
+}
+
+fn free_effort(leg: Leg) -> Int {
+  if leg.pinned is none { leg.cost * leg.span.length() } else { 0 }
+}
+
+fn pinned_ticks(leg: Leg) -> Int {
+  if leg.pinned is some(pace) { pace * leg.span.length() } else { 0 }
+}
+
+fn ticks_by(course: [Leg], flat_pace: Pace, at: Int) -> Int {
+  course.sum(leg => leg.pace(flat_pace) * leg.span.length_behind(at))
+}
+
+// The seconds spent running by this place. Only this total is ever rounded, and never a leg's own
+// time, so rounding can't build up along the course.
+pub fn Schedule.running_by(self, at: Int) -> Int { nearest_second(ticks_by(@legs, @flat_pace, at)) }
+
+// What the runner's watch shows as she leaves this place.
+pub fn Schedule.clock_at(self, at: Int) -> Int { @running_by(at) + @plan.stopped_by(at) }
+
+pub fn Schedule.finish(self) -> Int { @clock_at(@plan.length) }
+
+pub fn Schedule.pace_of(self, leg: Leg) -> Int { leg.pace(@flat_pace) }
