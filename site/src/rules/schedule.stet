@@ -2,6 +2,7 @@
 import ./curve { flat_cost }
 import ./legs { Leg, follows_pins, run_to }
 import ./plan { Plan }
+import ./span { Span }
 import ./units { Pace, fastest_pace, nearest_second, slowest_pace, ticks_per_second }
 
 pub type Schedule {
@@ -59,3 +60,13 @@ pub fn Schedule.clock_at(self, at: Int) -> Int { @running_by(at) + @plan.stopped
 pub fn Schedule.finish(self) -> Int { @clock_at(@plan.length) }
 
 pub fn Schedule.pace_of(self, leg: Leg) -> Int { leg.pace(@flat_pace) }
+
+pub fn Schedule.running_over(self, span: Span) -> Int {
+  @running_by(span.to) - @running_by(span.from)
+}
+
+// The average pace over a stretch, leaving out stops. It's taken before rounding, since half a
+// second would distort the pace of a short last split.
+pub fn Schedule.pace_over(self, span: Span) -> Int {
+  (ticks_by(@legs, @flat_pace, span.to) - ticks_by(@legs, @flat_pace, span.from)) / span.length()
+}
