@@ -1,0 +1,58 @@
+// Whether a plan can be run as it stands, and if not, which goal could be.
+import ./legs { Leg }
+import ./plan { Plan }
+import ./schedule { Schedule }
+import ./units { Goal, longest_goal }
+
+pub type Verdict =
+  | within_reach
+  | pin_over_limit  // A section is pinned faster than the runner's limit, so no goal would help.
+  | over_limit      // Even effort would take her faster than her limit somewhere.
+  | no_time_left    // No flat pace is fast enough, as when stops and pins use up the whole goal.
+  | time_to_spare   // No flat pace is slow enough, as when the whole course is pinned.
+
+pub fn is_over_limit(schedule: Schedule, leg: Leg) -> Bool {
+  schedule.plan.limit is some(limit) and schedule.pace_of(leg) < limit
+}
+
+pub fn judge(schedule: Schedule) -> Verdict {
+  has_goal = schedule.plan.aim is :goal_time
+  if schedule.legs.any(leg => leg.pinned is not none and is_over_limit(schedule, leg)) {
+    :pin_over_limit
+  } else if has_goal and schedule.finish() > schedule.plan.goal {
+    :no_time_left
+  } else if schedule.legs.any(leg => is_over_limit(schedule, leg)) {
+    :over_limit
+  } else if has_goal and schedule.finish() < schedule.plan.goal {
+    :time_to_spare
+  } else {
+    :within_reach
+  }
+}
+
+pub fn judge_goal(plan: Plan, goal: Goal) -> Verdict { judge(Schedule(Plan { ..plan, goal })) }
+
+// The goal to offer in place of one that can't be run.
+pub fn nearest_goal(plan: Plan) -> Goal? {
+  claim if result is some(goal) { judge_goal(plan, goal) is :within_reach }
+
+  proposed = match judge(Schedule(plan)) {
+    :time_to_spare => try Goal.of(Schedule(plan).finish())
+    :over_limit | :no_time_left => soonest_goal(plan)
+    :within_reach | :pin_over_limit => return none
+  }
+
+  if judge_goal(plan, proposed) is :within_reach { proposed } else { none }
+}
+
+// More time never makes a leg faster, so the first goal that isn't too soon is found by halving.
+fn soonest_goal(plan: Plan) -> Goal {
+  var too_soon: Goal = plan.goal, late_enough: Goal = longest_goal
+  while late_enough - too_soon > 1 {
+    middle = (too_soon + late_enough) / 2
+    is_too_soon = judge_goal(plan, middle) is :over_limit | :no_time_left
+    if is_too_soon { too_soon = middle } else { late_enough = middle }
+  }
+
+  late_enough
+}
