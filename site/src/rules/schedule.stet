@@ -3,7 +3,9 @@ import ./curve { flat_cost }
 import ./legs { Leg, follows_pins, run_to }
 import ./plan { Plan }
 import ./span { Span }
-import ./units { Pace, fastest_pace, nearest_second, slowest_pace, ticks_per_second }
+import ./units { Pace, Position, fastest_pace, nearest_second, slowest_pace, ticks_per_second }
+
+part schedule_lemmas
 
 pub type Schedule {
   pub readonly plan: Plan,
@@ -47,6 +49,8 @@ fn pinned_ticks(leg: Leg) -> Int {
 }
 
 fn ticks_by(course: [Leg], flat_pace: Pace, at: Int) -> Int {
+  claim result == exact_ticks(course, flat_pace, at)
+
   course.sum(leg => leg.pace(flat_pace) * leg.span.length_behind(at))
 }
 

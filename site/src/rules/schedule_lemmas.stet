@@ -1,0 +1,111 @@
+// Facts about the clock, for the proofs in promises.stet. Each induction takes off the last leg.
+part of schedule
+
+// The running time to a place, in numbers that can't overflow.
+pub spec fn exact_ticks(course: [Leg], flat_pace: Pace, at: Int) -> Int {
+  course.sum(leg => leg.pace(flat_pace) * leg.span.length_behind(at))
+}
+
+pub spec fn ticks_over(course: [Leg], flat_pace: Pace, stretch: Span) -> Int {
+  exact_ticks(course, flat_pace, stretch.to) - exact_ticks(course, flat_pace, stretch.from)
+}
+
+proof fn last_leg_adds(course: [Leg], flat_pace: Pace, at: Position) {
+  require course.size > 0
+
+  spec last = course[course.size - 1]
+  spec earlier = exact_ticks(course[..course.size - 1], flat_pace, at)
+  claim exact_ticks(course, flat_pace, at)
+    == earlier + last.pace(flat_pace) * last.span.length_behind(at)
+}
+
+// A stretch is no faster than its fastest leg, and no slower than its slowest.
+pub proof fn legs_bound_the_pace(
+  course: [Leg],
+  end: Position,
+  flat_pace: Pace,
+  stretch: Span,
+  pace: Int,
+) {
+  require run_to(course, end)
+
+  spec at_that_pace = pace * stretch.length_behind(end)
+  claim if every leg in course {
+    if leg.span.overlaps(stretch) { leg.pace(flat_pace) >= pace }
+  } {
+    ticks_over(course, flat_pace, stretch) >= at_that_pace
+  }
+
+  claim if every leg in course {
+    if leg.span.overlaps(stretch) { leg.pace(flat_pace) <= pace }
+  } {
+    ticks_over(course, flat_pace, stretch) <= at_that_pace
+  }
+
+  last = course.last() else return
+  earlier = course[..course.size - 1]
+  legs_bound_the_pace(earlier, last.span.from, flat_pace, stretch, pace)
+  last_leg_adds(course, flat_pace, stretch.from)
+  last_leg_adds(course, flat_pace, stretch.to)
+
+  shared = last.span.length_behind(stretch.to) - last.span.length_behind(stretch.from)
+  prove shared == stretch.length_behind(end) - stretch.length_behind(last.span.from)
+  prove if last.span.overlaps(stretch) { shared > 0 } else { shared == 0 }
+  prove ticks_over(course, flat_pace, stretch)
+    == ticks_over(earlier, flat_pace, stretch) + last.pace(flat_pace) * shared
+  prove at_that_pace == pace * stretch.length_behind(last.span.from) + pace * shared
+}
+
+// The time lies between what the fastest and the slowest flat paces would give.
+pub spec fn is_possible(course: [Leg], seconds: Int, end: Position) -> Bool {
+  ticks = seconds * ticks_per_second
+  exact_ticks(course, fastest_pace, end) <= ticks <= exact_ticks(course, slowest_pace, end)
+}
+
+// Rounding a leg's pace up adds at most one tick for each millimeter.
+proof fn leg_is_nearly_exact(leg: Leg, flat_pace: Pace) {
+  spec exact = pinned_ticks(leg) * flat_cost + flat_pace * free_effort(leg)
+  spec length = leg.span.length()
+  claim exact <= leg.pace(flat_pace) * length * flat_cost <= exact + length * flat_cost
+}
+
+proof fn total_is_nearly_exact(course: [Leg], end: Position, at: Position, flat_pace: Pace) {
+  require run_to(course, end) and end <= at
+
+  spec effort = course.sum(free_effort)
+  spec exact = course.sum(pinned_ticks) * flat_cost + flat_pace * effort
+  claim exact <= exact_ticks(course, flat_pace, at) * flat_cost <= exact + end * flat_cost
+  claim 0 <= effort <= end * curve.greatest_cost
+  claim if effort == 0 {
+    exact_ticks(course, flat_pace, at) == course.sum(pinned_ticks)
+  }
+
+  last = course.last() else return
+  earlier = course[..course.size - 1]
+  total_is_nearly_exact(earlier, last.span.from, at, flat_pace)
+  last_leg_adds(course, flat_pace, at)
+  leg_is_nearly_exact(last, flat_pace)
+  prove last.span.length_behind(at) == last.span.length()
+  prove course.sum(pinned_ticks) == earlier.sum(pinned_ticks) + pinned_ticks(last)
+  prove effort == earlier.sum(free_effort) + free_effort(last)
+  prove flat_pace * effort == flat_pace * earlier.sum(free_effort) + flat_pace * free_effort(last)
+}
+
+// The flat pace that's found misses the time by less than half a second.
+pub proof fn flat_pace_meets(course: [Leg], seconds: Int, end: Position) {
+  require run_to(course, end) and is_possible(course, seconds, end)
+  require Int.min_value() <= seconds <= Int.max_value()
+
+  spec found = flat_pace_for(course, seconds)
+  claim 0 <= exact_ticks(course, found, end) - seconds * ticks_per_second < ticks_per_second / 2
+
+  total_is_nearly_exact(course, end, end, found)
+  total_is_nearly_exact(course, end, end, fastest_pace)
+  total_is_nearly_exact(course, end, end, slowest_pace)
+  effort = course.sum(free_effort)
+  if effort == 0 { return }
+
+  wanted = (seconds * ticks_per_second - course.sum(pinned_ticks)) * flat_cost
+  prove found == slowest_pace or found * effort >= wanted
+  prove found == fastest_pace or found * effort < wanted + effort
+}
