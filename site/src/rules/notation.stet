@@ -67,6 +67,10 @@ pub fn read_position(text: Str, unit: Unit) -> Position? {
   Position.of(try (number * F64(unit.length)).round().to_int())
 }
 
+pub fn read_length(text: Str, unit: Unit) -> RaceLength? {
+  RaceLength.of(try read_position(text, unit))
+}
+
 // In a height, a comma before three digits marks thousands, and any other is a decimal mark.
 pub fn read_height(text: Str, unit: Unit) -> Height? {
   (_, after_comma) = text.trim().cut(',')

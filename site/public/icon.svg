@@ -1,0 +1,4 @@
+<svg xmlns="http://www.w3.org/2000/svg" viewBox="0 0 32 32">
+  <rect width="32" height="32" rx="7" fill="#1d6b52"/>
+  <path d="M4 25 13 8l5 9 3-4 7 12z" fill="#fff"/>
+</svg>

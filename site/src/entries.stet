@@ -1,0 +1,28 @@
+// Reads what's typed in a field. Each reader says what's wrong with an entry before it gives none,
+// and the field then goes back to the plan's value, so the page never shows one that it isn't
+// using.
+import widgets/toasts
+import ./rules/notation
+import ./rules/units { Goal, Pace, RaceLength }
+import ./state
+
+pub fn refuse(reason: Str) { toasts.show(reason, kind: :error) }
+
+fn or_refuse<T>(take entry: T?, reason: Str) -> T? {
+  if entry is none { refuse(reason) }
+  entry
+}
+
+pub fn race_length(text: Str) -> RaceLength? {
+  range = if state.unit is :km { "0.1 to 400 km" } else { "0.1 to 248 miles" }
+  or_refuse(notation.read_length(text, state.unit), "Enter a distance from {range}.")
+}
+
+pub fn goal(text: Str) -> Goal? {
+  or_refuse(notation.read_goal(text, state.plan.length), "Enter a time such as 1:55:00 or 24:30.")
+}
+
+pub fn pace(text: Str) -> Pace? {
+  range = if state.unit is :km { "5:15, from 1:00 to 60:00" } else { "8:30, from 1:37 to 96:33" }
+  or_refuse(notation.read_pace(text, state.unit), "Enter a pace such as {range}.")
+}

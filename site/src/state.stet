@@ -1,0 +1,16 @@
+// The plan on the page, and what follows from it.
+import ./rules/examples { Example }
+import ./rules/plan { Plan }
+import ./rules/schedule { Schedule }
+import ./rules/verdict { judge }
+
+pub var plan = Example.half.plan()
+
+pub live unit = @plan.unit
+pub live schedule = Schedule(@plan)
+pub live verdict = judge(@schedule)
+
+// A schedule that misses the goal is only the closest attempt, so its paces aren't shown.
+pub live has_paces = @plan.aim is :flat_pace or @schedule.finish() == @plan.goal
+
+pub fn change(make_change: fn(edit Plan)) { make_change(edit @plan) }

@@ -1,0 +1,32 @@
+import icons { Icon }
+import widgets/menus
+import ../rules/examples { Example }
+import ../rules/units { Unit }
+import ../state
+
+pub view TopBar() {
+  <header class="top-bar">
+    <img src="/icon.svg" alt="" width="40" height="40"/>
+    <hgroup>
+      <h1>"Race Splits With Hills"</h1>
+      <p>"Keep the effort even, and let the pace follow the ground."</p>
+    </hgroup>
+    <div class="tools">
+      <menus.Menu class="ghost">
+        view label() { "Examples" <Icon name={icons.chevron_down}/> }
+        for example in Example.all {
+          <menus.MenuItem on.click={state.change(it => it = example.plan())}>
+            {example.label}
+          </menus.MenuItem>
+        }
+      </menus.Menu>
+      <div class="segmented" role="group" aria-label="Units">
+        for unit in Unit.all {
+          <button aria-pressed={state.unit == unit} on.click={state.change(it => it.unit = unit)}>
+            {unit.name}
+          </button>
+        }
+      </div>
+    </div>
+  </header>
+}
