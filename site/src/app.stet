@@ -1,4 +1,5 @@
 import widgets/toasts
+import ./views/notice { Notice }
 import ./views/race_form { RaceForm }
 import ./views/summary { Summary }
 import ./views/top_bar { TopBar }
@@ -9,7 +10,7 @@ view Page() {
     <main>
       <div class="inputs"><RaceForm/></div>
       <div class="results">
-        <section class="panel overview" aria-label="Your plan"><Summary/></section>
+        <section class="panel overview" aria-label="Your plan"><Summary/><Notice/></section>
       </div>
     </main>
     <toasts.ToastList/>

@@ -3,7 +3,7 @@ import ./steps { choose_example, enter, figures }
 
 with test_tabs
 
-// The opening course is 13.109 miles long, and as hard as 13.388 flat ones.
+// The opening course is 13.109 miles long, and as hard as 13.387 flat ones.
 test "the page opens on a worked example" {
   expect figures(open_tab("/")) == ["1:55:00", "8:31/mi", "8:42/mi", "910 ft", "1:00"]
 }

@@ -12,3 +12,5 @@ pub fn choose_example(tab: BrowserTab, name: Str) {
   tab.click("Examples")
   tab.click(name)
 }
+
+pub fn notice(tab: BrowserTab) -> Text { tab.texts(css(".notice p")).join("") }

@@ -1,4 +1,5 @@
 // How times, paces, distances and heights are written, and how what a runner types is read.
+import ./span { Span }
 import ./units { Goal, Height, Pace, Position, RaceLength, Unit }
 
 pub fn time_text(seconds: Int) -> Text {
@@ -21,6 +22,10 @@ pub fn distance_text(distance: Int, unit: Unit, places: Int = 2) -> Text {
   var digits: Str = fixed
   while digits.strip_suffix("0") is some(shorter) { digits = shorter }
   digits.strip_suffix(".") else digits
+}
+
+pub fn span_text(span: Span, unit: Unit) -> Text {
+  "{distance_text(span.from, unit)}–{distance_text(span.to, unit)} {unit.name}"
 }
 
 pub fn whole_height(height: Int, unit: Unit) -> Int {

@@ -1,0 +1,61 @@
+// Says why a plan can't be run, and offers the nearest goal that can.
+import icons { Icon }
+import ../rules/legs { Leg }
+import ../rules/notation { pace_with_unit, span_text, time_text }
+import ../rules/plan { Aim }
+import ../rules/schedule { Schedule }
+import ../rules/verdict { Verdict, nearest_goal }
+import ../state
+
+pub view Notice() {
+  live offer = nearest_goal(state.plan)
+
+  <div class="notice" class.refused={state.verdict is not :within_reach} role="status">
+    <Icon
+      name={if state.verdict is :within_reach { icons.circle_check } else { icons.triangle_alert }}
+    />
+    <p>
+      <strong>{headline(state.verdict, state.plan.aim)}</strong>
+      " {reason(state.schedule, state.verdict)}"
+    </p>
+    if @offer is some(goal) {
+      <button class="small" on.click={state.change(it => it.goal = goal)}>
+        "Aim for {time_text(goal)}"
+      </button>
+    }
+  </div>
+}
+
+table headline(verdict: Verdict, aim: Aim) -> Str {
+  :within_reach  | _          => "Within reach."
+  :time_to_spare | _          => "Too much time."
+  _              | :goal_time => "Out of reach."
+  _              | :flat_pace => "Over your limit."
+}
+
+fn reason(run: Schedule, verdict: Verdict) -> Text {
+  is_all_pinned = run.legs.all(leg => leg.pinned is not none)
+  match verdict {
+    :within_reach => "Your fastest stretch is {fastest(run, run.legs)}."
+    :over_limit => "It takes {fastest(run, run.legs)}."
+    :pin_over_limit => "You pinned {fastest(run, run.legs.filter(leg => leg.pinned is not none))}."
+    :no_time_left | :time_to_spare if is_all_pinned =>
+      "The whole course is pinned, which fixes the finish at {time_text(run.finish())}."
+    :no_time_left => "After any stops and pinned sections, this goal leaves too little time to run."
+    :time_to_spare => "You couldn't go slowly enough to fill this goal."
+  }
+}
+
+// The fastest of these legs, and how it compares with the limit if it breaks that.
+fn fastest(run: Schedule, among: [Leg]) -> Text {
+  leg = among.min_by(one => run.pace_of(one)) else panic("a verdict is about at least one leg")
+  pace = pace_with_unit(run.pace_of(leg), run.plan.unit)
+  stretch = "{pace} for {span_text(leg.span, run.plan.unit)}"
+  if run.plan.limit is some(limit) and run.pace_of(leg) < limit {
+    limit_text = pace_with_unit(limit, run.plan.unit)
+    how = if pace == limit_text { "a shade faster" } else { "faster" }
+    return "{stretch}, {how} than your limit of {limit_text}"
+  }
+
+  stretch
+}

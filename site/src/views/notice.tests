@@ -1,0 +1,38 @@
+import test_tabs { open_tab }
+import ../steps { enter, figures, notice }
+
+with test_tabs
+
+test "a goal that breaks the limit is out of reach, and a reachable one is offered" {
+  tab = open_tab("/")
+  expect notice(tab) == "Within reach. Your fastest stretch is 7:53/mi for 8–10.5 mi."
+
+  enter(tab, "Goal time", "1:45:00")
+  expect notice(tab)
+    == "Out of reach. It takes 7:12/mi for 8–10.5 mi, faster than your limit of 7:15/mi."
+
+  // The descent costs 0.9263, so the limit allows 435 / 0.9263 * 13.387 + 60 = 6,346.7 seconds.
+  tab.click("Aim for 1:45:47")
+  expect notice(tab) == "Within reach. Your fastest stretch is 7:15/mi for 8–10.5 mi."
+
+  enter(tab, "Goal time", "1:45:46")
+  expect notice(tab).ends_with("a shade faster than your limit of 7:15/mi.")
+}
+
+test "with no limit, only an impossible goal is out of reach" {
+  tab = open_tab("/")
+  enter(tab, "Never faster than", "")
+  enter(tab, "Goal time", "1:10:00")
+  expect notice(tab).starts_with("Within reach.")
+  enter(tab, "Goal time", "0:00:59")
+  expect notice(tab).starts_with("Out of reach. After any stops")
+  expect figures(tab)[..3] == ["0:59", "–", "–"]
+}
+
+test "a prediction that breaks the limit still gives its finish" {
+  tab = open_tab("/")
+  tab.click("Predict my finish")
+  enter(tab, "Pace on the flat", "7:00")
+  expect notice(tab).starts_with("Over your limit. It takes 6:29/mi")
+  expect figures(tab)[0] == "1:34:43"
+}
