@@ -1,6 +1,7 @@
 import widgets/toasts
 import ./views/notice { Notice }
 import ./views/race_form { RaceForm }
+import ./views/splits_table { SplitsTable }
 import ./views/summary { Summary }
 import ./views/top_bar { TopBar }
 
@@ -11,6 +12,7 @@ view Page() {
       <div class="inputs"><RaceForm/></div>
       <div class="results">
         <section class="panel overview" aria-label="Your plan"><Summary/><Notice/></section>
+        <SplitsTable/>
       </div>
     </main>
     <toasts.ToastList/>

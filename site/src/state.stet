@@ -2,6 +2,7 @@
 import ./rules/examples { Example }
 import ./rules/plan { Plan }
 import ./rules/schedule { Schedule }
+import ./rules/splits { splits_of }
 import ./rules/verdict { judge }
 
 pub var plan = Example.half.plan()
@@ -12,5 +13,6 @@ pub live verdict = judge(@schedule)
 
 // A schedule that misses the goal is only the closest attempt, so its paces aren't shown.
 pub live has_paces = @plan.aim is :flat_pace or @schedule.finish() == @plan.goal
+pub live splits = if @has_paces { splits_of(@schedule) } else { [] }
 
 pub fn change(make_change: fn(edit Plan)) { make_change(edit @plan) }

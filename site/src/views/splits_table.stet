@@ -1,0 +1,76 @@
+import fields
+import extra/data_table { Query }
+import ../rules/notation { distance_text, pace_with_unit, time_text, whole_height }
+import ../rules/span { Span }
+import ../rules/splits { Split }
+import ../rules/units { kilometer, longest_race }
+import ../state
+
+data Row { split: Split }
+Row is fields.Fields
+
+// Splits are read in order and all at once, so they're on one page and can't be sorted.
+const every_row = Query { page_size: longest_race / kilometer }
+
+fn column(field: Str, label: Str, numeric: Bool = true) -> data_table.Column {
+  data_table.column(field, label, sortable: false, numeric: numeric, has_data: false)
+}
+
+pub view SplitsTable() {
+  live columns = [
+    column("marker", if state.unit is :mi { "Mile" } else { "Km" }, numeric: false),
+    column("hills", "Hills ({state.unit.height_name})", numeric: false),
+    column("running", "Split"),
+    column("stopped", "Water"),
+    column("clock", "Clock"),
+  ]
+  live rows = state.splits.map(split => Row { split })
+  live table = data_table.table(@rows, row => "{row.split.span.to}", @columns, every_row)
+
+  <section class="panel splits" aria-labelledby="splits-title">
+    <h2 id="splits-title">"Splits"</h2>
+    <data_table.Table
+      table={@table}
+      label="Splits"
+      cards={false}
+      empty="No splits add up to this goal."
+    >
+      view cell(row, field) { <Cell split={row.split} field={field}/> }
+    </data_table.Table>
+    if state.splits.last() is some(last) {
+      <p class="total">
+        "{time_text(state.splits.sum(split => split.running))} running + "
+        "{time_text(state.splits.sum(split => split.stopped))} at water = "
+        <strong>{time_text(last.clock)}</strong>
+      </p>
+    }
+  </section>
+}
+
+view Cell(split: Split, field: Str) {
+  match field {
+    "marker" => <strong class="marker">{distance_text(split.span.to, state.unit)}</strong>
+    "hills" => <Hills span={split.span}/>
+    "running" => {
+      <span class="running">{time_text(split.running)}</span>
+      if split.span.length() < state.unit.length {
+        <small>"at {pace_with_unit(state.schedule.pace_over(split.span), state.unit)}"</small>
+      }
+    }
+    "stopped" => if split.stopped > 0 { <span class="stopped">"+{time_text(split.stopped)}"</span> }
+    else => <strong class="clock">{time_text(split.clock)}</strong>
+  }
+}
+
+view Hills(span: Span) {
+  (gain, loss) = state.plan.profile.gain_and_loss(span.from, span.to)
+
+  <span class="hills">
+    <span class="up">
+      if whole_height(gain, state.unit) > 0 { "+{whole_height(gain, state.unit)} " }
+    </span>
+    <span class="down">
+      if whole_height(loss, state.unit) > 0 { "−{whole_height(loss, state.unit)}" }
+    </span>
+  </span>
+}
