@@ -7,7 +7,6 @@
   --page: light-dark(#f3f0e8, #141513);
   --panel: light-dark(#fff, #1e201d);
   --uphill: light-dark(#d9541e, #f58a54);
-  --level: light-dark(#d8cfa8, #7c7758);
   --downhill: light-dark(#16876a, #45c29e);
   --pinned: light-dark(#6d3fd1, #b59bfa);
   --water: light-dark(#1672c4, #6cb6f7);

@@ -1,4 +1,5 @@
 import widgets/toasts
+import ./chart/chart { Chart }
 import ./views/notice { Notice }
 import ./views/race_form { RaceForm }
 import ./views/splits_table { SplitsTable }
@@ -11,7 +12,7 @@ view Page() {
     <main>
       <div class="inputs"><RaceForm/></div>
       <div class="results">
-        <section class="panel overview" aria-label="Your plan"><Summary/><Notice/></section>
+        <section class="panel overview" aria-label="Your plan"><Summary/><Chart/><Notice/></section>
         <SplitsTable/>
       </div>
     </main>

@@ -14,3 +14,10 @@ pub fn choose_example(tab: BrowserTab, name: Str) {
 }
 
 pub fn notice(tab: BrowserTab) -> Text { tab.texts(css(".notice p")).join("") }
+
+pub fn drawn_paces(tab: BrowserTab) -> List<Text> { tab.texts(css(".bar text")) }
+
+pub fn middle_of(tab: BrowserTab, target: Str) -> (F64, F64) {
+  box = tab.bounding_box(target)
+  (box.x + box.width / 2.0, box.y + box.height / 2.0)
+}

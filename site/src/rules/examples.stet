@@ -1,7 +1,7 @@
 // Standard distances, and some made-up races to start from.
 import ./plan { Plan, Stop, StopTime }
 import ./profile { Point, Profile }
-import ./units { Position, Unit, kilometer }
+import ./units { Position, Unit, kilometer, mile }
 
 pub table Distance | label: Str | length: Int {
   five_k           | "5K"       | 5 * kilometer
@@ -9,6 +9,9 @@ pub table Distance | label: Str | length: Int {
   half             | "Half"     | 21_097_500
   marathon         | "Marathon" | 42_195_000
 }
+
+const half_miles = F64(Distance.half.length) / F64(mile)
+const marathon_miles = F64(Distance.marathon.length) / F64(mile)
 
 pub table Example | label: Str {
   ten_k           | "Harbor Hill 10K"
@@ -27,7 +30,7 @@ pub fn Example.plan(self) -> Plan {
     :blank => Plan {
       ..ridge_road(),
       name: "My race",
-      profile: hills(:mi, [(0.0, 0), (13.1, 0)]),
+      profile: hills(:mi, [(0.0, 0), (half_miles, 0)]),
       stops: [],
       limit: none,
     }
@@ -57,7 +60,7 @@ fn ridge_road() -> Plan {
     limit: 435 * Unit.mi.pace_step(),
     profile: hills(:mi, [
       (0.0, 120), (2.0, 160), (3.5, 400), (5.0, 240), (6.0, 270), (8.0, 760), (10.5, 220),
-      (11.5, 330), (13.1, 130),
+      (11.5, 330), (half_miles, 130),
     ]),
     stops: water(:mi, [3.5, 6.5, 10.5], 20),
   }
@@ -73,7 +76,7 @@ fn three_sisters() -> Plan {
     limit: 435 * Unit.mi.pace_step(),
     profile: hills(:mi, [
       (0.0, 480), (4.0, 200), (10.0, 240), (15.0, 90), (16.5, 290), (17.5, 200), (19.0, 390),
-      (19.8, 320), (21.0, 540), (24.0, 110), (26.2, 60),
+      (19.8, 320), (21.0, 540), (24.0, 110), (marathon_miles, 60),
     ]),
     stops: water(:mi, [4.0, 8.0, 12.0, 16.5, 21.0, 24.0], 15),
   }

@@ -1,8 +1,8 @@
-.splits { display: grid; grid-template-columns: minmax(0, 1fr); gap: 0.6rem; }
+.splits { --background: var(--panel); display: grid; grid-template-columns: minmax(0, 1fr); gap: 0.6rem; }
 .splits :global(:is(td, th)) { height: auto; padding-block: 0.25rem; }
 .total { margin: 0; text-align: end; color: var(--muted-foreground); }
 .total strong { color: var(--foreground); }
-.hills { display: inline-grid; grid-template-columns: 2.9em 2.9em; font-size: 0.85em; }
+.hills { display: grid; grid-template-columns: 2.9em 2.9em; font-size: 0.85em; }
 .up { color: color-mix(in srgb, var(--uphill) 80%, var(--foreground)); }
 .down { color: color-mix(in srgb, var(--downhill) 80%, var(--foreground)); }
 .stopped { color: var(--water); }

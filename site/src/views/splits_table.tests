@@ -17,9 +17,9 @@ test "each mile has its hills, split, stop and clock" {
     "9 −216 7:53 1:20:35",
     "10 −216 7:54 1:28:29",
     "11 +55 −108 8:30 +0:20 1:37:19",
-    "12 +55 −63 8:38 1:45:57",
-    "13 −125 8:09 1:54:06",
-    "13.11 −13 0:54 at 8:11/mi 1:55:00",
+    "12 +55 −62 8:38 1:45:57",
+    "13 −124 8:09 1:54:06",
+    "13.11 −14 0:54 at 8:09/mi 1:55:00",
   ]
   expect tab.texts(css(".total")) == ["1:54:00 running + 1:00 at water = 1:55:00"]
 }

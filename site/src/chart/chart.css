@@ -1,0 +1,2 @@
+svg { display: block; width: 100%; overflow: visible; user-select: none; }
+.no-paces { fill: var(--muted-foreground); }

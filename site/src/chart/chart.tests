@@ -1,0 +1,45 @@
+import test_tabs { BrowserTab, css, open_tab }
+import ../steps { drawn_paces, enter, middle_of }
+
+with test_tabs
+
+fn axis_label(tab: BrowserTab, text: Str) -> (F64, F64) {
+  middle_of(tab, css("#chart .axis", text: text))
+}
+
+test "each slope has its pace written beneath it" {
+  expect drawn_paces(open_tab("/"))
+    == ["8:37", "9:24", "8:12", "8:41", "9:52", "7:53", "9:07", "8:09"]
+}
+
+test "the summit, the paces and the stops line up with the axes" {
+  tab = open_tab("/")
+  (y_600, y_800) = (axis_label(tab, "600").1, axis_label(tab, "800").1)
+  big_climb = tab.bounding_boxes(css("#chart polygon.uphill"))[3]
+  expect big_climb.y.is_near(y_600 + (y_800 - y_600) * 160.0 / 200.0, 1.5)
+  expect big_climb.x.is_near(axis_label(tab, "6").0, 1.0)
+  expect (big_climb.x + big_climb.width).is_near(axis_label(tab, "8").0, 1.0)
+
+  (y_9, y_10) = (axis_label(tab, "9:00").1, axis_label(tab, "10:00").1)
+  bar = tab.bounding_boxes(css(".bar rect"))[4]
+  expect bar.y.is_near(y_9 + (y_10 - y_9) * 52.0 / 60.0, 1.5)
+  expect bar.x.is_near(big_climb.x, 0.5) and bar.width.is_near(big_climb.width, 0.5)
+
+  drops = tab.bounding_boxes(css("#chart .drop")).map(box => box.x + box.width / 2.0)
+  expect drops.size == 3 and drops[1].is_near(big_climb.x + big_climb.width / 4.0, 1.0)
+}
+
+test "only the stretches that break the limit are marked" {
+  tab = open_tab("/")
+  expect tab.count(css(".bar.too-fast")) == 0
+  enter(tab, "Goal time", "1:45:00")
+  expect tab.texts(css(".bar.too-fast text")) == ["7:12"]
+  expect middle_of(tab, css(".too-fast line")).1 < middle_of(tab, css("line.limit")).1
+}
+
+test "an impossible goal draws the hills but no pace" {
+  tab = open_tab("/")
+  enter(tab, "Goal time", "0:00:30")
+  expect drawn_paces(tab) == []
+  expect tab.is_visible("No pace meets this goal.") and tab.is_visible(css(".ridge"))
+}

@@ -1,0 +1,142 @@
+// The parts of the chart that only show things.
+import ../rules/curve { one_percent }
+import ../rules/legs { Leg }
+import ../rules/notation { pace_text }
+import ../rules/verdict { is_over_limit }
+import ../state
+import ./frame { Frame, hills_bottom, hills_top, pace_bottom, pace_top }
+
+// A leg needs this many pixels to have its pace written on it.
+const label_width = 30.0
+
+// A slope's color is at its strongest from this grade on.
+const steep_grade = 6 * one_percent
+
+fn slope_opacity(grade: Int) -> F64 {
+  0.12 + 0.68 * F64(min(grade.abs(), steep_grade)) / F64(steep_grade)
+}
+
+fn slope_class(grade: Int) -> Literal {
+  if grade > 0 { "uphill" } else if grade < 0 { "downhill" } else { "level" }
+}
+
+pub view Markers(frame: Frame) {
+  <text
+    class="axis title"
+    x={frame.distance.start - 14.0}
+    y={hills_bottom + 23.0}
+    text-anchor="end"
+  >
+    {state.unit.name}
+  </text>
+  for tick in frame.distance_ticks(state.unit) {
+    <line class="grid" x1={tick.pixel} x2={tick.pixel} y1={pace_top} y2={pace_bottom}/>
+    <text class="axis marker-label" x={tick.pixel} y={hills_bottom + 23.0} text-anchor="middle">
+      {tick.count}
+    </text>
+  }
+}
+
+view GridLine(frame: Frame, y: F64, label: Str) {
+  <line class="grid" x1={frame.distance.start} x2={frame.distance.end} y1={y} y2={y}/>
+  <text class="axis" x={frame.distance.start - 9.0} y={y + 4.0} text-anchor="end">{label}</text>
+}
+
+pub view Hills(frame: Frame) {
+  live ridge = state.plan.profile.outline(0, state.plan.length)
+    .map(point => "{frame.distance.pixel(point.at)},{frame.height.pixel(point.height)}")
+
+  <text class="axis title" x={frame.distance.start - 9.0} y={hills_top - 12.0} text-anchor="end">
+    {state.unit.height_name}
+  </text>
+  for tick in frame.height_ticks(state.unit) {
+    <GridLine frame={frame} y={tick.pixel} label="{tick.count}"/>
+  }
+  <polygon
+    class="ground"
+    points="{frame.distance.start},{hills_bottom} {@ridge.join(" ")} {frame.distance.end},{hills_bottom}"
+  />
+  for i, leg in state.schedule.legs key i { <Slope frame={frame} leg={leg}/> }
+  <polyline class="ridge" points={@ridge.join(" ")}/>
+}
+
+view Slope(frame: Frame, leg: Leg) {
+  grade = state.plan.profile.grade_at(leg.span.from)
+  (left, right) = (frame.distance.pixel(leg.span.from), frame.distance.pixel(leg.span.to))
+  left_top = frame.height.pixel(state.plan.profile.height_at(leg.span.from))
+  right_top = frame.height.pixel(state.plan.profile.height_at(leg.span.to))
+
+  <polygon
+    class={slope_class(grade)}
+    opacity={slope_opacity(grade)}
+    points="{left},{hills_bottom} {left},{left_top} {right},{right_top} {right},{hills_bottom}"
+  />
+}
+
+pub view WaterStops(frame: Frame) {
+  for i, stop in state.plan.stops key i {
+    if stop.is_on_course(state.plan.length) {
+      <path
+        class="drop"
+        d="M{frame.distance.pixel(stop.at)} {hills_bottom - 11.0} q6 7 6 11 a6 6 0 0 1 -12 0 q0 -4 6 -11z"
+      />
+    }
+  }
+}
+
+pub view Paces(frame: Frame) {
+  live steps = state.schedule.legs.map(leg => {
+    y = frame.pace.pixel(state.schedule.pace_of(leg)).clamp(pace_top, pace_bottom)
+    "{frame.distance.pixel(leg.span.from)},{y} {frame.distance.pixel(leg.span.to)},{y}"
+  })
+
+  for tick in frame.pace_ticks(state.unit) {
+    <GridLine
+      frame={frame}
+      y={tick.pixel}
+      label={pace_text(tick.count * state.unit.pace_step(), state.unit)}
+    />
+  }
+  if state.plan.limit is some(limit) and frame.pace.low <= limit <= frame.pace.high {
+    y = frame.pace.pixel(limit)
+    <line class="limit" x1={frame.distance.start} x2={frame.distance.end} y1={y} y2={y}/>
+    <text class="limit-label" x={frame.distance.start + 4.0} y={y - 4.0}>
+      "Your limit, {pace_text(limit, state.unit)}"
+    </text>
+  }
+  <polyline class="steps" points={@steps.join(" ")}/>
+  for i, leg in state.schedule.legs key i { <PaceBar frame={frame} leg={leg}/> }
+}
+
+view PaceBar(frame: Frame, leg: Leg) {
+  grade = state.plan.profile.grade_at(leg.span.from)
+  pace = state.schedule.pace_of(leg)
+  (left, right) = (frame.distance.pixel(leg.span.from), frame.distance.pixel(leg.span.to))
+  y = frame.pace.pixel(pace).clamp(pace_top, pace_bottom)
+
+  <g
+    class="bar"
+    class.pinned={leg.pinned is not none}
+    class.too-fast={is_over_limit(state.schedule, leg)}
+  >
+    <rect
+      class={slope_class(grade)}
+      opacity={slope_opacity(grade) / 2.0}
+      x={left}
+      y={y}
+      width={right - left}
+      height={pace_bottom - y}
+    />
+    <line x1={left} x2={right} y1={y} y2={y}/>
+    if right - left >= label_width {
+      has_room_below = y + 20.0 < pace_bottom
+      <text
+        x={(left + right) / 2.0}
+        y={if has_room_below { y + 16.0 } else { y - 7.0 }}
+        text-anchor="middle"
+      >
+        {pace_text(pace, state.unit)}
+      </text>
+    }
+  </g>
+}
