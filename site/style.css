@@ -25,6 +25,15 @@ main { display: grid; grid-template-columns: 22.5rem minmax(0, 1fr); gap: 1rem; 
 .input input { width: 100%; min-width: 0; }
 .input .unit { color: var(--muted-foreground); font-size: 0.8rem; font-weight: 400; white-space: nowrap; }
 
+.hint { margin: 0; color: var(--muted-foreground); font-size: 0.85rem; }
+
+/* The editors' lists of points, stops and pins. */
+.editor { display: grid; grid-template-columns: minmax(0, 1fr); gap: 0.6rem; padding-top: 0.8rem; }
+.entries { display: grid; gap: 0.3rem; margin: 0; padding: 0; list-style: none; outline: none; }
+.entries li, .entry-heads { display: grid; grid-template-columns: repeat(var(--fields, 2), minmax(0, 1fr)) 1.9rem; align-items: center; gap: 0 0.4rem; }
+.entries small { grid-column: 1 / -1; }
+.entry-heads { margin-bottom: -0.35rem; color: var(--muted-foreground); font-size: 0.8rem; }
+
 @media screen and (width < 62rem) {
   .page { padding-inline: 0.6rem; }
   .panel { padding: 0.8rem; }

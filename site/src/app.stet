@@ -1,5 +1,6 @@
 import widgets/toasts
 import ./chart/chart { Chart }
+import ./views/editors { Editors }
 import ./views/notice { Notice }
 import ./views/race_form { RaceForm }
 import ./views/splits_table { SplitsTable }
@@ -10,7 +11,7 @@ view Page() {
   <div class="page">
     <TopBar/>
     <main>
-      <div class="inputs"><RaceForm/></div>
+      <div class="inputs"><RaceForm/><Editors/></div>
       <div class="results">
         <section class="panel overview" aria-label="Your plan"><Summary/><Chart/><Notice/></section>
         <SplitsTable/>

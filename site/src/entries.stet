@@ -3,7 +3,9 @@
 // using.
 import widgets/toasts
 import ./rules/notation
-import ./rules/units { Goal, Pace, RaceLength }
+import ./rules/placing
+import ./rules/plan { StopTime }
+import ./rules/units { Goal, Height, Pace, Position, RaceLength }
 import ./state
 
 pub fn refuse(reason: Str) { toasts.show(reason, kind: :error) }
@@ -25,4 +27,19 @@ pub fn goal(text: Str) -> Goal? {
 pub fn pace(text: Str) -> Pace? {
   range = if state.unit is :km { "5:15, from 1:00 to 60:00" } else { "8:30, from 1:37 to 96:33" }
   or_refuse(notation.read_pace(text, state.unit), "Enter a pace such as {range}.")
+}
+
+pub fn position(text: Str) -> Position? {
+  range = if state.unit is :km { "0 to 400 km" } else { "0 to 248 miles" }
+  at = try or_refuse(notation.read_position(text, state.unit), "Enter a distance from {range}.")
+  placing.rounded_to_finish(state.plan, at)
+}
+
+pub fn height(text: Str) -> Height? {
+  range = if state.unit is :km { "-500 to 9,000 m" } else { "-1,640 to 29,500 ft" }
+  or_refuse(notation.read_height(text, state.unit), "Enter an elevation from {range}.")
+}
+
+pub fn stop_time(text: Str) -> StopTime? {
+  or_refuse(notation.read_stop_time(text), "Enter seconds, such as 20, or a time up to 6:00:00.")
 }

@@ -15,4 +15,4 @@ pub live verdict = judge(@schedule)
 pub live has_paces = @plan.aim is :flat_pace or @schedule.finish() == @plan.goal
 pub live splits = if @has_paces { splits_of(@schedule) } else { [] }
 
-pub fn change(make_change: fn(edit Plan)) { make_change(edit @plan) }
+pub fn change<R>(make_change: fn(edit Plan) -> R) -> R { make_change(edit @plan) }

@@ -1,4 +1,5 @@
 // How times, paces, distances and heights are written, and how what a runner types is read.
+import ./plan { StopTime }
 import ./span { Span }
 import ./units { Goal, Height, Pace, Position, RaceLength, Unit }
 
@@ -65,6 +66,12 @@ pub fn read_goal(text: Str, length: RaceLength) -> Goal? {
 pub fn read_pace(text: Str, unit: Unit) -> Pace? {
   (seconds, _) = try read_clock(text)
   Pace.of(seconds * unit.pace_step())
+}
+
+// Here a number by itself is seconds.
+pub fn read_stop_time(text: Str) -> StopTime? {
+  if text.trim().to_int() is some(seconds) { return StopTime.of(seconds) }
+  StopTime.of((try read_clock(text)).0)
 }
 
 pub fn read_position(text: Str, unit: Unit) -> Position? {

@@ -33,6 +33,10 @@ test "what isn't a time is refused" {
   expect read_goal(text, 5 * kilometer) is none
 }
 
+test "a stop is in seconds, or is a time" {
+  expect ["20", "2:30", "-1", "6:00:01"].map(read_stop_time) == [20, 150, none, none]
+}
+
 test "distances and heights take either decimal mark" {
   expect read_position("21,1", :km) == 21_100_000
   expect read_position("2", :mi) == 2 * mile

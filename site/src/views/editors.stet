@@ -1,0 +1,30 @@
+import widgets/tabs
+import ./hills_editor { HillsEditor }
+import ./water_editor { WaterEditor }
+
+table Editor | label: Str {
+  hills      | "Hills"
+  water      | "Water"
+}
+
+pub view Editors() {
+  var open = Editor.hills
+
+  <section class="panel editors" aria-label="The course">
+    <tabs.Tabs
+      id="editors"
+      aria-label="What to edit"
+      items={Editor.all}
+      selected={@open}
+      on.select={@open = value}
+    >
+      view label(editor) { {editor.label} }
+    </tabs.Tabs>
+    <tabs.Panel id="editors" class="editor">
+      match @open {
+        :hills => <HillsEditor/>
+        :water => <WaterEditor/>
+      }
+    </tabs.Panel>
+  </section>
+}

@@ -1,0 +1,66 @@
+import icons { Icon }
+import ../entries
+import ../rules/notation { distance_text, whole_height }
+import ../rules/placing
+import ../rules/profile { Point, max_points }
+import ../state
+import ./entry_row { EntryRow, in_course_order }
+import ./field { Field }
+
+pub view HillsEditor() {
+  live points = state.plan.profile.points
+
+  if @points.is_empty() {
+    <p class="hint">"With no elevation points, the course is flat."</p>
+  } else {
+    <div class="entry-heads" aria-hidden="true"><span>"At"</span><span>"Elevation"</span></div>
+  }
+  <ul class="entries" aria-label="Elevation points" tabindex="-1">
+    for place, index in in_course_order(@points.map(point => point.at)) key index {
+      point = @points.get(index) else continue
+      <PointRow name="point {place + 1}" index={index} point={point}/>
+    }
+  </ul>
+  <div class="row">
+    <button disabled={@points.size == max_points} on.click={add_point()}>
+      <Icon name={icons.plus}/>"Add a point"
+    </button>
+  </div>
+}
+
+view PointRow(name: Str, index: Int, point: Point) {
+  fn move_to(moved: Point) {
+    if not state.change(it => it.profile.move(index, moved)) {
+      entries.refuse("There's already a point at that distance.")
+    }
+  }
+
+  <EntryRow
+    name={name}
+    warning={if point.at > state.plan.length { "This is past the finish." } else { none }}
+    on.remove={state.change(it => it.profile.remove(index))}
+  >
+    <Field
+      label="Distance of {name}"
+      text={distance_text(point.at, state.unit)}
+      unit={state.unit.name}
+      on.enter={if entries.position(value) is some(at) { move_to(Point { ..point, at }) }}
+    />
+    <Field
+      label="Elevation of {name}"
+      text="{whole_height(point.height, state.unit)}"
+      unit={state.unit.height_name}
+      may_be_negative={true}
+      on.enter={if entries.height(value) is some(height) { move_to(Point { ..point, height }) }}
+    />
+  </EntryRow>
+}
+
+// The new point lies on the ground as it is, so no pace changes until it's moved.
+fn add_point() {
+  at = placing.emptiest_place(state.plan, state.plan.profile.points.map(point => point.at))
+  added = Point { at, height: state.plan.profile.height_at(at) }
+  if not state.change(it => it.profile.add(added)) {
+    entries.refuse("There's no room for another point.")
+  }
+}
