@@ -1,4 +1,5 @@
 import widgets/toasts
+import widgets/tooltips
 import ./chart/chart { Chart }
 import ./views/editors { Editors }
 import ./views/notice { Notice }
@@ -18,5 +19,6 @@ view Page() {
       </div>
     </main>
     <toasts.ToastList/>
+    <tooltips.Tooltips/>
   </div>
 }

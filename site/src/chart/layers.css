@@ -10,6 +10,7 @@
 .drop { fill: var(--water); stroke: var(--panel); stroke-width: 3; paint-order: stroke; }
 
 .steps { fill: none; stroke: var(--muted-foreground); }
+.unpinned { stroke-dasharray: 2 3; }
 .bar line { stroke: currentColor; stroke-width: 3; }
 .bar text { fill: currentColor; font-size: 12px; font-weight: 700; }
 .pinned { color: var(--pinned); }

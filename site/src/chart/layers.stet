@@ -2,6 +2,7 @@
 import ../rules/curve { one_percent }
 import ../rules/legs { Leg }
 import ../rules/notation { pace_text }
+import ../rules/schedule { Schedule }
 import ../rules/verdict { is_over_limit }
 import ../state
 import ./frame { Frame, hills_bottom, hills_top, pace_bottom, pace_top }
@@ -84,12 +85,16 @@ pub view WaterStops(frame: Frame) {
   }
 }
 
-pub view Paces(frame: Frame) {
-  live steps = state.schedule.legs.map(leg => {
-    y = frame.pace.pixel(state.schedule.pace_of(leg)).clamp(pace_top, pace_bottom)
+fn steps(frame: Frame, schedule: Schedule) -> Text {
+  treads = schedule.legs.map(leg => {
+    y = frame.pace.pixel(schedule.pace_of(leg)).clamp(pace_top, pace_bottom)
     "{frame.distance.pixel(leg.span.from)},{y} {frame.distance.pixel(leg.span.to)},{y}"
   })
 
+  treads.join(" ")
+}
+
+pub view Paces(frame: Frame) {
   for tick in frame.pace_ticks(state.unit) {
     <GridLine
       frame={frame}
@@ -104,7 +109,10 @@ pub view Paces(frame: Frame) {
       "Your limit, {pace_text(limit, state.unit)}"
     </text>
   }
-  <polyline class="steps" points={@steps.join(" ")}/>
+  if state.schedule.has_pinned_legs() {
+    <polyline class="steps unpinned" points={steps(frame, state.unpinned)}/>
+  }
+  <polyline class="steps" points={steps(frame, state.schedule)}/>
   for i, leg in state.schedule.legs key i { <PaceBar frame={frame} leg={leg}/> }
 }
 

@@ -43,6 +43,22 @@ pub fn Pins.remove(edit self, index: Int) {
   if 0 <= index < @all.size { _ = @all.remove(index) }
 }
 
+// Frees a stretch, and keeps the parts of pins that lie either side of it. Returns false if cutting
+// one in two would make too many.
+pub fn Pins.free(edit self, stretch: Span) -> Bool {
+  var kept = Pins()
+  for pin in @all {
+    before = Span.between(pin.span.from, min(pin.span.to, stretch.from))
+    after = Span.between(max(pin.span.from, stretch.to), pin.span.to)
+    for side in [before, after] {
+      if side is some(span) and not kept.add(Pin { span, pace: pin.pace }) { return false }
+    }
+  }
+
+  self = kept
+  true
+}
+
 pub fn Pins.index_at(self, at: Int) -> Int? { @all.find_where(pin => pin.span.has(at)) }
 
 pub fn Pins.pace_at(self, at: Int) -> Pace? {

@@ -1,6 +1,10 @@
 // Where things go when the runner points at a place, or asks for one more, without giving a number.
+import ./pins { Pin }
 import ./plan { Plan }
-import ./units { Position }
+import ./schedule { Schedule }
+import ./span { Span }
+import ./units { Pace, Position, Unit, fastest_pace, slowest_pace }
+import ./curve
 
 // People write 13.1 and 26.2 for finish lines that are a little further on. So a place that's
 // within 1/50 of a unit of the finish, and within 1/500 of the race, is taken to be the finish.
@@ -26,4 +30,36 @@ pub fn emptiest_place(plan: Plan, taken: [Position]) -> Position {
   }
 
   snapped(plan, middle)
+}
+
+// The section to pin for a runner who points at this place, which is the slope that it's on. If
+// that's most of the race, too little would be left to make up the time, so it's just that split.
+pub fn section_at(schedule: Schedule, at: Int) -> Span? {
+  slope = (try schedule.legs.first_where(leg => leg.span.has(at))).span
+  if slope.length() <= schedule.plan.length / 2 { return slope }
+
+  unit = schedule.plan.unit
+  marker = at - at % unit.length
+  Span.between(max(slope.from, marker), min(slope.to, marker + unit.length))
+}
+
+// The nearest pace that's a whole number of seconds, and that could have been typed.
+pub fn whole_pace(pace: Int, unit: Unit) -> Pace {
+  step = unit.pace_step()
+  ((pace + step / 2) / step).clamp(fastest_pace.ceil_div(step), slowest_pace / step) * step
+}
+
+// A new pin starts this many seconds slower for each mile or kilometer.
+pub const easing = 30
+
+pub fn slower_pin(schedule: Schedule, span: Span) -> Pin {
+  unit = schedule.plan.unit
+  Pin { span, pace: whole_pace(schedule.pace_over(span) + easing * unit.pace_step(), unit) }
+}
+
+// Of the legs that are still free, the section with the most extra effort in it.
+pub fn hardest_section(schedule: Schedule) -> Span? {
+  free = schedule.legs.filter(leg => leg.pinned is none)
+  hardest = try free.max_by(leg => (leg.cost - curve.flat_cost) * leg.span.length())
+  section_at(schedule, hardest.span.from)
 }

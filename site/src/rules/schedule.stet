@@ -74,3 +74,6 @@ pub fn Schedule.running_over(self, span: Span) -> Int {
 pub fn Schedule.pace_over(self, span: Span) -> Int {
   (ticks_by(@legs, @flat_pace, span.to) - ticks_by(@legs, @flat_pace, span.from)) / span.length()
 }
+
+pub fn Schedule.has_free_legs(self) -> Bool { @legs.any(leg => leg.pinned is none) }
+pub fn Schedule.has_pinned_legs(self) -> Bool { @legs.any(leg => leg.pinned is not none) }

@@ -1,10 +1,12 @@
 import widgets/tabs
 import ./hills_editor { HillsEditor }
+import ./pins_editor { PinsEditor }
 import ./water_editor { WaterEditor }
 
 table Editor | label: Str {
   hills      | "Hills"
   water      | "Water"
+  pins       | "Pins"
 }
 
 pub view Editors() {
@@ -24,6 +26,7 @@ pub view Editors() {
       match @open {
         :hills => <HillsEditor/>
         :water => <WaterEditor/>
+        :pins => <PinsEditor/>
       }
     </tabs.Panel>
   </section>

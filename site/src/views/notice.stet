@@ -34,12 +34,11 @@ table headline(verdict: Verdict, aim: Aim) -> Str {
 }
 
 fn reason(run: Schedule, verdict: Verdict) -> Text {
-  is_all_pinned = run.legs.all(leg => leg.pinned is not none)
   match verdict {
     :within_reach => "Your fastest stretch is {fastest(run, run.legs)}."
     :over_limit => "It takes {fastest(run, run.legs)}."
     :pin_over_limit => "You pinned {fastest(run, run.legs.filter(leg => leg.pinned is not none))}."
-    :no_time_left | :time_to_spare if is_all_pinned =>
+    :no_time_left | :time_to_spare if not run.has_free_legs() =>
       "The whole course is pinned, which fixes the finish at {time_text(run.finish())}."
     :no_time_left => "After any stops and pinned sections, this goal leaves too little time to run."
     :time_to_spare => "You couldn't go slowly enough to fill this goal."

@@ -7,3 +7,6 @@
 .down { color: color-mix(in srgb, var(--downhill) 80%, var(--foreground)); }
 .stopped { color: var(--water); }
 small { display: block; color: var(--muted-foreground); font-size: 0.75em; white-space: nowrap; }
+button { margin-block: -0.2rem; color: var(--muted-foreground); }
+button[aria-pressed="true"] { background: var(--pinned); color: var(--panel); }
+.splits :global(tr:has([aria-pressed="true"])) { --row-background: color-mix(in srgb, var(--pinned) 10%, var(--panel)); }

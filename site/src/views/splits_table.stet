@@ -1,10 +1,12 @@
 import fields
+import icons { Icon }
 import extra/data_table { Query }
-import ../rules/notation { distance_text, pace_with_unit, time_text, whole_height }
+import ../rules/notation { distance_text, pace_with_unit, span_text, time_text, whole_height }
 import ../rules/span { Span }
 import ../rules/splits { Split }
 import ../rules/units { kilometer, longest_race }
 import ../state
+import ./pins_editor { pin_slower, unpin }
 
 data Row { split: Split }
 Row is fields.Fields
@@ -23,6 +25,7 @@ pub view SplitsTable() {
     column("running", "Split"),
     column("stopped", "Water"),
     column("clock", "Clock"),
+    data_table.actions_column("Pin", width: 48),
   ]
   live rows = state.splits.map(split => Row { split })
   live table = data_table.table(@rows, row => "{row.split.span.to}", @columns, every_row)
@@ -58,7 +61,8 @@ view Cell(split: Split, field: Str) {
       }
     }
     "stopped" => if split.stopped > 0 { <span class="stopped">"+{time_text(split.stopped)}"</span> }
-    else => <strong class="clock">{time_text(split.clock)}</strong>
+    "clock" => <strong class="clock">{time_text(split.clock)}</strong>
+    else => <PinButton span={split.span}/>
   }
 }
 
@@ -73,4 +77,18 @@ view Hills(span: Span) {
       if whole_height(loss, state.unit) > 0 { "−{whole_height(loss, state.unit)}" }
     </span>
   </span>
+}
+
+view PinButton(span: Span) {
+  live is_pinned = state.plan.pins.all.any(pin => pin.span.overlaps(span))
+
+  <button
+    class="ghost icon small"
+    aria-label="Pin {span_text(span, state.unit)}"
+    aria-pressed={@is_pinned}
+    data-tip={if @is_pinned { "Unpin" } else { "Pin to a slower pace" }}
+    on.click={if @is_pinned { unpin(span) } else { pin_slower(span) }}
+  >
+    <Icon name={icons.pin}/>
+  </button>
 }

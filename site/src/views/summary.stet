@@ -5,7 +5,6 @@ import ../state
 pub view Summary() {
   live course = Span { from: 0, to: state.plan.length }
   live climb = state.plan.profile.gain_and_loss(0, state.plan.length).0
-  live has_free_legs = state.schedule.legs.any(leg => leg.pinned is none)
 
   <dl class="summary">
     <div class="finish" class.missed={state.verdict is not :within_reach}>
@@ -18,7 +17,7 @@ pub view Summary() {
     </div>
     <PaceFigure
       label="Flat pace"
-      pace={if @has_free_legs { state.schedule.flat_pace } else { none }}
+      pace={if state.schedule.has_free_legs() { state.schedule.flat_pace } else { none }}
     />
     <PaceFigure label="Average moving" pace={state.schedule.pace_over(@course)}/>
     <div>

@@ -1,0 +1,67 @@
+import test_tabs { BrowserTab, css, open_tab }
+import ../steps { drawn_paces, enter, notice }
+
+with test_tabs
+
+fn pin_the_big_climb() -> BrowserTab {
+  tab = open_tab("/")
+  tab.click("Pins")
+  tab.click("Pin a section")
+  enter(tab, "Pace of pin 1", "11:00")
+  tab
+}
+
+fn splits(tab: BrowserTab) -> Text { tab.texts(css(".splits .running")).join(" ") }
+
+test "a pinned climb keeps its pace, and the rest makes up for it" {
+  tab = pin_the_big_climb()
+  expect drawn_paces(tab) == ["8:25", "9:10", "8:00", "8:28", "11:00", "7:42", "8:54", "7:57"]
+  expect splits(tab) == "8:25 8:25 9:10 8:35 8:00 8:28 11:00 11:00 7:42 7:42 8:18 8:25 7:58 0:52"
+  expect tab.texts(css(".total")) == ["1:54:00 running + 1:00 at water = 1:55:00"]
+  expect tab.has_text(css(".effect"), "flat pace from 8:31/mi to 8:19/mi")
+
+  enter(tab, "Goal time", "2:03:17")
+  expect tab.texts(css(".splits .running"))[6..8] == ["11:00", "11:00"]
+}
+
+test "a pin that's too slow or too fast puts the goal out of reach" {
+  tab = pin_the_big_climb()
+  enter(tab, "Pace of pin 1", "15:00")
+
+  // The other 5,040 seconds go to 11.072 flat miles, and the descent costs 0.9263.
+  expect notice(tab).starts_with("Out of reach. It takes 7:02/mi for 8–10.5 mi")
+  enter(tab, "Pace of pin 1", "7:00")
+  expect notice(tab).starts_with("Out of reach. You pinned 7:00/mi for 6–8 mi")
+  tab.click("Remove pin 1")
+  expect notice(tab).starts_with("Within reach.")
+}
+
+test "pinning the whole course fixes the finish" {
+  tab = pin_the_big_climb()
+  enter(tab, "Start of pin 1", "0")
+  enter(tab, "End of pin 1", "13.1")
+  expect notice(tab).ends_with("fixes the finish at 2:25:12.")
+  tab.click("Aim for 2:25:12")
+  expect notice(tab).starts_with("Within reach.") and tab.is_disabled("Pin a section")
+}
+
+test "a split's button pins or frees just that split" {
+  tab = pin_the_big_climb()
+  tab.click("Pin 6–7 mi")
+  expect (tab.value("Start of pin 1"), tab.value("Pace of pin 1")) == ("7", "11:00")
+  tab.click("Pin 7–8 mi")
+  tab.click("Pin 2–3 mi")
+  expect tab.count(css(".entries li")) == 1
+  expect (tab.value("End of pin 1"), tab.value("Pace of pin 1")) == ("3", "9:54")
+}
+
+test "a pin can be moved on, but not turned round or laid over another" {
+  tab = pin_the_big_climb()
+  tab.click("Pin 0–1 mi")
+  enter(tab, "Start of pin 2", "0.5")
+  expect tab.is_visible("Pinned sections can't overlap.")
+  enter(tab, "End of pin 2", "6")
+  expect tab.is_visible("A section has to end after it starts.")
+  enter(tab, "Start of pin 2", "10")
+  expect tab.value("End of pin 2") == "12"
+}
