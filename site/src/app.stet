@@ -1,6 +1,9 @@
+import widgets/dialog
+import widgets/shortcuts { Command }
 import widgets/toasts
 import widgets/tooltips
 import ./chart/chart { Chart }
+import ./state
 import ./views/editors { Editors }
 import ./views/notice { Notice }
 import ./views/race_form { RaceForm }
@@ -8,8 +11,25 @@ import ./views/splits_table { SplitsTable }
 import ./views/summary { Summary }
 import ./views/top_bar { TopBar }
 
+type Shortcut = undo | redo
+
+const commands: List<Command<Shortcut>> = [
+  Command { id: Shortcut.undo, label: "Undo", keys: "mod+z" },
+  Command { id: Shortcut.redo, label: "Redo", keys: "mod+shift+z" },
+]
+
 view Page() {
-  <div class="page">
+  var listener = shortcuts.Listener()
+
+  fn press(key: KeyEvent) {
+    shortcut = @listener.press(key, commands) else return
+    match shortcut {
+      :undo => state.step_back()
+      :redo => state.step_forward()
+    }
+  }
+
+  <div class="page" on.keydown={press(event)}>
     <TopBar/>
     <main>
       <div class="inputs"><RaceForm/><Editors/></div>
@@ -18,6 +38,7 @@ view Page() {
         <SplitsTable/>
       </div>
     </main>
+    <dialog.ConfirmDialog/>
     <toasts.ToastList/>
     <tooltips.Tooltips/>
   </div>

@@ -1,4 +1,4 @@
-import test_tabs { open_tab }
+import test_tabs { BrowserTab, open_tab }
 import ./steps { choose_example, enter, figures }
 
 with test_tabs
@@ -25,14 +25,16 @@ test "a flat pace predicts the finish, and the goal is kept meanwhile" {
   expect figures(tab)[0] == "1:55:00"
 }
 
+fn below_the_top_bar(tab: BrowserTab) -> Text { tab.screen().lines()[2..].join("\n") }
+
 test "switching units converts every figure, and back again" {
   tab = open_tab("/")
-  in_miles = tab.screen()
+  in_miles = below_the_top_bar(tab)
   tab.click("km")
   expect figures(tab) == ["1:55:00", "5:17/km", "5:24/km", "277 m", "1:00"]
   expect tab.value("Never faster than") == "4:30"
   tab.click("mi")
-  expect tab.screen() == in_miles
+  expect below_the_top_bar(tab) == in_miles
 }
 
 test "a mistyped entry is explained, and changes nothing" {

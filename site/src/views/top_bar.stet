@@ -3,6 +3,7 @@ import widgets/menus
 import ../rules/examples { Example }
 import ../rules/units { Unit }
 import ../state
+import ./sharing { ShareButton }
 
 pub view TopBar() {
   <header class="top-bar">
@@ -12,6 +13,25 @@ pub view TopBar() {
       <p>"Keep the effort even, and let the pace follow the ground."</p>
     </hgroup>
     <div class="tools">
+      <button
+        class="ghost icon"
+        aria-label="Undo"
+        data-tip="Undo"
+        disabled={not state.can_undo}
+        on.click={state.step_back()}
+      >
+        <Icon name={icons.undo_2}/>
+      </button>
+      <button
+        class="ghost icon"
+        aria-label="Redo"
+        data-tip="Redo"
+        disabled={not state.can_redo}
+        on.click={state.step_forward()}
+      >
+        <Icon name={icons.redo_2}/>
+      </button>
+      <ShareButton/>
       <menus.Menu class="ghost">
         view label() { "Examples" <Icon name={icons.chevron_down}/> }
         for example in Example.all {

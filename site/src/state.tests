@@ -1,0 +1,53 @@
+import test_tabs { open_blank_tab, open_tab }
+import ./steps { choose_example, enter, figures }
+
+with test_tabs
+
+test "the whole plan outlasts a reload" {
+  tab = open_tab("/")
+  choose_example(tab, "High Pass 50K")
+  enter(tab, "Race name", "My ultra")
+  tab.click("Pin 2–3 km")
+  before = figures(tab)
+  tab.reload()
+  expect figures(tab) == before and tab.value("Race name") == "My ultra"
+}
+
+test "each change is one step to undo, and a refused one is none" {
+  tab = open_tab("/")
+  enter(tab, "Goal time", "2:00:00")
+  enter(tab, "Distance of point 2", "5")
+  choose_example(tab, "Harbor Hill 10K")
+  tab.press("ctrl+z")
+  expect figures(tab)[0] == "2:00:00"
+  tab.click("Undo")
+  expect figures(tab)[0] == "1:55:00" and tab.is_disabled("Undo")
+  tab.click("Redo")
+  expect figures(tab)[0] == "2:00:00"
+}
+
+test "two tabs build on each other's changes, and neither undoes the other's" {
+  (first, second) = (open_tab("/"), open_tab("/"))
+  second.type("Race name", "Shared")
+  enter(first, "Goal time", "2:00:00")
+  second.press("enter")
+  for tab in [first, second] {
+    expect (tab.value("Goal time"), tab.value("Race name")) == ("2:00:00", "Shared")
+  }
+
+  expect first.is_disabled("Undo") and second.is_enabled("Undo")
+}
+
+test "a damaged save gives the example" {
+  tab = open_blank_tab()
+  tab.store(:local, "plan", `{"length": -1}`)
+  tab.visit("/")
+  expect figures(tab)[0] == "1:55:00"
+}
+
+test "the page still calculates when it can't save" {
+  tab = open_tab("/")
+  tab.set_storage_full(true)
+  enter(tab, "Goal time", "2:00:00")
+  expect figures(tab)[0] == "2:00:00"
+}

@@ -1,0 +1,66 @@
+// A link carries a whole plan after its #, which browsers don't send to any server.
+import browser
+import codec
+import icons { Icon }
+import json
+import router
+import widgets/dialog
+import widgets/toasts
+import ../entries
+import ../rules/examples { Example }
+import ../rules/plan { Plan }
+import ../state
+
+const prefix = "plan="
+
+pub view ShareButton() {
+  <button
+    class="ghost icon"
+    aria-label="Copy a link"
+    data-tip="Copy a link to this plan"
+    on.click={copy_link()}
+  >
+    <Icon name={icons.link}/>
+  </button>
+}
+
+action copy_link() {
+  skip if running
+
+  encoded = codec.base64_url(json.encode(state.plan))
+  if await Clipboard.write("{window.origin}{router.url.cut('#').0}#{prefix}{encoded}") {
+    toasts.show("Copied a link to this plan.", kind: :success)
+  } else {
+    entries.refuse("This browser wouldn't copy the link.")
+  }
+}
+
+task open_link {
+  restart on router.fragment()
+
+  fragment = router.fragment()
+  encoded = fragment.strip_prefix(prefix) else return
+  match decode(encoded) {
+    some(shared) => if await may_replace_with(shared) { state.change(it => it = shared) }
+    none => entries.refuse("That link is damaged, so your own plan is still here.")
+  }
+
+  // Otherwise a reload would open the link again, over any changes since.
+  if Href.on_this_site(router.url.cut('#').0) is some(address) { router.replace(address) }
+}
+
+fn decode(encoded: Str) -> Plan? {
+  bytes = try codec.from_base64_exact(encoded, codec.base64_url_safe)
+  json.try_decode<Plan>(try bytes.utf8())
+}
+
+fn may_replace_with(shared: Plan) -> Bool {
+  has_nothing_to_lose = state.plan == shared or Example.all.any(one => one.plan() == state.plan)
+  if has_nothing_to_lose { return true }
+  await dialog.confirm(
+    "Open the shared plan?",
+    detail: "It will replace the one that's saved in this browser.",
+    accept: "Open it",
+    decline: "Keep mine",
+  )
+}
