@@ -11,11 +11,12 @@ import ./views/splits_table { SplitsTable }
 import ./views/summary { Summary }
 import ./views/top_bar { TopBar }
 
-type Shortcut = undo | redo
+type Shortcut = undo | redo | cancel_drag
 
 const commands: List<Command<Shortcut>> = [
   Command { id: Shortcut.undo, label: "Undo", keys: "mod+z" },
   Command { id: Shortcut.redo, label: "Redo", keys: "mod+shift+z" },
+  Command { id: Shortcut.cancel_drag, label: "Cancel a drag", keys: "escape" },
 ]
 
 view Page() {
@@ -26,6 +27,7 @@ view Page() {
     match shortcut {
       :undo => state.step_back()
       :redo => state.step_forward()
+      :cancel_drag => state.drop_preview()
     }
   }
 

@@ -1,2 +1,5 @@
-svg { display: block; width: 100%; overflow: visible; user-select: none; }
+figure { margin: 0; }
+figcaption { margin-top: 0.35rem; }
+#chart { position: relative; user-select: none; }
+svg { display: block; width: 100%; overflow: visible; }
 .no-paces { fill: var(--muted-foreground); }

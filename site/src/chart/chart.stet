@@ -1,13 +1,33 @@
 // The hill profile, with the pace beneath it.
 import page
+import ../rules/placing { snapped }
+import ../rules/profile { Point }
+import ../rules/units { Position }
 import ../state
-import ./frame { Frame, chart_height, pace_bottom, pace_top }
+import ./drag { Drag, Grip, height_at_pixel }
+import ./frame { Frame, chart_height, hills_bottom, pace_bottom, pace_top }
+import ./handles { Handles }
 import ./layers { Hills, Markers, Paces, WaterStops }
+import ./readout { Readout }
+
+var width = 800.0
+var pointed_at: Position? = none
+
+// A handle hears a press just before the chart does, and leaves its grip here.
+var grabbed: Grip? = none
+var held: Drag? = none
+var holding_pointer = 0
+
+live frame = @held?.frame else Frame(state.schedule, @width)
+
+// A drag is over once its preview has gone, whether that was kept, canceled or overtaken.
+task let_go {
+  run while not state.is_previewing
+
+  @held = none
+}
 
 pub view Chart() {
-  var width = 800.0
-  live frame = Frame(state.schedule, @width)
-
   // The chart is drawn at its real width, so that its text is the same size on any screen.
   task follow_width {
     await page.watch_rect("#chart", found => if found is some(box) {
@@ -15,8 +35,29 @@ pub view Chart() {
     })
   }
 
+  <figure>
+    <div
+      id="chart"
+      on.pointerdown={press(event)}
+      on.pointermove={move(event)}
+      on.pointerup={if is_dragging_with(event) { state.keep_preview() }}
+      on.pointercancel={if is_dragging_with(event) { state.drop_preview() }}
+      on.pointerleave={@pointed_at = none}
+      on.dblclick={add_point_or_unpin(event)}
+    >
+      <Drawing/>
+      if @pointed_at is some(at) and at <= state.plan.length { <Readout frame={@frame} at={at}/> }
+      <Handles frame={@frame} on.grab={@grabbed = value}/>
+    </div>
+    <figcaption class="hint">
+      <b>"Drag a pace down to pin it slower."</b>
+      " Drag the points and drops to shape the course. Double-click to add a point, or to unpin."
+    </figcaption>
+  </figure>
+}
+
+view Drawing() {
   <svg
-    id="chart"
     viewBox="0 0 {@width} {chart_height}"
     role="img"
     aria-label="The hill profile, with your pace beneath it"
@@ -37,4 +78,42 @@ pub view Chart() {
       </text>
     }
   </svg>
+}
+
+fn is_dragging_with(pointer: PointerEvent) -> Bool {
+  @held is not none and pointer.id == @holding_pointer
+}
+
+fn press(pointer: PointerEvent) {
+  grip = @grabbed.take() else return
+  if pointer.button != 0 or state.is_previewing { return }
+  @held = Drag { grip, plan: state.plan, frame: @frame, x: pointer.x, y: pointer.y }
+  @holding_pointer = pointer.id
+  state.show_preview(state.plan)
+}
+
+fn move(pointer: PointerEvent) {
+  drag = @held else {
+    @pointed_at = snapped(state.plan, @frame.distance.value(pointer.x))
+    return
+  }
+
+  if is_dragging_with(pointer) and drag.moved_to(pointer.x, pointer.y) is some((plan, place)) {
+    state.show_preview(plan)
+    @pointed_at = place
+  }
+}
+
+fn add_point_or_unpin(pointer: PointerEvent) {
+  at = @frame.distance.value(pointer.x)
+  if pointer.y <= hills_bottom {
+    point = Point {
+      at: snapped(state.plan, at),
+      height: height_at_pixel(@frame, state.unit, pointer.y),
+    }
+
+    _ = state.change(it => it.profile.add(point))
+  } else if state.plan.pins.index_at(at) is some(index) {
+    state.change(it => it.pins.remove(index))
+  }
 }
