@@ -1,4 +1,5 @@
 import widgets/tabs
+import ./curve_editor { CurveEditor }
 import ./hills_editor { HillsEditor }
 import ./pins_editor { PinsEditor }
 import ./water_editor { WaterEditor }
@@ -7,6 +8,7 @@ table Editor | label: Str {
   hills      | "Hills"
   water      | "Water"
   pins       | "Pins"
+  curve | "Slope curve"
 }
 
 pub view Editors() {
@@ -27,6 +29,7 @@ pub view Editors() {
         :hills => <HillsEditor/>
         :water => <WaterEditor/>
         :pins => <PinsEditor/>
+        :curve => <CurveEditor/>
       }
     </tabs.Panel>
   </section>

@@ -1,0 +1,41 @@
+import test_tabs { BrowserTab, css, open_tab }
+import ../steps { drawn_paces }
+
+with test_tabs
+
+const gentle_climb = "Percent of extra time on a +5% slope"
+
+// The paces on the opening course if a 5% climb takes 12% longer, and not 17%.
+const climbers_paces: List<Text> = ["8:42", "9:15", "8:19", "8:45", "9:35", "7:59", "9:03", "8:16"]
+
+fn open_curve() -> BrowserTab {
+  tab = open_tab("/")
+  tab.click("Slope curve")
+  tab
+}
+
+test "a strong climber slows less on the hills" {
+  tab = open_curve()
+  tab.click("Strong climber")
+  expect drawn_paces(tab) == climbers_paces
+}
+
+test "the arrow keys move a knot" {
+  tab = open_curve()
+  for _ in 0..5 { tab.press_in(gentle_climb, "down") }
+  expect drawn_paces(tab) == climbers_paces
+  expect tab.attribute("Typical", "aria-pressed") == "false"
+}
+
+test "dragging moves a knot, unless Escape cancels it" {
+  (key, change) = each(("shift", "12"), ("escape", "17"))
+  tab = open_curve()
+  tab.point_at(css("#curve"), 195.0, y_of(17))
+  tab.pointer_down()
+  tab.point_at(css("#curve"), 195.0, y_of(12))
+  expect drawn_paces(tab) == climbers_paces
+  tab.press(key)
+  tab.pointer_up()
+  tab.point_at(css("#curve"), 195.0, y_of(50))
+  expect tab.attribute(gentle_climb, "aria-valuenow") == change
+}
