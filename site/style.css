@@ -19,6 +19,7 @@ h2 { margin: 0; font-size: 1.05rem; }
 .page { max-width: 90rem; margin-inline: auto; padding: 0 1.25rem 2rem; }
 main { display: grid; grid-template-columns: 22.5rem minmax(0, 1fr); gap: 1rem; align-items: start; }
 .inputs, .results { display: grid; grid-template-columns: minmax(0, 1fr); gap: 1rem; }
+.outputs { display: grid; grid-template-columns: minmax(0, 1fr) minmax(19rem, min-content); gap: 1rem; align-items: start; }
 .panel { padding: 1.1rem; border: 1px solid var(--border); border-radius: 14px; background: var(--panel); }
 .overview { display: grid; grid-template-columns: minmax(0, 1fr); gap: 0.75rem; }
 
@@ -38,4 +39,15 @@ main { display: grid; grid-template-columns: 22.5rem minmax(0, 1fr); gap: 1rem; 
   .page { padding-inline: 0.6rem; }
   .panel { padding: 0.8rem; }
   main { grid-template-columns: minmax(0, 1fr); }
+}
+
+@media screen and (width < 46rem), screen and (62rem <= width < 72rem) {
+  .outputs { grid-template-columns: minmax(0, 1fr); }
+}
+
+@media print {
+  body { background: none; }
+  .page { padding: 0; }
+  .page .top-bar, .inputs, .overview, .page .splits { display: none; }
+  main, .results, .outputs { display: block; }
 }

@@ -10,6 +10,7 @@ import ./views/race_form { RaceForm }
 import ./views/splits_table { SplitsTable }
 import ./views/summary { Summary }
 import ./views/top_bar { TopBar }
+import ./views/wristband { Wristband }
 
 type Shortcut = undo | redo | cancel_drag
 
@@ -37,7 +38,7 @@ view Page() {
       <div class="inputs"><RaceForm/><Editors/></div>
       <div class="results">
         <section class="panel overview" aria-label="Your plan"><Summary/><Chart/><Notice/></section>
-        <SplitsTable/>
+        <div class="outputs"><SplitsTable/><Wristband/></div>
       </div>
     </main>
     <dialog.ConfirmDialog/>

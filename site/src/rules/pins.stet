@@ -23,7 +23,7 @@ pub fn Pins.new() -> Pins { Pins { all: [] } }
 pub fn Pins.add(edit self, pin: Pin) -> Bool {
   claim @all == if result { old @all + [pin] } else { old @all }
 
-  if @all.size == max_pins or @all.any(other => other.span.overlaps(pin.span)) { return false }
+  if @all.size == max_pins or @overlap(pin.span) { return false }
   @all.push(pin)
   true
 }
@@ -58,6 +58,8 @@ pub fn Pins.free(edit self, stretch: Span) -> Bool {
   self = kept
   true
 }
+
+pub fn Pins.overlap(self, span: Span) -> Bool { @all.any(pin => pin.span.overlaps(span)) }
 
 pub fn Pins.index_at(self, at: Int) -> Int? { @all.find_where(pin => pin.span.has(at)) }
 

@@ -80,7 +80,7 @@ view Hills(span: Span) {
 }
 
 view PinButton(span: Span) {
-  live is_pinned = state.plan.pins.all.any(pin => pin.span.overlaps(span))
+  live is_pinned = state.plan.pins.overlap(span)
 
   <button
     class="ghost icon small"

@@ -47,6 +47,9 @@ pub view TopBar() {
           </button>
         }
       </div>
+      <button class="primary" disabled={state.verdict is not :within_reach} on.click={Window.print()}>
+        <Icon name={icons.printer}/>"Print wristband"
+      </button>
     </div>
   </header>
 }

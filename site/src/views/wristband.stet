@@ -1,0 +1,84 @@
+// The wristband, which is drawn at its real size both on the screen and on paper.
+import icons { Icon }
+import ../rules/notation { distance_text, time_text }
+import ../rules/splits { Split }
+import ../state
+
+// This many rows go round a wrist. A longer race has two columns on a band, and then more bands.
+const max_rows = 27
+const max_columns = 2
+
+// The columns are of about equal length, so that the last doesn't have just a row or two.
+fn columns_of(splits: [Split]) -> List<List<Split>> {
+  if splits.is_empty() { return [] }
+  rows = splits.size.ceil_div(splits.size.ceil_div(max_rows))
+  var columns = List<List<Split>>()
+  for column in splits.chunks(rows) { columns.push(column) }
+  columns
+}
+
+pub view Wristband() {
+  live columns = columns_of(state.splits)
+
+  <section class="panel wristband" aria-labelledby="wristband-title">
+    <h2 id="wristband-title">"Wristband"</h2>
+    if state.verdict is :within_reach {
+      <div class="bands">
+        for band in 0..@columns.size.ceil_div(max_columns) {
+          first = band * max_columns
+          <Band columns={@columns[first..min(first + max_columns, @columns.size)]}/>
+        }
+      </div>
+      <p class="hint">"Print at 100%, cut it out, cover it in clear tape and join the ends."</p>
+      <p class="hint legend">
+        <span>"▲ climb"</span>
+        <span>"▽ descent"</span>
+        <span><Icon name={icons.droplet}/>" water"</span>
+        <span><Icon name={icons.pin}/>" pinned"</span>
+      </p>
+    } else {
+      <p class="hint">"There will be a wristband once the plan is within reach."</p>
+    }
+  </section>
+}
+
+view Band(columns: [List<Split>]) {
+  <div class="band">
+    <div class="title">
+      <span>{state.plan.name}</span>
+      <b>{time_text(state.schedule.finish())}</b>
+      <span>"by the {state.unit.noun}"</span>
+    </div>
+    <div class="times">
+      for i, column in columns key i {
+        <ol>
+          for split in column key split.span.to { <Marker split={split}/> }
+        </ol>
+      }
+    </div>
+    <div class="tab" aria-hidden="true"></div>
+  </div>
+}
+
+view Marker(split: Split) {
+  (gain, loss) = state.plan.profile.gain_and_loss(split.span.from, split.span.to)
+
+  // A split is a climb or a descent if its average grade is 1% or more.
+  is_climb = (gain - loss) * 100 >= split.span.length()
+  is_descent = (loss - gain) * 100 >= split.span.length()
+
+  <li class.last={split.span.to == state.plan.length}>
+    <span>{distance_text(split.span.to, state.unit)}</span>
+    <span class="signs">
+      if is_climb { <span class="up">"▲"</span> }
+      if is_descent { <span class="down">"▽"</span> }
+      if split.stopped > 0 {
+        <span class="water" role="img" aria-label="water"><Icon name={icons.droplet}/></span>
+      }
+      if state.plan.pins.overlap(split.span) {
+        <span class="pin" role="img" aria-label="pinned"><Icon name={icons.pin}/></span>
+      }
+    </span>
+    <b>{time_text(split.clock)}</b>
+  </li>
+}
