@@ -23,15 +23,20 @@ main { display: grid; grid-template-columns: 22.5rem minmax(0, 1fr); gap: 1rem; 
 .panel { padding: 1.1rem; border: 1px solid var(--border); border-radius: 14px; background: var(--panel); }
 .overview { display: grid; grid-template-columns: minmax(0, 1fr); gap: 0.75rem; }
 
-.input input { width: 100%; min-width: 0; }
+.input { flex-wrap: nowrap; align-items: baseline; column-gap: 0.2rem; }
+.input input { flex: 1; width: 0; min-width: 0; }
 .input .unit { color: var(--muted-foreground); font-size: 0.8rem; font-weight: 400; white-space: nowrap; }
 
 .hint { margin: 0; color: var(--muted-foreground); font-size: 0.85rem; }
 
 /* The editors' lists of points, stops and pins. */
+.editors { padding-top: 0.4rem; }
 .editor { display: grid; grid-template-columns: minmax(0, 1fr); gap: 0.6rem; padding-top: 0.8rem; }
 .entries { display: grid; gap: 0.3rem; margin: 0; padding: 0; list-style: none; outline: none; }
 .entries li, .entry-heads { display: grid; grid-template-columns: repeat(var(--fields, 2), minmax(0, 1fr)) 1.9rem; align-items: center; gap: 0 0.4rem; }
+.three { --fields: 3; }
+.three .input { padding-inline: 0.45rem; }
+.three .input input { padding-inline: 0; }
 .entries small { grid-column: 1 / -1; }
 .entry-heads { margin-bottom: -0.35rem; color: var(--muted-foreground); font-size: 0.8rem; }
 
@@ -39,6 +44,10 @@ main { display: grid; grid-template-columns: 22.5rem minmax(0, 1fr); gap: 1rem; 
   .page { padding-inline: 0.6rem; }
   .panel { padding: 0.8rem; }
   main { grid-template-columns: minmax(0, 1fr); }
+
+  /* In one column, the chart goes between the goal and the editors, so it's next to both. */
+  .inputs, .results { display: contents; }
+  .editors, .outputs { order: 1; }
 }
 
 @media screen and (width < 46rem), screen and (62rem <= width < 72rem) {

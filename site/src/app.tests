@@ -1,4 +1,4 @@
-import test_tabs { BrowserTab, open_tab }
+import test_tabs { BrowserTab, css, open_tab }
 import ./steps { choose_example, enter, figures }
 
 with test_tabs
@@ -56,4 +56,15 @@ test "an example or a standard distance fills the form" {
   expect tab.value("Distance") == "10" and tab.value("Goal time") == "50:00"
   tab.click("Marathon")
   expect tab.value("Distance") == "42.195"
+}
+
+test "nothing is cut off, from a phone to a laptop" {
+  tab = open_tab("/")
+  tab.resize(each(360, 800, 1280), 800)
+  choose_example(tab, "High Pass 50K")
+  tab.click("Pins")
+  tab.click("Pin a section")
+  expect not tab.overflows_horizontally(css("html, .panel, .input input, .band"))
+  (table, panel) = (tab.bounding_box(css(".splits table")), tab.bounding_box(css(".splits")))
+  expect table.x + table.width <= panel.x + panel.width
 }

@@ -5,6 +5,10 @@
 .point { cursor: move; }
 .pin-start, .pin-end { color: var(--pinned); }
 
+/* A pin's ends are grabbed from outside it, so that even a short pin's pace can be dragged. */
+.pin-start { clip-path: inset(0 8px 0 0); }
+.pin-end { clip-path: inset(0 0 0 8px); }
+
 .knob:not(.stop)::after {
   content: "";
   box-sizing: border-box;
@@ -15,5 +19,21 @@
   background: var(--panel);
 }
 
-.rail { height: 32px; margin-top: -10px; border-radius: 6px; cursor: ns-resize; }
+.rail { container-type: inline-size; height: 32px; margin-top: -10px; border-radius: 6px; cursor: ns-resize; }
+
+.rail::after {
+  content: "";
+  display: block;
+  width: min(18px, 50%);
+  height: 7px;
+  margin: 6.5px auto;
+  border: 1.5px solid var(--foreground);
+  border-radius: 4px;
+  background: var(--panel);
+}
+
+@container (width < 30px) {
+  .rail::after { display: none; }
+}
+
 .rail:hover { background: color-mix(in srgb, var(--pinned) 16%, transparent); }

@@ -10,9 +10,9 @@
 .drop { fill: var(--water); stroke: var(--panel); stroke-width: 3; paint-order: stroke; }
 
 .steps { fill: none; stroke: var(--muted-foreground); }
-.unpinned { stroke-dasharray: 2 3; }
+.unpinned { stroke: var(--pinned); stroke-dasharray: 2 3; }
 .bar line { stroke: currentColor; stroke-width: 3; }
-.bar text { fill: currentColor; font-size: 12px; font-weight: 700; }
+.bar text { fill: currentColor; stroke: var(--panel); stroke-width: 4; stroke-opacity: 0.6; stroke-linejoin: round; paint-order: stroke; font-size: 12px; font-weight: 700; }
 .pinned { color: var(--pinned); }
 .too-fast { color: var(--too-fast); }
 .pinned rect, .too-fast rect { fill: currentColor; opacity: 0.22; }

@@ -13,3 +13,4 @@ polyline { fill: none; stroke: var(--foreground); stroke-width: 2; stroke-linejo
 .knot:focus-visible .reach { stroke: var(--ring); stroke-width: 2; }
 
 .styles { display: grid; grid-template-columns: 1fr 1fr; gap: 0.4rem; }
+.styles [aria-pressed="true"] { background: var(--foreground); color: var(--panel); }

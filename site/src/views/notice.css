@@ -13,3 +13,4 @@
 
 .refused { --tone: var(--too-fast); }
 p { flex: 1 1 14rem; margin: 0; color: var(--foreground); }
+button { background: var(--foreground); color: var(--panel); }

@@ -48,7 +48,7 @@ pub view TopBar() {
         }
       </div>
       <button class="primary" disabled={state.verdict is not :within_reach} on.click={Window.print()}>
-        <Icon name={icons.printer}/>"Print wristband"
+        <Icon name={icons.printer}/><span>"Print"<span class="wide-only">" wristband"</span></span>
       </button>
     </div>
   </header>
