@@ -114,7 +114,9 @@ pub view Paces(frame: Frame) {
   }
   <polyline class="steps" points={steps(frame, state.schedule)}/>
   for i, leg in state.schedule.legs key i { <PaceBar frame={frame} leg={leg}/> }
-  <text class="axis title" x={frame.distance.start + 4.0} y={pace_bottom - 5.0}>"Pace per {state.unit.noun}"</text>
+  <text class="axis title" x={frame.distance.start + 4.0} y={pace_bottom - 5.0}>
+    "Pace per {state.unit.noun}"
+  </text>
 }
 
 view PaceBar(frame: Frame, leg: Leg) {

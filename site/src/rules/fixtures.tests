@@ -73,3 +73,14 @@ pub fn Sketch.plan(self) -> Plan {
     pins,
   }
 }
+
+// A track that heads north from the equator, with a point at every 0.001°, which is 111.195 m.
+pub fn gpx_track(heights: [Int]) -> Text {
+  var gpx = "<gpx><trk><trkseg>"
+  for i, height in heights {
+    latitude = (F64(i) / 1000.0).to_fixed(3)
+    gpx.add("<trkpt lat=\"{latitude}\" lon=\"8\"><ele>{height}</ele></trkpt>")
+  }
+
+  gpx + "</trkseg></trk></gpx>"
+}

@@ -53,9 +53,13 @@ fn Profile.point_ahead(self, at: Int) -> Point? {
   @points.filter(point => point.at > at).min_by(point => point.at)
 }
 
+pub fn height_between(a: Point, b: Point, at: Position) -> Height {
+  a.height + (b.height - a.height) * (at - a.at) / (b.at - a.at)
+}
+
 pub fn Profile.height_at(self, at: Position) -> Height {
   match (@point_behind(at), @point_ahead(at)) {
-    (some(a), some(b)) => a.height + (b.height - a.height) * (at - a.at) / (b.at - a.at)
+    (some(a), some(b)) => height_between(a, b, at)
     (some(only), none) | (none, some(only)) => only.height
     (none, none) => 0
   }

@@ -8,7 +8,7 @@ table Editor | label: Str {
   hills      | "Hills"
   water      | "Water"
   pins       | "Pins"
-  curve | "Slope curve"
+  curve      | "Slope curve"
 }
 
 pub view Editors() {

@@ -1,4 +1,5 @@
 import test_tabs { css, open_tab }
+import ../rules/fixtures { gpx_track }
 import ../steps { choose_example, drawn_paces, enter, figures }
 
 with test_tabs
@@ -64,4 +65,24 @@ test "shortening the race sets stops aside, and lengthening it brings them back"
   expect tab.count(css(".entries .warning")) == 2 and figures(tab)[4] == "0:20"
   tab.click("Half")
   expect tab.count(css(".entries .warning")) == 0 and figures(tab)[4] == "1:00"
+}
+
+test "a GPX file sets the distance and the hills" {
+  tab = open_tab("/")
+  tab.click("km")
+  tab.add_file(
+    "course.gpx",
+    "application/gpx+xml",
+    gpx_track(List.filled_by(181, i => 500 - 3 * (i - 90).abs())).bytes,
+  )
+  tab.drop_files("Open a GPX file", ["course.gpx"])
+  expect tab.value("Distance") == "20.015" and figures(tab)[3] == "270 m"
+  expect tab.count(css(".entries li")) == 3
+}
+
+test "a file that isn't GPX changes nothing" {
+  tab = open_tab("/")
+  tab.add_file("notes.gpx", "text/plain", "Pack socks.".bytes)
+  tab.type(css("input[type=file]"), "notes.gpx")
+  expect tab.is_visible("That file has no GPX track or route in it.") and tab.is_disabled("Undo")
 }

@@ -1,5 +1,8 @@
 import icons { Icon }
+import uploads
+import widgets/toasts
 import ../entries
+import ../rules/gpx { GpxError }
 import ../rules/notation { distance_text, whole_height }
 import ../rules/placing
 import ../rules/profile { Point, max_points }
@@ -21,11 +24,17 @@ pub view HillsEditor() {
       <PointRow name="point {place + 1}" index={index} point={point}/>
     }
   </ul>
-  <div class="row">
+  <uploads.DropZone class="row" on.files={if value.first() is some(file) { open_gpx(file) }}>
     <button disabled={@points.size == max_points} on.click={add_point()}>
       <Icon name={icons.plus}/>"Add a point"
     </button>
-  </div>
+    <uploads.FileButton
+      multiple={false}
+      on.files={if value.first() is some(file) { open_gpx(file) }}
+    >
+      <Icon name={icons.route}/>"Open a GPX file"
+    </uploads.FileButton>
+  </uploads.DropZone>
 }
 
 view PointRow(name: Str, index: Int, point: Point) {
@@ -63,4 +72,26 @@ fn add_point() {
   if not state.change(it => it.profile.add(added)) {
     entries.refuse("There's no room for another point.")
   }
+}
+
+action open_gpx(file: File) {
+  restart if running
+
+  bytes = await Files.read_bytes(file) else return entries.refuse("That file couldn't be read.")
+  course = gpx.read_course(bytes.utf8_lossy()) catch problem {
+    return entries.refuse(explain(problem))
+  }
+
+  state.change(it => (it.length, it.profile) = (course.length, course.profile))
+  length = "{distance_text(course.length, state.unit)} {state.unit.name}"
+  toasts.show(
+    "Loaded {length} of hills. Check that against the race's official distance.",
+    kind: :success,
+  )
+}
+
+table explain(problem: GpxError) -> Str {
+  :no_track      => "That file has no GPX track or route in it."
+  :no_elevations => "That track has no elevations."
+  :wrong_length  => "That track is shorter than 100 m or longer than 400 km."
 }

@@ -47,7 +47,11 @@ pub view TopBar() {
           </button>
         }
       </div>
-      <button class="primary" disabled={state.verdict is not :within_reach} on.click={Window.print()}>
+      <button
+        class="primary"
+        disabled={state.verdict is not :within_reach}
+        on.click={Window.print()}
+      >
         <Icon name={icons.printer}/><span>"Print"<span class="wide-only">" wristband"</span></span>
       </button>
     </div>

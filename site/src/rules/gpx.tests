@@ -1,0 +1,44 @@
+import ./fixtures { gpx_track }
+
+fn meters(course: Course) -> List<(Int, Int)> {
+  course.profile.points.map(point => (point.at / meter, point.height / meter))
+}
+
+test "a hill is thinned to its feet and its summit, without the noise" {
+  course = read_course(gpx_track(List.filled_by(41, i => 300 - 5 * (i - 20).abs() + i % 2 * 2)))
+  expect course.length / meter == 4447
+  expect meters(course) == [(0, 200), (2223, 300), (4447, 200)]
+}
+
+test "a route is read too, however its points are written" {
+  gpx = """
+    <gpx><wpt lat="1" lon="1"><ele>999</ele></wpt><rte>
+    <rtept lon='179.99' lat = '60'><ele> 12.4 </ele></rtept>
+    <rtept lat="60" lon="180"/>
+    <rtept lat="nowhere" lon="0"><ele>5</ele></rtept>
+    <rtept lat="60" lon="-179.99"><name>End</name><ele>-3</ele></rtept>
+    </rte></gpx>
+    """
+
+  // At 60° north, a degree of longitude is half as long as at the equator.
+  expect meters(read_course(gpx)) == [(0, 12), (1111, -3)]
+}
+
+test "a long, rough track keeps only so many points" {
+  course = read_course(gpx_track(List.filled_by(3000, i => i * i % 97)))
+  expect course.profile.points.size == most_points
+}
+
+test "a file that gives no course says why" {
+  expect read_course("Dear runner,") fails GpxError.no_track
+  expect read_course(
+    `<trkpt lat="0" lon="0"/><trkpt lat="1" lon="0"/>`
+  ) fails GpxError.no_elevations
+  expect read_course(gpx_track(List.filled(3700, 0))) fails GpxError.wrong_length
+}
+
+test "a file that's cut off anywhere gives the points before the cut, or is refused" {
+  gpx = gpx_track([1, 2, 3])
+  course = read_course(gpx.first_bytes(each(0..gpx.size))) catch _ { return }
+  expect course.length / meter is 111 | 222
+}
