@@ -68,3 +68,8 @@ test "nothing is cut off, from a phone to a laptop" {
   (table, panel) = (tab.bounding_box(css(".splits table")), tab.bounding_box(css(".splits")))
   expect table.x + table.width <= panel.x + panel.width
 }
+
+test "the page survives being used at random" {
+  set_time_limit(120s)
+  open_tab("/").run_random_steps(120)
+}

@@ -1,4 +1,6 @@
-import test_tabs { open_blank_tab, open_tab }
+import json
+import test_tabs { css, open_blank_tab, open_tab }
+import ./rules/fixtures { largest }
 import ./steps { choose_example, enter, figures }
 
 with test_tabs
@@ -50,4 +52,14 @@ test "the page still calculates when it can't save" {
   tab.set_storage_full(true)
   enter(tab, "Goal time", "2:00:00")
   expect figures(tab)[0] == "2:00:00"
+}
+
+test "the largest plan opens, and can be brought within reach" {
+  set_time_limit(120s)
+  tab = open_blank_tab()
+  tab.store(:local, "plan", json.encode(largest()))
+  tab.visit("/")
+  tab.click(css(".notice button"))
+  expect tab.count(css(".band li")) == 400
+  expect tab.texts(css(".band .last b")) == [tab.value("Goal time")]
 }

@@ -84,3 +84,13 @@ pub fn gpx_track(heights: [Int]) -> Text {
 
   gpx + "</trkseg></trk></gpx>"
 }
+
+// The longest race, with as many points, stops and pins as a plan can have.
+pub fn largest() -> Plan {
+  var plan = Plan { ..one_hill(), length: 400 * kilometer, goal: 40 * 3600, limit: per_km(330) }
+  plan.profile =
+    Profile(List.filled_by(100, i => Point { at: i * 4 * kilometer, height: i % 2 * 300 * meter }))
+  expect plan.space_stops(3990 * meter, 60)
+  for i in 0..100 { expect plan.pins.add(pin_km(4 * i + 1, 4 * i + 2, 400)) }
+  plan
+}

@@ -25,6 +25,13 @@ pub fn distance_text(distance: Int, unit: Unit, places: Int = 2) -> Text {
   digits.strip_suffix(".") else digits
 }
 
+// Names the marker that a split ends at. A finish that's only a few steps past the one before would
+// have the same number, as when 6.214 miles are shown in kilometers.
+pub fn marker_text(split: Span, unit: Unit) -> Text {
+  number = distance_text(split.to, unit)
+  if number == distance_text(split.from, unit) { "End" } else { number }
+}
+
 pub fn span_text(span: Span, unit: Unit) -> Text {
   "{distance_text(span.from, unit)}–{distance_text(span.to, unit)} {unit.name}"
 }

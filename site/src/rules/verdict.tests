@@ -1,4 +1,9 @@
 import ./fixtures { Sketch, one_hill, per_km, pin_km }
+import ./pins { Pin }
+import ./plan { Aim }
+import ./profile { Point, Profile }
+import ./span { Span }
+import ./splits { splits_of }
 
 test "a goal may reach the limit, but not pass it" {
   // The descent is run at exactly 4:33.
@@ -55,4 +60,33 @@ test "the goal that's offered is the soonest in reach" (sketch: Sketch) {
     goal = nearest_goal(plan) else panic("a later goal should be in reach")
     expect judge_goal(plan, goal - 1) is not :within_reach
   }
+}
+
+// The proofs are about calls that return, so these two look for an overflow.
+test "the most extreme plan stays in range" {
+  var plan = Plan { ..one_hill(), length: units.longest_race, flat_pace: units.slowest_pace }
+  (plan.aim, plan.goal) = (each(Aim.goal_time, Aim.flat_pace), each(1, longest_goal))
+  plan.profile = Profile(List.filled_by(100, i => Point {
+    at: i * 4 * units.kilometer,
+    height: i % 2 * units.highest_height,
+  }))
+
+  if each(false, true) {
+    expect plan.pins.add(Pin { span: Span { from: 1, to: plan.length }, pace: units.fastest_pace })
+  }
+
+  expect_the_rules_hold(plan)
+}
+
+test "any plan that could be saved stays in range" (plan: Plan) { expect_the_rules_hold(plan) }
+
+fn expect_the_rules_hold(plan: Plan) {
+  run = Schedule(Plan { ..plan, goal: nearest_goal(plan) else plan.goal })
+  total = splits_of(run).sum(split => split.running + split.stopped)
+  expect total
+    == if plan.aim is :goal_time and judge(run) is :within_reach {
+      run.plan.goal
+    } else {
+      run.finish()
+    }
 }

@@ -1,4 +1,5 @@
 import widgets/tabs
+import ../state
 import ./curve_editor { CurveEditor }
 import ./hills_editor { HillsEditor }
 import ./pins_editor { PinsEditor }
@@ -14,13 +15,19 @@ table Editor | label: Str {
 pub view Editors() {
   var open = Editor.hills
 
+  // A knot that's being dragged would never hear that it was let go.
+  fn show(editor: Editor) {
+    state.drop_preview()
+    @open = editor
+  }
+
   <section class="panel editors" aria-label="The course">
     <tabs.Tabs
       id="editors"
       aria-label="What to edit"
       items={Editor.all}
       selected={@open}
-      on.select={@open = value}
+      on.select={show(value)}
     >
       view label(editor) { {editor.label} }
     </tabs.Tabs>

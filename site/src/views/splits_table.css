@@ -6,6 +6,7 @@
 .hills { display: grid; grid-template-columns: 2.9em 2.9em; font-size: 0.85em; }
 .up { color: color-mix(in srgb, var(--uphill) 80%, var(--foreground)); }
 .down { color: color-mix(in srgb, var(--downhill) 80%, var(--foreground)); }
+.splits .over-limit { color: var(--too-fast); }
 .stopped { color: var(--water); }
 small { display: block; color: var(--muted-foreground); font-size: 0.75em; white-space: nowrap; }
 button { margin-block: -0.2rem; color: var(--muted-foreground); }

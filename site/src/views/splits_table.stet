@@ -1,7 +1,7 @@
 import fields
 import icons { Icon }
 import extra/data_table { Query }
-import ../rules/notation { distance_text, pace_with_unit, span_text, time_text, whole_height }
+import ../rules/notation { marker_text, pace_with_unit, span_text, time_text, whole_height }
 import ../rules/span { Span }
 import ../rules/splits { Split }
 import ../rules/units { kilometer, longest_race }
@@ -32,6 +32,9 @@ pub view SplitsTable() {
 
   <section class="panel splits" aria-labelledby="splits-title">
     <h2 id="splits-title">"Splits"</h2>
+    if state.has_paces and state.verdict is not :within_reach {
+      <p class="hint over-limit">"These splits would take you faster than your limit."</p>
+    }
     <data_table.Table
       table={@table}
       label="Splits"
@@ -52,7 +55,7 @@ pub view SplitsTable() {
 
 view Cell(split: Split, field: Str) {
   match field {
-    "marker" => <strong class="marker">{distance_text(split.span.to, state.unit)}</strong>
+    "marker" => <strong class="marker">{marker_text(split.span, state.unit)}</strong>
     "hills" => <Hills span={split.span}/>
     "running" => {
       <span class="running">{time_text(split.running)}</span>

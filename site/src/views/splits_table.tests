@@ -39,3 +39,17 @@ test "an impossible goal has no splits" {
   expect tab.is_visible("No splits add up to this goal.")
   expect tab.count(css(".splits .clock")) == 0
 }
+
+test "a finish that's a step past a marker doesn't repeat its number" {
+  tab = open_tab("/")
+  enter(tab, "Distance", "6.214")
+  tab.click("km")
+  expect tab.texts(css(".splits .marker"))[9..] == ["10", "End"]
+}
+
+test "splits that break the limit say so" {
+  tab = open_tab("/")
+  expect not tab.is_visible(css(".over-limit"))
+  enter(tab, "Goal time", "1:30")
+  expect tab.is_visible(css(".over-limit"))
+}

@@ -1,6 +1,6 @@
 // The wristband, which is drawn at its real size both on the screen and on paper.
 import icons { Icon }
-import ../rules/notation { distance_text, time_text }
+import ../rules/notation { marker_text, time_text }
 import ../rules/splits { Split }
 import ../state
 
@@ -68,7 +68,7 @@ view Marker(split: Split) {
   is_descent = (loss - gain) * 100 >= split.span.length()
 
   <li class.last={split.span.to == state.plan.length}>
-    <span>{distance_text(split.span.to, state.unit)}</span>
+    <span>{marker_text(split.span, state.unit)}</span>
     <span class="signs">
       if is_climb { <span class="up">"▲"</span> }
       if is_descent { <span class="down">"▽"</span> }
