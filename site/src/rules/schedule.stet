@@ -3,7 +3,7 @@ import ./curve { flat_cost }
 import ./legs { Leg, follows_pins, run_to }
 import ./plan { Plan }
 import ./span { Span }
-import ./units { Pace, Position, fastest_pace, nearest_second, slowest_pace, ticks_per_second }
+import ./units { Goal, Pace, Position, fastest_pace, nearest_second, slowest_pace, ticks_per_second }
 
 part schedule_lemmas
 
@@ -21,12 +21,20 @@ pub fn Schedule.new(plan: Plan) -> Schedule {
   claim if plan.aim is :flat_pace { result.flat_pace == plan.flat_pace }
 
   course = legs.cut(plan)
-  flat_pace = match plan.aim {
+  Schedule { plan, legs: course, flat_pace: chosen_flat_pace(plan, course) }
+}
+
+// This is much quicker than making a new schedule, since the legs don't depend on the goal.
+pub fn Schedule.with_goal(self, goal: Goal) -> Schedule {
+  plan = Plan { ..@plan, goal }
+  Schedule { plan, legs: @legs, flat_pace: chosen_flat_pace(plan, @legs) }
+}
+
+fn chosen_flat_pace(plan: Plan, course: [Leg]) -> Pace {
+  match plan.aim {
     :flat_pace => plan.flat_pace
     :goal_time => flat_pace_for(course, plan.goal - plan.stopped_by(plan.length))
   }
-
-  Schedule { plan, legs: course, flat_pace }
 }
 
 // The flat pace at which these legs take this many seconds. The free legs share whatever time the

@@ -36,9 +36,10 @@ pub fn judge_goal(plan: Plan, goal: Goal) -> Verdict { judge(Schedule(Plan { ..p
 pub fn nearest_goal(plan: Plan) -> Goal? {
   claim if result is some(goal) { judge_goal(plan, goal) is :within_reach }
 
-  proposed = match judge(Schedule(plan)) {
-    :time_to_spare => try Goal.of(Schedule(plan).finish())
-    :over_limit | :no_time_left => soonest_goal(plan)
+  schedule = Schedule(plan)
+  proposed = match judge(schedule) {
+    :time_to_spare => try Goal.of(schedule.finish())
+    :over_limit | :no_time_left => soonest_goal(schedule)
     :within_reach | :pin_over_limit => return none
   }
 
@@ -46,11 +47,11 @@ pub fn nearest_goal(plan: Plan) -> Goal? {
 }
 
 // More time never makes a leg faster, so the first goal that isn't too soon is found by halving.
-fn soonest_goal(plan: Plan) -> Goal {
-  var too_soon: Goal = plan.goal, late_enough: Goal = longest_goal
+fn soonest_goal(schedule: Schedule) -> Goal {
+  var too_soon: Goal = schedule.plan.goal, late_enough: Goal = longest_goal
   while late_enough - too_soon > 1 {
     middle = (too_soon + late_enough) / 2
-    is_too_soon = judge_goal(plan, middle) is :over_limit | :no_time_left
+    is_too_soon = judge(schedule.with_goal(middle)) is :over_limit | :no_time_left
     if is_too_soon { too_soon = middle } else { late_enough = middle }
   }
 
