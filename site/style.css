@@ -32,7 +32,7 @@ main { display: grid; grid-template-columns: 22.5rem minmax(0, 1fr); gap: 1rem; 
 /* The editors' lists of points, stops and pins. */
 .editors { padding-top: 0.4rem; }
 .editor { display: grid; grid-template-columns: minmax(0, 1fr); gap: 0.6rem; padding-top: 0.8rem; }
-.entries { display: grid; gap: 0.3rem; margin: 0; padding: 0; list-style: none; outline: none; }
+.entries { display: grid; gap: 0.3rem; max-height: 27rem; overflow-y: auto; margin: -3px; padding: 3px; list-style: none; outline: none; }
 .entries li, .entry-heads { display: grid; grid-template-columns: repeat(var(--fields, 2), minmax(0, 1fr)) 1.9rem; align-items: center; gap: 0 0.4rem; }
 .three { --fields: 3; }
 .three .input { padding-inline: 0.45rem; }
@@ -55,7 +55,8 @@ main { display: grid; grid-template-columns: 22.5rem minmax(0, 1fr); gap: 1rem; 
 }
 
 @media print {
-  body { background: none; }
+  @page { margin: 15mm; }
+  :root, body { background: none; }
   .page { padding: 0; }
   .page .top-bar, .inputs, .overview, .page .splits { display: none; }
   main, .results, .outputs { display: block; }

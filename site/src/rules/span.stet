@@ -17,10 +17,4 @@ pub fn Span.between(from: Position, to: Position) -> Span? {
   if from < to { Span { from, to } } else { none }
 }
 
-pub fn Span.shared_with(self, other: Span) -> Span? {
-  Span.between(max(@from, other.from), min(@to, other.to))
-}
-
 expect [0, 3, 9].map(at => Span { from: 2, to: 6 }.length_behind(at)) == [0, 1, 4]
-expect Span { from: 2, to: 6 }.shared_with(Span { from: 4, to: 9 }) == Span { from: 4, to: 6 }
-expect Span { from: 2, to: 6 }.shared_with(Span { from: 6, to: 9 }) is none
