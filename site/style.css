@@ -17,23 +17,72 @@ body { background: var(--page); font-variant-numeric: tabular-nums; }
 h2 { margin: 0; font-size: 1.05rem; }
 
 .page { max-width: 90rem; margin-inline: auto; padding: 0 1.25rem 2rem; }
-main { display: grid; grid-template-columns: 22.5rem minmax(0, 1fr); gap: 1rem; align-items: start; }
+
+main {
+  display: grid;
+  grid-template-columns: 22.5rem minmax(0, 1fr);
+  gap: 1rem;
+  align-items: start;
+}
+
 .inputs, .results { display: grid; grid-template-columns: minmax(0, 1fr); gap: 1rem; }
-.outputs { display: grid; grid-template-columns: minmax(0, 1fr) minmax(19rem, min-content); gap: 1rem; align-items: start; }
-.panel { padding: 1.1rem; border: 1px solid var(--border); border-radius: 14px; background: var(--panel); }
+
+.outputs {
+  display: grid;
+  grid-template-columns: minmax(0, 1fr) minmax(19rem, min-content);
+  gap: 1rem;
+  align-items: start;
+}
+
+.panel {
+  padding: 1.1rem;
+  border: 1px solid var(--border);
+  border-radius: 14px;
+  background: var(--panel);
+}
+
 .overview { display: grid; grid-template-columns: minmax(0, 1fr); gap: 0.75rem; }
 
 .input { flex-wrap: nowrap; align-items: baseline; column-gap: 0.2rem; }
 .input input { flex: 1; width: 0; min-width: 0; }
-.input .unit { color: var(--muted-foreground); font-size: 0.8rem; font-weight: 400; white-space: nowrap; }
+
+.input .unit {
+  color: var(--muted-foreground);
+  font-size: 0.8rem;
+  font-weight: 400;
+  white-space: nowrap;
+}
 
 .hint { margin: 0; color: var(--muted-foreground); font-size: 0.85rem; }
 
 /* The editors' lists of points, stops and pins. */
 .editors { padding-top: 0.4rem; }
-.editor { display: grid; grid-template-columns: minmax(0, 1fr); gap: 0.6rem; padding-top: 0.8rem; }
-.entries { display: grid; gap: 0.3rem; max-height: 27rem; overflow-y: auto; margin: -3px; padding: 3px; list-style: none; outline: none; }
-.entries li, .entry-heads { display: grid; grid-template-columns: repeat(var(--fields, 2), minmax(0, 1fr)) 1.9rem; align-items: center; gap: 0 0.4rem; }
+
+.editor {
+  display: grid;
+  grid-template-columns: minmax(0, 1fr);
+  gap: 0.6rem;
+  padding-top: 0.8rem;
+}
+
+.entries {
+  display: grid;
+  gap: 0.3rem;
+  max-height: 27rem;
+  overflow-y: auto;
+  margin: -3px;
+  padding: 3px;
+  list-style: none;
+  outline: none;
+}
+
+.entries li, .entry-heads {
+  display: grid;
+  grid-template-columns: repeat(var(--fields, 2), minmax(0, 1fr)) 1.9rem;
+  align-items: center;
+  gap: 0 0.4rem;
+}
+
 .three { --fields: 3; }
 .three .input { padding-inline: 0.45rem; }
 .three .input input { padding-inline: 0; }

@@ -1,6 +1,15 @@
 .knob, .rail { position: absolute; touch-action: none; }
 
-.knob { display: grid; place-items: center; width: 26px; height: 26px; margin: -13px; border-radius: 50%; cursor: ew-resize; }
+.knob {
+  display: grid;
+  place-items: center;
+  width: 26px;
+  height: 26px;
+  margin: -13px;
+  border-radius: 50%;
+  cursor: ew-resize;
+}
+
 .knob:hover { background: color-mix(in srgb, currentColor 16%, transparent); }
 .point { cursor: move; }
 .pin-start, .pin-end { color: var(--pinned); }
@@ -19,7 +28,13 @@
   background: var(--panel);
 }
 
-.rail { container-type: inline-size; height: 32px; margin-top: -10px; border-radius: 6px; cursor: ns-resize; }
+.rail {
+  container-type: inline-size;
+  height: 32px;
+  margin-top: -10px;
+  border-radius: 6px;
+  cursor: ns-resize;
+}
 
 .rail::after {
   content: "";

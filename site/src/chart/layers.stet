@@ -13,6 +13,9 @@ const label_width = 30.0
 // A slope's color is at its strongest from this grade on.
 const steep_grade = 6 * one_percent
 
+// A drop of water, drawn from its tip.
+const drop_outline = "q6 7 6 11 a6 6 0 0 1 -12 0 q0 -4 6 -11z"
+
 fn slope_opacity(grade: Int) -> F64 {
   0.12 + 0.68 * F64(min(grade.abs(), steep_grade)) / F64(steep_grade)
 }
@@ -44,6 +47,7 @@ view GridLine(frame: Frame, y: F64, label: Str) {
 }
 
 pub view Hills(frame: Frame) {
+  live base = "{frame.distance.end},{hills_bottom} {frame.distance.start},{hills_bottom}"
   live ridge = state.plan.profile.outline(0, state.plan.length)
     .map(point => "{frame.distance.pixel(point.at)},{frame.height.pixel(point.height)}")
 
@@ -53,10 +57,7 @@ pub view Hills(frame: Frame) {
   for tick in frame.height_ticks(state.unit) {
     <GridLine frame={frame} y={tick.pixel} label="{tick.count}"/>
   }
-  <polygon
-    class="ground"
-    points="{frame.distance.start},{hills_bottom} {@ridge.join(" ")} {frame.distance.end},{hills_bottom}"
-  />
+  <polygon class="ground" points="{@ridge.join(" ")} {@base}"/>
   for i, leg in state.schedule.legs key i { <Slope frame={frame} leg={leg}/> }
   <polyline class="ridge" points={@ridge.join(" ")}/>
 }
@@ -77,10 +78,7 @@ view Slope(frame: Frame, leg: Leg) {
 pub view WaterStops(frame: Frame) {
   for i, stop in state.plan.stops key i {
     if stop.is_on_course(state.plan.length) {
-      <path
-        class="drop"
-        d="M{frame.distance.pixel(stop.at)} {hills_bottom - 11.0} q6 7 6 11 a6 6 0 0 1 -12 0 q0 -4 6 -11z"
-      />
+      <path class="drop" d="M{frame.distance.pixel(stop.at)} {hills_bottom - 11.0} {drop_outline}"/>
     }
   }
 }

@@ -1,4 +1,11 @@
-.readout { position: absolute; top: 0; bottom: 6px; width: 0; border-left: 1px solid var(--muted-foreground); pointer-events: none; }
+.readout {
+  position: absolute;
+  top: 0;
+  bottom: 6px;
+  width: 0;
+  border-left: 1px solid var(--muted-foreground);
+  pointer-events: none;
+}
 
 p {
   width: max-content;

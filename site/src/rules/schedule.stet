@@ -3,7 +3,9 @@ import ./curve { flat_cost }
 import ./legs { Leg, follows_pins, run_to }
 import ./plan { Plan }
 import ./span { Span }
-import ./units { Goal, Pace, Position, fastest_pace, nearest_second, slowest_pace, ticks_per_second }
+import ./units {
+  Goal, Pace, Position, fastest_pace, nearest_second, slowest_pace, ticks_per_second,
+}
 
 part schedule_lemmas
 

@@ -18,7 +18,8 @@ pub view PinsEditor() {
 
   if @pins.is_empty() {
     <p class="hint">
-      "A pinned section keeps the pace that you give it. With a goal time, the rest of the course makes up the difference."
+      "A pinned section keeps the pace that you give it. "
+      "With a goal time, the rest of the course makes up the difference."
     </p>
   } else {
     <div class="entry-heads three" aria-hidden="true">

@@ -1,6 +1,12 @@
 .splits { display: grid; grid-template-columns: minmax(0, 1fr); gap: 0.6rem; }
 .splits :global(tr) { --row-background: var(--panel); }
-.splits :global(:is(td, th)) { height: auto; padding-block: 0.25rem; background: var(--row-background); }
+
+.splits :global(:is(td, th)) {
+  height: auto;
+  padding-block: 0.25rem;
+  background: var(--row-background);
+}
+
 .total { margin: 0; text-align: end; color: var(--muted-foreground); }
 .total strong { color: var(--foreground); }
 .hills { display: grid; grid-template-columns: 2.9em 2.9em; font-size: 0.85em; }
@@ -8,10 +14,20 @@
 .down { color: color-mix(in srgb, var(--downhill) 80%, var(--foreground)); }
 .splits .over-limit { color: var(--too-fast); }
 .stopped { color: var(--water); }
-small { display: block; color: var(--muted-foreground); font-size: 0.75em; white-space: nowrap; }
+
+small {
+  display: block;
+  color: var(--muted-foreground);
+  font-size: 0.75em;
+  white-space: nowrap;
+}
+
 button { margin-block: -0.2rem; color: var(--muted-foreground); }
 button[aria-pressed="true"] { background: var(--pinned); color: var(--panel); }
-.splits :global(tr:has([aria-pressed="true"])) { --row-background: color-mix(in srgb, var(--pinned) 10%, var(--panel)); }
+
+.splits :global(tr:has([aria-pressed="true"])) {
+  --row-background: color-mix(in srgb, var(--pinned) 10%, var(--panel));
+}
 
 @media (width < 30rem) {
   .splits :global(:is(td, th)) { padding-inline: 0.2rem; }

@@ -1,6 +1,20 @@
 .wristband { display: grid; gap: 0.7rem; }
-.bands { display: flex; flex-wrap: wrap; align-items: start; justify-content: center; gap: 4mm; }
-.legend { display: flex; flex-wrap: wrap; gap: 0 0.8rem; font-size: 0.75rem; }
+
+.bands {
+  display: flex;
+  flex-wrap: wrap;
+  align-items: start;
+  justify-content: center;
+  gap: 4mm;
+}
+
+.legend {
+  display: flex;
+  flex-wrap: wrap;
+  gap: 0 0.8rem;
+  font-size: 0.75rem;
+}
+
 .legend :global(svg) { display: inline; }
 
 /* A band is paper, so its colors are the same in dark mode. */
@@ -19,14 +33,40 @@
   print-color-adjust: exact;
 }
 
-.title { display: grid; gap: 0.5mm; padding: 2mm 1mm; contain: inline-size; background: #1d6b52; color: #fff; font-size: 7.5pt; text-align: center; }
+.title {
+  display: grid;
+  gap: 0.5mm;
+  padding: 2mm 1mm;
+  contain: inline-size;
+  background: #1d6b52;
+  color: #fff;
+  font-size: 7.5pt;
+  text-align: center;
+}
+
 .title span { max-height: 2lh; overflow: hidden; overflow-wrap: anywhere; }
 .title b { font-size: 14pt; }
 
 .times { display: flex; }
-ol { min-width: 30mm; margin: 0; padding: 0; list-style: none; }
+
+ol {
+  min-width: 30mm;
+  margin: 0;
+  padding: 0;
+  list-style: none;
+}
+
 ol + ol { border-inline-start: 0.25mm solid #666; }
-li { display: flex; align-items: center; gap: 0.7mm; height: 5.4mm; margin: 0; padding-inline: 1.3mm; }
+
+li {
+  display: flex;
+  align-items: center;
+  gap: 0.7mm;
+  height: 5.4mm;
+  margin: 0;
+  padding-inline: 1.3mm;
+}
+
 li:nth-child(even) { background: #efede6; }
 li.last { background: #ffe27a; }
 li > :first-child { min-width: 2ch; }
@@ -39,7 +79,10 @@ li b { margin-inline-start: auto; font-size: 11pt; }
 .water { color: #1672c4; }
 .pin { color: #6d3fd1; }
 
-.tab { flex: 1 0 12mm; background: repeating-linear-gradient(135deg, #fff 0 1.6mm, #ddd 1.6mm 1.9mm); }
+.tab {
+  flex: 1 0 12mm;
+  background: repeating-linear-gradient(135deg, #fff 0 1.6mm, #ddd 1.6mm 1.9mm);
+}
 
 @media print {
   h2 { display: none; }
