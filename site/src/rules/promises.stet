@@ -42,6 +42,9 @@ pub proof fn nothing_in_reach_breaks_the_limit(run: Schedule, limit: Pace, stret
   require judge(run) is :within_reach and run.plan.limit == limit and stretch.to <= run.plan.length
   claim run.pace_over(stretch) >= limit
 
+  // Nor does rounding take as much as a second off the time that the limit allows.
+  claim (run.running_over(stretch) + 1) * ticks_per_second > limit * stretch.length()
+
   schedule.legs_bound_the_pace(run.legs, run.plan.length, run.flat_pace, stretch, limit)
 }
 
