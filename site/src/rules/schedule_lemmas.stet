@@ -45,15 +45,12 @@ pub proof fn legs_bound_the_pace(
   last = course.last() else return
   earlier = course[..course.size - 1]
   legs_bound_the_pace(earlier, last.span.from, flat_pace, stretch, pace)
-  last_leg_adds(course, flat_pace, stretch.from)
-  last_leg_adds(course, flat_pace, stretch.to)
 
   shared = last.span.length_behind(stretch.to) - last.span.length_behind(stretch.from)
   prove shared == stretch.length_behind(end) - stretch.length_behind(last.span.from)
   prove if last.span.overlaps(stretch) { shared > 0 } else { shared == 0 }
   prove ticks_over(course, flat_pace, stretch)
     == ticks_over(earlier, flat_pace, stretch) + last.pace(flat_pace) * shared
-  prove at_that_pace == pace * stretch.length_behind(last.span.from) + pace * shared
 }
 
 // The time lies between what the fastest and the slowest flat paces would give.
@@ -86,9 +83,6 @@ proof fn total_is_nearly_exact(course: [Leg], end: Position, at: Position, flat_
   last_leg_adds(course, flat_pace, at)
   leg_is_nearly_exact(last, flat_pace)
   prove last.span.length_behind(at) == last.span.length()
-  prove course.sum(pinned_ticks) == earlier.sum(pinned_ticks) + pinned_ticks(last)
-  prove effort == earlier.sum(free_effort) + free_effort(last)
-  prove flat_pace * effort == flat_pace * earlier.sum(free_effort) + flat_pace * free_effort(last)
 }
 
 // The flat pace that's found misses the time by less than half a second.
