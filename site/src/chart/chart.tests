@@ -24,6 +24,7 @@ test "the summit, the paces and the stops line up with the axes" {
   bar = tab.bounding_boxes(css(".bar rect"))[4]
   expect bar.y.is_near(y_9 + (y_10 - y_9) * 52.0 / 60.0, 1.5)
   expect bar.x.is_near(big_climb.x, 0.5) and bar.width.is_near(big_climb.width, 0.5)
+  expect middle_of(tab, css("line.limit")).1.is_near(y_9 - (y_10 - y_9) * 1.75, 1.5)
 
   drops = tab.bounding_boxes(css("#chart .drop")).map(box => box.x + box.width / 2.0)
   expect drops.size == 3 and drops[1].is_near(big_climb.x + big_climb.width / 4.0, 1.0)

@@ -1,5 +1,5 @@
 import test_tabs { BrowserTab, css, open_tab }
-import ../steps { drawn_paces }
+import ../steps { drawn_paces, middle_of }
 
 with test_tabs
 
@@ -38,4 +38,13 @@ test "dragging moves a knot, unless Escape cancels it" {
   tab.pointer_up()
   tab.point_at(css("#curve"), 195.0, y_of(50))
   expect tab.attribute(gentle_climb, "aria-valuenow") == change
+}
+
+test "the course's own grades are shaded, from -4.09% to 4.64%" {
+  tab = open_curve()
+  flat = middle_of(tab, css("#curve .axis", text: "0%")).0
+  percent = (middle_of(tab, css("#curve .axis", text: "+10%")).0 - flat) / 10.0
+  shade = tab.bounding_box(css("#curve .course"))
+  expect shade.x.is_near(flat - 4.09 * percent, 1.5)
+  expect (shade.x + shade.width).is_near(flat + 4.64 * percent, 1.5)
 }

@@ -65,3 +65,31 @@ test "a pin can be moved on, but not turned round or laid over another" {
   enter(tab, "Start of pin 2", "10")
   expect tab.value("End of pin 2") == "12"
 }
+
+test "freeing a split in the middle of a pin leaves both sides pinned" {
+  tab = pin_the_big_climb()
+  enter(tab, "End of pin 1", "9")
+  tab.click("Pin 7–8 mi")
+  ends = ["Start of pin 1", "End of pin 1", "Start of pin 2", "End of pin 2", "Pace of pin 2"]
+  expect ends.map(field => tab.value(field)) == ["6", "7", "8", "9", "11:00"]
+}
+
+test "the dotted line is the pace with no pins, from 7:53 to 9:52" {
+  tab = pin_the_big_climb()
+  bars = tab.bounding_boxes(css(".bar rect"))
+
+  // The descent's bar is at 7:42, and the pinned climb's is 198 seconds slower.
+  second = (bars[4].y - bars[5].y) / 198.0
+  dotted = tab.bounding_box(css(".unpinned"))
+  expect dotted.y.is_near(bars[5].y + 11.0 * second, 1.0)
+  expect dotted.height.is_near(119.0 * second, 1.5)
+}
+
+test "in a prediction, a pin moves the finish" {
+  tab = pin_the_big_climb()
+  tab.click("Predict my finish")
+
+  // At 8:30, that's 13.387 * 510 + 60 seconds without the pin, and 11.072 * 510 + 1,380 with it.
+  expect tab.has_text(css(".effect"), "finish from 1:54:47 to 1:57:07")
+  expect tab.texts(css(".band .title b, .band .last b")) == ["1:57:07", "1:57:07"]
+}
