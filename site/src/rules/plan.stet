@@ -15,8 +15,8 @@ pub Stop is Json
 // Whether the runner gives a finish time and wants a pace, or the other way round.
 pub type Aim = goal_time | flat_pace
 
-// Points, stops and pins that lie past the finish are kept but ignored, so that shortening the race
-// by mistake loses nothing.
+// Points, stops and pins that lie past the finish are kept, so that shortening the race by mistake
+// loses nothing.
 pub data Plan {
   name: Text,
   unit: Unit,
