@@ -87,7 +87,7 @@ fn extremes(values: [Int]) -> (Int, Int) {
 }
 
 const round_numbers = [1, 2, 5, 10, 20, 50, 100, 200, 500, 1000, 2000, 5000, 10_000]
-const round_seconds = [1, 2, 5, 10, 15, 30, 60, 120, 300, 600, 1800, 3600, 7200]
+const round_seconds = [1, 2, 5, 10, 15, 30, 60, 120, 300, 600, 1800, 3600, 7200, 14_400]
 
 pub fn Frame.distance_ticks(self, unit: Unit) -> List<Tick> {
   @distance.ticks(F64(unit.length), round_numbers, 28.0)

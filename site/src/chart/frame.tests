@@ -18,6 +18,11 @@ test "a pace axis that spans only a few seconds still has ticks" {
   expect narrow.ticks(10.0, round_seconds, 24.0).map(tick => tick.count) == [36, 37, 38, 39]
 }
 
+test "so does the widest one, for a crawl up a cliff" {
+  wide = Scale { low: 0, high: 52_200, start: pace_top, end: pace_bottom }
+  expect wide.ticks(1.0, round_seconds, 24.0).size == 4
+}
+
 test "any plan fits in its frame" (plan: Plan) {
   run = Schedule(plan)
   frame = Frame(run, 800.0)
