@@ -13,7 +13,7 @@
   --too-fast: light-dark(#c4173c, #ff7a93);
 }
 
-body { background: var(--page); font-variant-numeric: tabular-nums; }
+:root, body { background: var(--page); font-variant-numeric: tabular-nums; }
 h2 { margin: 0; font-size: 1.05rem; }
 
 .page { max-width: 90rem; margin-inline: auto; padding: 0 1.25rem 2rem; }
