@@ -1,5 +1,10 @@
-import ./fixtures { Sketch, hectometer, one_hill, per_km, pin_km }
+import ./curve { Curve, Style }
+import ./examples { Example }
+import ./fixtures { Sketch, hectometer, largest, one_hill, per_km, pin_km }
+import ./model { Model }
 import ./notation { pace_text }
+import ./plan { Aim }
+import ./random_plans { random_plan }
 
 fn paces(schedule: Schedule) -> List<Text> {
   schedule.legs.map(leg => pace_text(schedule.pace_of(leg), :km))
@@ -33,26 +38,31 @@ test "in a prediction, a pinned section moves the finish instead" {
   expect Schedule(plan).finish() == 1469
 }
 
-test "the clock matches a plain model that runs 100 m at a time" (sketch: Sketch) {
-  plan = sketch.plan()
-  starts = List.filled_by(plan.length / hectometer, i => i * hectometer)
-  costs = starts.map(at => F64(plan.curve.cost(plan.profile.grade_at(at))) / 10_000.0)
-  pinned = starts.map(at => plan.pins.pace_at(at).map(seconds_per_step))
-
-  var time_left = F64(plan.goal - plan.stopped_by(plan.length)), effort = 0.0
-  for i, cost in costs {
-    if pinned[i] is some(seconds) { time_left -= seconds } else { effort += cost }
-  }
-
-  var flat_step = seconds_per_step(plan.flat_pace)
-  if plan.aim is :goal_time and effort > 0.0 { flat_step = (time_left / effort).clamp(6.0, 360.0) }
-
-  schedule = Schedule(plan)
-  var clock = 0.0
-  for i, at in starts {
-    clock += pinned[i] else (flat_step * costs[i])
-    expect (F64(schedule.running_by(at + hectometer)) - clock).abs() < 0.51
+fn expect_the_models_clock(plan: Plan, places: [Int]) {
+  (schedule, plain) = (Schedule(plan), Model(plan))
+  for at in places {
+    expect plain.agrees_with(schedule.running_by(at), at)
+    expect schedule.clock_at(at) == schedule.running_by(at) + model.stopped(plan, 0, at)
   }
 }
 
-fn seconds_per_step(pace: Pace) -> F64 { F64(pace) / F64(per_km(100)) * 10.0 }
+test "the clock matches a plain model at every 100 m of a short course" (sketch: Sketch) {
+  plan = sketch.plan()
+  expect_the_models_clock(plan, List.filled_by(plan.length / hectometer + 1, i => i * hectometer))
+}
+
+test "the clock matches a plain model on any course, with any curve" (seed: u64) {
+  plan = random_plan(seed)
+  expect_the_models_clock(plan, model.markers(plan) + model.corners(plan))
+}
+
+test "the clock matches a plain model on each example, and on the largest plan" {
+  for race in Example.all.map(example => example.plan()) + [largest()] {
+    for style in Style.all {
+      for aim in Aim.all {
+        plan = Plan { ..race, aim, curve: Curve(style) }
+        expect_the_models_clock(plan, model.markers(plan) + model.corners(plan))
+      }
+    }
+  }
+}

@@ -1,0 +1,123 @@
+// A slow, plain account of a race, written from README.md. It reads a plan's fields, and uses none
+// of the functions or constants that it's there to check. Keep it that way.
+import ./plan { Plan }
+
+// One second a kilometer, in the units of a plan's paces.
+const second_per_km = 25_146.0
+
+// A stretch with no elevation point or end of a pin inside it. Paces are in seconds a kilometer.
+data Piece { from: Int, to: Int, cost: F64, pinned: F64? }
+
+pub type Model { plan: Plan, pieces: List<Piece>, flat_pace: F64 }
+
+pub fn Model.new(plan: Plan) -> Model {
+  pieces = pieces_of(plan)
+  var time_left = F64(plan.goal - stopped(plan, 0, plan.length)), effort = 0.0
+  for piece in pieces {
+    km = F64(piece.to - piece.from) / 1e6
+    if piece.pinned is some(pace) { time_left -= pace * km } else { effort += piece.cost * km }
+  }
+
+  var flat_pace = F64(plan.flat_pace) / second_per_km
+  if plan.aim is :goal_time and effort > 0.0 {
+    flat_pace = (time_left / effort).clamp(60.0, 3600.0)
+  }
+
+  Model { plan, pieces, flat_pace }
+}
+
+fn Model.pace(self, piece: Piece) -> F64 { piece.pinned else (@flat_pace * piece.cost) }
+
+// The seconds spent running by this place, with no rounding.
+fn Model.running_by(self, at: Int) -> F64 {
+  var seconds = 0.0
+  for piece in @pieces {
+    if piece.from < at {
+      seconds += @pace(piece) * F64(min(piece.to, at) - piece.from) / 1e6
+    }
+  }
+
+  seconds
+}
+
+// Whether this is the running time to a place, to the nearest second. The page also rounds its
+// paces up to a whole unit: first the flat pace, which a cost then multiplies by 6 at most, and
+// then the slope's. So it may be later than the model by 7 units, which is 0.11 seconds in 400 km.
+pub fn Model.agrees_with(self, seconds: Int, at: Int) -> Bool {
+  late = F64(seconds) - @running_by(at)
+  -0.500001 < late < 0.500001 + 7.0 / second_per_km * F64(at) / 1e6
+}
+
+// The seconds at stops after one place, up to and including another, but not on the finish line.
+pub fn stopped(plan: Plan, from: Int, to: Int) -> Int {
+  var seconds = 0
+  for stop in plan.stops {
+    if from < stop.at <= to and stop.at != plan.length { seconds += stop.seconds }
+  }
+
+  seconds
+}
+
+// Each whole mile or kilometer, and then the finish.
+pub fn markers(plan: Plan) -> List<Int> {
+  spacing = if plan.unit is :mi { 1_609_344 } else { 1_000_000 }
+  var places = List<Int>()
+  while (places.size + 1) * spacing < plan.length { places.push((places.size + 1) * spacing) }
+  places + [plan.length]
+}
+
+// The places where the pace may change, in order, from the start to the finish.
+pub fn corners(plan: Plan) -> List<Int> {
+  var places: List<Int> = [0, plan.length]
+  for point in plan.profile.points { places.push(point.at) }
+  for pin in plan.pins.all { places.extend([pin.span.from, pin.span.to]) }
+  places.filter(at => at <= plan.length).sorted()
+}
+
+fn pieces_of(plan: Plan) -> List<Piece> {
+  places = corners(plan)
+  var pieces = List<Piece>()
+  for i in 1..places.size {
+    (from, to) = (places[i - 1], places[i])
+    if from == to { continue }
+    pin = plan.pins.all.first_where(one => one.span.from <= from and to <= one.span.to)
+    pieces.push(Piece {
+      from,
+      to,
+      cost: cost(plan, grade(plan, from, to)),
+      pinned: pin.map(one => F64(one.pace) / second_per_km),
+    })
+  }
+
+  pieces
+}
+
+// In whole hundredths of a percent, rounded toward level.
+fn grade(plan: Plan, from: Int, to: Int) -> Int {
+  points = plan.profile.points.sorted_by(point => point.at)
+  for i in 1..points.size {
+    (a, b) = (points[i - 1], points[i])
+    if a.at <= from and to <= b.at { return (b.height - a.height) * 10_000 / (b.at - a.at) }
+  }
+
+  0
+}
+
+// How many times as long as the flat this grade takes, to four decimal places.
+fn cost(plan: Plan, grade: Int) -> F64 {
+  percents = plan.curve.changes
+  var extra = 0
+  if grade < -2000 {
+    extra = percents[0] * 100 + max(percents[0] - percents[1], 0) * (-2000 - grade) / 5
+  } else if grade >= 2000 {
+    extra = percents[8] * 100 + max(percents[8] - percents[7], 0) * (grade - 2000) / 5
+  }
+
+  for i, knot in [-2000, -1500, -1000, -500, 0, 500, 1000, 1500] {
+    if knot <= grade < knot + 500 {
+      extra = percents[i] * 100 + (percents[i + 1] - percents[i]) * (grade - knot) / 5
+    }
+  }
+
+  min(1.0 + F64(extra) / 10_000.0, 6.0)
+}
