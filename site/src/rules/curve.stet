@@ -57,6 +57,18 @@ pub fn Curve.cost(self, grade: Int) -> Cost {
     if grade == knot_grade(knot) { result == flat_cost + @changes[knot] * 100 }
   }
 
+  // From one knot to the next, 5% later, it's within a ten-thousandth of the straight line.
+  claim every knot in 0..8 {
+    past = grade - (knot * 500 - 2000)
+    if 0 <= past <= 500 {
+      on_line = @changes[knot] * (500 - past) + @changes[knot + 1] * past
+      ((result - 10_000) * 5 - on_line).abs() < 5
+    }
+  }
+
+  claim if grade <= -2000 { result == beyond(@changes[1], @changes[0], -2000 - grade) }
+  claim if grade >= 2000 { result == beyond(@changes[7], @changes[8], grade - 2000) }
+
   left = (grade.floor_div(knot_spacing) + flat_knot).clamp(0, knot_count - 2)
   (from, to) = (@cost_at(left), @cost_at(left + 1))
   on_line = from + (to - from) * (grade - knot_grade(left)) / knot_spacing
@@ -64,3 +76,8 @@ pub fn Curve.cost(self, grade: Int) -> Cost {
 }
 
 fn Curve.cost_at(self, knot: Knot) -> Cost { flat_cost + @changes[knot] * flat_cost / 100 }
+
+// The cost of a grade that's this far past an end knot, given the changes at the two knots there.
+spec fn beyond(inner: Change, outer: Change, past: Int) -> Int {
+  min(10_000 + outer * 100 + max(outer - inner, 0) * past / 5, 60_000)
+}

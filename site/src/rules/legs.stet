@@ -1,7 +1,8 @@
 // A leg is a stretch with one slope that's either all pinned or all free, so it has just one pace.
-import ./curve { Cost, flat_cost }
+import ./curve { Cost, Curve, flat_cost }
 import ./pins { Pins }
 import ./plan { Plan }
+import ./profile { Profile, grade_changes_only_at_points }
 import ./span { Span }
 import ./units { Pace, Position }
 
@@ -28,9 +29,17 @@ pub spec fn follows_pins(leg: Leg, pins: Pins) -> Bool {
   }) and (leg.pinned is none or any pin in pins.all { pin.span.covers(leg.span) })
 }
 
+// A leg's cost is the curve's for the grade at every place on it.
+pub spec fn follows_ground(leg: Leg, profile: Profile, slope_curve: Curve) -> Bool {
+  every at: Position {
+    if leg.span.has(at) { leg.cost == slope_curve.cost(profile.grade_at(at)) }
+  }
+}
+
 pub fn cut(plan: Plan) -> List<Leg> {
   claim run_to(result, plan.length)
   claim every leg in result { follows_pins(leg, plan.pins) }
+  claim every leg in result { follows_ground(leg, plan.profile, plan.curve) }
 
   var legs = List<Leg>(), from: Position = 0
   while from < plan.length {
@@ -47,6 +56,7 @@ fn leg_from(plan: Plan, from: Position) -> Leg {
   require from < plan.length
   claim result.span.from == from and result.span.to <= plan.length
   claim follows_pins(result, plan.pins)
+  claim follows_ground(result, plan.profile, plan.curve)
   claim every point in plan.profile.points { not from < point.at < result.span.to }
 
   var to: Position = plan.length
@@ -61,6 +71,12 @@ fn leg_from(plan: Plan, from: Position) -> Leg {
 
     if from < pin.span.from < to { to = pin.span.from }
     if from < pin.span.to < to { to = pin.span.to }
+  }
+
+  prove every at: Position {
+    if from <= at < to { plan.profile.grade_at(at) == plan.profile.grade_at(from) }
+  } by {
+    grade_changes_only_at_points(plan.profile, from, at)
   }
 
   cost = plan.curve.cost(plan.profile.grade_at(from))

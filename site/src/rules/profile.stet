@@ -65,11 +65,40 @@ pub fn Profile.height_at(self, at: Position) -> Height {
   }
 }
 
+// Point b is the next one along the course after point a.
+pub spec fn Profile.are_neighbors(self, a: Point, b: Point) -> Bool {
+  @points.has(a)
+    and @points.has(b)
+    and a.at < b.at
+    and every other in @points { not a.at < other.at < b.at }
+}
+
+// The rise over the run, in whole hundredths of a percent, rounded toward level.
+pub spec fn grade_between(a: Point, b: Point) -> Int {
+  require a.at < b.at
+
+  (b.height - a.height) * 10_000 / (b.at - a.at)
+}
+
 // The grade of the ground just ahead of a runner who's at this place.
 pub fn Profile.grade_at(self, at: Position) -> Int {
+  claim every a in @points {
+    every b in @points {
+      if @are_neighbors(a, b) and a.at <= at < b.at { result == grade_between(a, b) }
+    }
+  }
+
+  claim if every point in @points { at < point.at } { result == 0 }
+  claim if every point in @points { point.at <= at } { result == 0 }
+
   behind = @point_behind(at) else return 0
   ahead = @point_ahead(at) else return 0
   (ahead.height - behind.height) * 100 * curve.one_percent / (ahead.at - behind.at)
+}
+
+pub proof fn grade_changes_only_at_points(profile: Profile, from: Position, at: Position) {
+  require from <= at and every point in profile.points { not from < point.at <= at }
+  claim profile.grade_at(at) == profile.grade_at(from)
 }
 
 // The corners of the ground between two places, in order, with both ends.

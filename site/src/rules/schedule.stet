@@ -1,6 +1,6 @@
 // A plan with a pace for every leg, from which the clock can be read at any place on the course.
 import ./curve { flat_cost }
-import ./legs { Leg, follows_pins, run_to }
+import ./legs { Leg, follows_ground, follows_pins, run_to }
 import ./plan { Plan }
 import ./span { Span }
 import ./units {
@@ -16,6 +16,7 @@ pub type Schedule {
 }
   claim run_to(@legs, @plan.length)
   claim every leg in @legs { follows_pins(leg, @plan.pins) }
+  claim every leg in @legs { follows_ground(leg, @plan.profile, @plan.curve) }
 
 // If no flat pace meets the goal, this is the schedule that comes closest.
 pub fn Schedule.new(plan: Plan) -> Schedule {
