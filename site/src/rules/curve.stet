@@ -1,8 +1,13 @@
 // How much a slope slows or speeds a runner who keeps her effort even.
 import json { Json }
+import ./units { highest_height, lowest_height }
 
 // A grade is in hundredths of a percent, so 500 climbs 5 m in every 100.
 pub const one_percent = 100
+
+// The steepest slope goes from the lowest height to the highest in one millimeter.
+const steepest_grade = (highest_height - lowest_height) * 100 * one_percent
+pub type Grade = Int where -steepest_grade <= it <= steepest_grade
 
 // A cost multiplies the flat pace, in ten-thousandths, so 11,700 takes 17% longer than the flat.
 pub const flat_cost = 10_000
@@ -51,7 +56,7 @@ pub fn Curve.adjust(edit self, knot: Knot, change: Int) {
 
 // Past its last knots, the curve goes on rising if it was, and otherwise stays level. So a cliff
 // is never quicker than the steepest slope that the runner has described.
-pub fn Curve.cost(self, grade: Int) -> Cost {
+pub fn Curve.cost(self, grade: Grade) -> Cost {
   claim if grade == 0 { result == flat_cost }
   claim every knot in 0..knot_count {
     if grade == knot_grade(knot) { result == flat_cost + @changes[knot] * 100 }

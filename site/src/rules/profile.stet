@@ -1,7 +1,7 @@
 // The shape of the ground. It runs straight from each elevation point to the next, and is level
 // before the first and after the last.
 import json { Json }
-import ./curve
+import ./curve { Grade }
 import ./units { Height, Position }
 
 pub data Point { at: Position, height: Height }
@@ -74,14 +74,14 @@ pub spec fn Profile.are_neighbors(self, a: Point, b: Point) -> Bool {
 }
 
 // The rise over the run, in whole hundredths of a percent, rounded toward level.
-pub spec fn grade_between(a: Point, b: Point) -> Int {
+pub spec fn grade_between(a: Point, b: Point) -> Grade {
   require a.at < b.at
 
   (b.height - a.height) * 10_000 / (b.at - a.at)
 }
 
 // The grade of the ground just ahead of a runner who's at this place.
-pub fn Profile.grade_at(self, at: Position) -> Int {
+pub fn Profile.grade_at(self, at: Position) -> Grade {
   claim every a in @points {
     every b in @points {
       if @are_neighbors(a, b) and a.at <= at < b.at { result == grade_between(a, b) }

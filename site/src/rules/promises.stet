@@ -1,11 +1,67 @@
 // The rules that a runner relies on, stated for every plan. None of this file runs in the page.
+import ./curve { Grade }
+import ./legs { Leg }
 import ./pins { Pin }
 import ./plan { Plan }
+import ./profile { Point, grade_between }
 import ./schedule { Schedule }
 import ./span { Span }
 import ./splits { splits_of }
-import ./units { Pace, ticks_per_second }
+import ./units { Pace, Position, ticks_per_second }
 import ./verdict { judge }
+
+part promises_lemmas
+
+// Even effort: the one flat pace of the whole race, times the curve's cost for this grade.
+spec fn even_pace(run: Schedule, grade: Grade) -> Int {
+  (run.flat_pace * run.plan.curve.cost(grade)).ceil_div(10_000)
+}
+
+// The pace that's due over the millimeter after this place. It knows nothing of legs.
+spec fn pace_due(run: Schedule, at: Position) -> Int {
+  run.plan.pins.pace_at(at) else even_pace(run, run.plan.profile.grade_at(at))
+}
+
+spec fn ticks_due(run: Schedule, at: Position) -> Int {
+  if at == 0 { 0 } else { ticks_due(run, at - 1) + pace_due(run, at - 1) }
+}
+
+// The running time to any place is that of every millimeter before it, to the nearest second.
+pub proof fn the_clock_follows_the_ground(run: Schedule, at: Position) {
+  require at <= run.plan.length
+  claim (run.running_by(at) * ticks_per_second - ticks_due(run, at)).abs() <= ticks_per_second / 2
+
+  legs_take_what_is_due(run, at)
+}
+
+// Any free stretch between two neighboring points is run at the even pace for the slope they make.
+pub proof fn a_free_slope_is_run_at_even_effort(run: Schedule, a: Point, b: Point, stretch: Span) {
+  require run.plan.profile.are_neighbors(a, b) and a.at <= stretch.from and stretch.to <= b.at
+  require not run.plan.pins.overlap(stretch) and stretch.to <= run.plan.length
+
+  spec pace = even_pace(run, grade_between(a, b))
+  claim run.pace_over(stretch) == pace
+
+  prove every leg in run.legs {
+    if leg.span.overlaps(stretch) { leg.pace(run.flat_pace) == pace }
+  } by {
+    prove run.plan.profile.grade_at(max(leg.span.from, stretch.from)) == grade_between(a, b)
+  }
+
+  schedule.legs_bound_the_pace(run.legs, run.plan.length, run.flat_pace, stretch, pace)
+}
+
+// She's never sent up a hill faster than her flat pace, unless her own curve or a pin says so.
+pub proof fn no_climb_is_faster_than_the_flat(run: Schedule, a: Point, b: Point, stretch: Span) {
+  require run.plan.profile.are_neighbors(a, b) and a.at <= stretch.from and stretch.to <= b.at
+  require not run.plan.pins.overlap(stretch) and stretch.to <= run.plan.length
+  require a.height <= b.height
+  require every knot in curve.flat_knot..curve.knot_count { run.plan.curve.changes[knot] >= 0 }
+  claim run.pace_over(stretch) >= run.flat_pace
+
+  a_free_slope_is_run_at_even_effort(run, a, b, stretch)
+  a_climb_takes_longer(run, grade_between(a, b))
+}
 
 pub proof fn splits_add_up_to_the_goal(plan: Plan) {
   require plan.aim is :goal_time and judge(Schedule(plan)) is :within_reach
