@@ -63,6 +63,28 @@ pub proof fn no_climb_is_faster_than_the_flat(run: Schedule, a: Point, b: Point,
   a_climb_takes_longer(run, grade_between(a, b))
 }
 
+// The seconds at the stops after one place, up to and including another, but not on the finish
+// line. It reads the runner's own list, and takes nothing from `stopped_by`.
+spec fn stops_between(plan: Plan, from: Int, to: Int) -> Int {
+  plan.stops
+    .filter(stop => from < stop.at <= to and stop.at < plan.length)
+    .sum(stop => stop.seconds)
+}
+
+// No stop on the course is dropped, counted twice, or counted in the wrong split.
+pub proof fn each_stop_counts_once(run: Schedule) {
+  claim every split in splits_of(run) {
+    split.stopped == stops_between(run.plan, split.span.from, split.span.to)
+      and split.clock == run.running_by(split.span.to) + stops_between(run.plan, 0, split.span.to)
+  } by {
+    stopped_by_counts_the_stops(run.plan, split.span.from, split.span.to)
+  }
+
+  spec all_stops = stops_between(run.plan, 0, run.plan.length)
+  claim splits_of(run).sum(split => split.stopped) == all_stops
+  claim splits_of(run).sum(split => split.running) + all_stops == run.finish()
+}
+
 pub proof fn splits_add_up_to_the_goal(plan: Plan) {
   require plan.aim is :goal_time and judge(Schedule(plan)) is :within_reach
   claim splits_of(Schedule(plan)).sum(splits.seconds) == plan.goal

@@ -33,3 +33,9 @@ proof fn a_climb_takes_longer(run: Schedule, grade: Grade) {
 
   prove run.plan.curve.cost(grade) >= 10_000
 }
+
+proof fn stopped_by_counts_the_stops(plan: Plan, from: Position, to: Position) {
+  require from <= to
+  claim plan.stopped_by(to) - plan.stopped_by(from) == stops_between(plan, from, to)
+  claim plan.stopped_by(to) == stops_between(plan, 0, to)
+}

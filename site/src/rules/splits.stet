@@ -18,7 +18,10 @@ pub fn splits_of(schedule: Schedule) -> List<Split> {
 
   // The splits and stops add up to each marker's time, and to the finish, to the second.
   claim every i, split in result { split.clock == result[..i + 1].sum(seconds) }
+  claim every split in result { split.clock == schedule.clock_at(split.span.to) }
   claim result.sum(seconds) == schedule.finish()
+  claim result.sum(split => split.stopped) == plan.stopped_by(plan.length)
+  claim result.sum(split => split.running) == schedule.running_by(plan.length)
 
   // Each has just the running and the stops that lie on its own ground.
   claim every split in result {
@@ -31,6 +34,8 @@ pub fn splits_of(schedule: Schedule) -> List<Split> {
   while from < length {
     invariant from == min(splits.size * unit.length, length)
     invariant splits.sum(seconds) == schedule.clock_at(from)
+    invariant splits.sum(split => split.stopped) == plan.stopped_by(from)
+    invariant splits.sum(split => split.running) == schedule.running_by(from)
 
     to = min(from + unit.length, length)
     splits.push(split_over(schedule, Span { from, to }))
