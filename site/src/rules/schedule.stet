@@ -17,6 +17,9 @@ pub type Schedule {
   claim run_to(@legs, @plan.length)
   claim every leg in @legs { follows_pins(leg, @plan.pins) }
   claim every leg in @legs { follows_ground(leg, @plan.profile, @plan.curve) }
+  // However a schedule was made, its plan decides the rest of it.
+  claim @legs == legs.cut(@plan)
+  claim @flat_pace == chosen_flat_pace(@plan, @legs)
 
 // If no flat pace meets the goal, this is the schedule that comes closest.
 pub fn Schedule.new(plan: Plan) -> Schedule {
@@ -29,6 +32,8 @@ pub fn Schedule.new(plan: Plan) -> Schedule {
 
 // This is much quicker than making a new schedule, since the legs don't depend on the goal.
 pub fn Schedule.with_goal(self, goal: Goal) -> Schedule {
+  claim result == Schedule(Plan { ..@plan, goal })
+
   plan = Plan { ..@plan, goal }
   Schedule { plan, legs: @legs, flat_pace: chosen_flat_pace(plan, @legs) }
 }

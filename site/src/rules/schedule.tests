@@ -66,3 +66,8 @@ test "the clock matches a plain model on each example, and on the largest plan" 
     }
   }
 }
+
+test "changing the goal gives the schedule that a new plan would" (seed: u64, goal: Goal) {
+  plan = random_plan(seed)
+  expect Schedule(Plan { ..plan, goal }).with_goal(plan.goal) == Schedule(plan)
+}
