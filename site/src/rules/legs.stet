@@ -38,6 +38,7 @@ pub spec fn follows_ground(leg: Leg, profile: Profile, slope_curve: Curve) -> Bo
 
 pub fn cut(plan: Plan) -> List<Leg> {
   claim run_to(result, plan.length)
+  claim every leg in result { leg.span.to <= plan.length }
   claim every leg in result { follows_pins(leg, plan.pins) }
   claim every leg in result { follows_ground(leg, plan.profile, plan.curve) }
 

@@ -12,7 +12,7 @@ pub type Model { plan: Plan, pieces: List<Piece>, flat_pace: F64 }
 
 pub fn Model.new(plan: Plan) -> Model {
   pieces = pieces_of(plan)
-  var time_left = F64(plan.goal - stopped(plan, 0, plan.length)), effort = 0.0
+  var time_left = time_to_run(plan), effort = 0.0
   for piece in pieces {
     km = F64(piece.to - piece.from) / 1e6
     if piece.pinned is some(pace) { time_left -= pace * km } else { effort += piece.cost * km }
@@ -47,6 +47,23 @@ pub fn Model.agrees_with(self, seconds: Int, at: Int) -> Bool {
   late = F64(seconds) - @running_by(at)
   -0.500001 < late < 0.500001 + 7.0 / second_per_km * F64(at) / 1e6
 }
+
+// Whether the plan meets its goal and keeps to its limit. It's none if the page's rounding of paces
+// could tip it either way.
+pub fn Model.is_in_reach(self) -> Bool? {
+  missed_by = if @plan.aim is :goal_time {
+    (@running_by(@plan.length) - time_to_run(@plan)).abs()
+  } else {
+    0.0
+  }
+
+  fastest = @pieces.map(piece => @pace(piece)).min() else panic("a course has some length")
+  to_spare = fastest * second_per_km - F64(@plan.limit else 0)
+  if missed_by > 0.62 or to_spare < -7.0 { return false }
+  if missed_by < 0.38 and to_spare > 0.0 { true } else { none }
+}
+
+fn time_to_run(plan: Plan) -> F64 { F64(plan.goal - stopped(plan, 0, plan.length)) }
 
 // The seconds at stops after one place, up to and including another, but not on the finish line.
 pub fn stopped(plan: Plan, from: Int, to: Int) -> Int {

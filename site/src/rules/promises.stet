@@ -7,8 +7,8 @@ import ./profile { Point, grade_between }
 import ./schedule { Schedule }
 import ./span { Span }
 import ./splits { splits_of }
-import ./units { Pace, Position, ticks_per_second }
-import ./verdict { judge }
+import ./units { Goal, Pace, Position, ticks_per_second }
+import ./verdict { judge, nearest_goal }
 
 part promises_lemmas
 
@@ -134,6 +134,28 @@ pub proof fn a_fair_plan_is_in_reach(run: Schedule) {
   }
 
   claim judge(run) is :within_reach
+}
+
+// The same, judged by the ground and her own pins, and not by the legs that the verdict reads.
+pub proof fn a_plan_that_is_fair_everywhere_is_in_reach(run: Schedule, limit: Pace) {
+  require run.plan.aim is :flat_pace or run.finish() == run.plan.goal
+  require run.plan.limit == limit and every at in 0..run.plan.length { pace_due(run, at) >= limit }
+  claim judge(run) is :within_reach
+
+  prove every leg in run.legs { run.pace_of(leg) >= limit } by {
+    a_leg_has_the_pace_due(run, leg, leg.span.from)
+  }
+}
+
+// If her goal isn't in reach and some other one is, she's offered one, and none in reach is nearer.
+pub proof fn the_nearest_goal_in_reach_is_offered(plan: Plan, goal: Goal) {
+  require judge(Schedule(plan)) is not :within_reach
+  require judge(Schedule(Plan { ..plan, goal })) is :within_reach
+  claim nearest_goal(plan) is some(offer)
+    and judge(Schedule(Plan { ..plan, goal: offer })) is :within_reach
+    and (offer - plan.goal).abs() <= (goal - plan.goal).abs()
+
+  verdict.the_proposed_goal_is_the_nearest(Schedule(plan), goal)
 }
 
 pub proof fn the_clock_never_runs_backward(run: Schedule, stretch: Span) {

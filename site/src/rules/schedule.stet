@@ -1,10 +1,10 @@
 // A plan with a pace for every leg, from which the clock can be read at any place on the course.
 import ./curve { flat_cost }
 import ./legs { Leg, follows_ground, follows_pins, run_to }
-import ./plan { Plan }
+import ./plan { Plan, longest_stop, max_stops }
 import ./span { Span }
 import ./units {
-  Goal, Pace, Position, fastest_pace, nearest_second, slowest_pace, ticks_per_second,
+  Goal, Pace, Position, fastest_pace, longest_goal, nearest_second, slowest_pace, ticks_per_second,
 }
 
 part schedule_lemmas
@@ -45,9 +45,12 @@ fn chosen_flat_pace(plan: Plan, course: [Leg]) -> Pace {
   }
 }
 
+// The seconds that a goal leaves for running. The stops may take more than all of it.
+type TimeLeft = Int where -max_stops * longest_stop <= it <= longest_goal
+
 // The flat pace at which these legs take this many seconds. The free legs share whatever time the
 // pinned ones leave, in proportion to their effort.
-fn flat_pace_for(course: [Leg], seconds: Int) -> Pace {
+fn flat_pace_for(course: [Leg], seconds: TimeLeft) -> Pace {
   effort = course.sum(free_effort)
   if effort == 0 { return slowest_pace }
 

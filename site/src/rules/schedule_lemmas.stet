@@ -86,9 +86,8 @@ proof fn total_is_nearly_exact(course: [Leg], end: Position, at: Position, flat_
 }
 
 // The flat pace that's found misses the time by less than half a second.
-pub proof fn flat_pace_meets(course: [Leg], seconds: Int, end: Position) {
+pub proof fn flat_pace_meets(course: [Leg], seconds: TimeLeft, end: Position) {
   require run_to(course, end) and is_possible(course, seconds, end)
-  require Int.min_value() <= seconds <= Int.max_value()
 
   spec found = flat_pace_for(course, seconds)
   claim 0 <= exact_ticks(course, found, end) - seconds * ticks_per_second < ticks_per_second / 2
@@ -102,4 +101,81 @@ pub proof fn flat_pace_meets(course: [Leg], seconds: Int, end: Position) {
   wanted = (seconds * ticks_per_second - course.sum(pinned_ticks)) * flat_cost
   prove found == slowest_pace or found * effort >= wanted
   prove found == fastest_pace or found * effort < wanted + effort
+}
+
+// A time is missed only if the flat pace can go no further toward it, or makes no difference.
+proof fn flat_pace_misses_only_at_an_end(course: [Leg], seconds: TimeLeft, end: Position) {
+  require run_to(course, end)
+
+  spec found = flat_pace_for(course, seconds)
+  spec late = exact_ticks(course, found, end) - seconds * ticks_per_second
+  claim late >= 0 or found == slowest_pace
+  claim late < ticks_per_second / 2 or found == fastest_pace or course.sum(free_effort) == 0
+
+  total_is_nearly_exact(course, end, end, found)
+  effort = course.sum(free_effort)
+  if effort == 0 { return }
+
+  wanted = (seconds * ticks_per_second - course.sum(pinned_ticks)) * flat_cost
+  prove found == slowest_pace or found * effort >= wanted
+  prove found == fastest_pace or found * effort < wanted + effort
+}
+
+proof fn flat_pace_grows_with_time(course: [Leg], less: TimeLeft, more: TimeLeft, end: Position) {
+  require run_to(course, end) and less <= more
+  claim flat_pace_for(course, less) <= flat_pace_for(course, more)
+
+  total_is_nearly_exact(course, end, end, fastest_pace)
+}
+
+proof fn a_slower_flat_pace_slows_a_leg(leg: Leg, faster: Pace, slower: Pace, at: Position) {
+  require faster <= slower
+  claim leg.pace(faster) <= leg.pace(slower)
+
+  spec length = leg.span.length_behind(at)
+  claim leg.pace(faster) * length <= leg.pace(slower) * length
+}
+
+proof fn a_slower_flat_pace_takes_longer(course: [Leg], faster: Pace, slower: Pace, at: Position) {
+  require faster <= slower
+  claim every leg in course { leg.pace(faster) <= leg.pace(slower) } by {
+    a_slower_flat_pace_slows_a_leg(leg, faster, slower, at)
+  }
+
+  claim exact_ticks(course, faster, at) <= exact_ticks(course, slower, at)
+
+  last = course.last() else return
+  a_slower_flat_pace_takes_longer(course[..course.size - 1], faster, slower, at)
+  a_slower_flat_pace_slows_a_leg(last, faster, slower, at)
+  last_leg_adds(course, faster, at)
+  last_leg_adds(course, slower, at)
+}
+
+// Two schedules for one plan, which differ only in that the second may have a later goal.
+pub spec fn has_later_goal(sooner: Schedule, later: Schedule) -> Bool {
+  sooner.plan.goal <= later.plan.goal
+    and later.plan == Plan { ..sooner.plan, goal: later.plan.goal }
+    and later.legs == sooner.legs
+}
+
+// More time never makes a leg faster. And once a goal is missed, going further the same way
+// changes nothing.
+pub proof fn more_time_is_never_faster(sooner: Schedule, later: Schedule) {
+  require has_later_goal(sooner, later)
+  claim every leg in sooner.legs { sooner.pace_of(leg) <= later.pace_of(leg) }
+  claim sooner.finish() <= later.finish()
+  claim if later.finish() > later.plan.goal or sooner.finish() < sooner.plan.goal {
+    sooner.finish() == later.finish()
+  }
+
+  if sooner.plan.aim is :flat_pace { return }
+  (course, end) = (sooner.legs, sooner.plan.length)
+  stopped = sooner.plan.stopped_by(end)
+  prove later.plan.stopped_by(end) == stopped
+  flat_pace_grows_with_time(course, sooner.plan.goal - stopped, later.plan.goal - stopped, end)
+  a_slower_flat_pace_takes_longer(course, sooner.flat_pace, later.flat_pace, end)
+  flat_pace_misses_only_at_an_end(course, sooner.plan.goal - stopped, end)
+  flat_pace_misses_only_at_an_end(course, later.plan.goal - stopped, end)
+  prove if later.finish() > later.plan.goal { sooner.flat_pace == later.flat_pace }
+  prove if sooner.finish() < sooner.plan.goal { sooner.flat_pace == later.flat_pace }
 }

@@ -4,6 +4,8 @@ import ./plan { Plan }
 import ./schedule { Schedule }
 import ./units { Goal, longest_goal }
 
+part verdict_lemmas
+
 pub type Verdict =
   | within_reach
   | pin_over_limit  // A section is pinned faster than the runner's limit, so no goal would help.
@@ -35,25 +37,40 @@ pub fn judge_goal(plan: Plan, goal: Goal) -> Verdict { judge(Schedule(Plan { ..p
 // The goal to offer in place of one that can't be run.
 pub fn nearest_goal(plan: Plan) -> Goal? {
   claim if result is some(goal) { judge_goal(plan, goal) is :within_reach }
+  claim if judge(Schedule(plan)) is :within_reach { result is none }
 
-  schedule = Schedule(plan)
-  proposed = match judge(schedule) {
-    :time_to_spare => try Goal.of(schedule.finish())
-    :over_limit | :no_time_left => soonest_goal(schedule)
-    :within_reach | :pin_over_limit => return none
-  }
-
+  proposed = try proposed_goal(Schedule(plan))
   if judge_goal(plan, proposed) is :within_reach { proposed } else { none }
+}
+
+// If any other goal is in reach, this is the nearest one.
+fn proposed_goal(schedule: Schedule) -> Goal? {
+  match judge(schedule) {
+    :time_to_spare => Goal.of(schedule.finish())
+    :over_limit | :no_time_left => soonest_goal(schedule)
+    :within_reach | :pin_over_limit => none
+  }
 }
 
 // More time never makes a leg faster, so the first goal that isn't too soon is found by halving.
 fn soonest_goal(schedule: Schedule) -> Goal {
+  proved require is_too_soon(schedule)
+  claim result >= schedule.plan.goal
+  claim result == schedule.plan.goal or is_too_soon(schedule.with_goal(result - 1))
+  claim result == longest_goal or not is_too_soon(schedule.with_goal(result))
+
   var too_soon: Goal = schedule.plan.goal, late_enough: Goal = longest_goal
   while late_enough - too_soon > 1 {
+    invariant is_too_soon(schedule.with_goal(too_soon))
+    invariant late_enough == longest_goal or not is_too_soon(schedule.with_goal(late_enough))
+    invariant schedule.plan.goal <= too_soon <= late_enough
+    invariant too_soon < late_enough or late_enough == schedule.plan.goal
+
     middle = (too_soon + late_enough) / 2
-    is_too_soon = judge(schedule.with_goal(middle)) is :over_limit | :no_time_left
-    if is_too_soon { too_soon = middle } else { late_enough = middle }
+    if is_too_soon(schedule.with_goal(middle)) { too_soon = middle } else { late_enough = middle }
   }
 
   late_enough
 }
+
+fn is_too_soon(schedule: Schedule) -> Bool { judge(schedule) is :over_limit | :no_time_left }

@@ -1,7 +1,9 @@
 import ./fixtures { Sketch, one_hill, per_km, pin_km }
+import ./model { Model }
 import ./pins { Pin }
 import ./plan { Aim }
 import ./profile { Point, Profile }
+import ./random_plans { random_plan }
 import ./span { Span }
 import ./splits { splits_of }
 
@@ -60,6 +62,41 @@ test "the goal that's offered is the soonest in reach" (sketch: Sketch) {
     goal = nearest_goal(plan) else panic("a later goal should be in reach")
     expect judge_goal(plan, goal - 1) is not :within_reach
   }
+}
+
+test "the plain model agrees with the verdict, and with the goal that's offered" (seed: u64) {
+  plan = random_plan(seed)
+  if Model(plan).is_in_reach() is some(is_in_reach) {
+    expect (judge(Schedule(plan)) is :within_reach) == is_in_reach
+  }
+
+  goal = nearest_goal(plan) else return
+  expect Model(Plan { ..plan, goal }).is_in_reach() != false
+  nearer = if goal > plan.goal { goal - 1 } else { goal + 1 }
+  expect Model(Plan { ..plan, goal: nearer }).is_in_reach() != true
+}
+
+// Otherwise the tests that use them could pass without trying much.
+test "random plans get every verdict, and the model is seldom unsure of one" {
+  plans = List.filled_by(500, seed => random_plan(u64(seed)))
+  verdicts = plans.map(plan => judge(Schedule(plan)))
+  for verdict in Verdict.all { expect verdicts.count(one => one == verdict) >= 10 }
+  expect verdicts.count(one => one is :within_reach) >= 200
+  expect plans.count(plan => Model(plan).is_in_reach() is none) <= 5
+}
+
+test "no goal is offered if even the longest would break the limit" {
+  // 100 level kilometers, and 300 that take three times as long, are as hard as 1,000 level ones.
+  var plan = Plan { ..one_hill(), length: units.longest_race, limit: units.slowest_pace, stops: [] }
+  plan.curve.adjust(5, 200)
+  plan.curve.adjust(3, 200)
+  plan.profile = Profile(List.filled_by(4, i => Point {
+    at: (i + 1) * 100 * units.kilometer,
+    height: i % 2 * 5000 * units.meter,
+  }))
+
+  expect nearest_goal(Plan { ..plan, goal: each(1, longest_goal) }) is none
+  expect nearest_goal(Plan { ..plan, limit: per_km(3599) }) == 1000 * 3599
 }
 
 // The proofs are about calls that return, so these two look for an overflow.

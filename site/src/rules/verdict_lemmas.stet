@@ -1,0 +1,73 @@
+// How the verdict changes with the goal, for the proofs about the goal that's offered.
+part of verdict
+
+// Goals that are too soon come first, then those in reach, and then those with time to spare.
+proof fn verdicts_come_in_order(sooner: Schedule, later: Schedule) {
+  require schedule.has_later_goal(sooner, later)
+  claim (judge(sooner) is :pin_over_limit) == (judge(later) is :pin_over_limit)
+  claim if is_too_soon(later) { is_too_soon(sooner) }
+  claim if judge(sooner) is :time_to_spare {
+    judge(later) is :time_to_spare and later.finish() == sooner.finish()
+  }
+
+  schedule.more_time_is_never_faster(sooner, later)
+}
+
+proof fn goals_come_in_order(run: Schedule, sooner: Goal, later: Goal) {
+  require sooner <= later
+
+  spec (first, second) = (run.with_goal(sooner), run.with_goal(later))
+  claim (judge(first) is :pin_over_limit) == (judge(second) is :pin_over_limit)
+  claim if is_too_soon(second) { is_too_soon(first) }
+  claim if judge(first) is :time_to_spare {
+    judge(second) is :time_to_spare and second.finish() == first.finish()
+  }
+
+  verdicts_come_in_order(first, second)
+}
+
+proof fn the_soonest_goal_is_in_reach(run: Schedule, goal: Goal) {
+  require is_too_soon(run) and judge(run.with_goal(goal)) is :within_reach
+
+  spec soonest = soonest_goal(run)
+  claim soonest <= goal and judge(run.with_goal(soonest)) is :within_reach
+
+  prove run.with_goal(run.plan.goal) == run
+  if goal <= run.plan.goal { goals_come_in_order(run, goal, run.plan.goal) }
+  prove goal > run.plan.goal
+  if goal < soonest { goals_come_in_order(run, goal, soonest - 1) }
+  prove soonest <= goal
+  goals_come_in_order(run, soonest, goal)
+}
+
+proof fn the_latest_goal_is_in_reach(run: Schedule, goal: Goal) {
+  require judge(run) is :time_to_spare and judge(run.with_goal(goal)) is :within_reach
+
+  spec latest = run.finish()
+  claim goal <= latest < run.plan.goal and judge(run.with_goal(latest)) is :within_reach
+
+  prove run.with_goal(run.plan.goal) == run
+  if run.plan.goal <= goal { goals_come_in_order(run, run.plan.goal, goal) }
+  prove goal < run.plan.goal
+  schedule.more_time_is_never_faster(run.with_goal(goal), run)
+  prove goal <= latest < run.plan.goal
+  goals_come_in_order(run, goal, latest)
+  goals_come_in_order(run, latest, run.plan.goal)
+}
+
+pub proof fn the_proposed_goal_is_the_nearest(run: Schedule, goal: Goal) {
+  require judge(run) is not :within_reach and judge(run.with_goal(goal)) is :within_reach
+  claim proposed_goal(run) is some(proposed)
+    and judge(run.with_goal(proposed)) is :within_reach
+    and (proposed - run.plan.goal).abs() <= (goal - run.plan.goal).abs()
+
+  prove run.with_goal(run.plan.goal) == run
+
+  if is_too_soon(run) {
+    the_soonest_goal_is_in_reach(run, goal)
+  } else if judge(run) is :time_to_spare {
+    the_latest_goal_is_in_reach(run, goal)
+  } else {
+    goals_come_in_order(run, min(goal, run.plan.goal), max(goal, run.plan.goal))
+  }
+}
