@@ -22,6 +22,8 @@ pub spec fn run_to(legs: [Leg], end: Int) -> Bool {
     and every i in 1..legs.size { legs[i].span.from == legs[i - 1].span.to }
 }
 
+pub spec fn end_of(legs: [Leg]) -> Position { legs.last()?.span.to else 0 }
+
 // A leg has the pace of any pin that it overlaps, and is free if there's none.
 pub spec fn follows_pins(leg: Leg, pins: Pins) -> Bool {
   (every pin in pins.all {

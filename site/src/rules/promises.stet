@@ -49,6 +49,7 @@ pub proof fn a_free_slope_is_run_at_even_effort(run: Schedule, a: Point, b: Poin
   }
 
   schedule.legs_bound_the_pace(run.legs, run.plan.length, run.flat_pace, stretch, pace)
+  schedule.ticks_bound_the_average(run, stretch, pace)
 }
 
 // She's never sent up a hill faster than her flat pace, unless her own curve or a pin says so.
@@ -113,6 +114,7 @@ pub proof fn pinned_sections_keep_their_pace(run: Schedule, pin: Pin, stretch: S
     < ticks_per_second
 
   schedule.legs_bound_the_pace(run.legs, run.plan.length, run.flat_pace, stretch, pin.pace)
+  schedule.ticks_bound_the_average(run, stretch, pin.pace)
 }
 
 // A plan that's called within reach has no stretch, however short, that's faster than the limit.
@@ -124,6 +126,7 @@ pub proof fn nothing_in_reach_breaks_the_limit(run: Schedule, limit: Pace, stret
   claim (run.running_over(stretch) + 1) * ticks_per_second > limit * stretch.length()
 
   schedule.legs_bound_the_pace(run.legs, run.plan.length, run.flat_pace, stretch, limit)
+  schedule.ticks_bound_the_average(run, stretch, limit)
 }
 
 // A plan is turned down only if it misses its goal or breaks the limit.

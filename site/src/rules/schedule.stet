@@ -1,10 +1,11 @@
 // A plan with a pace for every leg, from which the clock can be read at any place on the course.
 import ./curve { flat_cost }
-import ./legs { Leg, follows_ground, follows_pins, run_to }
+import ./legs { Leg, end_of, follows_ground, follows_pins, run_to }
 import ./plan { Plan, longest_stop, max_stops }
 import ./span { Span }
 import ./units {
-  Goal, Pace, Position, fastest_pace, longest_goal, nearest_second, slowest_pace, ticks_per_second,
+  Goal, Pace, Position, fastest_pace, longest_goal, longest_race, nearest_second, slowest_pace,
+  ticks_per_second,
 }
 
 part schedule_lemmas
@@ -23,6 +24,8 @@ pub type Schedule {
 
 // If no flat pace meets the goal, this is the schedule that comes closest.
 pub fn Schedule.new(plan: Plan) -> Schedule {
+  claim never panics
+  claim terminates
   claim result.plan == plan
   claim if plan.aim is :flat_pace { result.flat_pace == plan.flat_pace }
 
@@ -32,6 +35,8 @@ pub fn Schedule.new(plan: Plan) -> Schedule {
 
 // This is much quicker than making a new schedule, since the legs don't depend on the goal.
 pub fn Schedule.with_goal(self, goal: Goal) -> Schedule {
+  claim never panics
+  claim terminates
   claim result == Schedule(Plan { ..@plan, goal })
 
   plan = Plan { ..@plan, goal }
@@ -39,6 +44,8 @@ pub fn Schedule.with_goal(self, goal: Goal) -> Schedule {
 }
 
 fn chosen_flat_pace(plan: Plan, course: [Leg]) -> Pace {
+  proved require run_to(course, plan.length)
+
   match plan.aim {
     :flat_pace => plan.flat_pace
     :goal_time => flat_pace_for(course, plan.goal - plan.stopped_by(plan.length))
@@ -51,6 +58,9 @@ type TimeLeft = Int where -max_stops * longest_stop <= it <= longest_goal
 // The flat pace at which these legs take this many seconds. The free legs share whatever time the
 // pinned ones leave, in proportion to their effort.
 fn flat_pace_for(course: [Leg], seconds: TimeLeft) -> Pace {
+  proved require run_to(course, end_of(course))
+
+  proof sums_stay_small(course, end_of(course), fastest_pace, 0)
   effort = course.sum(free_effort)
   if effort == 0 { return slowest_pace }
 
@@ -67,18 +77,23 @@ fn pinned_ticks(leg: Leg) -> Int {
   if leg.pinned is some(pace) { pace * leg.span.length() } else { 0 }
 }
 
-fn ticks_by(course: [Leg], flat_pace: Pace, at: Int) -> Int {
+fn ticks_by(course: [Leg], flat_pace: Pace, at: Position) -> Int {
+  proved require run_to(course, end_of(course))
   claim result == exact_ticks(course, flat_pace, at)
+  claim 0 <= result <= longest_race * slowest_on_any_slope
 
+  proof sums_stay_small(course, end_of(course), flat_pace, at)
   course.sum(leg => leg.pace(flat_pace) * leg.span.length_behind(at))
 }
 
 // The seconds spent running by this place. Only this total is ever rounded, and never a leg's own
 // time, so rounding can't build up along the course.
-pub fn Schedule.running_by(self, at: Int) -> Int { nearest_second(ticks_by(@legs, @flat_pace, at)) }
+pub fn Schedule.running_by(self, at: Position) -> Int {
+  nearest_second(ticks_by(@legs, @flat_pace, at))
+}
 
 // What the runner's watch shows as she leaves this place.
-pub fn Schedule.clock_at(self, at: Int) -> Int { @running_by(at) + @plan.stopped_by(at) }
+pub fn Schedule.clock_at(self, at: Position) -> Int { @running_by(at) + @plan.stopped_by(at) }
 
 pub fn Schedule.finish(self) -> Int { @clock_at(@plan.length) }
 

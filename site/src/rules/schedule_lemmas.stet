@@ -19,6 +19,28 @@ proof fn last_leg_adds(course: [Leg], flat_pace: Pace, at: Position) {
     == earlier + last.pace(flat_pace) * last.span.length_behind(at)
 }
 
+const slowest_on_any_slope = slowest_pace * curve.greatest_cost / flat_cost
+
+proof fn a_leg_adds_little(leg: Leg, flat_pace: Pace, at: Position) {
+  spec length = leg.span.length()
+  claim 0 <= free_effort(leg) <= length * curve.greatest_cost
+  claim 0 <= pinned_ticks(leg) <= length * slowest_pace
+  claim 0 <= leg.pace(flat_pace) * leg.span.length_behind(at) <= length * slowest_on_any_slope
+}
+
+// No sum over a course's legs can overflow.
+proof fn sums_stay_small(course: [Leg], end: Position, flat_pace: Pace, at: Position) {
+  require run_to(course, end)
+  claim 0 <= course.sum(free_effort) <= end * curve.greatest_cost
+  claim 0 <= course.sum(pinned_ticks) <= end * slowest_pace
+  claim 0 <= exact_ticks(course, flat_pace, at) <= end * slowest_on_any_slope
+
+  last = course.last() else return
+  sums_stay_small(course[..course.size - 1], last.span.from, flat_pace, at)
+  last_leg_adds(course, flat_pace, at)
+  a_leg_adds_little(last, flat_pace, at)
+}
+
 // A stretch is no faster than its fastest leg, and no slower than its slowest.
 pub proof fn legs_bound_the_pace(
   course: [Leg],
@@ -51,6 +73,20 @@ pub proof fn legs_bound_the_pace(
   prove if last.span.overlaps(stretch) { shared > 0 } else { shared == 0 }
   prove ticks_over(course, flat_pace, stretch)
     == ticks_over(earlier, flat_pace, stretch) + last.pace(flat_pace) * shared
+}
+
+proof fn dividing_keeps_a_bound(ticks: Int, length: Int, pace: Int) {
+  require length > 0
+  claim if ticks >= pace * length { ticks / length >= pace }
+  claim if ticks <= pace * length { ticks / length <= pace }
+}
+
+pub proof fn ticks_bound_the_average(run: Schedule, stretch: Span, pace: Int) {
+  spec ticks = ticks_over(run.legs, run.flat_pace, stretch)
+  claim if ticks >= pace * stretch.length() { run.pace_over(stretch) >= pace }
+  claim if ticks <= pace * stretch.length() { run.pace_over(stretch) <= pace }
+
+  dividing_keeps_a_bound(ticks, stretch.length(), pace)
 }
 
 // The time lies between what the fastest and the slowest flat paces would give.

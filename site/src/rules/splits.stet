@@ -7,6 +7,9 @@ import ./units { Position }
 pub data Split { span: Span, running: Int, stopped: Int, clock: Int }
 
 pub fn splits_of(schedule: Schedule) -> List<Split> {
+  claim never panics
+  claim terminates
+
   spec plan = schedule.plan
 
   // There's a split for each mile or kilometer, and one for whatever is left at the end.

@@ -18,6 +18,8 @@ pub fn is_over_limit(schedule: Schedule, leg: Leg) -> Bool {
 }
 
 pub fn judge(schedule: Schedule) -> Verdict {
+  claim never panics
+
   has_goal = schedule.plan.aim is :goal_time
   if schedule.legs.any(leg => leg.pinned is not none and is_over_limit(schedule, leg)) {
     :pin_over_limit
@@ -36,6 +38,8 @@ pub fn judge_goal(plan: Plan, goal: Goal) -> Verdict { judge(Schedule(Plan { ..p
 
 // The goal to offer in place of one that can't be run.
 pub fn nearest_goal(plan: Plan) -> Goal? {
+  claim never panics
+  claim terminates
   claim if result is some(goal) { judge_goal(plan, goal) is :within_reach }
   claim if judge(Schedule(plan)) is :within_reach { result is none }
 
@@ -56,21 +60,36 @@ fn proposed_goal(schedule: Schedule) -> Goal? {
 fn soonest_goal(schedule: Schedule) -> Goal {
   proved require is_too_soon(schedule)
   claim result >= schedule.plan.goal
-  claim result == schedule.plan.goal or is_too_soon(schedule.with_goal(result - 1))
+  claim none_in_reach_up_to(schedule, result - 1)
   claim result == longest_goal or not is_too_soon(schedule.with_goal(result))
 
+  proof sooner_is_no_better(schedule, schedule)
   var too_soon: Goal = schedule.plan.goal, late_enough: Goal = longest_goal
   while late_enough - too_soon > 1 {
-    invariant is_too_soon(schedule.with_goal(too_soon))
+    invariant none_in_reach_up_to(schedule, too_soon)
     invariant late_enough == longest_goal or not is_too_soon(schedule.with_goal(late_enough))
     invariant schedule.plan.goal <= too_soon <= late_enough
     invariant too_soon < late_enough or late_enough == schedule.plan.goal
 
     middle = (too_soon + late_enough) / 2
-    if is_too_soon(schedule.with_goal(middle)) { too_soon = middle } else { late_enough = middle }
+    tried = schedule.with_goal(middle)
+    proof sooner_is_no_better(schedule, tried)
+    if is_too_soon(tried) { too_soon = middle } else { late_enough = middle }
   }
 
   late_enough
 }
 
 fn is_too_soon(schedule: Schedule) -> Bool { judge(schedule) is :over_limit | :no_time_left }
+
+spec fn is_turned_down(schedule: Schedule, goal: Goal) -> Bool {
+  if schedule.with_goal(goal) returns tried and judge(tried) returns verdict {
+    verdict is not :within_reach
+  }
+}
+
+spec fn none_in_reach_up_to(schedule: Schedule, latest: Int) -> Bool {
+  every goal: Goal {
+    if goal <= latest { is_turned_down(schedule, goal) }
+  }
+}

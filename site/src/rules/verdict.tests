@@ -99,7 +99,6 @@ test "no goal is offered if even the longest would break the limit" {
   expect nearest_goal(Plan { ..plan, limit: per_km(3599) }) == 1000 * 3599
 }
 
-// The proofs are about calls that return, so these two look for an overflow.
 test "the most extreme plan stays in range" {
   var plan = Plan { ..one_hill(), length: units.longest_race, flat_pace: units.slowest_pace }
   (plan.aim, plan.goal) = (each(Aim.goal_time, Aim.flat_pace), each(1, longest_goal))

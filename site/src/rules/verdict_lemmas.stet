@@ -26,6 +26,18 @@ proof fn goals_come_in_order(run: Schedule, sooner: Goal, later: Goal) {
   verdicts_come_in_order(first, second)
 }
 
+proof fn sooner_is_no_better(run: Schedule, tried: Schedule) {
+  require schedule.has_later_goal(run, tried)
+  claim if is_too_soon(tried) { none_in_reach_up_to(run, tried.plan.goal) }
+
+  if not is_too_soon(tried) { return }
+  prove every goal: Goal {
+    if goal <= tried.plan.goal { is_turned_down(run, goal) }
+  } by {
+    if run.with_goal(goal) returns sooner { verdicts_come_in_order(sooner, tried) }
+  }
+}
+
 proof fn the_soonest_goal_is_in_reach(run: Schedule, goal: Goal) {
   require is_too_soon(run) and judge(run.with_goal(goal)) is :within_reach
 
@@ -33,9 +45,6 @@ proof fn the_soonest_goal_is_in_reach(run: Schedule, goal: Goal) {
   claim soonest <= goal and judge(run.with_goal(soonest)) is :within_reach
 
   prove run.with_goal(run.plan.goal) == run
-  if goal <= run.plan.goal { goals_come_in_order(run, goal, run.plan.goal) }
-  prove goal > run.plan.goal
-  if goal < soonest { goals_come_in_order(run, goal, soonest - 1) }
   prove soonest <= goal
   goals_come_in_order(run, soonest, goal)
 }
