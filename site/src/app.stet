@@ -12,6 +12,9 @@ import ./views/summary { Summary }
 import ./views/top_bar { TopBar }
 import ./views/wristband { Wristband }
 
+// Every print goes through the one function that checks that the plan is in reach.
+claim never uses Window.print except [top_bar.print_band]
+
 type Shortcut = undo | redo | cancel_drag
 
 const commands: List<Command<Shortcut>> = [

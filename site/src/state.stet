@@ -4,9 +4,8 @@ import extra/undo { History }
 import ./rules/examples { Example }
 import ./rules/pins { Pins }
 import ./rules/plan { Plan }
+import ./rules/results { Results }
 import ./rules/schedule { Schedule }
-import ./rules/splits { splits_of }
-import ./rules/verdict { judge }
 
 var history = History<Plan>.new()
 
@@ -17,12 +16,12 @@ live slot = storage.slot("plan", Example.half.plan(), on.outside_change: follow_
 
 pub live plan = @preview else @slot.value
 pub live unit = @plan.unit
-pub live schedule = Schedule(@plan)
-pub live verdict = judge(@schedule)
 
-// A schedule that misses the goal is only the closest attempt, so its paces aren't shown.
-pub live has_paces = @plan.aim is :flat_pace or @schedule.finish() == @plan.goal
-pub live splits = if @has_paces { splits_of(@schedule) } else { [] }
+pub live results = Results(@plan)
+pub live schedule = @results.schedule
+pub live verdict = @results.verdict
+pub live splits = @results.splits
+pub live has_paces = not @splits.is_empty()
 
 // The same plan with nothing pinned, to show what the pins change.
 pub live unpinned = Schedule(Plan { ..@plan, pins: Pins() })

@@ -1,12 +1,14 @@
 // The rules that a runner relies on, stated for every plan. None of this file runs in the page.
+import ./bands { rows_on }
 import ./curve { Grade }
 import ./legs { Leg }
 import ./pins { Pin }
 import ./plan { Plan }
 import ./profile { Point, grade_between }
+import ./results { Results }
 import ./schedule { Schedule }
 import ./span { Span }
-import ./splits { splits_of }
+import ./splits { Split, splits_of }
 import ./units { Goal, Pace, Position, ticks_per_second }
 import ./verdict { judge, nearest_goal }
 
@@ -159,6 +161,29 @@ pub proof fn the_nearest_goal_in_reach_is_offered(plan: Plan, goal: Goal) {
     and (offer - plan.goal).abs() <= (goal - plan.goal).abs()
 
   verdict.the_proposed_goal_is_the_nearest(Schedule(plan), goal)
+}
+
+// What's on her wrist can be run: it ends at her goal, and no row asks her to beat her limit by as
+// much as a second.
+pub proof fn a_band_can_be_run(shown: Results, row: Split) {
+  spec (plan, rows) = (shown.schedule.plan, rows_on(shown.bands))
+
+  require rows.has(row)
+
+  claim if plan.aim is :goal_time { rows[rows.size - 1].clock == plan.goal }
+  claim if plan.limit is some(limit) {
+    (row.running + 1) * ticks_per_second > limit * row.span.length()
+  }
+
+  prove shown.verdict is :within_reach
+  prove splits_of(shown.schedule).has(row)
+  if plan.limit is some(limit) {
+    run = shown.schedule
+    prove every leg in run.legs { leg.pace(run.flat_pace) >= limit }
+    prove row.span.length_behind(plan.length) == row.span.length()
+    schedule.legs_bound_the_pace(run.legs, plan.length, run.flat_pace, row.span, limit)
+    prove schedule.ticks_over(run.legs, run.flat_pace, row.span) >= limit * row.span.length()
+  }
 }
 
 pub proof fn the_clock_never_runs_backward(run: Schedule, stretch: Span) {

@@ -100,12 +100,16 @@ pub fn Schedule.finish(self) -> Int { @clock_at(@plan.length) }
 pub fn Schedule.pace_of(self, leg: Leg) -> Int { leg.pace(@flat_pace) }
 
 pub fn Schedule.running_over(self, span: Span) -> Int {
+  claim never panics
+
   @running_by(span.to) - @running_by(span.from)
 }
 
 // The average pace over a stretch, leaving out stops. It's taken before rounding, since half a
 // second would distort the pace of a short last split.
 pub fn Schedule.pace_over(self, span: Span) -> Int {
+  claim never panics
+
   (ticks_by(@legs, @flat_pace, span.to) - ticks_by(@legs, @flat_pace, span.from)) / span.length()
 }
 

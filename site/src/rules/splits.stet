@@ -1,7 +1,7 @@
 // The times at each marker, which are what the table and the wristband show.
-import ./schedule { Schedule }
+import ./schedule { Schedule, ticks_over }
 import ./span { Span }
-import ./units { Position }
+import ./units { Position, ticks_per_second }
 
 // The ground from one marker to the next. `clock` is the time at its end, after any stop there.
 pub data Split { span: Span, running: Int, stopped: Int, clock: Int }
@@ -30,6 +30,12 @@ pub fn splits_of(schedule: Schedule) -> List<Split> {
   claim every split in result {
     split.running == schedule.running_over(split.span)
       and split.stopped == plan.stopped_by(split.span.to) - plan.stopped_by(split.span.from)
+  }
+
+  // Rounding moves no split by as much as a second.
+  claim every split in result {
+    exact = ticks_over(schedule.legs, schedule.flat_pace, split.span)
+    (split.running * ticks_per_second - exact).abs() < ticks_per_second
   }
 
   (length, unit) = (schedule.plan.length, schedule.plan.unit)

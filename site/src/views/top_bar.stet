@@ -1,6 +1,7 @@
 import icons { Icon }
 import widgets/menus
 import ../rules/examples { Example }
+import ../rules/results { Results }
 import ../rules/units { Unit }
 import ../state
 import ./sharing { ShareButton }
@@ -49,11 +50,18 @@ pub view TopBar() {
       </div>
       <button
         class="primary"
-        disabled={state.verdict is not :within_reach}
-        on.click={Window.print()}
+        disabled={not state.results.has_band()}
+        on.click={print_band(state.results)}
       >
         <Icon name={icons.printer}/><span>"Print"<span class="wide-only">" wristband"</span></span>
       </button>
     </div>
   </header>
+}
+
+pub fn print_band(shown: Results) {
+  claim before Window.print() { shown.verdict is :within_reach }
+  claim if shown.verdict is :within_reach { Window.print called }
+
+  if shown.has_band() { Window.print() }
 }

@@ -4,30 +4,12 @@ import ../rules/notation { marker_text, time_text }
 import ../rules/splits { Split }
 import ../state
 
-// This many rows go round a wrist. A longer race has two columns on a band, and then more bands.
-const max_rows = 27
-const max_columns = 2
-
-// The columns are of about equal length, so that the last doesn't have just a row or two.
-fn columns_of(splits: [Split]) -> List<List<Split>> {
-  if splits.is_empty() { return [] }
-  rows = splits.size.ceil_div(splits.size.ceil_div(max_rows))
-  var columns = List<List<Split>>()
-  for column in splits.chunks(rows) { columns.push(column) }
-  columns
-}
-
 pub view Wristband() {
-  live columns = columns_of(state.splits)
-
   <section class="panel wristband" aria-labelledby="wristband-title">
     <h2 id="wristband-title">"Wristband"</h2>
-    if state.verdict is :within_reach {
+    if state.results.has_band() {
       <div class="bands">
-        for band in 0..@columns.size.ceil_div(max_columns) {
-          first = band * max_columns
-          <Band columns={@columns[first..min(first + max_columns, @columns.size)]}/>
-        }
+        for i, band in state.results.bands key i { <Band columns={band.columns}/> }
       </div>
       <p class="hint">"Print at 100%, cut it out, cover it in clear tape and join the ends."</p>
       <p class="hint legend">

@@ -1,0 +1,44 @@
+// What the page shows for a plan. It's all worked out together, so the parts can't disagree.
+import ./bands { Band, bands_of, rows_on }
+import ./plan { Plan }
+import ./schedule { Schedule }
+import ./splits { Split, splits_of }
+import ./verdict { Verdict, judge }
+
+pub type Results {
+  pub readonly schedule: Schedule,
+  pub readonly verdict: Verdict,
+  pub readonly splits: List<Split>,
+  pub readonly bands: List<Band>,
+}
+  claim @verdict == judge(@schedule)
+  // The table has every split, unless they'd add up to something other than her goal.
+  claim if @schedule.plan.aim is :goal_time and @schedule.finish() != @schedule.plan.goal {
+    @splits.is_empty()
+  } else {
+    @splits == splits_of(@schedule)
+  }
+  // There's a band if the plan is in reach, and only then. Its rows are the table's, in order.
+  claim @bands.is_empty() == (@verdict is not :within_reach)
+  claim @bands.is_empty() or rows_on(@bands) == @splits
+
+pub fn Results.new(plan: Plan) -> Results {
+  claim never panics
+  claim terminates
+  claim result.schedule == Schedule(plan)
+
+  run = Schedule(plan)
+  verdict = judge(run)
+
+  // A schedule that misses the goal is only the closest attempt, so its paces aren't shown.
+  has_paces = plan.aim is :flat_pace or run.finish() == plan.goal
+  shown = if has_paces { splits_of(run) } else { [] }
+  printed = if verdict is :within_reach { bands_of(shown) } else { [] }
+  Results { schedule: run, verdict, splits: shown, bands: printed }
+}
+
+pub fn Results.has_band(self) -> Bool {
+  claim result == (judge(@schedule) is :within_reach)
+
+  not @bands.is_empty()
+}
