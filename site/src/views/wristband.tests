@@ -1,5 +1,10 @@
-import test_tabs { css, open_tab }
-import ../steps { choose_example, enter }
+import json
+import test_tabs { BrowserTab, css, open_tab }
+import ../rules/fixtures { one_hill, per_km, pin_km }
+import ../rules/model { Model }
+import ../rules/plan { Plan }
+import ../rules/random_plans { random_plan }
+import ../steps { choose_example, enter, notice, open_plan }
 
 with test_tabs
 
@@ -38,6 +43,88 @@ test "a goal that's out of reach has no band to print" {
   expect tab.is_enabled("Print wristband")
   enter(tab, "Goal time", "1:30")
   expect tab.is_disabled("Print wristband") and tab.count(css(".band")) == 0
+}
+
+// The notice, the print button, the band and the table all tell one story.
+fn expect_a_band(tab: BrowserTab, is_in_reach: Bool) {
+  expect notice(tab).starts_with("Within reach.") == is_in_reach
+  expect tab.is_enabled("Print wristband") == is_in_reach
+  expect (tab.count(css(".band")) > 0) == is_in_reach
+  if not is_in_reach { return }
+
+  times = tab.texts(css(".band li b"))
+  expect times == tab.texts(css(".splits .clock"))
+  expect tab.texts(css(".band li > :first-child")) == tab.texts(css(".splits .marker"))
+  expect tab.texts(css(".band .title b")).all(finish => finish == times.last())
+}
+
+fn pinned(to_km: Int, seconds: Int) -> Plan {
+  var plan = one_hill()
+  expect plan.pins.add(pin_km(0, to_km, seconds))
+  plan
+}
+
+test "however a plan is out of reach, it has no band on the screen or on paper" {
+  (plan, reason) = each(
+    (Plan { ..one_hill(), limit: per_km(274) }, "Out of reach. It takes 4:33/km"),
+    (Plan { ..one_hill(), limit: per_km(274), aim: :flat_pace }, "Over your limit. It takes"),
+    (Plan { ..pinned(1, 239), limit: per_km(240) }, "Out of reach. You pinned 3:59/km"),
+    (Plan { ..pinned(1, 239), limit: per_km(240), aim: :flat_pace }, "Over your limit. You pinned"),
+    (Plan { ..one_hill(), goal: 26 }, "Out of reach. After any stops"),
+    (Plan { ..pinned(5, 300), goal: 1375 }, "Out of reach. The whole course"),
+    (Plan { ..pinned(5, 300), goal: 1377 }, "Too much time. The whole course"),
+    (Plan { ..one_hill(), goal: 99_999 }, "Too much time. You couldn't"),
+  )
+  tab = open_plan(plan)
+  expect notice(tab).starts_with(reason)
+  expect_a_band(tab, false)
+
+  // The browser's own Print command can't be turned off.
+  tab.set_printing(true)
+  expect tab.screen().lines()[1..] == ["There will be a wristband once the plan is within reach."]
+}
+
+test "the band keeps up with each change, and with undo" {
+  tab = open_plan(Plan { ..one_hill(), limit: per_km(273) })
+  expect_a_band(tab, true)
+  enter(tab, "Goal time", "23:19")
+  expect_a_band(tab, false)
+  for (button, is_in_reach) in [
+    ("Undo", true), ("Pin 1–2 km", false), (css(".notice button"), true), ("mi", true),
+    ("Marathon", false), ("Predict my finish", true), ("Undo", false), ("Redo", true),
+  ] {
+    tab.click(button)
+    expect_a_band(tab, is_in_reach)
+  }
+}
+
+fn seconds_in(time: Str) -> Int {
+  var seconds = 0
+  for part in time.split(':') {
+    seconds = seconds * 60 + (part.to_int() else panic("not a time"))
+  }
+
+  seconds
+}
+
+// Each plan replaces the last in one tab, so that anything left over from it would show.
+test "on random plans, there's a band when the plain model says so, with the model's times" {
+  set_time_limit(120s)
+  tab = open_tab("/")
+  for seed in 0..40 {
+    plan = random_plan(u64(seed))
+    tab.store(:local, "plan", json.encode(plan))
+    plain = Model(plan)
+    is_in_reach = plain.is_in_reach() else panic("none of these plans is a close call")
+    expect_a_band(tab, is_in_reach)
+    if not is_in_reach { continue }
+
+    (times, markers) = (tab.texts(css(".band li b")), model.markers(plan))
+    expect times.size == markers.size
+    for i, at in markers {
+      expect plain.agrees_with(seconds_in(times[i]) - model.stopped(plan, 0, at), at)
+    }
+  }
 }
 
 test "on paper there's just the band, long enough for a wrist" {
