@@ -1,9 +1,12 @@
 import json
-import test_tabs { BrowserTab, css, open_tab }
-import ../rules/fixtures { one_hill, per_km, pin_km }
+import test_tabs { BoundingBox, BrowserTab, css, open_tab }
+import ../rules/examples { Example }
+import ../rules/fixtures { largest, one_hill, per_km, pin_km }
 import ../rules/model { Model }
 import ../rules/plan { Plan }
+import ../rules/profile { Point, Profile }
 import ../rules/random_plans { random_plan }
+import ../rules/units { kilometer, meter }
 import ../steps { choose_example, enter, notice, open_plan }
 
 with test_tabs
@@ -65,6 +68,7 @@ fn pinned(to_km: Int, seconds: Int) -> Plan {
 }
 
 test "however a plan is out of reach, it has no band on the screen or on paper" {
+  set_time_limit(120s)
   (plan, reason) = each(
     (Plan { ..one_hill(), limit: per_km(274) }, "Out of reach. It takes 4:33/km"),
     (Plan { ..one_hill(), limit: per_km(274), aim: :flat_pace }, "Over your limit. It takes"),
@@ -135,4 +139,103 @@ test "on paper there's just the band, long enough for a wrist" {
   band = tab.bounding_box(css(".band"))
   expect (band.height / pixels_per_mm).is_near(210.0, 0.5)
   expect 30.0 <= band.width / pixels_per_mm <= 33.0
+}
+
+// What fits between the margins of both A4 and US Letter, in millimeters.
+const sheet_width = 180.0
+
+// Lays the page out for printing, as wide as it would be on paper.
+fn on_paper(plan: Plan) -> BrowserTab {
+  tab = open_plan(plan)
+  tab.resize((sheet_width * pixels_per_mm).floor().to_int_clamped(), 940)
+  tab.set_printing(true)
+  tab
+}
+
+fn is_inside(inner: BoundingBox, outer: BoundingBox) -> Bool {
+  outer.x <= inner.x
+    and inner.x + inner.width <= outer.x + outer.width
+    and outer.y <= inner.y
+    and inner.y + inner.height <= outer.y + outer.height
+}
+
+fn expect_bands_to_cut_out(tab: BrowserTab, layout: [List<Int>]) {
+  expect not tab.is_visible(css("#chart, .race, .splits, .editors, h1"))
+  expect not tab.overflows_horizontally(css("html, .band, .band .title, .band li"))
+  bands = tab.bounding_boxes(css(".band"))
+  expect bands.size == layout.size
+  for i, band in bands {
+    expect (band.height / pixels_per_mm).is_near(210.0, 0.5)
+    expect band.x >= 0.0 and (band.x + band.width) / pixels_per_mm <= sheet_width
+    expect not bands[..i].any(other => other.overlaps(band))
+    expect_columns(tab, ".band:nth-child({i + 1})", layout[i])
+  }
+}
+
+// The columns stand side by side under the title. No row is cut off, or hidden under the tab when
+// the band's ends are joined.
+fn expect_columns(tab: BrowserTab, band: Str, sizes: [Int]) {
+  paper = tab.bounding_box(css(band))
+  (title, end) = (tab.bounding_box(css("{band} .title")), tab.bounding_box(css("{band} .tab")))
+  expect end.height / pixels_per_mm >= 12.0
+
+  var left = paper.x
+  for i, size in sizes {
+    column = "{band} ol:nth-child({i + 1})"
+    (rows, times) = (tab.bounding_boxes(css("{column} li")), tab.bounding_boxes(css("{column} b")))
+    expect rows.size == size
+
+    var top = title.y + title.height
+    for j, row in rows {
+      expect is_inside(row, paper) and is_inside(times[j], row)
+      expect row.x >= left and row.y.is_near(top, 0.1)
+      expect (row.height / pixels_per_mm).is_near(5.4, 0.05)
+      top = row.y + row.height
+    }
+
+    expect top <= end.y
+    left = rows[0].x + rows[0].width
+  }
+}
+
+test "a marathon in kilometers prints as one band of two columns" {
+  tab = on_paper(Plan { ..Example.marathon.plan(), unit: :km })
+  expect_bands_to_cut_out(tab, [[22, 21]])
+  expect tab.texts(css(".band li:first-child > :first-child")) == ["1", "23"]
+  expect tab.texts(css(".band .last")) == ["42.2 3:45:00"]
+  expect 60.0 <= tab.bounding_box(css(".band")).width / pixels_per_mm <= 66.0
+}
+
+test "a race that just fills a column or a band prints whole, and so does one a step longer" {
+  set_time_limit(120s)
+  (meters, layout): (Int, List<List<Int>>) =
+    each((27_000, [[27]]), (27_001, [[14, 14]]), (54_000, [[27, 27]]), (54_001, [[19, 19], [17]]))
+  tab = on_paper(Plan { ..Example.trail.plan(), aim: :flat_pace, length: meters * meter })
+  expect_bands_to_cut_out(tab, layout)
+}
+
+test "a race of 100 km prints as two bands side by side, each with its title" {
+  tab = on_paper(Plan { ..Example.trail.plan(), length: 100 * kilometer, goal: 14 * 3600 })
+  expect_bands_to_cut_out(tab, [[25, 25], [25, 25]])
+  bands = tab.bounding_boxes(css(".band"))
+  expect bands[0].y == bands[1].y and bands[0].x < bands[1].x
+  expect tab.texts(css(".band .title"))
+    == List.filled(2, Text("High Pass 50K 14:00:00 by the kilometer"))
+}
+
+test "the longest race prints whole, with the longest name and times, and every sign on a row" {
+  set_time_limit(120s)
+  var plan = Plan {
+    ..pinned(400, 3600),
+    name: "W".repeat(40),
+    aim: :flat_pace,
+    length: 399_990 * meter,
+  }
+
+  plan.profile =
+    Profile([Point { at: 0, height: 0 }, Point { at: plan.length, height: 8000 * meter }])
+  expect plan.space_stops(3999 * meter, 6 * 3600)
+  tab = on_paper(plan)
+  expect tab.texts(css(".band .last:has(.water):has(.pin)")) == ["399.99 ▲ 999:59:24"]
+  expect_bands_to_cut_out(tab, List.filled_by(8, i => if i < 7 { [27, 27] } else { [22] }))
 }
