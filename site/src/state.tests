@@ -1,5 +1,6 @@
 import json
 import test_tabs { css, open_blank_tab, open_tab }
+import ./rules/broken_plans { broken_plans, sound_plan }
 import ./rules/fixtures { largest }
 import ./steps { choose_example, enter, figures }
 
@@ -45,6 +46,23 @@ test "a damaged save gives the example" {
   tab.store(:local, "plan", `{"length": -1}`)
   tab.visit("/")
   expect figures(tab)[0] == "1:55:00"
+}
+
+fn name_after_saving(text: Str) -> Text {
+  tab = open_blank_tab()
+  tab.store(:local, "plan", text)
+  tab.visit("/")
+  name = tab.value("Race name")
+  tab.close()
+  name
+}
+
+test "a saved plan that breaks a rule gives the example too" {
+  set_time_limit(120s)
+  expect name_after_saving(sound_plan) == "Sound"
+  for (fault, text) in broken_plans() {
+    expect (fault, name_after_saving(text)) == (fault, "Ridge Road Half")
+  }
 }
 
 test "the page still calculates when it can't save" {

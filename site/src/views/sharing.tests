@@ -1,12 +1,21 @@
-import test_tabs { css, open_tab }
-import ../steps { enter, figures }
+import test_tabs { BrowserTab, css, open_tab }
+import ../rules/broken_plans { broken_plans, sound_plans }
+import ../rules/fixtures { largest, one_hill }
+import ../rules/random_plans { random_plan }
+import ../steps { enter, figures, open_plan }
 
 with test_tabs
+
+const refusal = "That link is damaged, so your own plan is still here."
 
 fn link_to_a_two_hour_plan() -> Text {
   tab = open_tab("/", browser: "sender")
   enter(tab, "Goal time", "2:00:00")
   tab.click("Pin 2–3 mi")
+  copy_a_link(tab)
+}
+
+fn copy_a_link(tab: BrowserTab) -> Text {
   tab.click("Copy a link")
   link = tab.copied() else panic("nothing was copied")
   expect link.starts_with("http")
@@ -30,6 +39,48 @@ test "a link asks before it replaces someone's own plan" {
 
 test "a link that's cut short changes nothing" {
   tab = open_tab(link_to_a_two_hour_plan().first_bytes(200))
-  expect tab.is_visible("That link is damaged, so your own plan is still here.")
+  expect tab.is_visible(refusal)
   expect figures(tab)[0] == "1:55:00"
+}
+
+fn link_to(plan: [u8]) -> Text { "/#plan={codec.base64_url(plan)}" }
+fn saved_plan(tab: BrowserTab) -> Plan? { json.try_decode<Plan>(try tab.stored(:local, "plan")) }
+
+test "a link to a plan that breaks a rule is refused, and changes nothing" {
+  set_time_limit(120s)
+  for (fault, text) in broken_plans() {
+    tab = open_plan(one_hill())
+    expect not tab.is_visible(refusal)
+    tab.visit(link_to(text))
+    expect (fault, tab.is_visible(refusal)) == (fault, true)
+    expect figures(tab)[0] == "23:20" and saved_plan(tab) == one_hill()
+    expect tab.is_disabled("Undo") and tab.address() == "/"
+    tab.close()
+  }
+}
+
+test "a link to a plan that only just keeps the rules opens" {
+  text = sound_plans()[each(0..4)]
+  tab = open_tab(link_to(text))
+  expect not tab.is_visible(refusal)
+  expect tab.texts(css(".band .title")) == ["Sound 23:20 by the kilometer"]
+  expect saved_plan(tab) == json.decode<Plan>(text)
+}
+
+test "a link that holds no plan at all is refused" {
+  tab = open_tab(each("/#plan=", "/#plan=!!!", link_to([0xff]), link_to("null"), link_to("[]")))
+  expect tab.is_visible(refusal) and figures(tab)[0] == "1:55:00"
+}
+
+test "a link carries every part of a plan" {
+  set_time_limit(120s)
+  plan = each(largest(), random_plan(1), random_plan(2), random_plan(3))
+  expect saved_plan(open_tab(copy_a_link(open_plan(plan)), browser: "friend")) == plan
+}
+
+test "any plan that a link may hold can be drawn" (plan: Plan) {
+  set_time_limit(120s)
+  tab = open_tab(link_to(json.encode(plan)))
+  expect saved_plan(tab) == plan
+  for editor in ["Water", "Pins", "Slope curve", "Hills"] { tab.click(editor) }
 }
