@@ -21,6 +21,7 @@ pub fn Pins.new() -> Pins { Pins { all: [] } }
 
 // Returns false if another pin is in the way, or there's no room for another.
 pub fn Pins.add(edit self, pin: Pin) -> Bool {
+  claim result == (old @all.size < max_pins and not old @overlap(pin.span))
   claim @all == if result { old @all + [pin] } else { old @all }
 
   if @all.size == max_pins or @overlap(pin.span) { return false }
@@ -30,6 +31,14 @@ pub fn Pins.add(edit self, pin: Pin) -> Bool {
 
 // Returns false if there's no such pin, or another is in the way.
 pub fn Pins.replace(edit self, index: Int, pin: Pin) -> Bool {
+  claim result
+    == (0 <= index < @all.size
+      and every i, other in old @all { i == index or not other.span.overlaps(pin.span) })
+  claim @all.size == old @all.size
+  claim every i, other in old @all {
+    @all[i] == if result and i == index { pin } else { other }
+  }
+
   if not 0 <= index < @all.size { return false }
   for i, other in @all {
     if i != index and other.span.overlaps(pin.span) { return false }
