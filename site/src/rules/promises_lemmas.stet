@@ -4,9 +4,6 @@ part of promises
 proof fn a_leg_has_the_pace_due(run: Schedule, leg: Leg, at: Position) {
   require run.legs.has(leg) and leg.span.has(at)
   claim leg.pace(run.flat_pace) == pace_due(run, at)
-
-  prove leg.pinned == run.plan.pins.pace_at(at)
-  prove leg.cost == run.plan.curve.cost(run.plan.profile.grade_at(at))
 }
 
 proof fn legs_take_what_is_due(run: Schedule, at: Position) {
@@ -18,8 +15,6 @@ proof fn legs_take_what_is_due(run: Schedule, at: Position) {
   (step, pace) = (Span { from: at - 1, to: at }, pace_due(run, at - 1))
   prove every leg in run.legs {
     if leg.span.overlaps(step) { leg.pace(run.flat_pace) == pace }
-  } by {
-    a_leg_has_the_pace_due(run, leg, at - 1)
   }
 
   schedule.legs_bound_the_pace(run.legs, run.plan.length, run.flat_pace, step, pace)
@@ -30,8 +25,6 @@ proof fn a_climb_takes_longer(run: Schedule, grade: Grade) {
   require grade >= 0
   require every knot in curve.flat_knot..curve.knot_count { run.plan.curve.changes[knot] >= 0 }
   claim even_pace(run, grade) >= run.flat_pace
-
-  prove run.plan.curve.cost(grade) >= 10_000
 }
 
 proof fn stopped_by_counts_the_stops(plan: Plan, from: Position, to: Position) {

@@ -37,7 +37,6 @@ proof fn sums_stay_small(course: [Leg], end: Position, flat_pace: Pace, at: Posi
 
   last = course.last() else return
   sums_stay_small(course[..course.size - 1], last.span.from, flat_pace, at)
-  last_leg_adds(course, flat_pace, at)
   a_leg_adds_little(last, flat_pace, at)
 }
 
@@ -70,23 +69,14 @@ pub proof fn legs_bound_the_pace(
 
   shared = last.span.length_behind(stretch.to) - last.span.length_behind(stretch.from)
   prove shared == stretch.length_behind(end) - stretch.length_behind(last.span.from)
-  prove if last.span.overlaps(stretch) { shared > 0 } else { shared == 0 }
   prove ticks_over(course, flat_pace, stretch)
     == ticks_over(earlier, flat_pace, stretch) + last.pace(flat_pace) * shared
-}
-
-proof fn dividing_keeps_a_bound(ticks: Int, length: Int, pace: Int) {
-  require length > 0
-  claim if ticks >= pace * length { ticks / length >= pace }
-  claim if ticks <= pace * length { ticks / length <= pace }
 }
 
 pub proof fn ticks_bound_the_average(run: Schedule, stretch: Span, pace: Int) {
   spec ticks = ticks_over(run.legs, run.flat_pace, stretch)
   claim if ticks >= pace * stretch.length() { run.pace_over(stretch) >= pace }
   claim if ticks <= pace * stretch.length() { run.pace_over(stretch) <= pace }
-
-  dividing_keeps_a_bound(ticks, stretch.length(), pace)
 }
 
 // The time lies between what the fastest and the slowest flat paces would give.
@@ -160,8 +150,6 @@ proof fn flat_pace_misses_only_at_an_end(course: [Leg], seconds: TimeLeft, end: 
 proof fn flat_pace_grows_with_time(course: [Leg], less: TimeLeft, more: TimeLeft, end: Position) {
   require run_to(course, end) and less <= more
   claim flat_pace_for(course, less) <= flat_pace_for(course, more)
-
-  total_is_nearly_exact(course, end, end, fastest_pace)
 }
 
 proof fn a_slower_flat_pace_slows_a_leg(leg: Leg, faster: Pace, slower: Pace, at: Position) {
@@ -174,17 +162,13 @@ proof fn a_slower_flat_pace_slows_a_leg(leg: Leg, faster: Pace, slower: Pace, at
 
 proof fn a_slower_flat_pace_takes_longer(course: [Leg], faster: Pace, slower: Pace, at: Position) {
   require faster <= slower
-  claim every leg in course { leg.pace(faster) <= leg.pace(slower) } by {
-    a_slower_flat_pace_slows_a_leg(leg, faster, slower, at)
-  }
+  claim every leg in course { leg.pace(faster) <= leg.pace(slower) }
 
   claim exact_ticks(course, faster, at) <= exact_ticks(course, slower, at)
 
   last = course.last() else return
   a_slower_flat_pace_takes_longer(course[..course.size - 1], faster, slower, at)
   a_slower_flat_pace_slows_a_leg(last, faster, slower, at)
-  last_leg_adds(course, faster, at)
-  last_leg_adds(course, slower, at)
 }
 
 // Two schedules for one plan, which differ only in that the second may have a later goal.

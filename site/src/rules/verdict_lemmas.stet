@@ -44,8 +44,6 @@ proof fn the_soonest_goal_is_in_reach(run: Schedule, goal: Goal) {
   spec soonest = soonest_goal(run)
   claim soonest <= goal and judge(run.with_goal(soonest)) is :within_reach
 
-  prove run.with_goal(run.plan.goal) == run
-  prove soonest <= goal
   goals_come_in_order(run, soonest, goal)
 }
 
@@ -55,7 +53,6 @@ proof fn the_latest_goal_is_in_reach(run: Schedule, goal: Goal) {
   spec latest = run.finish()
   claim goal <= latest < run.plan.goal and judge(run.with_goal(latest)) is :within_reach
 
-  prove run.with_goal(run.plan.goal) == run
   if run.plan.goal <= goal { goals_come_in_order(run, run.plan.goal, goal) }
   prove goal < run.plan.goal
   schedule.more_time_is_never_faster(run.with_goal(goal), run)
