@@ -16,30 +16,41 @@ The plan is saved in your browser. Changes can be undone, and the link button co
 
 ## The rules
 
-These are proved for every plan. The claims are in [promises.stet](site/src/rules/promises.stet) and [splits.stet](site/src/rules/splits.stet).
+### Proved for every plan
 
-- **The splits and stops add up to the finish time, to the second,** and to the time at every marker. There's a split for each mile or kilometer, including the last partial one.
-- **The finish is the goal, to the second,** whenever the goal lies between what flat paces of 1:00 and 60:00 a kilometer would give. A plan that misses its goal is never called within reach.
-- **Pinned sections keep their pace.** Any part of one is timed to within less than a second, so a mile that's pinned at 9:00 a mile takes exactly 9:00.
+Most of the claims are in [promises.stet](site/src/rules/promises.stet), [splits.stet](site/src/rules/splits.stet) and [results.stet](site/src/rules/results.stet).
+
+- **The effort is even.** Every millimeter that isn't pinned is run at one flat pace, times the curve's cost for the grade there. The running time to any place is the sum of the millimeters before it, to the nearest second.
+- A grade is the rise over the run between the elevation points on either side, and its cost lies on the curve's straight line from knot to knot. No climb is faster than your flat pace, unless your own curve or a pin says so.
+- **The splits and stops add up to the finish time, to the second,** and to the time at every marker. There's a split for each mile or kilometer, including the last partial one. Each stop between the start and the finish counts once, in the split where it lies.
+- **The finish is the goal, to the second,** whenever the goal lies between what flat paces of 1:00 and 60:00 a kilometer would give. A plan that misses its goal is never called within reach. A prediction uses the flat pace that you gave.
+- **Pinned sections keep their pace.** Any part of one is timed to within less than a second, so a mile that's pinned at 9:00 a mile takes exactly 9:00. No two pins overlap.
 - **A plan that goes faster than your limit anywhere is out of reach.** A plan that meets its goal and keeps to the limit is never turned down.
+- **If your goal is out of reach and any other is in reach, the nearest such goal is offered.** That an offered goal is in reach is also checked on every call. The shortcut that the search takes gives the same schedule as starting afresh.
+- **A plan has a wristband if it's within reach, and only then.** The band's rows are the table's, all of them and in order, with at most 27 to a column and two columns to a band. The last is your goal, if you have one, and rounding puts no split as much as a second under your limit.
+- Only one function starts a print, and it does so just when the plan that it's given is within reach.
 - The clock never runs backward.
+- Working out the schedule, the verdict, the splits, the bands and the offered goal always ends, and never overflows.
 
-The goal that's offered in place of one that's out of reach is checked to be within reach on every call.
+### Only tested
 
-These are only tested:
+The proofs start from a plan, and stop at the numbers that are handed to the views. They assume that memory doesn't run out. These parts lie outside them:
 
-- Working out grades from the elevation points, and paces from the slope curve, so that the effort really is even. The clock is compared with a plain model on generated courses.
-- Which stops count, and which split each belongs to.
-- That the offered goal is the soonest one in reach.
-- That the arithmetic never overflows. The proofs cover calculations that finish, and an overflow would stop one, not give a wrong time.
-- Reading and writing times, units and GPX files, and all that the page draws, saves and does. The page tests read back the figures, the chart, the table and the band. Printing is tested by its layout in the browser, and not on paper.
+- **That the page draws those numbers.** Page tests read back the figures, the chart, the table and the band. They check that the notice, the print button, the band and the table agree for each way of being out of reach, through edits and undo, and on 40 random plans. No test sees the print dialog open.
+- **The printed layout.** Bands of one and two columns, and races of up to eight bands, are measured in Chromium at a sheet's width. [A script](test/sheets.mjs) prints PDFs on US Letter, and checks that no band is cut by the end of a sheet. Nothing has been tried on real paper.
+- **Links and saved plans.** These are checked against the rules of a plan each time they're read. The tests try 33 plans that each break one rule, and some that only just keep them.
+- **Making the plan:** reading and writing times, units and GPX files, and what editing, dragging, unpinning and undo do to it.
+
+In case a claim says the wrong thing, the clock, the stops, the verdict and the offer are also compared with [a plain model](site/src/rules/model.tests) that shares no code with them. That's done on the examples, and on random courses of up to 400 km with any curve.
 
 ## Where the brief is silent
 
 - The limit applies to the pace that you'd really run on every slope, descents included. The page doesn't hold you back downhill and push you harder uphill to rescue a goal, since the effort would no longer be even. Leave the limit blank to have none.
 - A prediction is held to the limit too. A plan that breaks it shows its paces and splits, but has no wristband.
 - You can pin several sections, to any pace, so long as they don't overlap.
-- Only the running total is rounded, so two splits on the same slope may differ by a second.
+- Only the running total is rounded to seconds, so two splits on the same slope may differ by a second.
+- A grade is rounded toward level, to a hundredth of a percent, and its cost is kept to four decimal places. Paces are rounded up, which adds about a tenth of a second at most in 400 km.
+- Past 20% up or down, the curve goes on rising if it was, and otherwise stays level. No slope takes more than six times as long as the flat.
 - A stop right at a marker counts in the split that ends there. One on the start or finish line doesn't count.
 - The ground is straight between elevation points, and level before the first and after the last. Points, stops and pins past the finish are kept, in case you lengthen the race again.
 - A place that's very near the finish, such as 26.2 in a marathon, is taken as the finish. A goal of `3:30` is taken as hours if it's impossible as minutes. A point or a comma can stand for the colon, so `8.30` is 8:30.
@@ -47,12 +58,13 @@ These are only tested:
 
 ## Working on it
 
-    stet run --watch    # serves the page, and shows each change that you save
-    stet test           # runs the tests, which need Node 22.15 or later and Chromium
-    stet prove          # proves the claims
-    stet release        # writes the site to site/dist
+    stet run --watch     # serves the page, and shows each change that you save
+    stet test            # runs the tests, which need Node 22.15 or later and Chromium
+    stet test --scripts  # also prints the PDFs
+    stet prove           # proves the claims
+    stet release         # writes the site to site/dist
 
-In site/src, `rules/` has the calculation, with no state or views. Start at units.stet, and then read legs.stet, schedule.stet and verdict.stet. state.stet holds the plan, `chart/` draws and drags it, and `views/` has the rest of the page.
+In site/src, `rules/` has the calculation, with no state or views. Start at units.stet, and then read legs.stet, schedule.stet, verdict.stet and results.stet. state.stet holds the plan, `chart/` draws and drags it, and `views/` has the rest of the page.
 
 The page uses Stet's look, data table, undo, uploads, icons, tabs, menus, dialog, toasts, tooltips and shortcuts. Two parts that might have fitted were left:
 
