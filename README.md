@@ -36,8 +36,8 @@ Most of the claims are in [promises.stet](site/src/rules/promises.stet), [splits
 
 The proofs start from a plan, and stop at the numbers that are handed to the views. They assume that memory doesn't run out. These parts lie outside them:
 
-- **That the page draws those numbers.** Page tests read back the figures, the chart, the table and the band. They check that the notice, the print button, the band and the table agree for each way of being out of reach, through edits and undo, and on 40 random plans. No test sees the print dialog open.
-- **The printed layout.** Bands of one and two columns, and races of up to eight bands, are measured in Chromium at a sheet's width. [A script](test/sheets.mjs) prints PDFs on US Letter, and checks that no band is cut by the end of a sheet. Nothing has been tried on real paper.
+- **That the page draws those numbers.** Page tests read back the figures, the chart, the table and the band. They check that the notice, the print button, the band and the table agree for each way of being out of reach, through edits and undo, and on 40 random plans.
+- **The printed layout.** Bands of one and two columns, and races of up to eight bands, are measured in Chromium at a sheet's width. [A script](test/sheets.mjs) prints PDFs on US Letter and A4, and checks that no band is cut by the end of a sheet, and that the button starts a print. Nothing has been tried on real paper.
 - **Links and saved plans.** These are checked against the rules of a plan each time they're read. The tests try 33 plans that each break one rule, and some that only just keep them.
 - **Making the plan:** reading and writing times, units and GPX files, and what editing, dragging, unpinning and undo do to it.
 

@@ -1,15 +1,9 @@
 #!/usr/bin/env node
-// Prints the built site to a PDF, and checks that no band is cut in two by the end of a sheet. A
-// page test can't see that, since it never splits the page into sheets.
+// Prints the built site for real. A page test can't, since it never starts a print or splits the
+// page into sheets.
 import assert from "node:assert/strict";
-import { execFile } from "node:child_process";
-import { once } from "node:events";
-import { existsSync, mkdtempSync, readFileSync, rmSync, writeFileSync } from "node:fs";
-import { createServer } from "node:http";
-import { tmpdir } from "node:os";
-import { delimiter, extname, join } from "node:path";
-import { promisify } from "node:util";
 import { inflateSync } from "node:zlib";
+import { withSite } from "./support/chromium.mjs";
 
 // How many titles and times are on each sheet. Two bands fit across one.
 const races = [
@@ -19,74 +13,68 @@ const races = [
   { kilometers: 400, titles: [2, 2, 2, 2], times: [108, 108, 108, 76] },
 ];
 
-// They're told apart by their font sizes in wristband.css.
-const titlePoints = 14;
-const timePoints = 11;
+// US Letter and A4, in inches.
+const papers = [{ paperWidth: 8.5, paperHeight: 11 }, { paperWidth: 8.27, paperHeight: 11.69 }];
 
-const types = { ".html": "text/html", ".css": "text/css", ".js": "text/javascript" };
-
-function serveSite(request, response) {
-  const path = new URL(request.url, "http://127.0.0.1").pathname;
-  const file = join(process.env.SITE, path === "/" ? "index.html" : path);
-  if (!existsSync(file)) return response.writeHead(404).end();
-  response.writeHead(200, { "content-type": types[extname(file)] ?? "application/octet-stream" });
-  response.end(readFileSync(file));
-}
-
-function findChromium() {
-  const onPath = ["chromium", "chromium-browser", "google-chrome", "chrome-headless-shell"]
-    .flatMap(name => process.env.PATH.split(delimiter).map(folder => join(folder, name)));
-  return process.env.CHROME ?? process.env.CHROME_PATH ?? onPath.find(existsSync);
-}
-
-// A flat race at 5:00 a kilometer.
-function linkTo(kilometers) {
+// A flat race at 5:00 a kilometer. Unlike the opening example, it has a second column.
+function openRace(open, kilometers) {
   const length = Math.round(kilometers * 1e6);
   const plan = { name: "", unit: "km", length, aim: "flat_pace", goal: 1, flat_pace: 300 * 25146 };
-  return `/#plan=${Buffer.from(JSON.stringify(plan)).toString("base64url")}`;
+  return open(`/#plan=${Buffer.from(JSON.stringify(plan)).toString("base64url")}`, ".band ol + ol");
 }
 
-// Chromium draws each sheet in a stream of its own.
-function sheetsOf(pdf) {
-  const streams = pdf.toString("latin1").matchAll(/>> stream\n([^]*?)\nendstream/g);
-  return [...streams]
+// Chromium draws each sheet of a PDF in a stream of its own.
+async function printSheets(tab, paper) {
+  const { data } = await tab.send("Page.printToPDF", { ...paper, preferCSSPageSize: true });
+  return [...atob(data).matchAll(/>> stream\n([^]*?)\nendstream/g)]
     .map(([, packed]) => inflateSync(Buffer.from(packed, "latin1")).toString("latin1"))
     .filter(stream => stream.includes("\nBT\n"));
 }
 
-// Each text sets its font, with a size in pixels, as in "/F5 14.66 Tf".
-function countTexts(sheet, points) {
-  return [...sheet.matchAll(/ ([\d.]+) Tf\n/g)]
-    .filter(([, pixels]) => Math.abs(pixels * 72 / 96 - points) < 0.1)
-    .length;
+// How many texts on each sheet have this element's font size. Each sets that, as in "/F5 14.66 Tf".
+async function countTexts(tab, sheets, selector) {
+  const size = await tab.run(it => getComputedStyle(document.querySelector(it)).fontSize, selector);
+  return sheets.map(sheet => [...sheet.matchAll(/ ([\d.]+) Tf\n/g)]
+    .filter(([, pixels]) => Math.abs(pixels - parseFloat(size)) < 0.1)
+    .length);
 }
 
-const chromium = findChromium();
-if (!chromium) {
-  writeFileSync(process.env.SKIP_FILE, "Chromium wasn't found.");
-  process.exit(0);
-}
-
-const folder = mkdtempSync(join(tmpdir(), "sheets-"));
-const server = createServer(serveSite).listen(0, "127.0.0.1");
-await once(server, "listening");
-try {
+async function checkThatNoBandIsCut(open) {
   for (const race of races) {
-    const { kilometers } = race;
-    const pdf = join(folder, `${kilometers}.pdf`);
-    await promisify(execFile)(chromium, [
-      "--headless", "--no-sandbox", "--no-pdf-header-footer", "--virtual-time-budget=5000",
-      `--user-data-dir=${join(folder, `profile-${kilometers}`)}`, `--print-to-pdf=${pdf}`,
-      `http://127.0.0.1:${server.address().port}${linkTo(kilometers)}`,
-    ], { timeout: 60_000 });
-    const sheets = sheetsOf(readFileSync(pdf));
-    assert.deepEqual({
-      kilometers,
-      titles: sheets.map(sheet => countTexts(sheet, titlePoints)),
-      times: sheets.map(sheet => countTexts(sheet, timePoints)),
-    }, race);
+    const tab = await openRace(open, race.kilometers);
+    for (const paper of papers) {
+      const sheets = await printSheets(tab, paper);
+      const titles = await countTexts(tab, sheets, ".band .title b");
+      const times = await countTexts(tab, sheets, ".band li b");
+      assert.deepEqual({ ...race, paper, titles, times }, { ...race, paper });
+    }
   }
-} finally {
-  server.close();
-  rmSync(folder, { recursive: true, force: true, maxRetries: 5 });
 }
+
+async function pressPrint(tab) {
+  const { x, y } =
+    await tab.run(() => document.querySelector("button.primary").getBoundingClientRect().toJSON());
+  const press = { x: x + 10, y: y + 10, button: "left", clickCount: 1 };
+  await tab.send("Input.dispatchMouseEvent", { type: "mousePressed", ...press });
+  await tab.send("Input.dispatchMouseEvent", { type: "mouseReleased", ...press });
+}
+
+// The finish that's on the band as each print begins, while `act` is done.
+async function printedFinishes(tab, act) {
+  await tab.run(() => {
+    window.printed = [];
+    addEventListener("beforeprint", () =>
+      printed.push(document.querySelector(".band .last b")?.textContent ?? "no band"));
+  });
+  await act(tab);
+  return tab.run(() => printed);
+}
+
+async function checkThatTheButtonPrints(open) {
+  assert.deepEqual(await printedFinishes(await open("/", ".band"), pressPrint), ["1:55:00"]);
+}
+
+await withSite(async open => {
+  await checkThatNoBandIsCut(open);
+  await checkThatTheButtonPrints(open);
+});
