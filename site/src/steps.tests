@@ -1,4 +1,5 @@
 // What the page tests do and read again and again.
+import codec
 import json
 import test_tabs { BrowserTab, css, open_blank_tab }
 import ./rules/plan { Plan }
@@ -8,6 +9,12 @@ pub fn open_plan(plan: Plan) -> BrowserTab {
   tab.store(:local, "plan", json.encode(plan))
   tab.visit("/")
   tab
+}
+
+pub fn link_to(plan: [u8]) -> Text { "/#plan={codec.base64_url(plan)}" }
+
+pub fn saved_plan(tab: BrowserTab) -> Plan? {
+  json.try_decode<Plan>(try tab.stored(:local, "plan"))
 }
 
 pub fn enter(tab: BrowserTab, field: Str, text: Str) {

@@ -2,7 +2,7 @@ import test_tabs { BrowserTab, css, open_tab }
 import ../rules/broken_plans { broken_plans, sound_plans }
 import ../rules/fixtures { largest, one_hill }
 import ../rules/random_plans { random_plan }
-import ../steps { enter, figures, open_plan }
+import ../steps { enter, figures, link_to, open_plan, saved_plan }
 
 with test_tabs
 
@@ -42,9 +42,6 @@ test "a link that's cut short changes nothing" {
   expect tab.is_visible(refusal)
   expect figures(tab)[0] == "1:55:00"
 }
-
-fn link_to(plan: [u8]) -> Text { "/#plan={codec.base64_url(plan)}" }
-fn saved_plan(tab: BrowserTab) -> Plan? { json.try_decode<Plan>(try tab.stored(:local, "plan")) }
 
 test "a link to a plan that breaks a rule is refused, and changes nothing" {
   set_time_limit(120s)
