@@ -21,6 +21,7 @@ test "each change is one step to undo, and a refused one is none" {
   enter(tab, "Goal time", "2:00:00")
   enter(tab, "Distance of point 2", "5")
   choose_example(tab, "Harbor Hill 10K")
+  tab.click("Open it")
   tab.press("ctrl+z")
   expect figures(tab)[0] == "2:00:00"
   tab.click("Undo")

@@ -4,12 +4,11 @@ import codec
 import icons { Icon }
 import json
 import router
-import widgets/dialog
 import widgets/toasts
 import ../entries
-import ../rules/examples { Example }
 import ../rules/plan { Plan }
 import ../state
+import ./replacing { replace_plan }
 
 const prefix = "plan="
 
@@ -41,7 +40,7 @@ task open_link {
   fragment = router.fragment()
   encoded = fragment.strip_prefix(prefix) else return
   match decode(encoded) {
-    some(shared) => if await may_replace_with(shared) { state.change(it => it = shared) }
+    some(shared) => await replace_plan(shared, "Open the shared plan?")
     none => entries.refuse("That link is damaged, so your own plan is still here.")
   }
 
@@ -52,15 +51,4 @@ task open_link {
 fn decode(encoded: Str) -> Plan? {
   bytes = try codec.from_base64_exact(encoded, codec.base64_url_safe)
   json.try_decode<Plan>(try bytes.utf8())
-}
-
-fn may_replace_with(shared: Plan) -> Bool {
-  has_nothing_to_lose = state.plan == shared or Example.all.any(one => one.plan() == state.plan)
-  if has_nothing_to_lose { return true }
-  await dialog.confirm(
-    "Open the shared plan?",
-    detail: "It will replace the one that's saved in this browser.",
-    accept: "Open it",
-    decline: "Keep mine",
-  )
 }

@@ -4,6 +4,7 @@ import ../rules/examples { Example }
 import ../rules/results { Results }
 import ../rules/units { Unit }
 import ../state
+import ./replacing { replace_plan }
 import ./sharing { ShareButton }
 
 pub view TopBar() {
@@ -36,9 +37,7 @@ pub view TopBar() {
       <menus.Menu class="ghost">
         view label() { "Examples" <Icon name={icons.chevron_down}/> }
         for example in Example.all {
-          <menus.MenuItem on.click={state.change(it => it = example.plan())}>
-            {example.label}
-          </menus.MenuItem>
+          <menus.MenuItem on.click={open_example(example)}>{example.label}</menus.MenuItem>
         }
       </menus.Menu>
       <div class="segmented" role="group" aria-label="Units">
@@ -57,6 +56,12 @@ pub view TopBar() {
       </button>
     </div>
   </header>
+}
+
+action open_example(example: Example) {
+  restart if running
+
+  await replace_plan(example.plan(), "Open this example?")
 }
 
 pub fn print_band(shown: Results) {
