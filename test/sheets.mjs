@@ -74,7 +74,23 @@ async function checkThatTheButtonPrints(open) {
   assert.deepEqual(await printedFinishes(await open("/", ".band"), pressPrint), ["1:55:00"]);
 }
 
+// The browser's own Print command, unlike the button, leaves the focus in the field.
+async function checkThatATypedGoalIsPrinted(open) {
+  for (const [goal, print, printed] of [
+    ["2:00:00", pressPrint, ["2:00:00"]],
+    ["1:30:00", pressPrint, []],
+    ["2:00:00", printSheets, ["2:00:00"]],
+    ["1:30:00", printSheets, ["no band"]],
+  ]) {
+    const tab = await open("/", ".band");
+    await tab.run(() => document.querySelector("[aria-label='Goal time']").select());
+    await tab.send("Input.insertText", { text: goal });
+    assert.deepEqual(await printedFinishes(tab, print), printed);
+  }
+}
+
 await withSite(async open => {
   await checkThatNoBandIsCut(open);
   await checkThatTheButtonPrints(open);
+  await checkThatATypedGoalIsPrinted(open);
 });
