@@ -16,6 +16,31 @@ test "the whole plan outlasts a reload" {
   expect figures(tab) == before and tab.value("Race name") == "My ultra"
 }
 
+test "an entry in any field outlasts a reload, even without Enter" {
+  (button, field, text) = each(
+    ("Hills", "Race name", "My half"),
+    ("Hills", "Distance", "12"),
+    ("Hills", "Goal time", "2:10:00"),
+    ("Hills", "Never faster than", ""),
+    ("Hills", "Distance of point 2", "1.5"),
+    ("Hills", "Elevation of point 2", "200"),
+    ("Water", "Distance of stop 1", "3"),
+    ("Water", "Seconds at stop 1", "45"),
+    ("Pins", "Start of pin 1", "1"),
+    ("Pins", "End of pin 1", "4"),
+    ("Pins", "Pace of pin 1", "10:30"),
+    ("Predict my finish", "Pace on the flat", "9:00"),
+  )
+  tab = open_tab("/")
+  tab.click("Pin 2–3 mi")
+  tab.click(button)
+  expect tab.value(field) != text
+  tab.type(field, text)
+  tab.reload()
+  tab.click(button)
+  expect tab.value(field) == text
+}
+
 test "each change is one step to undo, and a refused one is none" {
   tab = open_tab("/")
   enter(tab, "Goal time", "2:00:00")
