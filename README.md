@@ -54,6 +54,7 @@ In case a claim says the wrong thing, the clock, the stops, the verdict and the 
 - A stop right at a marker counts in the split that ends there. One on the start or finish line doesn't count.
 - The ground is straight between elevation points, and level before the first and after the last. Points, stops and pins past the finish are kept, in case you lengthen the race again.
 - A place that's very near the finish, such as 26.2 in a marathon, is taken as the finish. A goal of `3:30` is taken as hours if it's impossible as minutes. A point or a comma can stand for the colon, so `8.30` is 8:30.
+- What you type counts once you press Enter, leave the field, print, or leave the page.
 - A race is from 100 m to 400 km, with up to 100 each of points, stops and pins. A GPX track is thinned to at most 40 points, so its smallest hills are lost.
 
 ## Working on it

@@ -1,3 +1,5 @@
+import browser
+
 // A field for a number or a time, with its unit. It reports an entry once that's finished.
 pub view Field(
   label: Str,
@@ -19,4 +21,12 @@ pub view Field(
     />
     <span class="unit" aria-hidden="true">{unit}</span>
   </span>
+}
+
+// Leaving a field finishes its entry. The browser can print or close the page without doing that.
+task finish_last_entry {
+  loop {
+    await Window.wait_for(["beforeprint", "pagehide"])
+    if document.active_element?.as<HTMLInputElement>() is some(field) { field.blur() }
+  }
 }
