@@ -13,8 +13,9 @@ const races = [
   { kilometers: 400, titles: [2, 2, 2, 2], times: [108, 108, 108, 76] },
 ];
 
-// US Letter and A4, in inches.
-const papers = [{ paperWidth: 8.5, paperHeight: 11 }, { paperWidth: 8.27, paperHeight: 11.69 }];
+// US Letter and A4, in inches, with the printer set either way round.
+const papers = [{ paperWidth: 8.5, paperHeight: 11 }, { paperWidth: 8.27, paperHeight: 11.69 }]
+  .flatMap(size => [size, { ...size, landscape: true }]);
 
 // A flat race at 5:00 a kilometer. Unlike the opening example, it has a second column.
 function openRace(open, kilometers) {
