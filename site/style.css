@@ -104,7 +104,8 @@ main {
 }
 
 @media print {
-  @page { margin: 15mm; }
+  /* A band is longer than a sheet is wide. */
+  @page { size: portrait; margin: 15mm; }
   :root, body { background: none; }
   .page { padding: 0; }
   .page .top-bar, .inputs, .overview, .page .splits { display: none; }
