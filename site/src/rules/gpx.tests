@@ -42,3 +42,14 @@ test "a file that's cut off anywhere gives the points before the cut, or is refu
   course = read_course(gpx.first_bytes(each(0..gpx.size))) catch _ { return }
   expect course.length / meter is 111 | 222
 }
+
+test "a file with two separate races isn't taken for one long one" {
+  five_k = gpx_track(List.filled(46, 300))
+  expect read_course((five_k + five_k).replace("</gpx><gpx>", "")) fails _
+}
+
+test "a point that's commented out isn't on the course" {
+  comment = `<!-- <trkpt lat="0.1" lon="8"><ele>5</ele></trkpt> -->`
+  gpx = gpx_track([300, 300]).replace("<trkseg>", "<trkseg>{comment}")
+  expect meters(read_course(gpx)) == [(0, 300), (111, 300)]
+}
