@@ -53,3 +53,38 @@ test "a point that's commented out isn't on the course" {
   gpx = gpx_track([300, 300]).replace("<trkseg>", "<trkseg>{comment}")
   expect meters(read_course(gpx)) == [(0, 300), (111, 300)]
 }
+
+// What a file may have between one point of a course and the next.
+table Interruption | markup: Str {
+  nothing          | ""
+  new_segment      | "</trkseg><trkseg>"
+  new_track        | "</trkseg></trk><trk><name>Leg</name><trkseg>"
+  empty_track      | "</trkseg></trk><trk></trk><trk><trkseg>"
+  comment          | `<!-- </trk><trk><trkpt lat="0.5" lon="8"><ele>900</ele></trkpt> -->`
+  other_race       | `</trkseg></trk><trk><trkseg><trkpt lat="0" lon="8.1"/></trkseg></trk><trk><trkseg>`
+}
+
+test "however a file is divided, it gives the same course, unless it has another race" (
+  interruptions: List<Interruption>,
+  is_route: Bool,
+) {
+  whole = gpx_track(List.filled_by(12, i => i * i % 50))
+  var gpx = ""
+  for i, piece in whole.split_text("</trkpt><trkpt").list() {
+    if i > 0 {
+      gpx.add("</trkpt>{interruptions.get(i - 1)?.markup else ""}<trkpt")
+    }
+
+    gpx.add(piece)
+  }
+
+  if is_route {
+    gpx = gpx.replace("<trkseg>", "").replace("</trkseg>", "").replace("trk", "rte")
+  }
+
+  if interruptions.find(:other_race) is some(0..=10) {
+    expect read_course(gpx) fails _
+  } else {
+    expect read_course(gpx) == read_course(whole)
+  }
+}
