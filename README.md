@@ -56,6 +56,7 @@ In case a claim says the wrong thing, the clock, the stops, the verdict and the 
 - A place that's very near the finish, such as 26.2 in a marathon, is taken as the finish. A goal of `3:30` is taken as hours if it's impossible as minutes. A point or a comma can stand for the colon, so `8.30` is 8:30.
 - What you type counts once you press Enter, leave the field, print, or leave the page.
 - A race is from 100 m to 400 km, with up to 100 each of points, stops and pins. A GPX track is thinned to at most 40 points, so its smallest hills are lost.
+- The tracks in a GPX file are run one after another. If one starts more than 200 m from the end of the last, the file is refused.
 
 ## Working on it
 

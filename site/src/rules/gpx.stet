@@ -9,15 +9,19 @@ const most_points = 40
 const smallest_bump = 4 * meter
 const shortest_slope = 150 * meter
 
+// A track carries on from the one before if it starts within this distance of that one's end.
+const widest_join = F64(200 * meter)
+
 pub data Course { length: RaceLength, profile: Profile }
-pub type GpxError = no_track | no_elevations | wrong_length
+pub type GpxError = no_track | separate_tracks | no_elevations | wrong_length
 
 // One point of the track, in radians.
 data Fix { latitude: F64, longitude: F64, height: Height? }
 
-pub fn read_course(gpx: Str) -> Course {
-  var fixes = read_fixes(gpx, "trkpt")
-  if fixes.is_empty() { fixes = read_fixes(gpx, "rtept") }
+pub fn read_course(file: Str) -> Course {
+  gpx = without_comments(file)
+  var fixes = read_tracks(gpx, "trk")
+  if fixes.is_empty() { fixes = read_tracks(gpx, "rte") }
   if fixes.size < 2 { fail GpxError.no_track }
 
   var points = List<Point>(), traveled = 0.0, at: Position = 0
@@ -32,8 +36,27 @@ pub fn read_course(gpx: Str) -> Course {
   Course { length, profile: Profile(thinned(points)) }
 }
 
-fn read_fixes(gpx: Str, tag: Str) -> List<Fix> {
-  pieces = gpx.split_text("<{tag}").list()
+fn without_comments(gpx: Str) -> Text {
+  gpx.split_text("-->").list().map(piece => piece.cut_text("<!--").0).join("")
+}
+
+// A file may hold the stages of one race, which join up, or several races, which don't.
+fn read_tracks(gpx: Str, tag: Str) -> List<Fix> {
+  var fixes = List<Fix>()
+  for track in gpx.split_text("</{tag}>") {
+    stage = read_fixes(track, "{tag}pt")
+    if (fixes.last(), stage.first()) is (some(end), some(start)) {
+      if distance(end, start) > widest_join { fail GpxError.separate_tracks }
+    }
+
+    fixes.append(stage)
+  }
+
+  fixes
+}
+
+fn read_fixes(track: Str, tag: Str) -> List<Fix> {
+  pieces = track.split_text("<{tag}").list()
   pieces[1..].filter_map(piece => read_fix(piece.cut_text("</{tag}").0))
 }
 

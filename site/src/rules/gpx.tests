@@ -45,7 +45,7 @@ test "a file that's cut off anywhere gives the points before the cut, or is refu
 
 test "a file with two separate races isn't taken for one long one" {
   five_k = gpx_track(List.filled(46, 300))
-  expect read_course((five_k + five_k).replace("</gpx><gpx>", "")) fails _
+  expect read_course((five_k + five_k).replace("</gpx><gpx>", "")) fails GpxError.separate_tracks
 }
 
 test "a point that's commented out isn't on the course" {
@@ -83,7 +83,7 @@ test "however a file is divided, it gives the same course, unless it has another
   }
 
   if interruptions.find(:other_race) is some(0..=10) {
-    expect read_course(gpx) fails _
+    expect read_course(gpx) fails GpxError.separate_tracks
   } else {
     expect read_course(gpx) == read_course(whole)
   }

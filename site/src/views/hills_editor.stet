@@ -91,7 +91,8 @@ action open_gpx(file: File) {
 }
 
 table explain(problem: GpxError) -> Str {
-  :no_track      => "That file has no GPX track or route in it."
-  :no_elevations => "That track has no elevations."
-  :wrong_length  => "That track is shorter than 100 m or longer than 400 km."
+  :no_track        => "That file has no GPX track or route in it."
+  :separate_tracks => "That file has tracks that don't join up. Open one that has just your race."
+  :no_elevations   => "That track has no elevations."
+  :wrong_length    => "That track is shorter than 100 m or longer than 400 km."
 }
