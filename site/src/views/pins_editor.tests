@@ -1,5 +1,9 @@
 import test_tabs { BrowserTab, css, open_tab }
-import ../steps { drawn_paces, enter, notice }
+import ../rules/fixtures { one_hill }
+import ../rules/plan { Plan }
+import ../rules/profile { Point, Profile }
+import ../rules/units { meter }
+import ../steps { choose_example, drawn_paces, enter, notice, open_plan }
 
 with test_tabs
 
@@ -92,4 +96,30 @@ test "in a prediction, a pin moves the finish" {
   // At 8:30, that's 13.387 * 510 + 60 seconds without the pin, and 11.072 * 510 + 1,380 with it.
   expect tab.has_text(css(".effect"), "finish from 1:54:47 to 1:57:07")
   expect tab.texts(css(".band .title b, .band .last b")) == ["1:57:07", "1:57:07"]
+}
+
+test "in a road mile, a pin leaves some of the race to make up for it" {
+  tab = open_tab("/")
+  choose_example(tab, "A flat course to draw on")
+  enter(tab, "Distance", "1")
+  enter(tab, "Goal time", "6:00")
+  tab.click("Pins")
+  tab.click("Pin a section")
+  expect notice(tab).starts_with("Within reach.")
+  expect drawn_paces(tab) == ["6:30", "5:30"]
+}
+
+// A race of 4.5 km that's level but for one slope. These are in meters.
+fn one_slope(from: Int, to: Int, rise: Int) -> Plan {
+  ends = [Point { at: from * meter, height: 0 }, Point { at: to * meter, height: rise * meter }]
+  Plan { ..one_hill(), profile: Profile(ends) }
+}
+
+test "a new pin is a section, and not the few steps before a marker or the finish" {
+  (plan, ends) =
+    each((one_slope(990, 4500, 150), ["0.99", "1.99"]), (one_slope(0, 4490, -200), ["0", "1"]))
+  tab = open_plan(plan)
+  tab.click("Pins")
+  tab.click("Pin a section")
+  expect [tab.value("Start of pin 1"), tab.value("End of pin 1")] == ends
 }
