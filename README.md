@@ -47,7 +47,7 @@ In case a claim says the wrong thing, the clock, the stops, the verdict and the 
 
 - The limit applies to the pace that you'd really run on every slope, descents included. The page doesn't hold you back downhill and push you harder uphill to rescue a goal, since the effort would no longer be even. Leave the limit blank to have none.
 - A prediction is held to the limit too. A plan that breaks it shows its paces and splits, but has no wristband.
-- You can pin several sections, to any pace, so long as they don't overlap.
+- You can pin several sections, to any pace, so long as they don't overlap. A new pin from the chart or **Pins** covers a whole slope. If that's most of the race, it covers a mile or kilometer of it, and never more than half the race.
 - Only the running total is rounded to seconds, so two splits on the same slope may differ by a second.
 - A grade is rounded toward level, to a hundredth of a percent, and its cost is kept to four decimal places. Paces are rounded up, which adds about a tenth of a second at most in 400 km.
 - Past 20% up or down, the curve goes on rising if it was, and otherwise stays level. No slope takes more than six times as long as the flat.

@@ -1,4 +1,5 @@
 // Where things go when the runner points at a place, or asks for one more, without giving a number.
+import ./legs { Leg }
 import ./pins { Pin }
 import ./plan { Plan }
 import ./schedule { Schedule }
@@ -33,14 +34,16 @@ pub fn emptiest_place(plan: Plan, taken: [Position]) -> Position {
 }
 
 // The section to pin for a runner who points at this place, which is the slope that it's on. If
-// that's most of the race, too little would be left to make up the time, so it's just that split.
+// that's most of the race, too little would be left to make up the time, so it's a mile or a
+// kilometer of it, or half of a short race. That runs from marker to marker if the slope does.
 pub fn section_at(schedule: Schedule, at: Int) -> Span? {
   slope = (try schedule.legs.first_where(leg => leg.span.has(at))).span
-  if slope.length() <= schedule.plan.length / 2 { return slope }
+  half_the_race = schedule.plan.length / 2
+  if slope.length() <= half_the_race { return slope }
 
-  unit = schedule.plan.unit
-  marker = at - at % unit.length
-  Span.between(max(slope.from, marker), min(slope.to, marker + unit.length))
+  length = min(schedule.plan.unit.length, half_the_race)
+  from = (at - at % length).clamp(slope.from, slope.to - length)
+  Span { from, to: from + length }
 }
 
 // The nearest pace that's a whole number of seconds, and that could have been typed.
@@ -57,9 +60,11 @@ pub fn slower_pin(schedule: Schedule, span: Span) -> Pin {
   Pin { span, pace: whole_pace(schedule.pace_over(span) + easing * unit.pace_step(), unit) }
 }
 
-// Of the legs that are still free, the section with the most extra effort in it.
+// A section of the free leg with the most extra effort in it, or else of the longest.
 pub fn hardest_section(schedule: Schedule) -> Span? {
   free = schedule.legs.filter(leg => leg.pinned is none)
-  hardest = try free.max_by(leg => (leg.cost - curve.flat_cost) * leg.span.length())
+  hardest = try free.max_by(leg => (extra_effort(leg), leg.span.length()))
   section_at(schedule, hardest.span.from)
 }
+
+fn extra_effort(leg: Leg) -> Int { max(leg.cost - curve.flat_cost, 0) * leg.span.length() }
