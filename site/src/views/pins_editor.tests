@@ -1,5 +1,5 @@
 import test_tabs { BrowserTab, css, open_tab }
-import ../rules/fixtures { one_hill }
+import ../rules/fixtures { one_hill, per_km }
 import ../rules/plan { Plan }
 import ../rules/profile { Point, Profile }
 import ../rules/units { meter }
@@ -122,4 +122,15 @@ test "a new pin is a section, and not the few steps before a marker or the finis
   tab.click("Pins")
   tab.click("Pin a section")
   expect [tab.value("Start of pin 1"), tab.value("End of pin 1")] == ends
+}
+
+test "a climb that's slower than any pin can be isn't pinned to a faster pace" {
+  tab = open_plan(Plan { ..one_slope(0, 1000, 450), aim: :flat_pace, flat_pace: per_km(900) })
+  tab.click("Pins")
+  match each("drag", "Pin a section", "Pin 0–1 km") {
+    "drag" => tab.drag(css(".rail:first-child"), css("figcaption"))
+    button => tab.click(button)
+  }
+
+  expect drawn_paces(tab) == ["68:15", "15:00"]
 }
