@@ -56,6 +56,8 @@ pub fn whole_pace(pace: Int, unit: Unit) -> Pace {
 pub const easing = 30
 
 pub fn slower_pin(schedule: Schedule, span: Span) -> Pin {
+  claim result.span == span and result.pace > schedule.pace_over(span)
+
   unit = schedule.plan.unit
   Pin { span, pace: whole_pace(schedule.pace_over(span) + easing * unit.pace_step(), unit) }
 }
