@@ -61,6 +61,10 @@ fn Drag.pin_section(self, edit plan: Plan, span: Span, pace: Int, y: F64) -> Pos
 
   dragged = @frame.pace.value(@frame.pace.pixel(pace) + y - @y)
   pin = Pin { span, pace: whole_pace(dragged, plan.unit) }
+
+  // A steep climb can be slower than any pin, and dragging that down mustn't speed it up.
+  if y > @y and pin.pace < pace { return none }
+
   fits = match plan.pins.index_at(span.from) {
     some(index) => plan.pins.replace(index, pin)
     none => plan.pins.add(pin)

@@ -55,11 +55,16 @@ pub fn whole_pace(pace: Int, unit: Unit) -> Pace {
 // A new pin starts this many seconds slower for each mile or kilometer.
 pub const easing = 30
 
-pub fn slower_pin(schedule: Schedule, span: Span) -> Pin {
-  claim result.span == span and result.pace > schedule.pace_over(span)
+// It's none if the section is already as slow as a pin can be.
+pub fn slower_pin(schedule: Schedule, span: Span) -> Pin? {
+  claim match result {
+    some(pin) => pin.span == span and pin.pace > schedule.pace_over(span)
+    none => schedule.pace_over(span) > slowest_pace - schedule.plan.unit.pace_step()
+  }
 
-  unit = schedule.plan.unit
-  Pin { span, pace: whole_pace(schedule.pace_over(span) + easing * unit.pace_step(), unit) }
+  (unit, current) = (schedule.plan.unit, schedule.pace_over(span))
+  pace = whole_pace(current + easing * unit.pace_step(), unit)
+  if pace > current { Pin { span, pace } } else { none }
 }
 
 // A section of the free leg with the most extra effort in it, or else of the longest.

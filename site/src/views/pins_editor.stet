@@ -103,6 +103,7 @@ view PinRow(name: Str, index: Int, pin: Pin) {
 
 pub fn pin_slower(span: Span) {
   pin = placing.slower_pin(state.schedule, span)
+    else return entries.refuse("That section is already as slow as a pin can be.")
   if not state.change(it => it.pins.add(pin)) { entries.refuse(too_many) }
 }
 
