@@ -1,5 +1,5 @@
 import test_tabs { BrowserTab, css, open_tab }
-import ../steps { choose_example, drawn_paces, enter, figures, middle_of }
+import ../steps { choose_example, drawn_paces, enter, figures, middle_of, saved_plan }
 
 with test_tabs
 
@@ -129,4 +129,17 @@ test "points and stops can be dragged, and a double click adds a point" {
   tab.pointer_up()
   tab.click("Water")
   expect tab.value("Distance of stop 2") == "8"
+}
+
+test "a double click on any point or drop leaves the hills as they were" {
+  tab = open_tab("/")
+  tab.click(each("km", "mi"))
+  (before, box) = (saved_plan(tab), tab.bounding_box(chart))
+  knobs = tab.bounding_boxes(css(".knob"))
+  expect knobs.size == 12
+  for knob in knobs {
+    tab.point_at(chart, knob.x + 13.0 - box.x, knob.y + 11.0 - box.y)
+    tab.double_click(chart)
+    expect tab.count(css(".knob.point")) == 9 and saved_plan(tab) == before
+  }
 }
