@@ -18,6 +18,9 @@ var grabbed: Grip? = none
 var held: Drag? = none
 var holding_pointer = 0
 
+// A double click goes to the chart, even if its presses were on a point or a drop.
+var has_pressed_a_knob = false
+
 live frame = @held?.frame else Frame(state.schedule, @width)
 
 // A drag is over once its preview has gone, whether that was kept, canceled or overtaken.
@@ -85,6 +88,7 @@ fn is_dragging_with(pointer: PointerEvent) -> Bool {
 }
 
 fn press(pointer: PointerEvent) {
+  @has_pressed_a_knob = @grabbed is some(:point(_) | :stop(_))
   grip = @grabbed.take() else return
   if pointer.button != 0 or state.is_previewing { return }
   @held = Drag { grip, plan: state.plan, frame: @frame, x: pointer.x, y: pointer.y }
@@ -105,6 +109,7 @@ fn move(pointer: PointerEvent) {
 }
 
 fn add_point_or_unpin(pointer: PointerEvent) {
+  if @has_pressed_a_knob { return }
   at = @frame.distance.value(pointer.x)
   if pointer.y <= hills_bottom {
     point = Point {
