@@ -44,3 +44,15 @@ test "an impossible goal draws the hills but no pace" {
   expect drawn_paces(tab) == []
   expect tab.is_visible("No pace meets this goal.") and tab.is_visible(css(".ridge"))
 }
+
+test "the keys read out the grade, the pace and the clock between two markers" {
+  tab = open_tab("/")
+  tab.press_in("Open a GPX file", "tab")
+  for _ in 0..3 { tab.press("pageup") }
+  for _ in 0..5 { tab.press("right") }
+
+  // That's 26:38 at mile 3, half a mile at 9:24, and a stop of 20 seconds.
+  expect tab.texts(css(".readout")) == ["3.5 mi · 400 ft · -2.0% · 8:12/mi · 31:40"]
+  tab.press("tab")
+  expect tab.count(css(".readout")) == 0
+}
