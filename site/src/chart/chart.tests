@@ -56,3 +56,33 @@ test "the keys read out the grade, the pace and the clock between two markers" {
   tab.press("tab")
   expect tab.count(css(".readout")) == 0
 }
+
+// What's read out from one end of the course, until an arrow goes no further.
+fn read_by_keys(tab: BrowserTab, end: Str, arrow: Str) -> List<Text> {
+  tab.press_in("Open a GPX file", "tab")
+  tab.press(end)
+  var readouts = List<Text>()
+  while tab.texts(css(".readout")).first() is some(readout) and readouts.last() != readout {
+    readouts.push(readout)
+    tab.press(arrow)
+  }
+
+  readouts
+}
+
+test "either arrow key reaches every readout that the pointer can" {
+  set_time_limit(120s)
+  tab = open_tab("/")
+  enter(tab, "Distance", each("0.256", "3.14"))
+  (forward, backward) = (read_by_keys(tab, "home", "right"), read_by_keys(tab, "end", "left"))
+
+  box = tab.bounding_box(css("#chart"))
+  var pointed = List<Text>()
+  for i in 1..80 {
+    tab.point_at(css("#chart"), box.width * F64(i) / 80.0, 10.0)
+    readout = tab.texts(css(".readout"))[0]
+    if not pointed.has(readout) { pointed.push(readout) }
+  }
+
+  expect forward == pointed and backward == pointed.reversed()
+}
