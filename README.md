@@ -12,6 +12,8 @@ It runs in the browser, with no server. It's written in Stet, whose pages are ex
 4. To pin a section, drag its pace down on the chart, press the pin beside a split, or use **Pins**. With a goal, the rest of the course makes up for it. In a prediction, the finish moves instead.
 5. Press **Print wristband**, and print at 100%.
 
+Point at the chart to read the grade, the pace and the clock at any place. Or tab to it, and use the left and right arrows, Page Up, Page Down, Home and End.
+
 The plan is saved in your browser. Changes can be undone, and the link button copies an address that holds the whole plan. Only one plan is saved, so an example or a link asks before it replaces yours.
 
 ## The rules

@@ -1,6 +1,6 @@
 // The hill profile, with the pace beneath it.
 import page
-import ../rules/placing { snapped }
+import ../rules/placing { next_place, snapped }
 import ../rules/profile { Point }
 import ../rules/units { Position }
 import ../state
@@ -41,6 +41,11 @@ pub view Chart() {
   <figure>
     <div
       id="chart"
+      role="group"
+      aria-label="Chart"
+      tabindex="0"
+      on.keydown={point_by_key(event)}
+      on.blur={@pointed_at = none}
       on.pointerdown={press(event)}
       on.pointermove={move(event)}
       on.pointerup={if is_dragging_with(event) { state.keep_preview() }}
@@ -55,6 +60,7 @@ pub view Chart() {
     <figcaption class="hint">
       <b>"Drag a pace down to pin it slower."</b>
       " Drag the points and drops to shape the course. Double-click to add a point, or to unpin."
+      " Point, or use ← and →, to read any place."
     </figcaption>
   </figure>
 }
@@ -106,6 +112,22 @@ fn move(pointer: PointerEvent) {
     state.show_preview(plan)
     @pointed_at = place
   }
+}
+
+fn point_by_key(key: KeyEvent) {
+  if key.alt or key.ctrl or key.meta { return }
+  at = min(@pointed_at else 0, state.plan.length)
+  @pointed_at = match key.key {
+    "ArrowRight" => next_place(state.plan, at, 1)
+    "ArrowLeft" => next_place(state.plan, at, -1)
+    "PageUp" => snapped(state.plan, at + state.unit.length)
+    "PageDown" => snapped(state.plan, at - state.unit.length)
+    "Home" => 0
+    "End" => state.plan.length
+    else => return
+  }
+
+  key.prevent_default()
 }
 
 fn add_point_or_unpin(pointer: PointerEvent) {

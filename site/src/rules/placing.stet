@@ -14,12 +14,23 @@ pub fn rounded_to_finish(plan: Plan, at: Position) -> Position {
   if is_near { plan.length } else { at }
 }
 
-// The nearest tenth of a mile or kilometer, or hundredth in a short race, or else the finish.
-pub fn snapped(plan: Plan, at: Int) -> Position {
+// A tenth of a mile or kilometer, or a hundredth in a short race.
+fn snap_step(plan: Plan) -> F64 {
   parts = if plan.length < 3 * plan.unit.length { 100.0 } else { 10.0 }
-  step = F64(plan.unit.length) / parts
+  F64(plan.unit.length) / parts
+}
+
+// The nearest whole step, or else the finish.
+pub fn snapped(plan: Plan, at: Int) -> Position {
+  step = snap_step(plan)
   if F64(plan.length - at) < step / 2.0 { return plan.length }
   ((F64(at) / step).round() * step).round().to_int_clamped(0, plan.length)
+}
+
+// The next place that a pointer would snap to, going forward (1) or back (-1). Just over half a
+// step gets there, where a whole one could skip the last place before the finish.
+pub fn next_place(plan: Plan, at: Position, direction: Int) -> Position {
+  snapped(plan, at + direction * (snap_step(plan) * 0.501).to_int_clamped())
 }
 
 // The middle of the longest stretch of the course that has none of these places in it.
