@@ -27,7 +27,7 @@ Most of the claims are in [promises.stet](site/src/rules/promises.stet), [splits
 - **The splits and stops add up to the finish time, to the second,** and to the time at every marker. There's a split for each mile or kilometer, including the last partial one. Each stop between the start and the finish counts once, in the split where it lies.
 - **The finish is the goal, to the second,** whenever the goal lies between what flat paces of 1:00 and 60:00 a kilometer would give. A plan that misses its goal is never called within reach. A prediction uses the flat pace that you gave.
 - **Pinned sections keep their pace.** Any part of one is timed to within less than a second, so a mile that's pinned at 9:00 a mile takes exactly 9:00. No two pins overlap.
-- **A plan that goes faster than your limit anywhere is out of reach.** A plan that meets its goal and keeps to the limit is never turned down.
+- **A plan that goes faster than your limit anywhere is out of reach.** A plan that meets its goal and keeps to the limit is never turned down. The reason for turning one down is true: a pin or a free slope is faster than your limit, or the closest schedule finishes after your goal, or before it.
 - **If your goal is out of reach and any other is in reach, the nearest such goal is offered.** That an offered goal is in reach is also checked on every call. The shortcut that the search takes gives the same schedule as starting afresh.
 - **A plan has a wristband if it's within reach, and only then.** The band's rows are the table's, all of them and in order, with at most 27 to a column and two columns to a band. The last is your goal, if you have one, and rounding puts no split as much as a second under your limit.
 - Only one function starts a print, and it does so just when the plan that it's given is within reach.

@@ -20,6 +20,23 @@ pub fn is_over_limit(schedule: Schedule, leg: Leg) -> Bool {
 pub fn judge(schedule: Schedule) -> Verdict {
   claim never panics
 
+  // The reason that she's given is true. promises.stet says when a plan is within reach.
+  spec plan = schedule.plan
+  claim if result is :pin_over_limit {
+    plan.limit is some(limit) and any pin in plan.pins.all { pin.pace < limit }
+  }
+
+  claim if result is :over_limit {
+    plan.limit is some(limit)
+      and any leg in schedule.legs { leg.pinned is none and schedule.pace_of(leg) < limit }
+  }
+
+  claim if result is :no_time_left { plan.aim is :goal_time and schedule.finish() > plan.goal }
+  claim if result is :time_to_spare { plan.aim is :goal_time and schedule.finish() < plan.goal }
+  claim if result is :time_to_spare and plan.limit is some(limit) {
+    every leg in schedule.legs { schedule.pace_of(leg) >= limit }
+  }
+
   has_goal = schedule.plan.aim is :goal_time
   if schedule.legs.any(leg => leg.pinned is not none and is_over_limit(schedule, leg)) {
     :pin_over_limit
