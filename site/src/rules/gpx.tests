@@ -24,6 +24,32 @@ test "a route is read too, however its points are written" {
   expect meters(read_course(gpx)) == [(0, 12), (1111, -3)]
 }
 
+test "a file is read as a watch writes it" {
+  gpx = """
+    <?xml version="1.0" encoding="UTF-8"?>
+    <gpx creator="Watch" version="1.1">
+      <metadata><bounds minlat="47" minlon="8" maxlat="47.01" maxlon="8"/></metadata>
+      <trk>
+        <name><![CDATA[Lake --> Zürich & back]]></name>
+        <type>running</type>
+        <trkseg>
+          <trkpt lat="47.00000000000000000000" lon="8.00000000000000000000">
+            <ele>431.600006103515625</ele>
+            <time>2026-05-03T07:00:00.000Z</time>
+            <extensions><TrackPointExtension><hr>96</hr></TrackPointExtension></extensions>
+          </trkpt>
+          <trkpt lat="47.01000000000000000000" lon="8.00000000000000000000">
+            <ele>470.20001220703125</ele>
+            <time>2026-05-03T07:06:00.000Z</time>
+          </trkpt>
+        </trkseg>
+      </trk>
+    </gpx>
+    """
+
+  expect meters(read_course(gpx)) == [(0, 431), (1111, 470)]
+}
+
 test "a long, rough track keeps only so many points" {
   course = read_course(gpx_track(List.filled_by(3000, i => i * i % 97)))
   expect course.profile.points.size == most_points
