@@ -4,13 +4,25 @@ A pace calculator for hilly races. Give it a goal time, and it spreads your effo
 
 It runs in the browser, with no server. It's written in Stet, whose pages are experimental, and it has only been tried in Chromium.
 
+## Open questions for the owner
+
+The brief doesn't settle these. Each says what the page does today, and what it could do instead.
+
+1. **Should a few steps downhill put a goal out of reach?** They do. In the opening example, a drop of 5 ft in 0.01 mile turns 1:48:00 down, and 1:50:55 is offered. The page could hold you to your limit on descents and make up the time elsewhere, or judge only whole splits.
+2. **With no limit, should any goal be "Within reach"?** A half marathon in 25:00 is, and gets a band. The page could require a limit, or say that none was checked.
+3. **Is a grade to 0.01% fine enough?** It's rounded toward level, so a prediction on steep ground is a little early. That came to 9 seconds in a marathon that's all slopes of 16%, and 43 in 160 km of them. A goal's finish isn't affected. A finer grade would remove it.
+4. **Should a stop of 0 seconds be marked on the band?** The chart has its drop, and the band doesn't.
+5. **Should a time take hundredths?** A point stands for a colon, so a goal of `2:05.30` is 2:05:30, and a stop of `12.50` is 770 seconds. The field shows what was understood. These could be rounded or refused.
+6. **Should one wild elevation in a GPX file be dropped?** It's kept, so a watch that logs 0 m once makes a ravine, which you have to remove. Smoothing would also shave real summits.
+7. **Should the plan outlast a browser that's killed?** That can lose the last minute's changes. Stet has storage that survives it, but saved plans would have to be moved there.
+
 ## Using it
 
 1. Enter the distance, your goal or flat pace, and the pace that you never want to go faster than.
 2. Under **Hills** and **Water**, enter elevation points and stops. You can also drag them on the chart, or take the hills from a GPX file.
 3. Under **Slope curve**, set how much each grade slows or speeds you. The ready-made curves are rules of thumb, and the example races are made up. Nothing allows for fatigue, heat or wind.
 4. To pin a section, drag its pace down on the chart, press the pin beside a split, or use **Pins**. With a goal, the rest of the course makes up for it. In a prediction, the finish moves instead.
-5. Press **Print wristband**, and print at 100%.
+5. Press **Print wristband**, and print at 100%. The sheet is always upright.
 
 Point at the chart to read the grade, the pace and the clock at any place. Or tab to it, and use the left and right arrows, Page Up, Page Down, Home and End.
 
@@ -27,7 +39,8 @@ Most of the claims are in [promises.stet](site/src/rules/promises.stet), [splits
 - **The splits and stops add up to the finish time, to the second,** and to the time at every marker. There's a split for each mile or kilometer, including the last partial one. Each stop between the start and the finish counts once, in the split where it lies.
 - **The finish is the goal, to the second,** whenever the goal lies between what flat paces of 1:00 and 60:00 a kilometer would give. A plan that misses its goal is never called within reach. A prediction uses the flat pace that you gave.
 - **Pinned sections keep their pace.** Any part of one is timed to within less than a second, so a mile that's pinned at 9:00 a mile takes exactly 9:00. No two pins overlap.
-- **A plan that goes faster than your limit anywhere is out of reach.** A plan that meets its goal and keeps to the limit is never turned down. The reason for turning one down is true: a pin or a free slope is faster than your limit, or the closest schedule finishes after your goal, or before it.
+- The pace that a button gives a new pin is slower than that section's average was. It gives none only if the section is already as slow as a pin can be, or within a second of that. Choosing the section, and dragging, are only tested.
+- **A plan that goes faster than your limit anywhere is out of reach.** A plan that meets its goal and keeps to the limit is never turned down. The reason for turning one down is true: a pin or a free slope is faster than your limit, or the schedule that was found finishes after your goal, or before it.
 - **If your goal is out of reach and any other is in reach, the nearest such goal is offered.** That an offered goal is in reach is also checked on every call. The shortcut that the search takes gives the same schedule as starting afresh.
 - **A plan has a wristband if it's within reach, and only then.** The band's rows are the table's, all of them and in order, with at most 27 to a column and two columns to a band. The last is your goal, if you have one, and rounding puts no split as much as a second under your limit.
 - Only one function starts a print, and it does so just when the plan that it's given is within reach.
@@ -39,7 +52,7 @@ Most of the claims are in [promises.stet](site/src/rules/promises.stet), [splits
 The proofs start from a plan, and stop at the numbers that are handed to the views. They assume that memory doesn't run out. These parts lie outside them:
 
 - **That the page draws those numbers.** Page tests read back the figures, the chart, the table and the band. They check that the notice, the print button, the band and the table agree for each way of being out of reach, through edits and undo, and on 40 random plans.
-- **The printed layout.** Bands of one and two columns, and races of up to eight bands, are measured in Chromium at a sheet's width. [A script](test/sheets.mjs) prints PDFs on US Letter and A4, and checks that no band is cut by the end of a sheet, and that the button starts a print. Nothing has been tried on real paper.
+- **The printed layout.** Bands of one and two columns, and races of up to eight bands, are measured in Chromium at a sheet's width. [A script](test/sheets.mjs) prints PDFs on US Letter and A4, and checks that no band is cut by the end of a sheet, that the button starts a print, and that what's printed is for the goal in the field. Nothing has been tried on real paper.
 - **Links and saved plans.** These are checked against the rules of a plan each time they're read. The tests try 33 plans that each break one rule, and some that only just keep them.
 - **Making the plan:** reading and writing times, units and GPX files, and what editing, dragging, unpinning and undo do to it.
 
