@@ -4,18 +4,6 @@ A pace calculator for hilly races. Give it a goal time, and it spreads your effo
 
 It runs in the browser, with no server. It's written in Stet, whose pages are experimental, and it has only been tried in Chromium.
 
-## Open questions for the owner
-
-The brief doesn't settle these. Each says what the page does today, and what it could do instead.
-
-1. **Should a few steps downhill put a goal out of reach?** They do. In the opening example, a drop of 5 ft in 0.01 mile turns 1:48:00 down, and 1:50:55 is offered. The page could hold you to your limit on descents and make up the time elsewhere, or judge only whole splits.
-2. **With no limit, should any goal be "Within reach"?** A half marathon in 25:00 is, and gets a band. The page could require a limit, or say that none was checked.
-3. **Is a grade to 0.01% fine enough?** It's rounded toward level, so a prediction on steep ground is a little early. That came to 9 seconds in a marathon that's all slopes of 16%, and 43 in 160 km of them. A goal's finish isn't affected. A finer grade would remove it.
-4. **Should a stop of 0 seconds be marked on the band?** The chart has its drop, and the band doesn't.
-5. **Should a time take hundredths?** A point stands for a colon, so a goal of `2:05.30` is 2:05:30, and a stop of `12.50` is 770 seconds. The field shows what was understood. These could be rounded or refused.
-6. **Should one wild elevation in a GPX file be dropped?** It's kept, so a watch that logs 0 m once makes a ravine, which you have to remove. Smoothing would also shave real summits.
-7. **Should the plan outlast a browser that's killed?** That can lose the last minute's changes. Stet has storage that survives it, but saved plans would have to be moved there.
-
 ## Using it
 
 1. Enter the distance, your goal or flat pace, and the pace that you never want to go faster than.
@@ -58,20 +46,36 @@ The proofs start from a plan, and stop at the numbers that are handed to the vie
 
 In case a claim says the wrong thing, the clock, the stops, the verdict and the offer are also compared with [a plain model](site/src/rules/model.tests) that shares no code with them. That's done on the examples, and on random courses of up to 400 km with any curve.
 
+## Your limit
+
+The limit applies to the pace that you'd really run on every slope, with a goal or in a prediction. A plan that breaks it shows its paces and splits, but has no wristband.
+
+- While your flat pace is no faster than your limit, any unpinned slope that even effort would take faster than the limit is **held**: it's run at exactly the limit. All other unpinned ground is run at even effort, from one flat pace.
+- With a goal, the rest makes up for what's held. That may bring more slopes to the limit, and they're held too. A prediction keeps your flat pace, and the finish moves later.
+- Holding never asks for a flat pace faster than your limit. If your goal would need one, judged before any rounding, or if you give one, nothing is held, and the plan is judged at even effort.
+- Pins are never held. One that's faster than your limit turns the plan down.
+- If a plan is within reach and something is held, the notice gives the total distance, or "under 0.01" if that would show as 0. The chart marks each held stretch, and its readout says "held".
+- Leave the limit blank to have none. The notice then says "No limit set." in place of "Within reach.", and you still get a band.
+
 ## Where the brief is silent
 
-- The limit applies to the pace that you'd really run on every slope, descents included. The page doesn't hold you back downhill and push you harder uphill to rescue a goal, since the effort would no longer be even. Leave the limit blank to have none.
-- A prediction is held to the limit too. A plan that breaks it shows its paces and splits, but has no wristband.
 - You can pin several sections, to any pace, so long as they don't overlap. A new pin from the chart or **Pins** covers a whole slope. If that's most of the race, it covers a mile or kilometer of it, and never more than half the race.
 - Only the running total is rounded to seconds, so two splits on the same slope may differ by a second.
-- A grade is rounded toward level, to a hundredth of a percent, and its cost is kept to four decimal places. Paces are rounded up, which adds about a tenth of a second at most in 400 km.
+- A grade is rounded toward level, to a hundredth of a percent, and its cost is kept to four decimal places. So a prediction on steep ground is a little early: 9 seconds in a marathon that's all slopes of 16%, and 43 in 160 km of them. A goal's finish isn't affected.
+- Paces are rounded up, which adds about a tenth of a second at most in 400 km.
 - Past 20% up or down, the curve goes on rising if it was, and otherwise stays level. No slope takes more than six times as long as the flat.
-- A stop right at a marker counts in the split that ends there. One on the start or finish line doesn't count.
+- A stop right at a marker counts in the split that ends there. One on the start or finish line doesn't count. Any other gets a drop on the band and a time in the table, even if it takes 0 seconds.
 - The ground is straight between elevation points, and level before the first and after the last. Points, stops and pins past the finish are kept, in case you lengthen the race again.
-- A place that's very near the finish, such as 26.2 in a marathon, is taken as the finish. A goal of `3:30` is taken as hours if it's impossible as minutes. A point or a comma can stand for the colon, so `8.30` is 8:30.
+- A place that's very near the finish, such as 26.2 in a marathon, is taken as the finish. A goal of `3:30` is taken as hours if it's impossible as minutes.
+- A point or a comma in a time stands for a colon, so `8.30` is 8:30. There are no hundredths: a goal of `2:05.30` is 2:05:30, and a stop of `12.50` is 770 seconds. The field shows what was understood.
 - What you type counts once you press Enter, leave the field, print, or leave the page.
 - A race is from 100 m to 400 km, with up to 100 each of points, stops and pins. A GPX track is thinned to at most 40 points, so its smallest hills are lost.
 - The tracks in a GPX file are run one after another. If one starts more than 200 m from the end of the last, the file is refused.
+
+## Known limits
+
+- A wild elevation in a GPX file is kept, since smoothing would also shave real summits. So a watch that logs 0 m once makes a ravine, which you have to remove.
+- A browser that's killed may lose the last minute's changes.
 
 ## Working on it
 
