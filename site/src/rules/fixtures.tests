@@ -3,7 +3,7 @@ import ./pins { Pin, Pins }
 import ./plan { Aim, Plan, Stop, max_stops }
 import ./profile { Point, Profile }
 import ./span { Span }
-import ./units { Pace, Unit, kilometer, meter }
+import ./units { Goal, Pace, Unit, kilometer, meter }
 
 pub fn per_km(seconds: Int) -> Pace { seconds * Unit.km.pace_step() }
 
@@ -29,6 +29,25 @@ pub fn one_hill() -> Plan {
     stops: [Stop { at: 3500 * meter, seconds: 26 }],
   }
 }
+
+// A race of 10 km with a limit of 4:50. Each point is a kilometer and a height in meters.
+pub fn ten_k(points: [(Int, Int)], goal: Goal) -> Plan {
+  Plan {
+    name: "Ten K",
+    unit: :km,
+    length: 10 * kilometer,
+    goal,
+    flat_pace: per_km(300),
+    limit: per_km(290),
+    profile: Profile(points.map(((at, height)) => Point {
+      at: at * kilometer,
+      height: height * meter,
+    })),
+  }
+}
+
+// Two kilometers down at 5%, which cost 0.91 each, six flat ones, and two up, which cost 1.17.
+pub fn valley(goal: Goal) -> Plan { ten_k([(0, 200), (2, 100), (8, 100), (10, 200)], goal) }
 
 // The parts of a plan, in sizes small enough that generated ones fall on the course and collide.
 type Hectometers = Int where 0 <= it <= 90

@@ -3,6 +3,7 @@ import json { Json }
 import ./curve { Curve }
 import ./pins { Pins }
 import ./profile { Profile }
+import ./span { Span }
 import ./units { Goal, Pace, Position, RaceLength, Unit }
 
 pub const max_stops = 100
@@ -39,6 +40,11 @@ pub fn Stop.is_on_course(self, length: Int) -> Bool { 0 < @at < length }
 // The seconds spent at water stops by the time the runner leaves this place.
 pub fn Plan.stopped_by(self, at: Int) -> Int {
   @stops.sum(stop => if stop.is_on_course(@length) and stop.at <= at { stop.seconds } else { 0 })
+}
+
+// Whether there's a stop, however short, after this stretch's start and up to its end.
+pub fn Plan.has_stop_in(self, span: Span) -> Bool {
+  @stops.any(stop => stop.is_on_course(@length) and span.from < stop.at <= span.to)
 }
 
 // Replaces the stops with evenly spaced ones. Returns false if there would be none or too many.

@@ -4,7 +4,7 @@ import ./span { Span }
 import ./units { Position, ticks_per_second }
 
 // The ground from one marker to the next. `clock` is the time at its end, after any stop there.
-pub data Split { span: Span, running: Int, stopped: Int, clock: Int }
+pub data Split { span: Span, running: Int, has_stop: Bool, stopped: Int, clock: Int }
 
 pub fn splits_of(schedule: Schedule) -> List<Split> {
   claim never panics
@@ -30,6 +30,13 @@ pub fn splits_of(schedule: Schedule) -> List<Split> {
   claim every split in result {
     split.running == schedule.running_over(split.span)
       and split.stopped == plan.stopped_by(split.span.to) - plan.stopped_by(split.span.from)
+  }
+
+  // A split is marked for water if there's a stop on it, even one of no time, and only then.
+  claim every split in result {
+    split.has_stop == any stop in plan.stops {
+      split.span.from < stop.at <= split.span.to and stop.at < plan.length
+    }
   }
 
   // Rounding moves no split by as much as a second.
@@ -58,6 +65,7 @@ fn split_over(schedule: Schedule, span: Span) -> Split {
   Split {
     span,
     running: schedule.running_over(span),
+    has_stop: schedule.plan.has_stop_in(span),
     stopped: schedule.plan.stopped_by(span.to) - schedule.plan.stopped_by(span.from),
     clock: schedule.clock_at(span.to),
   }

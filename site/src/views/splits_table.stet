@@ -63,7 +63,7 @@ view Cell(split: Split, field: Str) {
         <small>"at {pace_with_unit(state.schedule.pace_over(split.span), state.unit)}"</small>
       }
     }
-    "stopped" => if split.stopped > 0 { <span class="stopped">"+{time_text(split.stopped)}"</span> }
+    "stopped" => if split.has_stop { <span class="stopped">"+{time_text(split.stopped)}"</span> }
     "clock" => <strong class="clock">{time_text(split.clock)}</strong>
     else => <PinButton span={split.span}/>
   }

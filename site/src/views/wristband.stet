@@ -54,7 +54,7 @@ view Marker(split: Split) {
     <span class="signs">
       if is_climb { <span class="up">"▲"</span> }
       if is_descent { <span class="down">"▽"</span> }
-      if split.stopped > 0 {
+      if split.has_stop {
         <span class="water" role="img" aria-label="water"><Icon name={icons.droplet}/></span>
       }
       if state.plan.pins.overlap(split.span) {

@@ -1,9 +1,9 @@
 import json
 import test_tabs { BoundingBox, BrowserTab, css, open_tab }
 import ../rules/examples { Example }
-import ../rules/fixtures { largest, one_hill, per_km, pin_km }
+import ../rules/fixtures { largest, one_hill, per_km, pin_km, valley }
 import ../rules/model { Model }
-import ../rules/plan { Plan }
+import ../rules/plan { Plan, Stop }
 import ../rules/profile { Point, Profile }
 import ../rules/random_plans { random_plan }
 import ../rules/units { kilometer, meter }
@@ -26,6 +26,14 @@ test "the band has the clock at every marker, with its hills, stops and pins" {
   ]
   expect tab.texts(css(".band li:has(.water) > :first-child")) == ["4", "7", "11"]
   expect tab.texts(css(".band li:has(.pin) > :first-child")) == ["7", "8"]
+}
+
+test "a stop of 0 seconds is marked, unless it's on the start or the finish line" {
+  stops = [0, 4500, 7000, 10_000].map(at => Stop { at: at * meter, seconds: 0 })
+  tab = open_plan(Plan { ..valley(50 * 60 + 48), limit: none, stops })
+  expect tab.texts(css(".band li:has(.water) > :first-child")) == ["5", "7"]
+  expect tab.texts(css(".splits tr:has(.stopped) .marker")) == ["5", "7"]
+  expect tab.texts(css(".splits .stopped")) == ["+0:00", "+0:00"]
 }
 
 test "a long race runs on over columns and bands, with no marker lost" {
