@@ -1,5 +1,4 @@
 .notice {
-  --tone: var(--downhill);
   display: flex;
   flex-wrap: wrap;
   align-items: center;
@@ -11,6 +10,8 @@
   color: var(--tone);
 }
 
+.passed { --tone: var(--downhill); }
+.unchecked { --tone: var(--muted-foreground); }
 .refused { --tone: var(--too-fast); }
 p { flex: 1 1 14rem; margin: 0; color: var(--foreground); }
 button { background: var(--foreground); color: var(--panel); }

@@ -7,15 +7,22 @@ import ../rules/schedule { Schedule }
 import ../rules/verdict { Verdict, nearest_goal }
 import ../state
 
+// A plan with no limit isn't turned down, but nor has it passed anything.
+type Tone = passed | unchecked | refused
+
 pub view Notice() {
   live offer = nearest_goal(state.plan)
+  live has_limit = state.plan.limit is not none
+  live tone = tone_of(state.verdict, @has_limit)
 
-  <div class="notice" class.refused={state.verdict is not :within_reach} role="status">
-    <Icon
-      name={if state.verdict is :within_reach { icons.circle_check } else { icons.triangle_alert }}
-    />
+  <div class="notice {@tone.name}" role="status">
+    match @tone {
+      :passed => <Icon name={icons.circle_check}/>
+      :unchecked => <Icon name={icons.info}/>
+      :refused => <Icon name={icons.triangle_alert}/>
+    }
     <p>
-      <strong>{headline(state.verdict, state.plan.aim)}</strong>
+      <strong>{headline(state.verdict, state.plan.aim, @has_limit)}</strong>
       " {reason(state.schedule, state.verdict)}"
     </p>
     if @offer is some(goal) {
@@ -26,15 +33,24 @@ pub view Notice() {
   </div>
 }
 
-table headline(verdict: Verdict, aim: Aim) -> Str {
-  :within_reach  | _          => "Within reach."
-  :time_to_spare | _          => "Too much time."
-  _              | :goal_time => "Out of reach."
-  _              | :flat_pace => "Over your limit."
+table tone_of(verdict: Verdict, has_limit: Bool) -> Tone {
+  :within_reach | true  => :passed
+  :within_reach | false => :unchecked
+  _             | _     => :refused
+}
+
+table headline(verdict: Verdict, aim: Aim, has_limit: Bool) -> Str {
+  :within_reach  | _          | true  => "Within reach."
+  :within_reach  | _          | false => "No limit set."
+  :time_to_spare | _          | _     => "Too much time."
+  _              | :goal_time | _     => "Out of reach."
+  _              | :flat_pace | _     => "Over your limit."
 }
 
 fn reason(run: Schedule, verdict: Verdict) -> Text {
   match verdict {
+    :within_reach if run.plan.limit is none =>
+      "Your fastest stretch is {fastest(run, run.legs)}. Enter your limit to check this plan."
     :within_reach => "Your fastest stretch is {fastest(run, run.legs)}."
     :over_limit => "It takes {fastest(run, run.legs)}."
     :pin_over_limit => "You pinned {fastest(run, run.legs.filter(leg => leg.pinned is not none))}."

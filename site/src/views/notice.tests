@@ -1,5 +1,7 @@
-import test_tabs { open_tab }
-import ../steps { enter, figures, notice }
+import test_tabs { css, open_tab }
+import ../rules/fixtures { valley }
+import ../rules/plan { Aim, Plan }
+import ../steps { enter, figures, notice, open_plan }
 
 with test_tabs
 
@@ -23,10 +25,27 @@ test "with no limit, only an impossible goal is out of reach" {
   tab = open_tab("/")
   enter(tab, "Never faster than", "")
   enter(tab, "Goal time", "1:10:00")
-  expect notice(tab).starts_with("Within reach.")
+  expect notice(tab).starts_with("No limit set.")
   enter(tab, "Goal time", "0:00:59")
   expect notice(tab).starts_with("Out of reach. After any stops")
   expect figures(tab)[..3] == ["0:59", "–", "–"]
+}
+
+test "with no limit, the notice says that nothing was checked, and there's still a band" {
+  tab = open_plan(Plan {
+    ..valley(50 * 60 + 48),
+    limit: none,
+    aim: each(Aim.goal_time, Aim.flat_pace),
+  })
+
+  expect notice(tab)
+    == "No limit set. Your fastest stretch is 4:33/km for 0–2 km. Enter your limit to check this plan."
+  expect tab.is_visible(css(".notice.unchecked"))
+  expect tab.is_enabled("Print wristband") and tab.texts(css(".band .last b")) == ["50:48"]
+
+  enter(tab, "Never faster than", "4:30")
+  expect notice(tab) == "Within reach. Your fastest stretch is 4:33/km for 0–2 km."
+  expect tab.is_visible(css(".notice.passed"))
 }
 
 test "a prediction that breaks the limit still gives its finish" {

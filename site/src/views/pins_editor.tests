@@ -105,7 +105,7 @@ test "in a road mile, a pin leaves some of the race to make up for it" {
   enter(tab, "Goal time", "6:00")
   tab.click("Pins")
   tab.click("Pin a section")
-  expect notice(tab).starts_with("Within reach.")
+  expect notice(tab).starts_with("No limit set.")
   expect drawn_paces(tab) == ["6:30", "5:30"]
 }
 

@@ -58,7 +58,8 @@ test "a goal that's out of reach has no band to print" {
 
 // The notice, the print button, the band and the table all tell one story.
 fn expect_a_band(tab: BrowserTab, is_in_reach: Bool) {
-  expect notice(tab).starts_with("Within reach.") == is_in_reach
+  headline = if tab.value("Never faster than") == "" { "No limit set." } else { "Within reach." }
+  expect notice(tab).starts_with(headline) == is_in_reach
   expect tab.is_enabled("Print wristband") == is_in_reach
   expect (tab.count(css(".band")) > 0) == is_in_reach
   if not is_in_reach { return }
