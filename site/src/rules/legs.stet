@@ -8,10 +8,13 @@ import ./units { Pace, Position }
 
 pub data Leg { span: Span, cost: Cost, pinned: Pace? }
 
+// How the legs that aren't pinned are run.
+pub data Pacing { flat_pace: Pace }
+
 // This is what even effort means: every free leg is run at one flat pace, times its slope's cost.
 // It rounds up, so that rounding never makes a leg look faster than the runner's limit.
-pub fn Leg.pace(self, flat_pace: Pace) -> Int {
-  @pinned else (flat_pace * @cost).ceil_div(flat_cost)
+pub fn Leg.pace(self, pacing: Pacing) -> Int {
+  @pinned else (pacing.flat_pace * @cost).ceil_div(flat_cost)
 }
 
 // The legs run from the start to `end`, with no gap and no overlap.

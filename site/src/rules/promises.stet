@@ -16,7 +16,7 @@ part promises_lemmas
 
 // Even effort: the one flat pace of the whole race, times the curve's cost for this grade.
 spec fn even_pace(run: Schedule, grade: Grade) -> Int {
-  (run.flat_pace * run.plan.curve.cost(grade)).ceil_div(10_000)
+  (run.pacing.flat_pace * run.plan.curve.cost(grade)).ceil_div(10_000)
 }
 
 // The pace that's due over the millimeter after this place. It knows nothing of legs.
@@ -45,12 +45,12 @@ pub proof fn a_free_slope_is_run_at_even_effort(run: Schedule, a: Point, b: Poin
   claim run.pace_over(stretch) == pace
 
   prove every leg in run.legs {
-    if leg.span.overlaps(stretch) { leg.pace(run.flat_pace) == pace }
+    if leg.span.overlaps(stretch) { leg.pace(run.pacing) == pace }
   } by {
     prove run.plan.profile.grade_at(max(leg.span.from, stretch.from)) == grade_between(a, b)
   }
 
-  schedule.legs_bound_the_pace(run.legs, run.plan.length, run.flat_pace, stretch, pace)
+  schedule.legs_bound_the_pace(run.legs, run.plan.length, run.pacing, stretch, pace)
   schedule.ticks_bound_the_average(run, stretch, pace)
 }
 
@@ -60,7 +60,7 @@ pub proof fn no_climb_is_faster_than_the_flat(run: Schedule, a: Point, b: Point,
   require not run.plan.pins.overlap(stretch) and stretch.to <= run.plan.length
   require a.height <= b.height
   require every knot in curve.flat_knot..curve.knot_count { run.plan.curve.changes[knot] >= 0 }
-  claim run.pace_over(stretch) >= run.flat_pace
+  claim run.pace_over(stretch) >= run.pacing.flat_pace
 
   a_free_slope_is_run_at_even_effort(run, a, b, stretch)
   a_climb_takes_longer(run, grade_between(a, b))
@@ -115,7 +115,7 @@ pub proof fn pinned_sections_keep_their_pace(run: Schedule, pin: Pin, stretch: S
   claim (run.running_over(stretch) * ticks_per_second - pin.pace * stretch.length()).abs()
     < ticks_per_second
 
-  schedule.legs_bound_the_pace(run.legs, run.plan.length, run.flat_pace, stretch, pin.pace)
+  schedule.legs_bound_the_pace(run.legs, run.plan.length, run.pacing, stretch, pin.pace)
   schedule.ticks_bound_the_average(run, stretch, pin.pace)
 }
 
@@ -127,7 +127,7 @@ pub proof fn nothing_in_reach_breaks_the_limit(run: Schedule, limit: Pace, stret
   // Nor does rounding take as much as a second off the time that the limit allows.
   claim (run.running_over(stretch) + 1) * ticks_per_second > limit * stretch.length()
 
-  schedule.legs_bound_the_pace(run.legs, run.plan.length, run.flat_pace, stretch, limit)
+  schedule.legs_bound_the_pace(run.legs, run.plan.length, run.pacing, stretch, limit)
   schedule.ticks_bound_the_average(run, stretch, limit)
 }
 
@@ -179,10 +179,10 @@ pub proof fn a_band_can_be_run(shown: Results, row: Split) {
   prove splits_of(shown.schedule).has(row)
   if plan.limit is some(limit) {
     run = shown.schedule
-    prove every leg in run.legs { leg.pace(run.flat_pace) >= limit }
+    prove every leg in run.legs { leg.pace(run.pacing) >= limit }
     prove row.span.length_behind(plan.length) == row.span.length()
-    schedule.legs_bound_the_pace(run.legs, plan.length, run.flat_pace, row.span, limit)
-    prove schedule.ticks_over(run.legs, run.flat_pace, row.span) >= limit * row.span.length()
+    schedule.legs_bound_the_pace(run.legs, plan.length, run.pacing, row.span, limit)
+    prove schedule.ticks_over(run.legs, run.pacing, row.span) >= limit * row.span.length()
   }
 }
 
@@ -190,5 +190,5 @@ pub proof fn the_clock_never_runs_backward(run: Schedule, stretch: Span) {
   require stretch.to <= run.plan.length
   claim run.clock_at(stretch.from) <= run.clock_at(stretch.to)
 
-  schedule.legs_bound_the_pace(run.legs, run.plan.length, run.flat_pace, stretch, 0)
+  schedule.legs_bound_the_pace(run.legs, run.plan.length, run.pacing, stretch, 0)
 }

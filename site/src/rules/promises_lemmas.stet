@@ -3,28 +3,28 @@ part of promises
 
 proof fn a_leg_has_the_pace_due(run: Schedule, leg: Leg, at: Position) {
   require run.legs.has(leg) and leg.span.has(at)
-  claim leg.pace(run.flat_pace) == pace_due(run, at)
+  claim leg.pace(run.pacing) == pace_due(run, at)
 }
 
 proof fn legs_take_what_is_due(run: Schedule, at: Position) {
   require at <= run.plan.length
-  claim schedule.exact_ticks(run.legs, run.flat_pace, at) == ticks_due(run, at)
+  claim schedule.exact_ticks(run.legs, run.pacing, at) == ticks_due(run, at)
 
   if at == 0 { return }
   legs_take_what_is_due(run, at - 1)
   (step, pace) = (Span { from: at - 1, to: at }, pace_due(run, at - 1))
   prove every leg in run.legs {
-    if leg.span.overlaps(step) { leg.pace(run.flat_pace) == pace }
+    if leg.span.overlaps(step) { leg.pace(run.pacing) == pace }
   }
 
-  schedule.legs_bound_the_pace(run.legs, run.plan.length, run.flat_pace, step, pace)
+  schedule.legs_bound_the_pace(run.legs, run.plan.length, run.pacing, step, pace)
   prove step.length_behind(run.plan.length) == 1
 }
 
 proof fn a_climb_takes_longer(run: Schedule, grade: Grade) {
   require grade >= 0
   require every knot in curve.flat_knot..curve.knot_count { run.plan.curve.changes[knot] >= 0 }
-  claim even_pace(run, grade) >= run.flat_pace
+  claim even_pace(run, grade) >= run.pacing.flat_pace
 }
 
 proof fn stopped_by_counts_the_stops(plan: Plan, from: Position, to: Position) {

@@ -1,6 +1,6 @@
 // A plan with a pace for every leg, from which the clock can be read at any place on the course.
 import ./curve { flat_cost }
-import ./legs { Leg, end_of, follows_ground, follows_pins, run_to }
+import ./legs { Leg, Pacing, end_of, follows_ground, follows_pins, run_to }
 import ./plan { Plan, longest_stop, max_stops }
 import ./span { Span }
 import ./units {
@@ -13,24 +13,24 @@ part schedule_lemmas
 pub type Schedule {
   pub readonly plan: Plan,
   pub readonly legs: List<Leg>,
-  pub readonly flat_pace: Pace,
+  pub readonly pacing: Pacing,
 }
   claim run_to(@legs, @plan.length)
   claim every leg in @legs { follows_pins(leg, @plan.pins) }
   claim every leg in @legs { follows_ground(leg, @plan.profile, @plan.curve) }
   // However a schedule was made, its plan decides the rest of it.
   claim @legs == legs.cut(@plan)
-  claim @flat_pace == chosen_flat_pace(@plan, @legs)
+  claim @pacing == chosen_pacing(@plan, @legs)
 
 // If no flat pace meets the goal, this is the schedule that comes closest.
 pub fn Schedule.new(plan: Plan) -> Schedule {
   claim never panics
   claim terminates
   claim result.plan == plan
-  claim if plan.aim is :flat_pace { result.flat_pace == plan.flat_pace }
+  claim if plan.aim is :flat_pace { result.pacing.flat_pace == plan.flat_pace }
 
   course = legs.cut(plan)
-  Schedule { plan, legs: course, flat_pace: chosen_flat_pace(plan, course) }
+  Schedule { plan, legs: course, pacing: chosen_pacing(plan, course) }
 }
 
 // This is much quicker than making a new schedule, since the legs don't depend on the goal.
@@ -40,16 +40,18 @@ pub fn Schedule.with_goal(self, goal: Goal) -> Schedule {
   claim result == Schedule(Plan { ..@plan, goal })
 
   plan = Plan { ..@plan, goal }
-  Schedule { plan, legs: @legs, flat_pace: chosen_flat_pace(plan, @legs) }
+  Schedule { plan, legs: @legs, pacing: chosen_pacing(plan, @legs) }
 }
 
-fn chosen_flat_pace(plan: Plan, course: [Leg]) -> Pace {
+fn chosen_pacing(plan: Plan, course: [Leg]) -> Pacing {
   proved require run_to(course, plan.length)
 
-  match plan.aim {
+  flat_pace = match plan.aim {
     :flat_pace => plan.flat_pace
     :goal_time => flat_pace_for(course, plan.goal - plan.stopped_by(plan.length))
   }
+
+  Pacing { flat_pace }
 }
 
 // The seconds that a goal leaves for running. The stops may take more than all of it.
@@ -60,7 +62,7 @@ type TimeLeft = Int where -max_stops * longest_stop <= it <= longest_goal
 fn flat_pace_for(course: [Leg], seconds: TimeLeft) -> Pace {
   proved require run_to(course, end_of(course))
 
-  proof sums_stay_small(course, end_of(course), fastest_pace, 0)
+  proof sums_stay_small(course, end_of(course), Pacing { flat_pace: fastest_pace }, 0)
   effort = course.sum(free_effort)
   if effort == 0 { return slowest_pace }
 
@@ -77,19 +79,19 @@ fn pinned_ticks(leg: Leg) -> Int {
   if leg.pinned is some(pace) { pace * leg.span.length() } else { 0 }
 }
 
-fn ticks_by(course: [Leg], flat_pace: Pace, at: Position) -> Int {
+fn ticks_by(course: [Leg], pacing: Pacing, at: Position) -> Int {
   proved require run_to(course, end_of(course))
-  claim result == exact_ticks(course, flat_pace, at)
+  claim result == exact_ticks(course, pacing, at)
   claim 0 <= result <= longest_race * slowest_on_any_slope
 
-  proof sums_stay_small(course, end_of(course), flat_pace, at)
-  course.sum(leg => leg.pace(flat_pace) * leg.span.length_behind(at))
+  proof sums_stay_small(course, end_of(course), pacing, at)
+  course.sum(leg => leg.pace(pacing) * leg.span.length_behind(at))
 }
 
 // The seconds spent running by this place. Only this total is ever rounded, and never a leg's own
 // time, so rounding can't build up along the course.
 pub fn Schedule.running_by(self, at: Position) -> Int {
-  nearest_second(ticks_by(@legs, @flat_pace, at))
+  nearest_second(ticks_by(@legs, @pacing, at))
 }
 
 // What the runner's watch shows as she leaves this place.
@@ -97,7 +99,7 @@ pub fn Schedule.clock_at(self, at: Position) -> Int { @running_by(at) + @plan.st
 
 pub fn Schedule.finish(self) -> Int { @clock_at(@plan.length) }
 
-pub fn Schedule.pace_of(self, leg: Leg) -> Int { leg.pace(@flat_pace) }
+pub fn Schedule.pace_of(self, leg: Leg) -> Int { leg.pace(@pacing) }
 
 pub fn Schedule.running_over(self, span: Span) -> Int {
   claim never panics
@@ -110,7 +112,7 @@ pub fn Schedule.running_over(self, span: Span) -> Int {
 pub fn Schedule.pace_over(self, span: Span) -> Int {
   claim never panics
 
-  (ticks_by(@legs, @flat_pace, span.to) - ticks_by(@legs, @flat_pace, span.from)) / span.length()
+  (ticks_by(@legs, @pacing, span.to) - ticks_by(@legs, @pacing, span.from)) / span.length()
 }
 
 pub fn Schedule.has_free_legs(self) -> Bool { @legs.any(leg => leg.pinned is none) }

@@ -12,7 +12,7 @@ fn paces(schedule: Schedule) -> List<Text> {
 
 test "a goal is spread by effort" {
   schedule = Schedule(Plan { ..one_hill(), flat_pace: per_km(999) })
-  expect schedule.flat_pace == per_km(300)
+  expect schedule.pacing.flat_pace == per_km(300)
   expect paces(schedule) == ["5:00", "5:51", "4:33", "5:00"]
   expect schedule.finish() == 1400
 }

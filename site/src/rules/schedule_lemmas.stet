@@ -2,49 +2,48 @@
 part of schedule
 
 // The running time to a place, in numbers that can't overflow.
-pub spec fn exact_ticks(course: [Leg], flat_pace: Pace, at: Int) -> Int {
-  course.sum(leg => leg.pace(flat_pace) * leg.span.length_behind(at))
+pub spec fn exact_ticks(course: [Leg], pacing: Pacing, at: Int) -> Int {
+  course.sum(leg => leg.pace(pacing) * leg.span.length_behind(at))
 }
 
-pub spec fn ticks_over(course: [Leg], flat_pace: Pace, stretch: Span) -> Int {
-  exact_ticks(course, flat_pace, stretch.to) - exact_ticks(course, flat_pace, stretch.from)
+pub spec fn ticks_over(course: [Leg], pacing: Pacing, stretch: Span) -> Int {
+  exact_ticks(course, pacing, stretch.to) - exact_ticks(course, pacing, stretch.from)
 }
 
-proof fn last_leg_adds(course: [Leg], flat_pace: Pace, at: Position) {
+proof fn last_leg_adds(course: [Leg], pacing: Pacing, at: Position) {
   require course.size > 0
 
   spec last = course[course.size - 1]
-  spec earlier = exact_ticks(course[..course.size - 1], flat_pace, at)
-  claim exact_ticks(course, flat_pace, at)
-    == earlier + last.pace(flat_pace) * last.span.length_behind(at)
+  spec earlier = exact_ticks(course[..course.size - 1], pacing, at)
+  claim exact_ticks(course, pacing, at) == earlier + last.pace(pacing) * last.span.length_behind(at)
 }
 
 const slowest_on_any_slope = slowest_pace * curve.greatest_cost / flat_cost
 
-proof fn a_leg_adds_little(leg: Leg, flat_pace: Pace, at: Position) {
+proof fn a_leg_adds_little(leg: Leg, pacing: Pacing, at: Position) {
   spec length = leg.span.length()
   claim 0 <= free_effort(leg) <= length * curve.greatest_cost
   claim 0 <= pinned_ticks(leg) <= length * slowest_pace
-  claim 0 <= leg.pace(flat_pace) * leg.span.length_behind(at) <= length * slowest_on_any_slope
+  claim 0 <= leg.pace(pacing) * leg.span.length_behind(at) <= length * slowest_on_any_slope
 }
 
 // No sum over a course's legs can overflow.
-proof fn sums_stay_small(course: [Leg], end: Position, flat_pace: Pace, at: Position) {
+proof fn sums_stay_small(course: [Leg], end: Position, pacing: Pacing, at: Position) {
   require run_to(course, end)
   claim 0 <= course.sum(free_effort) <= end * curve.greatest_cost
   claim 0 <= course.sum(pinned_ticks) <= end * slowest_pace
-  claim 0 <= exact_ticks(course, flat_pace, at) <= end * slowest_on_any_slope
+  claim 0 <= exact_ticks(course, pacing, at) <= end * slowest_on_any_slope
 
   last = course.last() else return
-  sums_stay_small(course[..course.size - 1], last.span.from, flat_pace, at)
-  a_leg_adds_little(last, flat_pace, at)
+  sums_stay_small(course[..course.size - 1], last.span.from, pacing, at)
+  a_leg_adds_little(last, pacing, at)
 }
 
 // A stretch is no faster than its fastest leg, and no slower than its slowest.
 pub proof fn legs_bound_the_pace(
   course: [Leg],
   end: Position,
-  flat_pace: Pace,
+  pacing: Pacing,
   stretch: Span,
   pace: Int,
 ) {
@@ -52,29 +51,29 @@ pub proof fn legs_bound_the_pace(
 
   spec at_that_pace = pace * stretch.length_behind(end)
   claim if every leg in course {
-    if leg.span.overlaps(stretch) { leg.pace(flat_pace) >= pace }
+    if leg.span.overlaps(stretch) { leg.pace(pacing) >= pace }
   } {
-    ticks_over(course, flat_pace, stretch) >= at_that_pace
+    ticks_over(course, pacing, stretch) >= at_that_pace
   }
 
   claim if every leg in course {
-    if leg.span.overlaps(stretch) { leg.pace(flat_pace) <= pace }
+    if leg.span.overlaps(stretch) { leg.pace(pacing) <= pace }
   } {
-    ticks_over(course, flat_pace, stretch) <= at_that_pace
+    ticks_over(course, pacing, stretch) <= at_that_pace
   }
 
   last = course.last() else return
   earlier = course[..course.size - 1]
-  legs_bound_the_pace(earlier, last.span.from, flat_pace, stretch, pace)
+  legs_bound_the_pace(earlier, last.span.from, pacing, stretch, pace)
 
   shared = last.span.length_behind(stretch.to) - last.span.length_behind(stretch.from)
   prove shared == stretch.length_behind(end) - stretch.length_behind(last.span.from)
-  prove ticks_over(course, flat_pace, stretch)
-    == ticks_over(earlier, flat_pace, stretch) + last.pace(flat_pace) * shared
+  prove ticks_over(course, pacing, stretch)
+    == ticks_over(earlier, pacing, stretch) + last.pace(pacing) * shared
 }
 
 pub proof fn ticks_bound_the_average(run: Schedule, stretch: Span, pace: Int) {
-  spec ticks = ticks_over(run.legs, run.flat_pace, stretch)
+  spec ticks = ticks_over(run.legs, run.pacing, stretch)
   claim if ticks >= pace * stretch.length() { run.pace_over(stretch) >= pace }
   claim if ticks <= pace * stretch.length() { run.pace_over(stretch) <= pace }
 }
@@ -82,32 +81,32 @@ pub proof fn ticks_bound_the_average(run: Schedule, stretch: Span, pace: Int) {
 // The time lies between what the fastest and the slowest flat paces would give.
 pub spec fn is_possible(course: [Leg], seconds: Int, end: Position) -> Bool {
   ticks = seconds * ticks_per_second
-  exact_ticks(course, fastest_pace, end) <= ticks <= exact_ticks(course, slowest_pace, end)
+  exact_ticks(course, Pacing { flat_pace: fastest_pace }, end)
+    <= ticks
+    <= exact_ticks(course, Pacing { flat_pace: slowest_pace }, end)
 }
 
 // Rounding a leg's pace up adds at most one tick for each millimeter.
-proof fn leg_is_nearly_exact(leg: Leg, flat_pace: Pace) {
-  spec exact = pinned_ticks(leg) * flat_cost + flat_pace * free_effort(leg)
+proof fn leg_is_nearly_exact(leg: Leg, pacing: Pacing) {
+  spec exact = pinned_ticks(leg) * flat_cost + pacing.flat_pace * free_effort(leg)
   spec length = leg.span.length()
-  claim exact <= leg.pace(flat_pace) * length * flat_cost <= exact + length * flat_cost
+  claim exact <= leg.pace(pacing) * length * flat_cost <= exact + length * flat_cost
 }
 
-proof fn total_is_nearly_exact(course: [Leg], end: Position, at: Position, flat_pace: Pace) {
+proof fn total_is_nearly_exact(course: [Leg], end: Position, at: Position, pacing: Pacing) {
   require run_to(course, end) and end <= at
 
   spec effort = course.sum(free_effort)
-  spec exact = course.sum(pinned_ticks) * flat_cost + flat_pace * effort
-  claim exact <= exact_ticks(course, flat_pace, at) * flat_cost <= exact + end * flat_cost
+  spec exact = course.sum(pinned_ticks) * flat_cost + pacing.flat_pace * effort
+  claim exact <= exact_ticks(course, pacing, at) * flat_cost <= exact + end * flat_cost
   claim 0 <= effort <= end * curve.greatest_cost
-  claim if effort == 0 {
-    exact_ticks(course, flat_pace, at) == course.sum(pinned_ticks)
-  }
+  claim if effort == 0 { exact_ticks(course, pacing, at) == course.sum(pinned_ticks) }
 
   last = course.last() else return
   earlier = course[..course.size - 1]
-  total_is_nearly_exact(earlier, last.span.from, at, flat_pace)
-  last_leg_adds(course, flat_pace, at)
-  leg_is_nearly_exact(last, flat_pace)
+  total_is_nearly_exact(earlier, last.span.from, at, pacing)
+  last_leg_adds(course, pacing, at)
+  leg_is_nearly_exact(last, pacing)
   prove last.span.length_behind(at) == last.span.length()
 }
 
@@ -116,11 +115,13 @@ pub proof fn flat_pace_meets(course: [Leg], seconds: TimeLeft, end: Position) {
   require run_to(course, end) and is_possible(course, seconds, end)
 
   spec found = flat_pace_for(course, seconds)
-  claim 0 <= exact_ticks(course, found, end) - seconds * ticks_per_second < ticks_per_second / 2
+  claim 0
+    <= exact_ticks(course, Pacing { flat_pace: found }, end) - seconds * ticks_per_second
+    < ticks_per_second / 2
 
-  total_is_nearly_exact(course, end, end, found)
-  total_is_nearly_exact(course, end, end, fastest_pace)
-  total_is_nearly_exact(course, end, end, slowest_pace)
+  total_is_nearly_exact(course, end, end, Pacing { flat_pace: found })
+  total_is_nearly_exact(course, end, end, Pacing { flat_pace: fastest_pace })
+  total_is_nearly_exact(course, end, end, Pacing { flat_pace: slowest_pace })
   effort = course.sum(free_effort)
   if effort == 0 { return }
 
@@ -134,11 +135,11 @@ proof fn flat_pace_misses_only_at_an_end(course: [Leg], seconds: TimeLeft, end: 
   require run_to(course, end)
 
   spec found = flat_pace_for(course, seconds)
-  spec late = exact_ticks(course, found, end) - seconds * ticks_per_second
+  spec late = exact_ticks(course, Pacing { flat_pace: found }, end) - seconds * ticks_per_second
   claim late >= 0 or found == slowest_pace
   claim late < ticks_per_second / 2 or found == fastest_pace or course.sum(free_effort) == 0
 
-  total_is_nearly_exact(course, end, end, found)
+  total_is_nearly_exact(course, end, end, Pacing { flat_pace: found })
   effort = course.sum(free_effort)
   if effort == 0 { return }
 
@@ -154,17 +155,21 @@ proof fn flat_pace_grows_with_time(course: [Leg], less: TimeLeft, more: TimeLeft
 
 proof fn a_slower_flat_pace_slows_a_leg(leg: Leg, faster: Pace, slower: Pace, at: Position) {
   require faster <= slower
-  claim leg.pace(faster) <= leg.pace(slower)
+  claim leg.pace(Pacing { flat_pace: faster }) <= leg.pace(Pacing { flat_pace: slower })
 
   spec length = leg.span.length_behind(at)
-  claim leg.pace(faster) * length <= leg.pace(slower) * length
+  claim leg.pace(Pacing { flat_pace: faster }) * length
+    <= leg.pace(Pacing { flat_pace: slower }) * length
 }
 
 proof fn a_slower_flat_pace_takes_longer(course: [Leg], faster: Pace, slower: Pace, at: Position) {
   require faster <= slower
-  claim every leg in course { leg.pace(faster) <= leg.pace(slower) }
+  claim every leg in course {
+    leg.pace(Pacing { flat_pace: faster }) <= leg.pace(Pacing { flat_pace: slower })
+  }
 
-  claim exact_ticks(course, faster, at) <= exact_ticks(course, slower, at)
+  claim exact_ticks(course, Pacing { flat_pace: faster }, at)
+    <= exact_ticks(course, Pacing { flat_pace: slower }, at)
 
   last = course.last() else return
   a_slower_flat_pace_takes_longer(course[..course.size - 1], faster, slower, at)
@@ -193,9 +198,9 @@ pub proof fn more_time_is_never_faster(sooner: Schedule, later: Schedule) {
   stopped = sooner.plan.stopped_by(end)
   prove later.plan.stopped_by(end) == stopped
   flat_pace_grows_with_time(course, sooner.plan.goal - stopped, later.plan.goal - stopped, end)
-  a_slower_flat_pace_takes_longer(course, sooner.flat_pace, later.flat_pace, end)
+  a_slower_flat_pace_takes_longer(course, sooner.pacing.flat_pace, later.pacing.flat_pace, end)
   flat_pace_misses_only_at_an_end(course, sooner.plan.goal - stopped, end)
   flat_pace_misses_only_at_an_end(course, later.plan.goal - stopped, end)
-  prove if later.finish() > later.plan.goal { sooner.flat_pace == later.flat_pace }
-  prove if sooner.finish() < sooner.plan.goal { sooner.flat_pace == later.flat_pace }
+  prove if later.finish() > later.plan.goal { sooner.pacing.flat_pace == later.pacing.flat_pace }
+  prove if sooner.finish() < sooner.plan.goal { sooner.pacing.flat_pace == later.pacing.flat_pace }
 }

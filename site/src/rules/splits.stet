@@ -41,7 +41,7 @@ pub fn splits_of(schedule: Schedule) -> List<Split> {
 
   // Rounding moves no split by as much as a second.
   claim every split in result {
-    exact = ticks_over(schedule.legs, schedule.flat_pace, split.span)
+    exact = ticks_over(schedule.legs, schedule.pacing, split.span)
     (split.running * ticks_per_second - exact).abs() < ticks_per_second
   }
 

@@ -48,8 +48,11 @@ pub view PinsEditor() {
 fn effect(before: Schedule, after: Schedule) -> Text {
   unit = after.plan.unit
   (what, from, to) = match after.plan.aim {
-    :goal_time =>
-      ("flat pace", pace_with_unit(before.flat_pace, unit), pace_with_unit(after.flat_pace, unit))
+    :goal_time => (
+      "flat pace",
+      pace_with_unit(before.pacing.flat_pace, unit),
+      pace_with_unit(after.pacing.flat_pace, unit),
+    )
     :flat_pace => ("finish", time_text(before.finish()), time_text(after.finish()))
   }
 

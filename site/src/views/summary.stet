@@ -17,7 +17,7 @@ pub view Summary() {
     </div>
     <PaceFigure
       label="Flat pace"
-      pace={if state.schedule.has_free_legs() { state.schedule.flat_pace } else { none }}
+      pace={if state.schedule.has_free_legs() { state.schedule.pacing.flat_pace } else { none }}
     />
     <PaceFigure label="Average moving" pace={state.schedule.pace_over(@course)}/>
     <div>
