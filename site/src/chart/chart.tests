@@ -33,9 +33,11 @@ test "the summit, the paces and the stops line up with the axes" {
 test "only the stretches that break the limit are marked" {
   tab = open_tab("/")
   expect tab.count(css(".bar.too-fast")) == 0
-  enter(tab, "Goal time", "1:45:00")
-  expect tab.texts(css(".bar.too-fast text")) == ["7:12"]
-  expect middle_of(tab, css(".too-fast line")).1 < middle_of(tab, css("line.limit")).1
+  enter(tab, "Goal time", "1:40:00")
+  expect tab.texts(css(".bar.too-fast text")) == ["7:08", "6:51", "7:05"]
+  limit = middle_of(tab, css("line.limit")).1
+  expect tab.bounding_boxes(css(".too-fast line")).count(box => box.y + box.height / 2.0 < limit)
+    == 3
 }
 
 test "an impossible goal draws the hills but no pace" {

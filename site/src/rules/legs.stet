@@ -1,4 +1,4 @@
-// A leg is a stretch with one slope that's either all pinned or all free, so it has just one pace.
+// A leg is a stretch with one slope that's all pinned or all unpinned, so it has just one pace.
 import ./curve { Cost, Curve, flat_cost }
 import ./pins { Pins }
 import ./plan { Plan }
@@ -8,13 +8,25 @@ import ./units { Pace, Position }
 
 pub data Leg { span: Span, cost: Cost, pinned: Pace? }
 
-// How the legs that aren't pinned are run.
-pub data Pacing { flat_pace: Pace }
+// How the legs that aren't pinned are run. `held_at` is the runner's limit, if she holds back to
+// it.
+pub data Pacing { flat_pace: Pace, held_at: Pace? }
 
 // This is what even effort means: every free leg is run at one flat pace, times its slope's cost.
 // It rounds up, so that rounding never makes a leg look faster than the runner's limit.
+fn Leg.even_pace(self, flat_pace: Pace) -> Int { (flat_pace * @cost).ceil_div(flat_cost) }
+
+pub fn Leg.is_held(self, pacing: Pacing) -> Bool {
+  @pinned is none and pacing.held_at is some(limit) and @even_pace(pacing.flat_pace) < limit
+}
+
+// The pace of a leg that's pinned or held. Any other leg is free.
+pub fn Leg.fixed_pace(self, pacing: Pacing) -> Pace? {
+  if @is_held(pacing) { pacing.held_at } else { @pinned }
+}
+
 pub fn Leg.pace(self, pacing: Pacing) -> Int {
-  @pinned else (pacing.flat_pace * @cost).ceil_div(flat_cost)
+  @fixed_pace(pacing) else @even_pace(pacing.flat_pace)
 }
 
 // The legs run from the start to `end`, with no gap and no overlap.
@@ -27,7 +39,7 @@ pub spec fn run_to(legs: [Leg], end: Int) -> Bool {
 
 pub spec fn end_of(legs: [Leg]) -> Position { legs.last()?.span.to else 0 }
 
-// A leg has the pace of any pin that it overlaps, and is free if there's none.
+// A leg has the pace of any pin that it overlaps, and is unpinned if there's none.
 pub spec fn follows_pins(leg: Leg, pins: Pins) -> Bool {
   (every pin in pins.all {
     if pin.span.overlaps(leg.span) { leg.pinned == pin.pace }

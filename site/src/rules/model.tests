@@ -8,25 +8,43 @@ const second_per_km = 25_146.0
 // A stretch with no elevation point or end of a pin inside it. Paces are in seconds a kilometer.
 data Piece { from: Int, to: Int, cost: F64, pinned: F64? }
 
-pub type Model { plan: Plan, pieces: List<Piece>, flat_pace: F64 }
+// No unpinned piece is run faster than `floor`, which is 0 if nothing may be held.
+pub type Model { plan: Plan, pieces: List<Piece>, flat_pace: F64, floor: F64 }
 
 pub fn Model.new(plan: Plan) -> Model {
-  pieces = pieces_of(plan)
-  var time_left = time_to_run(plan), effort = 0.0
-  for piece in pieces {
-    km = F64(piece.to - piece.from) / 1e6
-    if piece.pinned is some(pace) { time_left -= pace * km } else { effort += piece.cost * km }
+  limit = F64(plan.limit else 0) / second_per_km
+  var plain = Model { plan, pieces: pieces_of(plan), flat_pace: limit, floor: limit }
+  if plan.aim is :flat_pace {
+    plain.flat_pace = F64(plan.flat_pace) / second_per_km
+    if plain.flat_pace < limit { plain.floor = 0.0 }
+    return plain
   }
 
-  var flat_pace = F64(plan.flat_pace) / second_per_km
-  if plan.aim is :goal_time and effort > 0.0 {
-    flat_pace = (time_left / effort).clamp(60.0, 3600.0)
+  // The margin is for the error in adding up floats, since a goal can be just what the limit
+  // allows.
+  if plain.running_by(plan.length) > time_to_run(plan) + 1e-8 { plain.floor = 0.0 }
+
+  var faster = 60.0, slower = 3600.0
+  for _ in 0..60 {
+    plain.flat_pace = (faster + slower) / 2.0
+    is_early = plain.running_by(plan.length) < time_to_run(plan)
+    if is_early { faster = plain.flat_pace } else { slower = plain.flat_pace }
   }
 
-  Model { plan, pieces, flat_pace }
+  plain
 }
 
-fn Model.pace(self, piece: Piece) -> F64 { piece.pinned else (@flat_pace * piece.cost) }
+fn Model.is_held(self, piece: Piece) -> Bool {
+  piece.pinned is none and @flat_pace * piece.cost < @floor
+}
+
+fn Model.pace(self, piece: Piece) -> F64 {
+  if @is_held(piece) { @floor } else { piece.pinned else (@flat_pace * piece.cost) }
+}
+
+pub fn Model.held_length(self) -> Int {
+  @pieces.filter(piece => @is_held(piece)).sum(piece => piece.to - piece.from)
+}
 
 // The seconds spent running by this place, with no rounding.
 fn Model.running_by(self, at: Int) -> F64 {
@@ -57,10 +75,12 @@ pub fn Model.is_in_reach(self) -> Bool? {
     0.0
   }
 
-  fastest = @pieces.map(piece => @pace(piece)).min() else panic("a course has some length")
-  to_spare = fastest * second_per_km - F64(@plan.limit else 0)
-  if missed_by > 0.62 or to_spare < -7.0 { return false }
-  if missed_by < 0.38 and to_spare > 0.0 { true } else { none }
+  // A held piece is exactly at the limit, so there's no doubt about it.
+  to_spare = @pieces
+    .filter(piece => not @is_held(piece))
+    .map(piece => @pace(piece) * second_per_km - F64(@plan.limit else 0))
+  if missed_by > 0.62 or to_spare.any(margin => margin < -7.0) { return false }
+  if missed_by < 0.38 and to_spare.all(margin => margin > 0.0) { true } else { none }
 }
 
 fn time_to_run(plan: Plan) -> F64 { F64(plan.goal - stopped(plan, 0, plan.length)) }

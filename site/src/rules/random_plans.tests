@@ -45,6 +45,16 @@ pub fn random_plan(seed: u64) -> Plan {
   plan
 }
 
+// Its limit is near both its flat pace and its goal's average pace, so its descents are often held.
+pub fn random_plan_near_its_limit(seed: u64) -> Plan {
+  var plan = random_plan(seed), rng = random.new(~seed)
+  seconds = rng.between(200, 360)
+  plan.flat_pace = per_km(seconds)
+  plan.goal = plan.length * seconds / kilometer + plan.stopped_by(plan.length)
+  plan.limit = plan.flat_pace * rng.between(one_of(edit rng, [850, 970]), 1005) / 1000
+  plan
+}
+
 fn random_curve(edit rng: Rng) -> Curve {
   var drawn = Curve(one_of(edit rng, Style.all))
   for _ in 0..one_of(edit rng, [0, 2, 20]) {

@@ -46,37 +46,71 @@ pub fn Schedule.with_goal(self, goal: Goal) -> Schedule {
 fn chosen_pacing(plan: Plan, course: [Leg]) -> Pacing {
   proved require run_to(course, plan.length)
 
-  flat_pace = match plan.aim {
-    :flat_pace => plan.flat_pace
-    :goal_time => flat_pace_for(course, plan.goal - plan.stopped_by(plan.length))
+  match plan.aim {
+    :flat_pace => {
+      can_hold = plan.limit is some(limit) and plan.flat_pace >= limit
+      Pacing { flat_pace: plan.flat_pace, held_at: if can_hold { plan.limit } else { none } }
+    }
+    :goal_time => {
+      seconds = plan.goal - plan.stopped_by(plan.length)
+      can_hold = plan.limit is some(limit) and has_time_to_hold(course, seconds, limit)
+      pacing_for(course, seconds, if can_hold { plan.limit } else { none })
+    }
   }
-
-  Pacing { flat_pace }
 }
 
 // The seconds that a goal leaves for running. The stops may take more than all of it.
 type TimeLeft = Int where -max_stops * longest_stop <= it <= longest_goal
 
-// The flat pace at which these legs take this many seconds. The free legs share whatever time the
-// pinned ones leave, in proportion to their effort.
-fn flat_pace_for(course: [Leg], seconds: TimeLeft) -> Pace {
+// Whether she can hold back, and still take no longer than this, with a flat pace that's no faster
+// than her limit. Nothing is rounded here.
+fn has_time_to_hold(course: [Leg], seconds: TimeLeft, limit: Pace) -> Bool {
   proved require run_to(course, end_of(course))
 
-  proof sums_stay_small(course, end_of(course), Pacing { flat_pace: fastest_pace }, 0)
-  effort = course.sum(free_effort)
+  (effort, ticks) = left_for_free_legs(course, seconds, Pacing { flat_pace: limit, held_at: limit })
+  i128(effort) * limit <= i128(ticks) * flat_cost
+}
+
+// The pacing at which these legs take this many seconds. Making up for the legs that are held may
+// bring more to the limit, so the flat pace is quickened until it settles.
+fn pacing_for(course: [Leg], seconds: TimeLeft, held_at: Pace?) -> Pacing {
+  proved require run_to(course, end_of(course))
+
+  var pacing = Pacing { flat_pace: slowest_pace, held_at }
+  loop {
+    flat_pace = flat_pace_for(course, seconds, pacing)
+    if flat_pace >= pacing.flat_pace { return pacing }
+    pacing.flat_pace = flat_pace
+  }
+}
+
+// The flat pace at which these legs take this many seconds, if no more are held than `so_far`
+// holds. The free legs share whatever time the others leave, in proportion to their effort.
+fn flat_pace_for(course: [Leg], seconds: TimeLeft, so_far: Pacing) -> Pace {
+  proved require run_to(course, end_of(course))
+
+  (effort, ticks) = left_for_free_legs(course, seconds, so_far)
   if effort == 0 { return slowest_pace }
 
-  free_ticks = seconds * ticks_per_second - course.sum(pinned_ticks)
-  exact = (i128(free_ticks) * flat_cost + effort - 1) / effort
+  exact = (i128(ticks) * flat_cost + effort - 1) / effort
   Int(exact.clamp(fastest_pace, slowest_pace))
 }
 
-fn free_effort(leg: Leg) -> Int {
-  if leg.pinned is none { leg.cost * leg.span.length() } else { 0 }
+// The effort of the free legs, and the ticks that the pinned and held ones leave for it.
+fn left_for_free_legs(course: [Leg], seconds: TimeLeft, pacing: Pacing) -> (Int, Int) {
+  proved require run_to(course, end_of(course))
+
+  proof sums_stay_small(course, end_of(course), pacing, 0)
+  fixed = course.sum(leg => fixed_ticks(leg, pacing))
+  (course.sum(leg => free_effort(leg, pacing)), seconds * ticks_per_second - fixed)
 }
 
-fn pinned_ticks(leg: Leg) -> Int {
-  if leg.pinned is some(pace) { pace * leg.span.length() } else { 0 }
+fn free_effort(leg: Leg, pacing: Pacing) -> Int {
+  if leg.fixed_pace(pacing) is none { leg.cost * leg.span.length() } else { 0 }
+}
+
+fn fixed_ticks(leg: Leg, pacing: Pacing) -> Int {
+  if leg.fixed_pace(pacing) is some(pace) { pace * leg.span.length() } else { 0 }
 }
 
 fn ticks_by(course: [Leg], pacing: Pacing, at: Position) -> Int {
@@ -100,6 +134,11 @@ pub fn Schedule.clock_at(self, at: Position) -> Int { @running_by(at) + @plan.st
 pub fn Schedule.finish(self) -> Int { @clock_at(@plan.length) }
 
 pub fn Schedule.pace_of(self, leg: Leg) -> Int { leg.pace(@pacing) }
+pub fn Schedule.is_held(self, leg: Leg) -> Bool { leg.is_held(@pacing) }
+
+pub fn Schedule.held_length(self) -> Int {
+  @legs.sum(leg => if @is_held(leg) { leg.span.length() } else { 0 })
+}
 
 pub fn Schedule.running_over(self, span: Span) -> Int {
   claim never panics

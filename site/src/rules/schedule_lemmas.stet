@@ -10,6 +10,14 @@ pub spec fn ticks_over(course: [Leg], pacing: Pacing, stretch: Span) -> Int {
   exact_ticks(course, pacing, stretch.to) - exact_ticks(course, pacing, stretch.from)
 }
 
+spec fn total_effort(course: [Leg], pacing: Pacing) -> Int {
+  course.sum(leg => free_effort(leg, pacing))
+}
+
+spec fn total_fixed(course: [Leg], pacing: Pacing) -> Int {
+  course.sum(leg => fixed_ticks(leg, pacing))
+}
+
 proof fn last_leg_adds(course: [Leg], pacing: Pacing, at: Position) {
   require course.size > 0
 
@@ -22,16 +30,16 @@ const slowest_on_any_slope = slowest_pace * curve.greatest_cost / flat_cost
 
 proof fn a_leg_adds_little(leg: Leg, pacing: Pacing, at: Position) {
   spec length = leg.span.length()
-  claim 0 <= free_effort(leg) <= length * curve.greatest_cost
-  claim 0 <= pinned_ticks(leg) <= length * slowest_pace
+  claim 0 <= free_effort(leg, pacing) <= length * curve.greatest_cost
+  claim 0 <= fixed_ticks(leg, pacing) <= length * slowest_pace
   claim 0 <= leg.pace(pacing) * leg.span.length_behind(at) <= length * slowest_on_any_slope
 }
 
 // No sum over a course's legs can overflow.
 proof fn sums_stay_small(course: [Leg], end: Position, pacing: Pacing, at: Position) {
   require run_to(course, end)
-  claim 0 <= course.sum(free_effort) <= end * curve.greatest_cost
-  claim 0 <= course.sum(pinned_ticks) <= end * slowest_pace
+  claim 0 <= total_effort(course, pacing) <= end * curve.greatest_cost
+  claim 0 <= total_fixed(course, pacing) <= end * slowest_pace
   claim 0 <= exact_ticks(course, pacing, at) <= end * slowest_on_any_slope
 
   last = course.last() else return
@@ -81,14 +89,14 @@ pub proof fn ticks_bound_the_average(run: Schedule, stretch: Span, pace: Int) {
 // The time lies between what the fastest and the slowest flat paces would give.
 pub spec fn is_possible(course: [Leg], seconds: Int, end: Position) -> Bool {
   ticks = seconds * ticks_per_second
-  exact_ticks(course, Pacing { flat_pace: fastest_pace }, end)
+  exact_ticks(course, Pacing { flat_pace: fastest_pace, held_at: none }, end)
     <= ticks
-    <= exact_ticks(course, Pacing { flat_pace: slowest_pace }, end)
+    <= exact_ticks(course, Pacing { flat_pace: slowest_pace, held_at: none }, end)
 }
 
 // Rounding a leg's pace up adds at most one tick for each millimeter.
 proof fn leg_is_nearly_exact(leg: Leg, pacing: Pacing) {
-  spec exact = pinned_ticks(leg) * flat_cost + pacing.flat_pace * free_effort(leg)
+  spec exact = fixed_ticks(leg, pacing) * flat_cost + pacing.flat_pace * free_effort(leg, pacing)
   spec length = leg.span.length()
   claim exact <= leg.pace(pacing) * length * flat_cost <= exact + length * flat_cost
 }
@@ -96,11 +104,13 @@ proof fn leg_is_nearly_exact(leg: Leg, pacing: Pacing) {
 proof fn total_is_nearly_exact(course: [Leg], end: Position, at: Position, pacing: Pacing) {
   require run_to(course, end) and end <= at
 
-  spec effort = course.sum(free_effort)
-  spec exact = course.sum(pinned_ticks) * flat_cost + pacing.flat_pace * effort
+  spec effort = total_effort(course, pacing)
+  spec exact = total_fixed(course, pacing) * flat_cost + pacing.flat_pace * effort
   claim exact <= exact_ticks(course, pacing, at) * flat_cost <= exact + end * flat_cost
   claim 0 <= effort <= end * curve.greatest_cost
-  claim if effort == 0 { exact_ticks(course, pacing, at) == course.sum(pinned_ticks) }
+  claim if effort == 0 {
+    exact_ticks(course, pacing, at) == total_fixed(course, pacing)
+  }
 
   last = course.last() else return
   earlier = course[..course.size - 1]
@@ -110,22 +120,25 @@ proof fn total_is_nearly_exact(course: [Leg], end: Position, at: Position, pacin
   prove last.span.length_behind(at) == last.span.length()
 }
 
+const slowest_pacing = Pacing { flat_pace: slowest_pace, held_at: none }
+
 // The flat pace that's found misses the time by less than half a second.
 pub proof fn flat_pace_meets(course: [Leg], seconds: TimeLeft, end: Position) {
   require run_to(course, end) and is_possible(course, seconds, end)
 
-  spec found = flat_pace_for(course, seconds)
+  spec found = flat_pace_for(course, seconds, slowest_pacing)
   claim 0
-    <= exact_ticks(course, Pacing { flat_pace: found }, end) - seconds * ticks_per_second
+    <= exact_ticks(course, Pacing { flat_pace: found, held_at: none }, end)
+      - seconds * ticks_per_second
     < ticks_per_second / 2
 
-  total_is_nearly_exact(course, end, end, Pacing { flat_pace: found })
-  total_is_nearly_exact(course, end, end, Pacing { flat_pace: fastest_pace })
-  total_is_nearly_exact(course, end, end, Pacing { flat_pace: slowest_pace })
-  effort = course.sum(free_effort)
+  total_is_nearly_exact(course, end, end, Pacing { flat_pace: found, held_at: none })
+  total_is_nearly_exact(course, end, end, Pacing { flat_pace: fastest_pace, held_at: none })
+  total_is_nearly_exact(course, end, end, Pacing { flat_pace: slowest_pace, held_at: none })
+  effort = total_effort(course, slowest_pacing)
   if effort == 0 { return }
 
-  wanted = (seconds * ticks_per_second - course.sum(pinned_ticks)) * flat_cost
+  wanted = (seconds * ticks_per_second - total_fixed(course, slowest_pacing)) * flat_cost
   prove found == slowest_pace or found * effort >= wanted
   prove found == fastest_pace or found * effort < wanted + effort
 }
@@ -134,42 +147,47 @@ pub proof fn flat_pace_meets(course: [Leg], seconds: TimeLeft, end: Position) {
 proof fn flat_pace_misses_only_at_an_end(course: [Leg], seconds: TimeLeft, end: Position) {
   require run_to(course, end)
 
-  spec found = flat_pace_for(course, seconds)
-  spec late = exact_ticks(course, Pacing { flat_pace: found }, end) - seconds * ticks_per_second
+  spec found = flat_pace_for(course, seconds, slowest_pacing)
+  spec late = exact_ticks(course, Pacing { flat_pace: found, held_at: none }, end)
+    - seconds * ticks_per_second
   claim late >= 0 or found == slowest_pace
-  claim late < ticks_per_second / 2 or found == fastest_pace or course.sum(free_effort) == 0
+  claim late < ticks_per_second / 2
+    or found == fastest_pace
+    or total_effort(course, slowest_pacing) == 0
 
-  total_is_nearly_exact(course, end, end, Pacing { flat_pace: found })
-  effort = course.sum(free_effort)
+  total_is_nearly_exact(course, end, end, Pacing { flat_pace: found, held_at: none })
+  effort = total_effort(course, slowest_pacing)
   if effort == 0 { return }
 
-  wanted = (seconds * ticks_per_second - course.sum(pinned_ticks)) * flat_cost
+  wanted = (seconds * ticks_per_second - total_fixed(course, slowest_pacing)) * flat_cost
   prove found == slowest_pace or found * effort >= wanted
   prove found == fastest_pace or found * effort < wanted + effort
 }
 
 proof fn flat_pace_grows_with_time(course: [Leg], less: TimeLeft, more: TimeLeft, end: Position) {
   require run_to(course, end) and less <= more
-  claim flat_pace_for(course, less) <= flat_pace_for(course, more)
+  claim flat_pace_for(course, less, slowest_pacing) <= flat_pace_for(course, more, slowest_pacing)
 }
 
 proof fn a_slower_flat_pace_slows_a_leg(leg: Leg, faster: Pace, slower: Pace, at: Position) {
   require faster <= slower
-  claim leg.pace(Pacing { flat_pace: faster }) <= leg.pace(Pacing { flat_pace: slower })
+  claim leg.pace(Pacing { flat_pace: faster, held_at: none })
+    <= leg.pace(Pacing { flat_pace: slower, held_at: none })
 
   spec length = leg.span.length_behind(at)
-  claim leg.pace(Pacing { flat_pace: faster }) * length
-    <= leg.pace(Pacing { flat_pace: slower }) * length
+  claim leg.pace(Pacing { flat_pace: faster, held_at: none }) * length
+    <= leg.pace(Pacing { flat_pace: slower, held_at: none }) * length
 }
 
 proof fn a_slower_flat_pace_takes_longer(course: [Leg], faster: Pace, slower: Pace, at: Position) {
   require faster <= slower
   claim every leg in course {
-    leg.pace(Pacing { flat_pace: faster }) <= leg.pace(Pacing { flat_pace: slower })
+    leg.pace(Pacing { flat_pace: faster, held_at: none })
+      <= leg.pace(Pacing { flat_pace: slower, held_at: none })
   }
 
-  claim exact_ticks(course, Pacing { flat_pace: faster }, at)
-    <= exact_ticks(course, Pacing { flat_pace: slower }, at)
+  claim exact_ticks(course, Pacing { flat_pace: faster, held_at: none }, at)
+    <= exact_ticks(course, Pacing { flat_pace: slower, held_at: none }, at)
 
   last = course.last() else return
   a_slower_flat_pace_takes_longer(course[..course.size - 1], faster, slower, at)

@@ -8,20 +8,20 @@ import ./span { Span }
 import ./splits { splits_of }
 
 test "a goal may reach the limit, but not pass it" {
-  // The descent is run at exactly 4:33.
+  // The flat and the descent at 4:33, and the climb 17% slower, take 1,274.9 seconds and the stop.
   plan = Plan { ..one_hill(), limit: per_km(273) }
-  expect judge_goal(plan, 1400) is :within_reach
-  expect judge_goal(plan, 1399) is :over_limit
-  expect nearest_goal(Plan { ..plan, goal: each(1, 1000, 1399) }) == 1400
+  for goal in 1301..=1400 { expect judge_goal(plan, goal) is :within_reach }
+  expect judge_goal(plan, 1300) is :over_limit
+  expect nearest_goal(Plan { ..plan, goal: each(1, 1000, 1300) }) == 1301
 }
 
 test "a slow pin can put the goal out of reach" {
   var plan = Plan { ..one_hill(), limit: per_km(270) }
-  expect plan.pins.add(pin_km(1, 2, 420))
+  expect plan.pins.add(pin_km(1, 2, 440))
   expect judge(Schedule(plan)) is :over_limit
 
-  // The free ground needs 270 / 0.91 * 3.41 = 1,011.8 seconds, besides the pin and the stop.
-  expect nearest_goal(plan) == 1012 + 420 + 26
+  // The rest needs 270 * 3.5 = 945 seconds, besides the pin and the stop.
+  expect nearest_goal(plan) == 945 + 440 + 26
 }
 
 test "no goal makes up for a pin that's over the limit" {
@@ -50,8 +50,8 @@ test "a course that's all pinned has just one finish" {
   expect nearest_goal(Plan { ..plan, goal: each(1000, 2000) }) == 1376
 }
 
-test "a prediction is held to the limit too, and has no goal to change" {
-  plan = Plan { ..one_hill(), aim: :flat_pace, limit: per_km(280) }
+test "a prediction can be over the limit too, and has no goal to change" {
+  plan = Plan { ..one_hill(), aim: :flat_pace, limit: per_km(301) }
   expect judge(Schedule(plan)) is :over_limit
   expect nearest_goal(plan) is none
 }

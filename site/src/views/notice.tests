@@ -1,5 +1,5 @@
 import test_tabs { css, open_tab }
-import ../rules/fixtures { valley }
+import ../rules/fixtures { ten_k, valley }
 import ../rules/plan { Aim, Plan }
 import ../steps { enter, figures, notice, open_plan }
 
@@ -9,16 +9,21 @@ test "a goal that breaks the limit is out of reach, and a reachable one is offer
   tab = open_tab("/")
   expect notice(tab) == "Within reach. Your fastest stretch is 7:53/mi for 8–10.5 mi."
 
-  enter(tab, "Goal time", "1:45:00")
+  enter(tab, "Goal time", "1:40:00")
   expect notice(tab)
-    == "Out of reach. It takes 7:12/mi for 8–10.5 mi, faster than your limit of 7:15/mi."
+    == "Out of reach. It takes 6:51/mi for 8–10.5 mi, faster than your limit of 7:15/mi."
 
-  // The descent costs 0.9263, so the limit allows 435 / 0.9263 * 13.387 + 60 = 6,346.7 seconds.
-  tab.click("Aim for 1:45:47")
-  expect notice(tab) == "Within reach. Your fastest stretch is 7:15/mi for 8–10.5 mi."
+  // With its descents held, the course takes as long as 13.694 flat miles. So the limit allows
+  // 435 * 13.694 + 60 = 6,016.9 seconds.
+  tab.click("Aim for 1:40:17")
+  expect notice(tab) == "Within reach. Your fastest stretch is 7:15/mi for 3.5–5 mi."
+}
 
-  enter(tab, "Goal time", "1:45:46")
-  expect notice(tab).ends_with("a shade faster than your limit of 7:15/mi.")
+test "a pace that rounds to the limit, but breaks it, is a shade faster" {
+  tab = open_plan(ten_k([(0, 500), (10, 0)], 48 * 60 + 19))
+  expect notice(tab).ends_with("a shade faster than your limit of 4:50/km.")
+  tab.click("Aim for 48:20")
+  expect notice(tab) == "Within reach. Your fastest stretch is 4:50/km for 0–10 km."
 }
 
 test "with no limit, only an impossible goal is out of reach" {

@@ -30,10 +30,10 @@ test "a pinned climb keeps its pace, and the rest makes up for it" {
 
 test "a pin that's too slow or too fast puts the goal out of reach" {
   tab = pin_the_big_climb()
-  enter(tab, "Pace of pin 1", "15:00")
+  enter(tab, "Pace of pin 1", "16:00")
 
-  // The other 5,040 seconds go to 11.072 flat miles, and the descent costs 0.9263.
-  expect notice(tab).starts_with("Out of reach. It takes 7:02/mi for 8–10.5 mi")
+  // The other 4,920 seconds go to 11.072 flat miles, and the descent costs 0.9263.
+  expect notice(tab).starts_with("Out of reach. It takes 6:52/mi for 8–10.5 mi")
   enter(tab, "Pace of pin 1", "7:00")
   expect notice(tab).starts_with("Out of reach. You pinned 7:00/mi for 6–8 mi")
   tab.click("Remove pin 1")

@@ -79,8 +79,8 @@ fn pinned(to_km: Int, seconds: Int) -> Plan {
 test "however a plan is out of reach, it has no band on the screen or on paper" {
   set_time_limit(120s)
   (plan, reason) = each(
-    (Plan { ..one_hill(), limit: per_km(274) }, "Out of reach. It takes 4:33/km"),
-    (Plan { ..one_hill(), limit: per_km(274), aim: :flat_pace }, "Over your limit. It takes"),
+    (Plan { ..one_hill(), limit: per_km(301) }, "Out of reach. It takes 4:33/km"),
+    (Plan { ..one_hill(), limit: per_km(301), aim: :flat_pace }, "Over your limit. It takes"),
     (Plan { ..pinned(1, 239), limit: per_km(240) }, "Out of reach. You pinned 3:59/km"),
     (Plan { ..pinned(1, 239), limit: per_km(240), aim: :flat_pace }, "Over your limit. You pinned"),
     (Plan { ..one_hill(), goal: 26 }, "Out of reach. After any stops"),
@@ -98,9 +98,9 @@ test "however a plan is out of reach, it has no band on the screen or on paper" 
 }
 
 test "the band keeps up with each change, and with undo" {
-  tab = open_plan(Plan { ..one_hill(), limit: per_km(273) })
+  tab = open_plan(Plan { ..one_hill(), limit: per_km(273), goal: 21 * 60 + 41 })
   expect_a_band(tab, true)
-  enter(tab, "Goal time", "23:19")
+  enter(tab, "Goal time", "21:40")
   expect_a_band(tab, false)
   for (button, is_in_reach) in [
     ("Undo", true), ("Pin 1–2 km", false), (css(".notice button"), true), ("mi", true),
