@@ -25,6 +25,12 @@ pub fn distance_text(distance: Int, unit: Unit, places: Int = 2) -> Text {
   digits.strip_suffix(".") else digits
 }
 
+// A length of ground, however short.
+pub fn length_text(length: Int, unit: Unit) -> Text {
+  number = distance_text(length, unit)
+  if number == "0" { "under 0.01 {unit.name}" } else { "{number} {unit.name}" }
+}
+
 // Names the marker that a split ends at. A finish that's only a few steps past the one before would
 // have the same number, as when 6.214 miles are shown in kilometers.
 pub fn marker_text(split: Span, unit: Unit) -> Text {

@@ -59,3 +59,12 @@ test "no text makes a reader panic" (text: Text, unit: Unit, length: RaceLength)
   _ = (read_goal(text, length), read_pace(text, unit))
   _ = (read_position(text, unit), read_height(text, unit))
 }
+
+test length_text {
+  1, :km          => "under 0.01 km"
+  4999, :km       => "under 0.01 km"
+  5001, :km       => "0.01 km"
+  8046, :mi       => "under 0.01 mi"
+  8047, :mi       => "0.01 mi"
+  10_000_000, :km => "10 km"
+}

@@ -1,9 +1,10 @@
 // Says why a plan can't be run, and offers the nearest goal that can.
 import icons { Icon }
 import ../rules/legs { Leg }
-import ../rules/notation { pace_with_unit, span_text, time_text }
+import ../rules/notation { length_text, pace_with_unit, span_text, time_text }
 import ../rules/plan { Aim }
 import ../rules/schedule { Schedule }
+import ../rules/units { Pace }
 import ../rules/verdict { Verdict, nearest_goal }
 import ../state
 
@@ -49,9 +50,12 @@ table headline(verdict: Verdict, aim: Aim, has_limit: Bool) -> Str {
 
 fn reason(run: Schedule, verdict: Verdict) -> Text {
   match verdict {
-    :within_reach if run.plan.limit is none =>
-      "Your fastest stretch is {fastest(run, run.legs)}. Enter your limit to check this plan."
-    :within_reach => "Your fastest stretch is {fastest(run, run.legs)}."
+    :within_reach => match run.plan.limit {
+      some(limit) if run.held_length() > 0 => holding_back(run, limit)
+      some(_) => "Your fastest stretch is {fastest(run, run.legs)}."
+      none =>
+        "Your fastest stretch is {fastest(run, run.legs)}. Enter your limit to check this plan."
+    }
     :over_limit => "It takes {fastest(run, run.legs)}."
     :pin_over_limit => "You pinned {fastest(run, run.legs.filter(leg => leg.pinned is not none))}."
     :no_time_left | :time_to_spare if not run.has_free_legs() =>
@@ -59,6 +63,12 @@ fn reason(run: Schedule, verdict: Verdict) -> Text {
     :no_time_left => "After any stops and pinned sections, this goal leaves too little time to run."
     :time_to_spare => "You couldn't go slowly enough to fill this goal."
   }
+}
+
+fn holding_back(run: Schedule, limit: Pace) -> Text {
+  pace = pace_with_unit(limit, run.plan.unit)
+  length = length_text(run.held_length(), run.plan.unit)
+  "You hold back to your limit of {pace} for {length} in all."
 }
 
 // The fastest of these legs, and how it compares with the limit if it breaks that.

@@ -1,6 +1,9 @@
 import test_tabs { css, open_tab }
+import ../rules/examples { Example }
 import ../rules/fixtures { ten_k, valley }
 import ../rules/plan { Aim, Plan }
+import ../rules/profile { Point }
+import ../rules/units { mile }
 import ../steps { enter, figures, notice, open_plan }
 
 with test_tabs
@@ -16,7 +19,38 @@ test "a goal that breaks the limit is out of reach, and a reachable one is offer
   // With its descents held, the course takes as long as 13.694 flat miles. So the limit allows
   // 435 * 13.694 + 60 = 6,016.9 seconds.
   tab.click("Aim for 1:40:17")
-  expect notice(tab) == "Within reach. Your fastest stretch is 7:15/mi for 3.5–5 mi."
+  expect notice(tab) == "Within reach. You hold back to your limit of 7:15/mi for 5.61 mi in all."
+}
+
+test "the notice says how far she holds back, and the table and the band have the held times" {
+  tab = open_plan(Plan { ..valley(51 * 60 + 22), aim: each(Aim.goal_time, Aim.flat_pace) })
+  expect notice(tab) == "Within reach. You hold back to your limit of 4:50/km for 2 km in all."
+  expect figures(tab)[..2] == ["51:22", "5:00/km"]
+  expect tab.texts(css(".splits .running")).join(" ")
+    == "4:50 4:50 5:00 5:00 5:00 5:00 5:00 5:00 5:51 5:51"
+  expect tab.texts(css(".band li b")).join(" ")
+    == "4:50 9:40 14:40 19:40 24:40 29:40 34:40 39:40 45:31 51:22"
+}
+
+test "the offer is the first goal that holding brings within reach" {
+  tab = open_plan(valley(49 * 60 + 58))
+  expect notice(tab).starts_with("Out of reach.") and tab.count(css(".band")) == 0
+  expect tab.texts(css(".splits .running"))[0] == "4:29"
+  tab.click("Aim for 49:59")
+  times = tab.texts(css(".band li b"))
+  expect times[..2] == ["4:50", "9:40"] and times.last() == "49:59"
+}
+
+test "a few steps downhill don't put a goal out of reach" {
+  (at, held) = each((mile / 100, "0.01 mi"), (mile / 250, "under 0.01 mi"))
+  var plan = Plan { ..Example.half.plan(), goal: 108 * 60 }
+
+  // From the start at 120 ft, this falls by 5 ft in each 0.01 mile.
+  expect plan.profile.add(Point { at, height: 36_576 - 1524 * at / (mile / 100) })
+  tab = open_plan(plan)
+  expect notice(tab) == "Within reach. You hold back to your limit of 7:15/mi for {held} in all."
+  times = tab.texts(css(".band li b"))
+  expect times[0] == "8:06" and times.last() == "1:48:00"
 }
 
 test "a pace that rounds to the limit, but breaks it, is a shade faster" {
