@@ -61,6 +61,9 @@ pub view Chart() {
       <b>"Drag a pace down to pin it slower."</b>
       " Drag the points and drops to shape the course. Double-click to add a point, or to unpin."
       " Point, or use ← and →, to read any place."
+      if state.has_paces and state.schedule.held_length() > 0 {
+        " Stripes show where you hold back."
+      }
     </figcaption>
   </figure>
 }

@@ -1,5 +1,6 @@
 import test_tabs { BrowserTab, css, open_tab }
-import ../steps { drawn_paces, enter, middle_of }
+import ../rules/fixtures { pin_km, valley }
+import ../steps { drawn_paces, enter, middle_of, open_plan }
 
 with test_tabs
 
@@ -38,6 +39,29 @@ test "only the stretches that break the limit are marked" {
   limit = middle_of(tab, css("line.limit")).1
   expect tab.bounding_boxes(css(".too-fast line")).count(box => box.y + box.height / 2.0 < limit)
     == 3
+}
+
+test "a held stretch is drawn at the limit, with marks that no free or pinned one has" {
+  var plan = valley(51 * 60 + 52)
+  expect plan.pins.add(pin_km(1, 2, 320))
+  tab = open_plan(plan)
+  expect drawn_paces(tab) == ["4:50", "5:20", "5:00", "5:51"]
+  expect tab.texts(css(".bar:has(.stripes, .posts) text")) == ["4:50"]
+  expect tab.has_text(css("figcaption"), "Stripes show where you hold back.")
+  expect tab.count(css(".bar.too-fast")) == 0
+  expect middle_of(tab, css(".held line")).1.is_near(middle_of(tab, css("line.limit")).1, 0.1)
+
+  (stripes, bar) = (tab.bounding_box(css(".stripes")), tab.bounding_box(css(".held rect")))
+  expect stripes.x.is_near(bar.x, 0.1) and stripes.width.is_near(bar.width, 0.1)
+}
+
+test "the readout says where she's held" {
+  tab = open_plan(valley(51 * 60 + 22))
+  tab.press_in("Open a GPX file", "tab")
+  tab.press("pageup")
+  expect tab.texts(css(".readout")) == ["1 km · 150 m · -5.0% · 4:50/km held · 4:50"]
+  for _ in 0..4 { tab.press("pageup") }
+  expect tab.texts(css(".readout")) == ["5 km · 100 m · 0.0% · 5:00/km · 24:40"]
 }
 
 test "an impossible goal draws the hills but no pace" {

@@ -40,6 +40,9 @@
 .too-fast { color: var(--too-fast); }
 .pinned rect, .too-fast rect { fill: currentColor; opacity: 0.22; }
 
+.stripe { fill: var(--foreground); opacity: 0.25; }
+.posts { stroke: currentColor; stroke-width: 3; }
+
 .limit { stroke: var(--too-fast); stroke-dasharray: 5 4; }
 
 .limit-label {

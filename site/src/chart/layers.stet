@@ -93,6 +93,15 @@ fn steps(frame: Frame, schedule: Schedule) -> Text {
 }
 
 pub view Paces(frame: Frame) {
+  <pattern
+    id="stripes"
+    width="7"
+    height="7"
+    patternUnits="userSpaceOnUse"
+    patternTransform="rotate(45)"
+  >
+    <rect class="stripe" width="1.5" height="7"/>
+  </pattern>
   for tick in frame.pace_ticks(state.unit) {
     <GridLine
       frame={frame}
@@ -126,6 +135,7 @@ view PaceBar(frame: Frame, leg: Leg) {
   <g
     class="bar"
     class.pinned={leg.pinned is not none}
+    class.held={state.schedule.is_held(leg)}
     class.too-fast={is_over_limit(state.schedule, leg)}
   >
     <rect
@@ -136,6 +146,7 @@ view PaceBar(frame: Frame, leg: Leg) {
       width={right - left}
       height={pace_bottom - y}
     />
+    if state.schedule.is_held(leg) { <HeldMarks left={left} right={right} y={y}/> }
     <line x1={left} x2={right} y1={y} y2={y}/>
     if right - left >= label_width {
       has_room_below = y + 20.0 < pace_bottom
@@ -148,4 +159,10 @@ view PaceBar(frame: Frame, leg: Leg) {
       </text>
     }
   </g>
+}
+
+// A held leg is striped. It also has a post at each end, which shows even if it's a few steps long.
+view HeldMarks(left: F64, right: F64, y: F64) {
+  <path class="stripes" fill="url(#stripes)" d="M{left} {y} H{right} V{pace_bottom} H{left} z"/>
+  <path class="posts" d="M{left} {y - 2.0} v12 M{right} {y - 2.0} v12"/>
 }

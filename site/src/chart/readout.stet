@@ -18,7 +18,9 @@ pub view Readout(frame: Frame, at: Position) {
       <b>"{distance_text(at, state.unit)} {state.unit.name}"</b>
       " · {height.with_commas()} {state.unit.height_name} · {grade.to_fixed(1)}%"
       if state.has_paces {
-        " · {pace_with_unit(state.schedule.pace_of(leg), state.unit)} · "
+        " · {pace_with_unit(state.schedule.pace_of(leg), state.unit)}"
+        if state.schedule.is_held(leg) { " held" }
+        " · "
         <b>{time_text(state.schedule.clock_at(at))}</b>
       }
     </p>
