@@ -1,12 +1,12 @@
 // The rules that a runner relies on, stated for every plan. None of this file runs in the page.
 import ./bands { rows_on }
 import ./curve { Grade }
-import ./legs { Leg }
+import ./legs { Leg, Pacing }
 import ./pins { Pin }
 import ./plan { Plan }
 import ./profile { Point, grade_between }
 import ./results { Results }
-import ./schedule { Schedule }
+import ./schedule { Schedule, held_time }
 import ./span { Span }
 import ./splits { Split, splits_of }
 import ./units { Goal, Pace, Position, ticks_per_second }
@@ -19,9 +19,15 @@ spec fn even_pace(run: Schedule, grade: Grade) -> Int {
   (run.pacing.flat_pace * run.plan.curve.cost(grade)).ceil_div(10_000)
 }
 
+// Unpinned ground is run at even effort, or at her limit if she holds back and that would be
+// faster.
+spec fn unpinned_pace(run: Schedule, grade: Grade) -> Int {
+  max(even_pace(run, grade), run.pacing.held_at else 0)
+}
+
 // The pace that's due over the millimeter after this place. It knows nothing of legs.
 spec fn pace_due(run: Schedule, at: Position) -> Int {
-  run.plan.pins.pace_at(at) else even_pace(run, run.plan.profile.grade_at(at))
+  run.plan.pins.pace_at(at) else unpinned_pace(run, run.plan.profile.grade_at(at))
 }
 
 spec fn ticks_due(run: Schedule, at: Position) -> Int {
@@ -36,12 +42,13 @@ pub proof fn the_clock_follows_the_ground(run: Schedule, at: Position) {
   legs_take_what_is_due(run, at)
 }
 
-// Any free stretch between two neighboring points is run at the even pace for the slope they make.
+// Any unpinned stretch between two neighboring points is run at the even pace for the slope they
+// make, unless it's held.
 pub proof fn a_free_slope_is_run_at_even_effort(run: Schedule, a: Point, b: Point, stretch: Span) {
   require run.plan.profile.are_neighbors(a, b) and a.at <= stretch.from and stretch.to <= b.at
   require not run.plan.pins.overlap(stretch) and stretch.to <= run.plan.length
 
-  spec pace = even_pace(run, grade_between(a, b))
+  spec pace = unpinned_pace(run, grade_between(a, b))
   claim run.pace_over(stretch) == pace
 
   prove every leg in run.legs {
@@ -104,7 +111,17 @@ pub proof fn a_possible_goal_is_met(plan: Plan) {
 
   claim Schedule(plan).finish() == plan.goal
 
-  schedule.flat_pace_meets(Schedule(plan).legs, running, plan.length)
+  run = Schedule(plan)
+  schedule.a_slower_flat_pace_takes_longer(
+    run.legs,
+    schedule.unheld(run.pacing.flat_pace),
+    run.pacing,
+    plan.length,
+  )
+  schedule.a_course_takes_what_is_assumed_or_more(
+    run.legs, plan.length, run.pacing, units.fastest_pace,
+  )
+  schedule.total_is_nearly_exact(run.legs, plan.length, plan.length, run.pacing)
 }
 
 // Any part of a pinned section is run at its pace, whatever the goal, the hills and the other pins.
@@ -150,6 +167,102 @@ pub proof fn a_plan_that_is_fair_everywhere_is_in_reach(run: Schedule, limit: Pa
   prove every leg in run.legs { run.pace_of(leg) >= limit } by {
     a_leg_has_the_pace_due(run, leg, leg.span.from)
   }
+}
+
+// The time that her goal leaves for running, in the unit of `held_time`.
+spec fn time_to_run(plan: Plan) -> Int {
+  (plan.goal - plan.stopped_by(plan.length)) * ticks_per_second * 10_000
+}
+
+// She holds back, to her own limit, whenever that needs no flat pace faster than it, and only then.
+pub proof fn she_holds_back_whenever_she_can(run: Schedule) {
+  spec plan = run.plan
+  spec can_hold = plan.limit is some(limit) and match plan.aim {
+    :flat_pace => plan.flat_pace >= limit
+    :goal_time => held_time(run.legs, limit, limit) <= time_to_run(plan)
+  }
+
+  claim run.pacing.held_at == if can_hold { plan.limit } else { none }
+  claim if run.pacing.held_at is some(limit) { run.pacing.flat_pace >= limit }
+
+  if run.plan.limit is some(limit) {
+    schedule.holding_is_quickest_at_the_limit(run.legs, limit, limit)
+  }
+}
+
+// What's shown as held is just the unpinned ground where she holds back from even effort. It's run
+// at exactly her limit, and only on a slope that her curve makes quicker than the flat.
+pub proof fn what_is_held_is_at_the_limit(run: Schedule, leg: Leg, at: Position) {
+  require run.legs.has(leg) and leg.span.has(at)
+
+  spec grade = run.plan.profile.grade_at(at)
+  claim run.is_held(leg)
+    == (run.plan.pins.pace_at(at) is none and pace_due(run, at) > even_pace(run, grade))
+  claim if run.is_held(leg) {
+    run.plan.limit is some(limit)
+      and pace_due(run, at) == limit
+      and run.plan.curve.cost(grade) < 10_000
+  }
+}
+
+spec fn pins_keep_to(plan: Plan, limit: Pace) -> Bool {
+  every pin in plan.pins.all { pin.pace >= limit or pin.span.from >= plan.length }
+}
+
+// A goal is never turned down if holding would meet it with no flat pace or pin faster than her
+// limit. That flat pace needn't be a whole number, so it's given as lying between two.
+pub proof fn a_goal_that_holding_meets_is_in_reach(
+  run: Schedule,
+  limit: Pace,
+  faster: Pace,
+  slower: Pace,
+) {
+  require run.plan.aim is :goal_time and run.plan.limit == limit
+  require limit <= faster and pins_keep_to(run.plan, limit)
+  require held_time(run.legs, faster, limit) <= time_to_run(run.plan)
+  require held_time(run.legs, slower, limit) >= time_to_run(run.plan)
+  claim judge(run) is :within_reach
+
+  schedule.holding_is_quickest_at_the_limit(run.legs, limit, faster)
+  prove run.pacing.held_at == limit
+  if slower <= run.pacing.flat_pace {
+    schedule.a_course_takes_what_is_assumed_or_more(run.legs, run.plan.length, run.pacing, slower)
+    schedule.a_slower_flat_pace_takes_longer(
+      run.legs,
+      Pacing { ..run.pacing, flat_pace: slower },
+      run.pacing,
+      run.plan.length,
+    )
+  }
+
+  prove run.finish() == run.plan.goal
+  prove every leg in run.legs { run.pace_of(leg) >= limit }
+}
+
+// Nor is a prediction, if neither its flat pace nor a pin is faster than her limit.
+pub proof fn a_prediction_that_can_hold_is_in_reach(run: Schedule, limit: Pace) {
+  require run.plan.aim is :flat_pace and run.plan.limit == limit
+  require limit <= run.plan.flat_pace and pins_keep_to(run.plan, limit)
+  claim judge(run) is :within_reach
+}
+
+// If even effort already keeps to her limit, nothing is held, and the limit changes no time.
+pub proof fn a_limit_that_is_kept_changes_nothing(
+  run: Schedule,
+  even: Schedule,
+  limit: Pace,
+  at: Position,
+) {
+  require run.plan.limit == limit and even.plan == Plan { ..run.plan, limit: none }
+  require every leg in even.legs { even.pace_of(leg) >= limit }
+  claim run.clock_at(at) == even.clock_at(at)
+  claim every leg in run.legs { not run.is_held(leg) }
+
+  prove run.legs == even.legs
+  prove run.plan.stopped_by(run.plan.length) == even.plan.stopped_by(run.plan.length)
+  prove run.pacing.flat_pace == even.pacing.flat_pace
+
+  schedule.equal_paces_take_equal_time(run.legs, run.pacing, even.pacing, at)
 }
 
 // If her goal isn't in reach and some other one is, she's offered one, and none in reach is nearer.

@@ -9,6 +9,7 @@ import ./units {
 }
 
 part schedule_lemmas
+part pacing_lemmas
 
 pub type Schedule {
   pub readonly plan: Plan,
@@ -18,6 +19,9 @@ pub type Schedule {
   claim run_to(@legs, @plan.length)
   claim every leg in @legs { follows_pins(leg, @plan.pins) }
   claim every leg in @legs { follows_ground(leg, @plan.profile, @plan.curve) }
+  claim @pacing.held_at == if may_hold(@plan, @legs) { @plan.limit } else { none }
+  claim if @pacing.held_at is some(limit) { @pacing.flat_pace >= limit }
+  claim serves_the_aim(@plan, @legs, @pacing)
   // However a schedule was made, its plan decides the rest of it.
   claim @legs == legs.cut(@plan)
   claim @pacing == chosen_pacing(@plan, @legs)
@@ -66,7 +70,9 @@ type TimeLeft = Int where -max_stops * longest_stop <= it <= longest_goal
 // than her limit. Nothing is rounded here.
 fn has_time_to_hold(course: [Leg], seconds: TimeLeft, limit: Pace) -> Bool {
   proved require run_to(course, end_of(course))
+  claim result == (held_time(course, limit, limit) <= seconds * ticks_per_second * flat_cost)
 
+  proof holding_is_quickest_at_the_limit(course, limit, limit)
   (effort, ticks) = left_for_free_legs(course, seconds, Pacing { flat_pace: limit, held_at: limit })
   i128(effort) * limit <= i128(ticks) * flat_cost
 }
@@ -75,10 +81,24 @@ fn has_time_to_hold(course: [Leg], seconds: TimeLeft, limit: Pace) -> Bool {
 // bring more to the limit, so the flat pace is quickened until it settles.
 fn pacing_for(course: [Leg], seconds: TimeLeft, held_at: Pace?) -> Pacing {
   proved require run_to(course, end_of(course))
+  proved require if held_at is some(limit) { has_time_to_hold(course, seconds, limit) }
+  claim result.held_at == held_at and result.flat_pace >= (held_at else fastest_pace)
+  claim is_paced_for(course, seconds, result)
+
+  spec even = Pacing { flat_pace: even_flat_pace(course, seconds), held_at }
 
   var pacing = Pacing { flat_pace: slowest_pace, held_at }
   loop {
+    invariant pacing.held_at == held_at and pacing.flat_pace >= (held_at else fastest_pace)
+    invariant is_slow_enough(course, seconds, pacing)
+    invariant if holds_nothing(course, even) { pacing == even or pacing.flat_pace == slowest_pace }
+
+    proof a_round_never_goes_too_far(course, seconds, pacing)
+    proof the_last_round_goes_far_enough(course, seconds, pacing)
+    proof sums_stay_small(course, end_of(course), pacing, 0)
+    proof with_nothing_held_only_pins_are_fixed(course, even, pacing)
     flat_pace = flat_pace_for(course, seconds, pacing)
+    prove if holds_nothing(course, even) { flat_pace == even.flat_pace }
     if flat_pace >= pacing.flat_pace { return pacing }
     pacing.flat_pace = flat_pace
   }

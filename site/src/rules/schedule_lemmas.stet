@@ -86,12 +86,14 @@ pub proof fn ticks_bound_the_average(run: Schedule, stretch: Span, pace: Int) {
   claim if ticks <= pace * stretch.length() { run.pace_over(stretch) <= pace }
 }
 
+pub spec fn unheld(flat_pace: Pace) -> Pacing { Pacing { flat_pace, held_at: none } }
+
 // The time lies between what the fastest and the slowest flat paces would give.
 pub spec fn is_possible(course: [Leg], seconds: Int, end: Position) -> Bool {
   ticks = seconds * ticks_per_second
-  exact_ticks(course, Pacing { flat_pace: fastest_pace, held_at: none }, end)
+  exact_ticks(course, unheld(fastest_pace), end)
     <= ticks
-    <= exact_ticks(course, Pacing { flat_pace: slowest_pace, held_at: none }, end)
+    <= exact_ticks(course, unheld(slowest_pace), end)
 }
 
 // Rounding a leg's pace up adds at most one tick for each millimeter.
@@ -101,7 +103,7 @@ proof fn leg_is_nearly_exact(leg: Leg, pacing: Pacing) {
   claim exact <= leg.pace(pacing) * length * flat_cost <= exact + length * flat_cost
 }
 
-proof fn total_is_nearly_exact(course: [Leg], end: Position, at: Position, pacing: Pacing) {
+pub proof fn total_is_nearly_exact(course: [Leg], end: Position, at: Position, pacing: Pacing) {
   require run_to(course, end) and end <= at
 
   spec effort = total_effort(course, pacing)
@@ -110,6 +112,7 @@ proof fn total_is_nearly_exact(course: [Leg], end: Position, at: Position, pacin
   claim 0 <= effort <= end * curve.greatest_cost
   claim if effort == 0 {
     exact_ticks(course, pacing, at) == total_fixed(course, pacing)
+      and every leg in course { leg.fixed_pace(pacing) is not none }
   }
 
   last = course.last() else return
@@ -118,107 +121,4 @@ proof fn total_is_nearly_exact(course: [Leg], end: Position, at: Position, pacin
   last_leg_adds(course, pacing, at)
   leg_is_nearly_exact(last, pacing)
   prove last.span.length_behind(at) == last.span.length()
-}
-
-const slowest_pacing = Pacing { flat_pace: slowest_pace, held_at: none }
-
-// The flat pace that's found misses the time by less than half a second.
-pub proof fn flat_pace_meets(course: [Leg], seconds: TimeLeft, end: Position) {
-  require run_to(course, end) and is_possible(course, seconds, end)
-
-  spec found = flat_pace_for(course, seconds, slowest_pacing)
-  claim 0
-    <= exact_ticks(course, Pacing { flat_pace: found, held_at: none }, end)
-      - seconds * ticks_per_second
-    < ticks_per_second / 2
-
-  total_is_nearly_exact(course, end, end, Pacing { flat_pace: found, held_at: none })
-  total_is_nearly_exact(course, end, end, Pacing { flat_pace: fastest_pace, held_at: none })
-  total_is_nearly_exact(course, end, end, Pacing { flat_pace: slowest_pace, held_at: none })
-  effort = total_effort(course, slowest_pacing)
-  if effort == 0 { return }
-
-  wanted = (seconds * ticks_per_second - total_fixed(course, slowest_pacing)) * flat_cost
-  prove found == slowest_pace or found * effort >= wanted
-  prove found == fastest_pace or found * effort < wanted + effort
-}
-
-// A time is missed only if the flat pace can go no further toward it, or makes no difference.
-proof fn flat_pace_misses_only_at_an_end(course: [Leg], seconds: TimeLeft, end: Position) {
-  require run_to(course, end)
-
-  spec found = flat_pace_for(course, seconds, slowest_pacing)
-  spec late = exact_ticks(course, Pacing { flat_pace: found, held_at: none }, end)
-    - seconds * ticks_per_second
-  claim late >= 0 or found == slowest_pace
-  claim late < ticks_per_second / 2
-    or found == fastest_pace
-    or total_effort(course, slowest_pacing) == 0
-
-  total_is_nearly_exact(course, end, end, Pacing { flat_pace: found, held_at: none })
-  effort = total_effort(course, slowest_pacing)
-  if effort == 0 { return }
-
-  wanted = (seconds * ticks_per_second - total_fixed(course, slowest_pacing)) * flat_cost
-  prove found == slowest_pace or found * effort >= wanted
-  prove found == fastest_pace or found * effort < wanted + effort
-}
-
-proof fn flat_pace_grows_with_time(course: [Leg], less: TimeLeft, more: TimeLeft, end: Position) {
-  require run_to(course, end) and less <= more
-  claim flat_pace_for(course, less, slowest_pacing) <= flat_pace_for(course, more, slowest_pacing)
-}
-
-proof fn a_slower_flat_pace_slows_a_leg(leg: Leg, faster: Pace, slower: Pace, at: Position) {
-  require faster <= slower
-  claim leg.pace(Pacing { flat_pace: faster, held_at: none })
-    <= leg.pace(Pacing { flat_pace: slower, held_at: none })
-
-  spec length = leg.span.length_behind(at)
-  claim leg.pace(Pacing { flat_pace: faster, held_at: none }) * length
-    <= leg.pace(Pacing { flat_pace: slower, held_at: none }) * length
-}
-
-proof fn a_slower_flat_pace_takes_longer(course: [Leg], faster: Pace, slower: Pace, at: Position) {
-  require faster <= slower
-  claim every leg in course {
-    leg.pace(Pacing { flat_pace: faster, held_at: none })
-      <= leg.pace(Pacing { flat_pace: slower, held_at: none })
-  }
-
-  claim exact_ticks(course, Pacing { flat_pace: faster, held_at: none }, at)
-    <= exact_ticks(course, Pacing { flat_pace: slower, held_at: none }, at)
-
-  last = course.last() else return
-  a_slower_flat_pace_takes_longer(course[..course.size - 1], faster, slower, at)
-  a_slower_flat_pace_slows_a_leg(last, faster, slower, at)
-}
-
-// Two schedules for one plan, which differ only in that the second may have a later goal.
-pub spec fn has_later_goal(sooner: Schedule, later: Schedule) -> Bool {
-  sooner.plan.goal <= later.plan.goal
-    and later.plan == Plan { ..sooner.plan, goal: later.plan.goal }
-    and later.legs == sooner.legs
-}
-
-// More time never makes a leg faster. And once a goal is missed, going further the same way
-// changes nothing.
-pub proof fn more_time_is_never_faster(sooner: Schedule, later: Schedule) {
-  require has_later_goal(sooner, later)
-  claim every leg in sooner.legs { sooner.pace_of(leg) <= later.pace_of(leg) }
-  claim sooner.finish() <= later.finish()
-  claim if later.finish() > later.plan.goal or sooner.finish() < sooner.plan.goal {
-    sooner.finish() == later.finish()
-  }
-
-  if sooner.plan.aim is :flat_pace { return }
-  (course, end) = (sooner.legs, sooner.plan.length)
-  stopped = sooner.plan.stopped_by(end)
-  prove later.plan.stopped_by(end) == stopped
-  flat_pace_grows_with_time(course, sooner.plan.goal - stopped, later.plan.goal - stopped, end)
-  a_slower_flat_pace_takes_longer(course, sooner.pacing.flat_pace, later.pacing.flat_pace, end)
-  flat_pace_misses_only_at_an_end(course, sooner.plan.goal - stopped, end)
-  flat_pace_misses_only_at_an_end(course, later.plan.goal - stopped, end)
-  prove if later.finish() > later.plan.goal { sooner.pacing.flat_pace == later.pacing.flat_pace }
-  prove if sooner.finish() < sooner.plan.goal { sooner.pacing.flat_pace == later.pacing.flat_pace }
 }

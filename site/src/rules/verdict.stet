@@ -9,7 +9,7 @@ part verdict_lemmas
 pub type Verdict =
   | within_reach
   | pin_over_limit  // A section is pinned faster than the runner's limit, so no goal would help.
-  | over_limit      // Even effort would take her faster than her limit somewhere.
+  | over_limit      // Even effort would break her limit somewhere, and holding back can't help.
   | no_time_left    // No flat pace is fast enough, as when stops and pins use up the whole goal.
   | time_to_spare   // No flat pace is slow enough, as when the whole course is pinned.
 
@@ -73,7 +73,7 @@ fn proposed_goal(schedule: Schedule) -> Goal? {
   }
 }
 
-// More time never makes a leg faster, so the first goal that isn't too soon is found by halving.
+// The goals that are too soon all come first, so the first that isn't is found by halving.
 fn soonest_goal(schedule: Schedule) -> Goal {
   proved require is_too_soon(schedule)
   claim result >= schedule.plan.goal

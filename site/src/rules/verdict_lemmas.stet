@@ -10,7 +10,11 @@ proof fn verdicts_come_in_order(sooner: Schedule, later: Schedule) {
     judge(later) is :time_to_spare and later.finish() == sooner.finish()
   }
 
-  schedule.more_time_is_never_faster(sooner, later)
+  if sooner.pacing.held_at == later.pacing.held_at {
+    schedule.more_time_is_never_faster(sooner, later)
+  } else {
+    schedule.more_time_never_stops_holding(sooner, later)
+  }
 }
 
 proof fn goals_come_in_order(run: Schedule, sooner: Goal, later: Goal) {
@@ -53,12 +57,13 @@ proof fn the_latest_goal_is_in_reach(run: Schedule, goal: Goal) {
   spec latest = run.finish()
   claim goal <= latest < run.plan.goal and judge(run.with_goal(latest)) is :within_reach
 
-  if run.plan.goal <= goal { goals_come_in_order(run, run.plan.goal, goal) }
+  prove run.with_goal(run.plan.goal) == run
+  if run.plan.goal <= goal { verdicts_come_in_order(run, run.with_goal(goal)) }
   prove goal < run.plan.goal
-  schedule.more_time_is_never_faster(run.with_goal(goal), run)
+  schedule.more_time_never_finishes_sooner(run.with_goal(goal), run)
   prove goal <= latest < run.plan.goal
   goals_come_in_order(run, goal, latest)
-  goals_come_in_order(run, latest, run.plan.goal)
+  verdicts_come_in_order(run.with_goal(latest), run)
 }
 
 pub proof fn the_proposed_goal_is_the_nearest(run: Schedule, goal: Goal) {

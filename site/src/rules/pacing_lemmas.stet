@@ -1,0 +1,311 @@
+// Facts about the pacing that's found for a goal, and about how it changes with the goal.
+part of schedule
+
+// How long a leg takes if it's held wherever it needs to be, with no rounding at all. It's in
+// ten-thousandths of a tick.
+spec fn held_time_of(leg: Leg, flat_pace: Pace, limit: Pace) -> Int {
+  pace = match leg.pinned {
+    some(pinned) => pinned * 10_000
+    none => max(flat_pace * leg.cost, limit * 10_000)
+  }
+
+  pace * leg.span.length()
+}
+
+pub spec fn held_time(course: [Leg], flat_pace: Pace, limit: Pace) -> Int {
+  course.sum(leg => held_time_of(leg, flat_pace, limit))
+}
+
+// The same, if it's held just where `so_far` holds it. That's what a round of the search assumes.
+spec fn assumed_time_of(leg: Leg, so_far: Pacing, flat_pace: Pace) -> Int {
+  fixed_ticks(leg, so_far) * flat_cost + flat_pace * free_effort(leg, so_far)
+}
+
+spec fn assumed_time(course: [Leg], so_far: Pacing, flat_pace: Pace) -> Int {
+  total_fixed(course, so_far) * flat_cost + flat_pace * total_effort(course, so_far)
+}
+
+proof fn a_leg_takes_what_is_assumed_or_more(leg: Leg, so_far: Pacing, flat_pace: Pace) {
+  spec taken = leg.pace(Pacing { ..so_far, flat_pace }) * leg.span.length() * flat_cost
+  claim assumed_time_of(leg, so_far, flat_pace) <= taken
+  claim if so_far.held_at is some(limit) {
+    assumed_time_of(leg, so_far, flat_pace) <= held_time_of(leg, flat_pace, limit) <= taken
+  }
+}
+
+pub proof fn a_course_takes_what_is_assumed_or_more(
+  course: [Leg],
+  end: Position,
+  so_far: Pacing,
+  flat_pace: Pace,
+) {
+  require every leg in course { leg.span.to <= end }
+
+  spec taken = exact_ticks(course, Pacing { ..so_far, flat_pace }, end) * flat_cost
+  claim assumed_time(course, so_far, flat_pace) <= taken
+  claim if so_far.held_at is some(limit) {
+    assumed_time(course, so_far, flat_pace) <= held_time(course, flat_pace, limit) <= taken
+  }
+
+  last = course.last() else return
+  earlier = course[..course.size - 1]
+  a_course_takes_what_is_assumed_or_more(earlier, end, so_far, flat_pace)
+  a_leg_takes_what_is_assumed_or_more(last, so_far, flat_pace)
+  last_leg_adds(course, Pacing { ..so_far, flat_pace }, end)
+  prove last.span.length_behind(end) == last.span.length()
+  prove assumed_time(course, so_far, flat_pace)
+    == assumed_time(earlier, so_far, flat_pace) + assumed_time_of(last, so_far, flat_pace)
+}
+
+proof fn no_leg_passes_the_end(course: [Leg], end: Position) {
+  require run_to(course, end)
+  claim every leg in course { leg.span.to <= end }
+
+  last = course.last() else return
+  no_leg_passes_the_end(course[..course.size - 1], last.span.from)
+}
+
+proof fn a_leg_is_quickest_at_the_limit(leg: Leg, limit: Pace, flat_pace: Pace) {
+  require limit <= flat_pace
+  claim held_time_of(leg, limit, limit) <= held_time_of(leg, flat_pace, limit)
+  claim held_time_of(leg, limit, limit)
+    == assumed_time_of(leg, Pacing { flat_pace: limit, held_at: limit }, limit)
+}
+
+pub proof fn holding_is_quickest_at_the_limit(course: [Leg], limit: Pace, flat_pace: Pace) {
+  require limit <= flat_pace
+  claim held_time(course, limit, limit) <= held_time(course, flat_pace, limit)
+  claim held_time(course, limit, limit)
+    == assumed_time(course, Pacing { flat_pace: limit, held_at: limit }, limit)
+
+  last = course.last() else return
+  holding_is_quickest_at_the_limit(course[..course.size - 1], limit, flat_pace)
+  a_leg_is_quickest_at_the_limit(last, limit, flat_pace)
+}
+
+spec fn ticks_late(course: [Leg], seconds: Int, pacing: Pacing) -> Int {
+  exact_ticks(course, pacing, end_of(course)) - seconds * ticks_per_second
+}
+
+spec fn is_all_pinned(course: [Leg]) -> Bool {
+  every leg in course { leg.pinned is not none }
+}
+
+// A time is missed only if the flat pace can go no further toward it, or makes no difference.
+spec fn is_slow_enough(course: [Leg], seconds: Int, pacing: Pacing) -> Bool {
+  ticks_late(course, seconds, pacing) >= 0 or pacing.flat_pace == slowest_pace
+}
+
+spec fn is_fast_enough(course: [Leg], seconds: Int, pacing: Pacing) -> Bool {
+  is_stuck = pacing.flat_pace == fastest_pace or is_all_pinned(course)
+  ticks_late(course, seconds, pacing) < ticks_per_second / 2
+    or (pacing.held_at is none and is_stuck)
+}
+
+// It comes as close to the time as it can, and is plain even effort if that needs nothing held.
+spec fn is_paced_for(course: [Leg], seconds: Int, pacing: Pacing) -> Bool {
+  even = Pacing { ..pacing, flat_pace: even_flat_pace(course, seconds) }
+  is_slow_enough(course, seconds, pacing)
+    and is_fast_enough(course, seconds, pacing)
+    and (pacing == even or not holds_nothing(course, even))
+}
+
+spec fn may_hold(plan: Plan, course: [Leg]) -> Bool {
+  limit = plan.limit else return false
+  if plan.aim is :flat_pace { return plan.flat_pace >= limit }
+  seconds = plan.goal - plan.stopped_by(plan.length)
+  held_time(course, limit, limit) <= seconds * ticks_per_second * flat_cost
+}
+
+spec fn serves_the_aim(plan: Plan, course: [Leg], pacing: Pacing) -> Bool {
+  if plan.aim is :flat_pace { return pacing.flat_pace == plan.flat_pace }
+  is_paced_for(course, plan.goal - plan.stopped_by(plan.length), pacing)
+}
+
+proof fn a_round_never_goes_too_far(course: [Leg], seconds: TimeLeft, so_far: Pacing) {
+  require run_to(course, end_of(course))
+
+  spec found = flat_pace_for(course, seconds, so_far)
+  claim is_slow_enough(course, seconds, Pacing { ..so_far, flat_pace: found })
+
+  end = end_of(course)
+  no_leg_passes_the_end(course, end)
+  total_is_nearly_exact(course, end, end, so_far)
+  a_course_takes_what_is_assumed_or_more(course, end, so_far, found)
+  prove found == slowest_pace
+    or assumed_time(course, so_far, found) >= seconds * ticks_per_second * flat_cost
+}
+
+proof fn a_round_keeps_to_the_limit(course: [Leg], seconds: TimeLeft, so_far: Pacing, limit: Pace) {
+  require run_to(course, end_of(course))
+  require so_far.held_at == limit and has_time_to_hold(course, seconds, limit)
+  claim assumed_time(course, so_far, limit) <= seconds * ticks_per_second * flat_cost
+  claim flat_pace_for(course, seconds, so_far) >= limit
+
+  end = end_of(course)
+  no_leg_passes_the_end(course, end)
+  total_is_nearly_exact(course, end, end, so_far)
+  a_course_takes_what_is_assumed_or_more(course, end, so_far, limit)
+  holding_is_quickest_at_the_limit(course, limit, limit)
+  prove assumed_time(course, so_far, limit) <= seconds * ticks_per_second * flat_cost
+}
+
+proof fn the_last_round_goes_far_enough(course: [Leg], seconds: TimeLeft, so_far: Pacing) {
+  require run_to(course, end_of(course))
+  require if so_far.held_at is some(limit) { has_time_to_hold(course, seconds, limit) }
+
+  spec found = flat_pace_for(course, seconds, so_far)
+  claim if found >= so_far.flat_pace { is_fast_enough(course, seconds, so_far) }
+  claim if so_far.held_at is some(limit) { found >= limit }
+
+  if so_far.held_at is some(limit) { a_round_keeps_to_the_limit(course, seconds, so_far, limit) }
+  total_is_nearly_exact(course, end_of(course), end_of(course), so_far)
+  effort = total_effort(course, so_far)
+  if effort == 0 or found < so_far.flat_pace or so_far.flat_pace == fastest_pace { return }
+
+  wanted = (seconds * ticks_per_second - total_fixed(course, so_far)) * flat_cost
+  prove found * effort < wanted + effort
+  prove so_far.flat_pace * effort < wanted + effort
+}
+
+spec fn holds_nothing(course: [Leg], pacing: Pacing) -> Bool {
+  every leg in course { not leg.is_held(pacing) }
+}
+
+// The flat pace that even effort needs, with nothing held.
+spec fn even_flat_pace(course: [Leg], seconds: Int) -> Pace {
+  effort = total_effort(course, unheld(slowest_pace))
+  if effort <= 0 { return slowest_pace }
+  ticks = seconds * ticks_per_second - total_fixed(course, unheld(slowest_pace))
+  ((ticks * flat_cost + effort - 1) / effort).clamp(fastest_pace, slowest_pace)
+}
+
+proof fn with_nothing_held_only_pins_are_fixed(course: [Leg], faster: Pacing, slower: Pacing) {
+  require faster.held_at == slower.held_at
+  claim if faster.flat_pace <= slower.flat_pace and holds_nothing(course, faster) {
+    total_effort(course, slower) == total_effort(course, unheld(slowest_pace))
+      and total_fixed(course, slower) == total_fixed(course, unheld(slowest_pace))
+  }
+
+  last = course.last() else return
+  with_nothing_held_only_pins_are_fixed(course[..course.size - 1], faster, slower)
+  prove if faster.flat_pace <= slower.flat_pace and last.is_held(slower) { last.is_held(faster) }
+}
+
+// The second has a flat pace that's no faster, and holds back if the first does.
+spec fn is_gentler(faster: Pacing, slower: Pacing) -> Bool {
+  faster.flat_pace <= slower.flat_pace
+    and (faster.held_at is none or faster.held_at == slower.held_at)
+}
+
+proof fn a_slower_flat_pace_slows_a_leg(leg: Leg, faster: Pacing, slower: Pacing, at: Position) {
+  require is_gentler(faster, slower)
+  claim leg.pace(faster) <= leg.pace(slower)
+
+  spec length = leg.span.length_behind(at)
+  claim leg.pace(faster) * length <= leg.pace(slower) * length
+}
+
+pub proof fn a_slower_flat_pace_takes_longer(
+  course: [Leg],
+  faster: Pacing,
+  slower: Pacing,
+  at: Position,
+) {
+  require is_gentler(faster, slower)
+  claim every leg in course { leg.pace(faster) <= leg.pace(slower) }
+
+  claim exact_ticks(course, faster, at) <= exact_ticks(course, slower, at)
+
+  last = course.last() else return
+  a_slower_flat_pace_takes_longer(course[..course.size - 1], faster, slower, at)
+  a_slower_flat_pace_slows_a_leg(last, faster, slower, at)
+}
+
+pub proof fn equal_paces_take_equal_time(course: [Leg], one: Pacing, other: Pacing, at: Position) {
+  require every leg in course { leg.pace(one) == leg.pace(other) }
+  claim exact_ticks(course, one, at) == exact_ticks(course, other, at)
+
+  if course.size > 0 {
+    equal_paces_take_equal_time(course[..course.size - 1], one, other, at)
+  }
+}
+
+// Two schedules for one plan, which differ only in that the second may have a later goal.
+pub spec fn has_later_goal(sooner: Schedule, later: Schedule) -> Bool {
+  sooner.plan.goal <= later.plan.goal
+    and later.plan == Plan { ..sooner.plan, goal: later.plan.goal }
+    and later.legs == sooner.legs
+}
+
+// More time never makes a leg faster, except at the goal where holding begins. And once a goal is
+// missed, going further the same way changes nothing.
+pub proof fn more_time_is_never_faster(sooner: Schedule, later: Schedule) {
+  require has_later_goal(sooner, later) and sooner.pacing.held_at == later.pacing.held_at
+  claim every leg in sooner.legs { sooner.pace_of(leg) <= later.pace_of(leg) }
+  claim sooner.finish() <= later.finish()
+  claim if later.finish() > later.plan.goal or sooner.finish() < sooner.plan.goal {
+    sooner.finish() == later.finish()
+  }
+
+  if sooner.plan.aim is :flat_pace or sooner.plan.goal == later.plan.goal { return }
+  (course, end) = (sooner.legs, sooner.plan.length)
+  prove later.plan.stopped_by(end) == sooner.plan.stopped_by(end)
+  if is_all_pinned(course) {
+    equal_paces_take_equal_time(course, sooner.pacing, later.pacing, end)
+    return
+  }
+
+  if later.pacing.flat_pace < sooner.pacing.flat_pace {
+    a_slower_flat_pace_takes_longer(course, later.pacing, sooner.pacing, end)
+  }
+
+  a_slower_flat_pace_takes_longer(course, sooner.pacing, later.pacing, end)
+  prove if later.finish() > later.plan.goal { sooner.pacing == later.pacing }
+  prove if sooner.finish() < sooner.plan.goal { sooner.pacing == later.pacing }
+}
+
+// Holding begins at some goal, and never ends. A goal before that is only too long if it's over the
+// limit as well.
+pub proof fn more_time_never_stops_holding(sooner: Schedule, later: Schedule) {
+  require has_later_goal(sooner, later) and sooner.pacing.held_at != later.pacing.held_at
+  claim later.pacing.held_at == later.plan.limit and later.finish() <= later.plan.goal
+  claim if sooner.finish() < sooner.plan.goal {
+    sooner.plan.limit is some(limit) and any leg in sooner.legs { sooner.pace_of(leg) < limit }
+  }
+
+  (course, end) = (sooner.legs, sooner.plan.length)
+  prove later.plan.stopped_by(end) == sooner.plan.stopped_by(end)
+  limit = sooner.plan.limit else return
+  prove sooner.pacing.held_at is none
+  if sooner.pacing.flat_pace < slowest_pace { return }
+  if any leg in course { leg.pace(sooner.pacing) < limit } { return }
+
+  holding = Pacing { flat_pace: slowest_pace, held_at: limit }
+  prove sooner.pacing.flat_pace == slowest_pace
+  prove every leg in course { leg.pace(sooner.pacing) >= limit }
+  prove every leg in course { leg.pace(sooner.pacing) == leg.pace(holding) }
+  no_leg_passes_the_end(course, end)
+  equal_paces_take_equal_time(course, sooner.pacing, holding, end)
+  a_course_takes_what_is_assumed_or_more(course, end, holding, slowest_pace)
+  holding_is_quickest_at_the_limit(course, limit, slowest_pace)
+}
+
+pub proof fn more_time_never_finishes_sooner(sooner: Schedule, later: Schedule) {
+  require has_later_goal(sooner, later)
+  claim sooner.finish() <= later.finish()
+
+  if sooner.pacing.held_at == later.pacing.held_at {
+    more_time_is_never_faster(sooner, later)
+    return
+  }
+
+  (course, end) = (sooner.legs, sooner.plan.length)
+  prove later.plan.stopped_by(end) == sooner.plan.stopped_by(end)
+  more_time_never_stops_holding(sooner, later)
+  if sooner.pacing.flat_pace <= later.pacing.flat_pace {
+    a_slower_flat_pace_takes_longer(course, sooner.pacing, later.pacing, end)
+  } else if is_all_pinned(course) {
+    equal_paces_take_equal_time(course, sooner.pacing, later.pacing, end)
+  }
+}
