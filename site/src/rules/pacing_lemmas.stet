@@ -51,8 +51,6 @@ pub proof fn a_course_takes_what_is_assumed_or_more(
   earlier = course[..course.size - 1]
   a_course_takes_what_is_assumed_or_more(earlier, end, so_far, flat_pace)
   a_leg_takes_what_is_assumed_or_more(last, so_far, flat_pace)
-  last_leg_adds(course, Pacing { ..so_far, flat_pace }, end)
-  prove last.span.length_behind(end) == last.span.length()
   prove assumed_time(course, so_far, flat_pace)
     == assumed_time(earlier, so_far, flat_pace) + assumed_time_of(last, so_far, flat_pace)
 }
@@ -129,7 +127,6 @@ proof fn a_round_never_goes_too_far(course: [Leg], seconds: TimeLeft, so_far: Pa
   claim is_slow_enough(course, seconds, Pacing { ..so_far, flat_pace: found })
 
   end = end_of(course)
-  no_leg_passes_the_end(course, end)
   total_is_nearly_exact(course, end, end, so_far)
   a_course_takes_what_is_assumed_or_more(course, end, so_far, found)
   prove found == slowest_pace
@@ -165,7 +162,6 @@ proof fn the_last_round_goes_far_enough(course: [Leg], seconds: TimeLeft, so_far
 
   wanted = (seconds * ticks_per_second - total_fixed(course, so_far)) * flat_cost
   prove found * effort < wanted + effort
-  prove so_far.flat_pace * effort < wanted + effort
 }
 
 spec fn holds_nothing(course: [Leg], pacing: Pacing) -> Bool {

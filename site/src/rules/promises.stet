@@ -184,10 +184,6 @@ pub proof fn she_holds_back_whenever_she_can(run: Schedule) {
 
   claim run.pacing.held_at == if can_hold { plan.limit } else { none }
   claim if run.pacing.held_at is some(limit) { run.pacing.flat_pace >= limit }
-
-  if run.plan.limit is some(limit) {
-    schedule.holding_is_quickest_at_the_limit(run.legs, limit, limit)
-  }
 }
 
 // What's shown as held is just the unpinned ground where she holds back from even effort. It's run

@@ -18,7 +18,6 @@ proof fn legs_take_what_is_due(run: Schedule, at: Position) {
   }
 
   schedule.legs_bound_the_pace(run.legs, run.plan.length, run.pacing, step, pace)
-  prove step.length_behind(run.plan.length) == 1
 }
 
 proof fn a_climb_takes_longer(run: Schedule, grade: Grade) {

@@ -80,13 +80,12 @@ fn soonest_goal(schedule: Schedule) -> Goal {
   claim none_in_reach_up_to(schedule, result - 1)
   claim result == longest_goal or not is_too_soon(schedule.with_goal(result))
 
-  proof sooner_is_no_better(schedule, schedule)
   var too_soon: Goal = schedule.plan.goal, late_enough: Goal = longest_goal
   while late_enough - too_soon > 1 {
-    invariant none_in_reach_up_to(schedule, too_soon)
+    // The goal that's sought stays between the two.
     invariant late_enough == longest_goal or not is_too_soon(schedule.with_goal(late_enough))
+    invariant none_in_reach_up_to(schedule, too_soon)
     invariant schedule.plan.goal <= too_soon <= late_enough
-    invariant too_soon < late_enough or late_enough == schedule.plan.goal
 
     middle = (too_soon + late_enough) / 2
     tried = schedule.with_goal(middle)
