@@ -97,14 +97,25 @@ test "a race of two descents can be run at the limit from end to end" {
   expect judge(run) is :within_reach and splits_of(run).all(split => split.running == 290)
 }
 
-test "the plain model agrees on what's held, and on the clock" (seed: u64) {
-  drawn = random_plan_near_its_limit(seed)
+fn expect_the_models_holding(drawn: Plan) {
   for plan in [drawn, Plan { ..drawn, goal: nearest_goal(drawn) else drawn.goal }] {
     (run, plain) = (Schedule(plan), Model(plan))
-    expect run.held_length() == plain.held_length()
     expect plain.is_in_reach() != (judge(run) is not :within_reach)
     for at in model.corners(plan) { expect plain.agrees_with(run.running_by(at), at) }
+
+    // The page rounds up the flat pace and then the slope's, so a descent that's within 2 units of
+    // the limit may keep to it without being held.
+    lenient = Model(Plan { ..plan, limit: plan.limit.map(limit => limit - 2) })
+    expect [plain.held_length(), lenient.held_length()].has(run.held_length())
   }
+}
+
+test "the plain model agrees on what's held, and on the clock" (seed: u64) {
+  expect_the_models_holding(random_plan_near_its_limit(seed))
+}
+
+test "the plain model agrees when rounding takes a descent just to the limit" {
+  expect_the_models_holding(random_plan_near_its_limit(4_409_867_790_462_600_211))
 }
 
 test "a limit that even effort keeps to changes no time" (seed: u64) {
