@@ -22,13 +22,15 @@ The plan is saved in your browser. Changes can be undone, and the link button co
 
 Most of the claims are in [promises.stet](site/src/rules/promises.stet), [splits.stet](site/src/rules/splits.stet) and [results.stet](site/src/rules/results.stet).
 
-- **The effort is even.** Every millimeter that isn't pinned is run at one flat pace, times the curve's cost for the grade there. The running time to any place is the sum of the millimeters before it, to the nearest second.
+- **The effort is even.** Every millimeter that isn't pinned or held is run at one flat pace, times the curve's cost for the grade there. The running time to any place is the sum of the millimeters before it, to the nearest second.
+- **What's held is run at exactly your limit.** It's just the unpinned ground that even effort would take faster than that. It's held whenever that needs no flat pace faster than your limit, and only then. If even effort already keeps to your limit, nothing is held, and every time is as it would be with no limit.
 - A grade is the rise over the run between the elevation points on either side, and its cost lies on the curve's straight line from knot to knot. No climb is faster than your flat pace, unless your own curve or a pin says so.
-- **The splits and stops add up to the finish time, to the second,** and to the time at every marker. There's a split for each mile or kilometer, including the last partial one. Each stop between the start and the finish counts once, in the split where it lies.
+- **The splits and stops add up to the finish time, to the second,** and to the time at every marker. There's a split for each mile or kilometer, including the last partial one. Each stop between the start and the finish counts once, in the split where it lies. That split is marked for water, however short the stop, and no split without one is.
 - **The finish is the goal, to the second,** whenever the goal lies between what flat paces of 1:00 and 60:00 a kilometer would give. A plan that misses its goal is never called within reach. A prediction uses the flat pace that you gave.
 - **Pinned sections keep their pace.** Any part of one is timed to within less than a second, so a mile that's pinned at 9:00 a mile takes exactly 9:00. No two pins overlap.
 - The pace that a button gives a new pin is slower than that section's average was. It gives none only if the section is already as slow as a pin can be, or within a second of that. Choosing the section, and dragging, are only tested.
-- **A plan that goes faster than your limit anywhere is out of reach.** A plan that meets its goal and keeps to the limit is never turned down. The reason for turning one down is true: a pin or a free slope is faster than your limit, or the schedule that was found finishes after your goal, or before it.
+- **A plan that goes faster than your limit anywhere is out of reach.** A plan that meets its goal and keeps to the limit is never turned down. The reason for turning one down is true: a pin or an unpinned slope is faster than your limit, or the schedule that was found finishes after your goal, or before it.
+- **A goal is never turned down if holding would meet it,** with a flat pace between your limit and 60:00 a kilometer, and no pin faster than your limit. Nor is a prediction with such a flat pace and pins.
 - **If your goal is out of reach and any other is in reach, the nearest such goal is offered.** That an offered goal is in reach is also checked on every call. The shortcut that the search takes gives the same schedule as starting afresh.
 - **A plan has a wristband if it's within reach, and only then.** The band's rows are the table's, all of them and in order, with at most 27 to a column and two columns to a band. The last is your goal, if you have one, and rounding puts no split as much as a second under your limit.
 - Only one function starts a print, and it does so just when the plan that it's given is within reach.
@@ -40,11 +42,12 @@ Most of the claims are in [promises.stet](site/src/rules/promises.stet), [splits
 The proofs start from a plan, and stop at the numbers that are handed to the views. They assume that memory doesn't run out. These parts lie outside them:
 
 - **That the page draws those numbers.** Page tests read back the figures, the chart, the table and the band. They check that the notice, the print button, the band and the table agree for each way of being out of reach, through edits and undo, and on 40 random plans.
+- **The notice's words,** including "No limit set.", and adding up the distance that's held.
 - **The printed layout.** Bands of one and two columns, and races of up to eight bands, are measured in Chromium at a sheet's width. [A script](test/sheets.mjs) prints PDFs on US Letter and A4, and checks that no band is cut by the end of a sheet, that the button starts a print, and that what's printed is for the goal in the field. Nothing has been tried on real paper.
 - **Links and saved plans.** These are checked against the rules of a plan each time they're read. The tests try 33 plans that each break one rule, and some that only just keep them.
 - **Making the plan:** reading and writing times, units and GPX files, and what editing, dragging, unpinning and undo do to it.
 
-In case a claim says the wrong thing, the clock, the stops, the verdict and the offer are also compared with [a plain model](site/src/rules/model.tests) that shares no code with them. That's done on the examples, and on random courses of up to 400 km with any curve.
+In case a claim says the wrong thing, the clock, the stops, the verdict and the offer are also compared with [a plain model](site/src/rules/model.tests) that shares no code with them. That's done on the examples, and on random courses of up to 400 km with any curve. What's held is compared on random plans that are near their limit.
 
 ## Your limit
 
@@ -54,7 +57,7 @@ The limit applies to the pace that you'd really run on every slope, with a goal 
 - With a goal, the rest makes up for what's held. That may bring more slopes to the limit, and they're held too. A prediction keeps your flat pace, and the finish moves later.
 - Holding never asks for a flat pace faster than your limit. If your goal would need one, judged before any rounding, or if you give one, nothing is held, and the plan is judged at even effort.
 - Pins are never held. One that's faster than your limit turns the plan down.
-- If a plan is within reach and something is held, the notice gives the total distance, or "under 0.01" if that would show as 0. The chart marks each held stretch, and its readout says "held".
+- If a plan is within reach and something is held, the notice gives the total distance, or "under 0.01" if that would show as 0. The chart stripes each held stretch, and its readout says "held".
 - Leave the limit blank to have none. The notice then says "No limit set." in place of "Within reach.", and you still get a band.
 
 ## Where the brief is silent
@@ -62,7 +65,7 @@ The limit applies to the pace that you'd really run on every slope, with a goal 
 - You can pin several sections, to any pace, so long as they don't overlap. A new pin from the chart or **Pins** covers a whole slope. If that's most of the race, it covers a mile or kilometer of it, and never more than half the race.
 - Only the running total is rounded to seconds, so two splits on the same slope may differ by a second.
 - A grade is rounded toward level, to a hundredth of a percent, and its cost is kept to four decimal places. So a prediction on steep ground is a little early: 9 seconds in a marathon that's all slopes of 16%, and 43 in 160 km of them. A goal's finish isn't affected.
-- Paces are rounded up, which adds about a tenth of a second at most in 400 km.
+- Paces are rounded up, which adds about a tenth of a second at most in 400 km. A slope that this rounding brings to your limit isn't counted as held.
 - Past 20% up or down, the curve goes on rising if it was, and otherwise stays level. No slope takes more than six times as long as the flat.
 - A stop right at a marker counts in the split that ends there. One on the start or finish line doesn't count. Any other gets a drop on the band and a time in the table, even if it takes 0 seconds.
 - The ground is straight between elevation points, and level before the first and after the last. Points, stops and pins past the finish are kept, in case you lengthen the race again.
