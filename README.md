@@ -60,6 +60,22 @@ The limit applies to the pace that you'd really run on every slope, with a goal 
 - If a plan is within reach and something is held, the notice gives the total distance, or "under 0.01" if that would show as 0. The chart stripes each held stretch, and its readout says "held".
 - Leave the limit blank to have none. The notice then says "No limit set." in place of "Within reach.", and you still get a band.
 
+## Checkpoints
+
+A plan has up to 100, and no two at one place. Each has a name of 1 to 24 characters, a distance and an optional cutoff.
+
+- A typed distance that's very near the finish is the finish. Otherwise, one that shows the same as a stop's becomes the nearest such stop's place.
+- Those after the start, up to and including the finish, count. Others are kept, with a warning, and ignored.
+- You arrive before any stops exactly there, and leave after them. Checkpoints and cutoffs never change a pace or a split.
+- The chart marks each that counts, and names it where there's room.
+- **Their table** shows whenever there are splits and a checkpoint counts. It has a row for each in course order, and then "Finish" unless one is there. A row's leg runs from leaving the row before, or the start, to arriving, and includes stops on the way.
+- **A cutoff** is a time since the start, read like the goal of a race that ends there. You make it if the leaving time shown is no later.
+- A plan that would be within reach but misses a cutoff is turned down, even with no limit. It shows both tables and has no band, and the notice names the first that's missed. Any other reason for turning it down comes first.
+- The goal that's offered makes every cutoff, so it may be sooner than yours. A prediction gets no offer.
+- If a plan within reach has cutoffs, the notice names the tightest, or the first of those that tie.
+- **A start time** is from 00:00 to 23:59. With one, the table's arrivals, leavings and cutoffs also show the time of day, with seconds dropped and any midnights counted, as in "06:30 +1". Daylight saving is ignored.
+- **The band by checkpoint** has the table's rows, up to 12 to a band. Each gives the name, the distance, the leaving time and its time of day, any cutoff, and a drop if there's a stop exactly there. A long name may be shortened, but never a time. If no checkpoint counts, you get the band by the mile or kilometer.
+
 ## Where the brief is silent
 
 - You can pin several sections, to any pace, so long as they don't overlap. A new pin from the chart or **Pins** covers a whole slope. If that's most of the race, it covers a mile or kilometer of it, and never more than half the race.
