@@ -2,6 +2,7 @@
 // and the field then goes back to the plan's value, so the page never shows one that it isn't
 // using.
 import widgets/toasts
+import ./rules/checkpoints { Name, longest_name }
 import ./rules/notation
 import ./rules/placing
 import ./rules/plan { StopTime }
@@ -42,4 +43,12 @@ pub fn height(text: Str) -> Height? {
 
 pub fn stop_time(text: Str) -> StopTime? {
   or_refuse(notation.read_stop_time(text), "Enter seconds, such as 20, or a time up to 6:00:00.")
+}
+
+pub fn checkpoint_name(text: Str) -> Name? {
+  or_refuse(notation.read_name(text), "Enter a name of 1 to {longest_name} characters.")
+}
+
+pub fn checkpoint_place(text: Str) -> Position? {
+  placing.checkpoint_place(state.plan, try position(text))
 }

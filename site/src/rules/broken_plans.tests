@@ -8,6 +8,8 @@ pub const sound_plan = `{"name":"Sound","unit":"km","length":4500000,"aim":"goal
   + `"pins":{"all":[{"span":{"from":1000,"to":2000},"pace":7000000},`
   + `{"span":{"from":5000,"to":5001},"pace":8000000},`
   + `{"span":{"from":2000,"to":3000},"pace":9000000}]},`
+  + `"checkpoints":{"all":[{"name":"A","at":7},`
+  + `{"name":"Refuge de la Croix Bénie","at":399999999}]},`
   + `"curve":{"changes":[-40,-6,-12,-9,0,17,46,85,200]}}`
 
 fn changed(part: Str, replacement: Str) -> Text {
@@ -16,17 +18,18 @@ fn changed(part: Str, replacement: Str) -> Text {
 }
 
 // Puts this many more items at the front of a list. Each has a different number in place of its #.
-fn with_more(list: Str, count: Int, item: Str) -> Text {
-  start = "\"{list}\":["
+fn with_more(start: Str, count: Int, item: Str) -> Text {
   changed(start, start + List.filled_by(count, i => item.replace("#", "{i + 1}") + ",").join(""))
 }
 
 fn crowded(count: Int) -> List<(Text, Text)> {
   pin = `{"span":{"from":#0000,"to":#0001},"pace":7000000}`
+  checkpoint = `{"name":"#","at":#0000}`
   [
-    ("{count} stops", with_more("stops", count - 1, `{"at":#0000,"seconds":1}`)),
-    ("{count} points", with_more("points", count - 2, `{"at":#0000,"height":0}`)),
-    ("{count} pins", with_more("all", count - 3, pin)),
+    ("{count} stops", with_more(`"stops":[`, count - 1, `{"at":#0000,"seconds":1}`)),
+    ("{count} points", with_more(`"points":[`, count - 2, `{"at":#0000,"height":0}`)),
+    ("{count} pins", with_more(`"pins":{"all":[`, count - 3, pin)),
+    ("{count} checkpoints", with_more(`"checkpoints":{"all":[`, count - 2, checkpoint)),
   ]
 }
 
@@ -55,6 +58,11 @@ pub fn broken_plans() -> List<(Text, Text)> {
     ("a stop that gives time back", changed("21600", "-1")),
     ("a stop that's too long", changed("21600", "21601")),
     ("a stop past the longest race", changed("400000000", "400000001")),
+    ("two checkpoints at one place", changed("399999999", "7")),
+    ("a checkpoint past the longest race", changed("399999999", "400000001")),
+    ("a checkpoint with no name", changed(`"A"`, `""`)),
+    ("a checkpoint with a blank name", changed(`"A"`, `" "`)),
+    ("a name of 25 characters", changed("Bénie", "Bénite")),
     ("a race that's too short", changed("4500000", "99999")),
     ("a race that's too long", changed("4500000", "400000001")),
     ("a goal of no time", changed("1400", "0")),

@@ -1,4 +1,5 @@
 // Small plans whose answers can be worked out by hand.
+import ./checkpoints { Checkpoint }
 import ./pins { Pin, Pins }
 import ./plan { Aim, Plan, Stop, max_stops }
 import ./profile { Point, Profile }
@@ -48,6 +49,18 @@ pub fn ten_k(points: [(Int, Int)], goal: Goal) -> Plan {
 
 // Two kilometers down at 5%, which cost 0.91 each, six flat ones, and two up, which cost 1.17.
 pub fn valley(goal: Goal) -> Plan { ten_k([(0, 200), (2, 100), (8, 100), (10, 200)], goal) }
+
+// The valley at a flat pace of 5:00, with its descent held, two stops and three checkpoints.
+pub fn staged_valley() -> Plan {
+  var plan = valley(52 * 60 + 12)
+  plan.stops = [Stop { at: 5 * kilometer, seconds: 30 }, Stop { at: 7 * kilometer, seconds: 20 }]
+
+  // They aren't added in course order, since nothing may rely on that.
+  expect plan.checkpoints.add(Checkpoint { name: "Gate", at: 8400 * meter })
+  expect plan.checkpoints.add(Checkpoint { name: "Mill", at: 1500 * meter })
+  expect plan.checkpoints.add(Checkpoint { name: "Bridge", at: 5000 * meter })
+  plan
+}
 
 // The parts of a plan, in sizes small enough that generated ones fall on the course and collide.
 type Hectometers = Int where 0 <= it <= 90

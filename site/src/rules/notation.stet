@@ -1,4 +1,6 @@
 // How times, paces, distances and heights are written, and how what a runner types is read.
+import unicode
+import ./checkpoints { Name }
 import ./plan { StopTime }
 import ./span { Span }
 import ./units { Goal, Height, Pace, Position, RaceLength, Unit }
@@ -103,3 +105,5 @@ pub fn read_height(text: Str, unit: Unit) -> Height? {
   number = try text.trim().replace(",", if marks_thousands { "" } else { "." }).to_float()
   Height.of(try (number * unit.height_size).round().to_int())
 }
+
+pub fn read_name(text: Str) -> Name? { Name.of(unicode.trim(text)) }

@@ -68,3 +68,11 @@ test length_text {
   8047, :mi       => "0.01 mi"
   10_000_000, :km => "10 km"
 }
+
+test "a name has 1 to 24 characters, however many bytes they take" {
+  letter = each("a", "é", "峠", "🏔")
+  expect read_name(letter) == letter
+  expect read_name(" {letter.repeat(24)}\u{a0}") == letter.repeat(24)
+  expect read_name(letter.repeat(25)) is none
+  expect read_name(each("", "  ", "\u{3000}", "\u{200b}")) is none
+}

@@ -1,7 +1,9 @@
 import ./examples { Example }
 import ./fixtures { one_hill }
+import ./plan { Stop }
 import ./random_plans { random_plan }
 import ./units { meter, mile }
+import ./checkpoints
 
 test "26.2 miles is a marathon's finish, but 26.1 isn't" {
   marathon = Example.marathon.plan()
@@ -44,4 +46,40 @@ test "the hardest section is on a climb, or else on the longest free slope" (see
   } else {
     expect free.all(leg => leg.span.length() <= chosen.span.length())
   }
+}
+
+// Where a checkpoint goes, in meters, in a race of 4,500.
+fn placed_among_stops(typed: Int) -> Int {
+  stops = [2004, 1998, 4487, 4497].map(at => Stop { at: at * meter, seconds: 0 })
+  checkpoint_place(Plan { ..one_hill(), stops }, typed * meter) / meter
+}
+
+test placed_among_stops {
+  1994 => 1994
+  2000 => 1998
+  2001 => 1998
+  2002 => 2004
+  2006 => 2006
+  4490 => 4487
+  4491 => 4500
+  4497 => 4500
+  4500 => 4500
+}
+
+test "any race has room for 100 new checkpoints that count" {
+  var plan = Plan {
+    ..one_hill(),
+    length: each(100, 3000, 400_000) * meter,
+    unit: each(Unit.mi, Unit.km),
+  }
+
+  for _ in 0..100 {
+    added = checkpoints.Checkpoint { name: "New", at: new_checkpoint_place(plan) }
+    expect added.counts(plan.length) and plan.checkpoints.add(added)
+  }
+}
+
+test "a new checkpoint that would show the same as a stop is at the stop" {
+  stops: List<Stop> = [Stop { at: 2302 * meter, seconds: 20 }]
+  expect new_checkpoint_place(Plan { ..one_hill(), stops }) == 2302 * meter
 }

@@ -1,5 +1,6 @@
 // All that a runner enters. Everything else on the page is worked out from one of these.
 import json { Json }
+import ./checkpoints { Checkpoints }
 import ./curve { Curve }
 import ./pins { Pins }
 import ./profile { Profile }
@@ -16,8 +17,8 @@ pub Stop is Json
 // Whether the runner gives a finish time and wants a pace, or the other way round.
 pub type Aim = goal_time | flat_pace
 
-// Points, stops and pins that lie past the finish are kept, so that shortening the race by mistake
-// loses nothing.
+// Points, stops, pins and checkpoints that lie past the finish are kept, so that shortening the
+// race by mistake loses nothing.
 pub data Plan {
   name: Text,
   unit: Unit,
@@ -30,6 +31,7 @@ pub data Plan {
   stops: List<Stop> = [],
   pins: Pins = Pins(),
   curve: Curve = Curve(:typical),
+  checkpoints: Checkpoints = Checkpoints(),
 } where stops.size <= max_stops
 
 pub Plan is Json

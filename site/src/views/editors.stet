@@ -1,5 +1,6 @@
 import widgets/tabs
 import ../state
+import ./checkpoints_editor { CheckpointsEditor }
 import ./curve_editor { CurveEditor }
 import ./hills_editor { HillsEditor }
 import ./pins_editor { PinsEditor }
@@ -8,6 +9,7 @@ import ./water_editor { WaterEditor }
 table Editor | label: Str {
   hills      | "Hills"
   water      | "Water"
+  checkpoints | "Checkpoints"
   pins       | "Pins"
   curve      | "Slope curve"
 }
@@ -35,6 +37,7 @@ pub view Editors() {
       match @open {
         :hills => <HillsEditor/>
         :water => <WaterEditor/>
+        :checkpoints => <CheckpointsEditor/>
         :pins => <PinsEditor/>
         :curve => <CurveEditor/>
       }

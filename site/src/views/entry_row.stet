@@ -1,7 +1,7 @@
 import icons { Icon }
 import ../rules/units { Position }
 
-// A row of fields for one point, stop or pin. A `warning` says that it's off the course.
+// A row of fields for one thing on the course. A `warning` says that it doesn't count.
 pub view EntryRow(name: Str, warning: Str?, on.remove, children: view()) {
   <li>
     children()

@@ -57,7 +57,7 @@ test "a link to a plan that breaks a rule is refused, and changes nothing" {
 }
 
 test "a link to a plan that only just keeps the rules opens" {
-  text = sound_plans()[each(0..4)]
+  text = sound_plans()[each(0..5)]
   tab = open_tab(link_to(text))
   expect not tab.is_visible(refusal)
   expect tab.texts(css(".band .title")) == ["Sound 23:20 by the kilometer"]
@@ -79,5 +79,5 @@ test "any plan that a link may hold can be drawn" (plan: Plan) {
   set_time_limit(120s)
   tab = open_tab(link_to(json.encode(plan)))
   expect saved_plan(tab) == plan
-  for editor in ["Water", "Pins", "Slope curve", "Hills"] { tab.click(editor) }
+  for editor in ["Water", "Checkpoints", "Pins", "Slope curve", "Hills"] { tab.click(editor) }
 }

@@ -1,0 +1,83 @@
+import icons { Icon }
+import ../entries
+import ../rules/checkpoints { Checkpoint, max_checkpoints }
+import ../rules/notation { distance_text }
+import ../rules/placing
+import ../state
+import ./entry_row { EntryRow, in_course_order }
+import ./field { Field }
+
+pub view CheckpointsEditor() {
+  live all = state.plan.checkpoints.all
+
+  if @all.is_empty() {
+    <p class="hint">
+      "Add aid stations, or places to meet your crew, to see when you'll be there."
+    </p>
+  } else {
+    <div class="entry-heads" aria-hidden="true">
+      <span>"Name"</span><span>"At"</span>
+    </div>
+  }
+  <ul class="entries" aria-label="Your checkpoints" tabindex="-1">
+    for place, index in in_course_order(@all.map(one => one.at)) key index {
+      checkpoint = @all.get(index) else continue
+      <CheckpointRow label="checkpoint {place + 1}" index={index} checkpoint={checkpoint}/>
+    }
+  </ul>
+  <div class="row">
+    <button disabled={@all.size == max_checkpoints} on.click={add_checkpoint()}>
+      <Icon name={icons.plus}/>"Add a checkpoint"
+    </button>
+  </div>
+}
+
+view CheckpointRow(label: Str, index: Int, checkpoint: Checkpoint) {
+  fn replace_with(changed: Checkpoint) {
+    if not state.change(it => it.checkpoints.replace(index, changed)) {
+      entries.refuse("There's already a checkpoint at that distance.")
+    }
+  }
+
+  <EntryRow
+    name={label}
+    warning={
+      if checkpoint.counts(state.plan.length) {
+        none
+      } else {
+        "Only checkpoints after the start, and up to the finish, count."
+      }
+    }
+    on.remove={state.change(it => it.checkpoints.remove(index))}
+  >
+    <input
+      aria-label="Name of {label}"
+      autocomplete="off"
+      value={Text(checkpoint.name)}
+      on.change={
+        if entries.checkpoint_name(value) is some(name) {
+          replace_with(Checkpoint { ..checkpoint, name })
+        }
+      }
+    />
+    <Field
+      label="Distance of {label}"
+      text={distance_text(checkpoint.at, state.unit)}
+      unit={state.unit.name}
+      on.enter={
+        if entries.checkpoint_place(value) is some(at) {
+          replace_with(Checkpoint { ..checkpoint, at })
+        }
+      }
+    />
+  </EntryRow>
+}
+
+fn add_checkpoint() {
+  var number = state.plan.checkpoints.all.size + 1
+  while state.plan.checkpoints.all.any(one => one.name == "Checkpoint {number}") { number += 1 }
+  added = Checkpoint { name: "Checkpoint {number}", at: placing.new_checkpoint_place(state.plan) }
+  if not state.change(it => it.checkpoints.add(added)) {
+    entries.refuse("There's no room for another checkpoint.")
+  }
+}
