@@ -96,7 +96,7 @@ main {
 
   /* In one column, the chart goes between the goal and the editors, so it's next to both. */
   .inputs, .results { display: contents; }
-  .editors, .outputs { order: 1; }
+  .editors, .checkpoints, .outputs { order: 1; }
 }
 
 @media screen and (width < 46rem), screen and (62rem <= width < 72rem) {
@@ -108,6 +108,6 @@ main {
   @page { size: portrait; margin: 15mm; }
   :root, body { background: none; }
   .page { padding: 0; }
-  .page .top-bar, .inputs, .overview, .page .splits { display: none; }
+  .page .top-bar, .inputs, .overview, .page .checkpoints, .page .splits { display: none; }
   main, .results, .outputs { display: block; }
 }

@@ -4,6 +4,7 @@ import widgets/toasts
 import widgets/tooltips
 import ./chart/chart { Chart }
 import ./state
+import ./views/checkpoints_table { CheckpointsTable }
 import ./views/editors { Editors }
 import ./views/notice { Notice }
 import ./views/race_form { RaceForm }
@@ -41,6 +42,7 @@ view Page() {
       <div class="inputs"><RaceForm/><Editors/></div>
       <div class="results">
         <section class="panel overview" aria-label="Your plan"><Summary/><Chart/><Notice/></section>
+        if not state.stages.is_empty() { <CheckpointsTable/> }
         <div class="outputs"><SplitsTable/><Wristband/></div>
       </div>
     </main>

@@ -21,6 +21,7 @@ pub live results = Results(@plan)
 pub live schedule = @results.schedule
 pub live verdict = @results.verdict
 pub live splits = @results.splits
+pub live stages = @results.stages
 pub live has_paces = not @splits.is_empty()
 
 // The same plan with nothing pinned, to show what the pins change.

@@ -103,6 +103,17 @@ pub fn markers(plan: Plan) -> List<Int> {
   places + [plan.length]
 }
 
+// The name and the place of each row of the checkpoints' table.
+pub fn checkpoint_rows(plan: Plan) -> List<(Text, Int)> {
+  var rows = List<(Text, Int)>()
+  for one in plan.checkpoints.all.sorted_by(one => one.at) {
+    if one.at != 0 and one.at <= plan.length { rows.push((one.name, one.at)) }
+  }
+
+  if rows.last() is some((_, at)) and at != plan.length { rows.push(("Finish", plan.length)) }
+  rows
+}
+
 // The places where the pace may change, in order, from the start to the finish.
 pub fn corners(plan: Plan) -> List<Int> {
   var places: List<Int> = [0, plan.length]

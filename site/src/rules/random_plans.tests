@@ -1,6 +1,7 @@
 // Plans of every size, with any curve, and with points, stops and pins at any millimeter. Stet's
 // own generated numbers lean small and would leave a long course bare, so these grow from a seed.
 import random { Rng }
+import ./checkpoints { Checkpoint }
 import ./curve { Curve, Style }
 import ./fixtures { per_km }
 import ./pins { Pin }
@@ -40,6 +41,10 @@ pub fn random_plan(seed: u64) -> Plan {
 
   for _ in 0..how_many(edit rng) {
     plan.stops.push(Stop { at: place(edit rng, plan), seconds: rng.between(0, 90) })
+  }
+
+  for i in 0..how_many(edit rng) {
+    _ = plan.checkpoints.add(Checkpoint { name: "Aid {i}", at: place(edit rng, plan) })
   }
 
   plan

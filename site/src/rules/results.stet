@@ -3,12 +3,14 @@ import ./bands { Band, bands_of, rows_on }
 import ./plan { Plan }
 import ./schedule { Schedule }
 import ./splits { Split, splits_of }
+import ./stages { Stage, stages_of }
 import ./verdict { Verdict, judge }
 
 pub type Results {
   pub readonly schedule: Schedule,
   pub readonly verdict: Verdict,
   pub readonly splits: List<Split>,
+  pub readonly stages: List<Stage>,
   pub readonly bands: List<Band>,
 }
   claim @verdict == judge(@schedule)
@@ -18,6 +20,8 @@ pub type Results {
   } else {
     @splits == splits_of(@schedule)
   }
+  // The checkpoints' table has every stage, whenever there are splits.
+  claim if @splits.is_empty() { @stages.is_empty() } else { @stages == stages_of(@schedule) }
   // There's a band if the plan is in reach, and only then. Its rows are the table's, in order.
   claim @bands.is_empty() == (@verdict is not :within_reach)
   claim @bands.is_empty() or rows_on(@bands) == @splits
@@ -33,8 +37,9 @@ pub fn Results.new(plan: Plan) -> Results {
   // A schedule that misses the goal is only the closest attempt, so its paces aren't shown.
   has_paces = plan.aim is :flat_pace or run.finish() == plan.goal
   shown = if has_paces { splits_of(run) } else { [] }
+  staged = if has_paces { stages_of(run) } else { [] }
   printed = if verdict is :within_reach { bands_of(shown) } else { [] }
-  Results { schedule: run, verdict, splits: shown, bands: printed }
+  Results { schedule: run, verdict, splits: shown, stages: staged, bands: printed }
 }
 
 pub fn Results.has_band(self) -> Bool {

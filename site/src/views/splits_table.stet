@@ -14,7 +14,7 @@ Row is fields.Fields
 // Splits are read in order and all at once, so they're on one page and can't be sorted.
 const every_row = Query { page_size: longest_race / kilometer }
 
-fn column(field: Str, label: Str, numeric: Bool = true) -> data_table.Column {
+pub fn column(field: Str, label: Str, numeric: Bool = true) -> data_table.Column {
   data_table.column(field, label, sortable: false, numeric: numeric, has_data: false)
 }
 
@@ -69,7 +69,7 @@ view Cell(split: Split, field: Str) {
   }
 }
 
-view Hills(span: Span) {
+pub view Hills(span: Span) {
   (gain, loss) = state.plan.profile.gain_and_loss(span.from, span.to)
 
   <span class="hills">

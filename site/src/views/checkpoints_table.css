@@ -1,0 +1,10 @@
+.checkpoints { display: grid; grid-template-columns: minmax(0, 1fr); gap: 0.6rem; }
+.checkpoints :global(tr) { --row-background: var(--panel); }
+
+.checkpoints :global(:is(td, th)) {
+  height: auto;
+  padding-block: 0.25rem;
+  background: var(--row-background);
+}
+
+.name { white-space: normal; overflow-wrap: anywhere; }

@@ -1,0 +1,44 @@
+import fields
+import extra/data_table { Query }
+import ../rules/checkpoints { max_checkpoints }
+import ../rules/notation { distance_text, time_text }
+import ../rules/stages { Stage }
+import ../state
+import ./splits_table { Hills, column }
+
+data Row { stage: Stage }
+Row is fields.Fields
+
+// The finish may have a row too.
+const every_row = Query { page_size: max_checkpoints + 1 }
+
+pub view CheckpointsTable() {
+  live columns = [
+    column("name", "Checkpoint", numeric: false),
+    column("distance", if state.unit is :mi { "Mile" } else { "Km" }),
+    column("hills", "Hills ({state.unit.height_name})", numeric: false),
+    column("leg", "Leg"),
+    column("arrival", "Arrive"),
+    column("leaving", "Leave"),
+  ]
+  live rows = state.stages.map(stage => Row { stage })
+  live table = data_table.table(@rows, row => "{row.stage.span.to}", @columns, every_row)
+
+  <section class="panel checkpoints" aria-labelledby="checkpoints-title">
+    <h2 id="checkpoints-title">"Checkpoint times"</h2>
+    <data_table.Table table={@table} label="Checkpoint times">
+      view cell(row, field) { <Cell stage={row.stage} field={field}/> }
+    </data_table.Table>
+  </section>
+}
+
+view Cell(stage: Stage, field: Str) {
+  match field {
+    "name" => <strong class="name">{stage.end.name}</strong>
+    "distance" => <span class="at">{distance_text(stage.end.at, state.unit)}</span>
+    "hills" => <Hills span={stage.span}/>
+    "leg" => <span class="leg">{time_text(stage.seconds)}</span>
+    "arrival" => <span class="arrival">{time_text(stage.arrival)}</span>
+    else => <strong class="leaving">{time_text(stage.leaving)}</strong>
+  }
+}
