@@ -86,6 +86,8 @@ main {
 .three { --fields: 3; }
 .three .input { padding-inline: 0.45rem; }
 .three .input input { padding-inline: 0; }
+.named li, .named.entry-heads { grid-template-columns: minmax(0, 1fr) 5.5rem 5.2rem 1.9rem; }
+.named li > input { min-width: 0; padding-inline: 0.45rem; text-overflow: ellipsis; }
 .entries small { grid-column: 1 / -1; }
 .entry-heads { margin-bottom: -0.35rem; color: var(--muted-foreground); font-size: 0.8rem; }
 

@@ -21,8 +21,8 @@ pub fn race_length(text: Str) -> RaceLength? {
   or_refuse(notation.read_length(text, state.unit), "Enter a distance from {range}.")
 }
 
-pub fn goal(text: Str) -> Goal? {
-  or_refuse(notation.read_goal(text, state.plan.length), "Enter a time such as 1:55:00 or 24:30.")
+pub fn goal(text: Str, length: Position) -> Goal? {
+  or_refuse(notation.read_goal(text, length), "Enter a time such as 1:55:00 or 24:30.")
 }
 
 pub fn pace(text: Str) -> Pace? {

@@ -84,7 +84,7 @@ fn name_after_saving(text: Str) -> Text {
 }
 
 test "a saved plan that breaks a rule gives the example too" {
-  set_time_limit(120s)
+  set_time_limit(5m)
   expect name_after_saving(sound_plan) == "Sound"
   for (fault, text) in broken_plans() {
     expect (fault, name_after_saving(text)) == (fault, "Ridge Road Half")

@@ -1,12 +1,13 @@
 // The named places that a long race is planned by, such as its aid stations.
 import json { Json }
-import ./units { Position }
+import ./units { Goal, Position }
 
 pub const max_checkpoints = 100
 pub const longest_name = 24
 pub type Name = Text where not it.is_blank() and it.char_count() <= longest_name
 
-pub data Checkpoint { name: Name, at: Position }
+// A cutoff is the last second since the start at which she may leave.
+pub data Checkpoint { name: Name, at: Position, cutoff: Goal? = none }
 pub Checkpoint is Json
 
 // Unlike a stop, one on the finish line counts.

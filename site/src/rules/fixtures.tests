@@ -5,6 +5,7 @@ import ./plan { Aim, Plan, Stop, max_stops }
 import ./profile { Point, Profile }
 import ./span { Span }
 import ./units { Goal, Pace, Unit, kilometer, meter }
+import ./notation
 
 pub fn per_km(seconds: Int) -> Pace { seconds * Unit.km.pace_step() }
 
@@ -59,6 +60,35 @@ pub fn staged_valley() -> Plan {
   expect plan.checkpoints.add(Checkpoint { name: "Gate", at: 8400 * meter })
   expect plan.checkpoints.add(Checkpoint { name: "Mill", at: 1500 * meter })
   expect plan.checkpoints.add(Checkpoint { name: "Bridge", at: 5000 * meter })
+  plan
+}
+
+// Each cutoff is a checkpoint's name and a time.
+pub fn with_cutoffs(plan: Plan, cutoffs: [(Str, Str)]) -> Plan {
+  var changed = plan
+  for (name, text) in cutoffs {
+    index = plan.checkpoints.all.find_where(one => one.name == name) else panic("no {name}")
+    one = plan.checkpoints.all[index]
+    expect changed.checkpoints.replace(index, Checkpoint {
+      ..one,
+      cutoff: notation.read_goal(text, one.at),
+    })
+  }
+
+  changed
+}
+
+// She leaves Bridge 10 seconds late, and Gate 50.
+pub fn late_valley() -> Plan {
+  with_cutoffs(staged_valley(), [("Bridge", "25:00"), ("Gate", "42:00")])
+}
+
+// It has cutoffs at the start, at the finish and past it.
+pub fn valley_to_the_park() -> Plan {
+  var plan = staged_valley()
+  expect plan.checkpoints.add(Checkpoint { name: "Line", at: 0, cutoff: 1 })
+  expect plan.checkpoints.add(Checkpoint { name: "Park", at: 10 * kilometer, cutoff: 52 * 60 })
+  expect plan.checkpoints.add(Checkpoint { name: "Far", at: 12 * kilometer, cutoff: 50 * 60 })
   plan
 }
 

@@ -66,8 +66,20 @@ pub fn Model.agrees_with(self, seconds: Int, at: Int) -> Bool {
   -0.500001 < late < 0.500001 + 7.0 / second_per_km * F64(at) / 1e6
 }
 
-// Whether the plan meets its goal and keeps to its limit. It's none if the page's rounding of paces
-// could tip it either way.
+// How long after each cutoff she leaves, with no rounding. Under half a second doesn't show.
+fn Model.lateness(self) -> List<F64> {
+  var seconds = List<F64>()
+  for one in @plan.checkpoints.all {
+    if one.cutoff is some(cutoff) and one.at != 0 and one.at <= @plan.length {
+      seconds.push(@running_by(one.at) + F64(stopped(@plan, 0, one.at) - cutoff))
+    }
+  }
+
+  seconds
+}
+
+// Whether the plan meets its goal, keeps to its limit and makes its cutoffs. It's none if the
+// page's rounding of paces could tip it either way.
 pub fn Model.is_in_reach(self) -> Bool? {
   missed_by = if @plan.aim is :goal_time {
     (@running_by(@plan.length) - time_to_run(@plan)).abs()
@@ -80,6 +92,9 @@ pub fn Model.is_in_reach(self) -> Bool? {
     .filter(piece => not @is_held(piece))
     .map(piece => @pace(piece) * second_per_km - F64(@plan.limit else 0))
   if missed_by > 0.62 or to_spare.any(margin => margin < -7.0) { return false }
+  late = @lateness()
+  if late.any(seconds => seconds > 0.500001) { return false }
+  if late.any(seconds => seconds >= 0.38) { return none }
   if missed_by < 0.38 and to_spare.all(margin => margin > 0.0) { true } else { none }
 }
 

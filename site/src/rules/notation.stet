@@ -12,6 +12,10 @@ pub fn time_text(seconds: Int) -> Text {
   "{minutes / 60}:{(minutes % 60).zero_pad(2)}:{rest}"
 }
 
+pub fn spare_text(seconds: Int) -> Text {
+  if seconds < 0 { "−{time_text(-seconds)}" } else { "+{time_text(seconds)}" }
+}
+
 // A pace stays in minutes and seconds even past the hour, as in 75:00.
 pub fn pace_text(pace: Int, unit: Unit) -> Text {
   seconds = (pace + unit.pace_step() / 2) / unit.pace_step()
@@ -72,7 +76,7 @@ fn read_clock(text: Str) -> (Int, Int)? {
 
 // "25:00" is minutes for a 5K, and "3:30" is hours for a marathon. A goal is taken as hours if, in
 // minutes, it would be faster than any pace that can be entered.
-pub fn read_goal(text: Str, length: RaceLength) -> Goal? {
+pub fn read_goal(text: Str, length: Position) -> Goal? {
   (seconds, parts) = try read_clock(text)
   is_in_hours = parts < 3 and seconds * units.ticks_per_second < units.fastest_pace * length
   Goal.of(if is_in_hours { seconds * 60 } else { seconds })

@@ -8,7 +8,7 @@ import ./pins { Pin }
 import ./plan { Aim, Plan, Stop }
 import ./profile { Point }
 import ./span { Span }
-import ./units { Position, Unit, kilometer, longest_race, meter, shortest_race }
+import ./units { Goal, Position, Unit, kilometer, longest_race, meter, shortest_race }
 
 pub fn random_plan(seed: u64) -> Plan {
   var rng = random.new(seed)
@@ -43,8 +43,16 @@ pub fn random_plan(seed: u64) -> Plan {
     plan.stops.push(Stop { at: place(edit rng, plan), seconds: rng.between(0, 90) })
   }
 
+  has_cutoffs = rng.below(4) == 0
   for i in 0..how_many(edit rng) {
-    _ = plan.checkpoints.add(Checkpoint { name: "Aid {i}", at: place(edit rng, plan) })
+    at = place(edit rng, plan)
+    cutoff = if has_cutoffs {
+      Goal.of(plan.goal * at / length * rng.between(90, 200) / 100)
+    } else {
+      none
+    }
+
+    _ = plan.checkpoints.add(Checkpoint { name: "Aid {i}", at, cutoff })
   }
 
   plan

@@ -18,6 +18,22 @@ pub data Stage {
   leaving: Int,
 }
 
+// The seconds from her leaving to the cutoff, if there's one. They're negative if she misses it.
+pub fn Stage.to_spare(self) -> Int? { (try @end.cutoff) - @leaving }
+
+// The stages that end at a cutoff, each with its time to spare.
+fn with_cutoffs(stages: [Stage]) -> List<(Stage, Int)> {
+  stages.filter_map(stage => (stage, try stage.to_spare()))
+}
+
+pub fn first_missed(stages: [Stage]) -> (Stage, Int)? {
+  with_cutoffs(stages).first_where(((_, to_spare)) => to_spare < 0)
+}
+
+pub fn tightest(stages: [Stage]) -> (Stage, Int)? {
+  with_cutoffs(stages).min_by(((stage, to_spare)) => (to_spare, stage.end.at))
+}
+
 pub fn stages_of(schedule: Schedule) -> List<Stage> {
   claim never panics
   claim terminates

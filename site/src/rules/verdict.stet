@@ -1,4 +1,5 @@
 // Whether a plan can be run as it stands, and if not, which goal could be.
+import ./checkpoints { Checkpoint }
 import ./legs { Leg }
 import ./plan { Plan }
 import ./schedule { Schedule }
@@ -12,9 +13,16 @@ pub type Verdict =
   | over_limit      // Even effort would break her limit somewhere, and holding back can't help.
   | no_time_left    // No flat pace is fast enough, as when stops and pins use up the whole goal.
   | time_to_spare   // No flat pace is slow enough, as when the whole course is pinned.
+  | misses_cutoff   // It would be within reach, but she leaves a checkpoint after it closes.
 
 pub fn is_over_limit(schedule: Schedule, leg: Leg) -> Bool {
   schedule.plan.limit is some(limit) and schedule.pace_of(leg) < limit
+}
+
+fn is_missed(schedule: Schedule, checkpoint: Checkpoint) -> Bool {
+  checkpoint.counts(schedule.plan.length)
+    and checkpoint.cutoff is some(cutoff)
+    and schedule.clock_at(checkpoint.at) > cutoff
 }
 
 pub fn judge(schedule: Schedule) -> Verdict {
@@ -46,6 +54,8 @@ pub fn judge(schedule: Schedule) -> Verdict {
     :over_limit
   } else if has_goal and schedule.finish() < schedule.plan.goal {
     :time_to_spare
+  } else if schedule.plan.checkpoints.all.any(one => is_missed(schedule, one)) {
+    :misses_cutoff
   } else {
     :within_reach
   }
@@ -69,7 +79,7 @@ fn proposed_goal(schedule: Schedule) -> Goal? {
   match judge(schedule) {
     :time_to_spare => Goal.of(schedule.finish())
     :over_limit | :no_time_left => soonest_goal(schedule)
-    :within_reach | :pin_over_limit => none
+    :within_reach | :pin_over_limit | :misses_cutoff => none
   }
 }
 

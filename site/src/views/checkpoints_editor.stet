@@ -1,7 +1,7 @@
 import icons { Icon }
 import ../entries
 import ../rules/checkpoints { Checkpoint, max_checkpoints }
-import ../rules/notation { distance_text }
+import ../rules/notation { distance_text, time_text }
 import ../rules/placing
 import ../state
 import ./entry_row { EntryRow, in_course_order }
@@ -15,16 +15,19 @@ pub view CheckpointsEditor() {
       "Add aid stations, or places to meet your crew, to see when you'll be there."
     </p>
   } else {
-    <div class="entry-heads" aria-hidden="true">
-      <span>"Name"</span><span>"At"</span>
+    <div class="entry-heads three named" aria-hidden="true">
+      <span>"Name"</span><span>"At"</span><span>"Cutoff"</span>
     </div>
   }
-  <ul class="entries" aria-label="Your checkpoints" tabindex="-1">
+  <ul class="entries three named" aria-label="Your checkpoints" tabindex="-1">
     for place, index in in_course_order(@all.map(one => one.at)) key index {
       checkpoint = @all.get(index) else continue
       <CheckpointRow label="checkpoint {place + 1}" index={index} checkpoint={checkpoint}/>
     }
   </ul>
+  if not @all.is_empty() {
+    <p class="hint">"A cutoff is a time since the start, not a time of day."</p>
+  }
   <div class="row">
     <button disabled={@all.size == max_checkpoints} on.click={add_checkpoint()}>
       <Icon name={icons.plus}/>"Add a checkpoint"
@@ -37,6 +40,16 @@ view CheckpointRow(label: Str, index: Int, checkpoint: Checkpoint) {
     if not state.change(it => it.checkpoints.replace(index, changed)) {
       entries.refuse("There's already a checkpoint at that distance.")
     }
+  }
+
+  // A cutoff is read like the goal of a race that ends here.
+  fn set_cutoff(text: Str) {
+    if text.is_blank() {
+      return replace_with(Checkpoint { ..checkpoint, cutoff: none })
+    }
+
+    cutoff = entries.goal(text, checkpoint.at) else return
+    replace_with(Checkpoint { ..checkpoint, cutoff })
   }
 
   <EntryRow
@@ -69,6 +82,13 @@ view CheckpointRow(label: Str, index: Int, checkpoint: Checkpoint) {
           replace_with(Checkpoint { ..checkpoint, at })
         }
       }
+    />
+    <Field
+      label="Cutoff at {label}"
+      text={checkpoint.cutoff.map(cutoff => time_text(cutoff)) else ""}
+      unit=""
+      placeholder="None"
+      on.enter={set_cutoff(value)}
     />
   </EntryRow>
 }

@@ -35,6 +35,7 @@ test "an entry that's refused is explained, and changes nothing" {
   (field, text, reason) = each(
     ("Distance of checkpoint 3", "5", "There's already a checkpoint at that distance."),
     ("Distance of checkpoint 3", "5.004", "There's already a checkpoint at that distance."),
+    ("Cutoff at checkpoint 3", "42:75", "Enter a time such as 1:55:00 or 24:30."),
     ("Name of checkpoint 3", " ", "Enter a name of 1 to 24 characters."),
     ("Name of checkpoint 3", "The gate at the very top!", "Enter a name of 1 to 24 characters."),
   )
@@ -62,4 +63,21 @@ test "a checkpoint's entry outlasts a reload, even without Enter" {
   tab.reload()
   tab.click("Checkpoints")
   expect tab.value(field) == text
+}
+
+test "a cutoff is read like the goal of a race that ends there, and a blank one is none" {
+  tab = edit_the_valley()
+  for (field, understood) in [
+    ("Cutoff at checkpoint 1", "7:14"),
+    ("Cutoff at checkpoint 3", "7:14:00"),
+  ] {
+    enter(tab, field, "7:14")
+    expect tab.value(field) == understood
+    enter(tab, field, "")
+    expect saved_plan(tab) == staged_valley()
+  }
+
+  enter(tab, "Distance of checkpoint 1", "0")
+  enter(tab, "Cutoff at checkpoint 1", "0:01")
+  expect tab.value("Cutoff at checkpoint 1") == "0:01"
 }

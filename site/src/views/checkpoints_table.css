@@ -8,3 +8,4 @@
 }
 
 .name { white-space: normal; overflow-wrap: anywhere; }
+.late { color: var(--too-fast); font-weight: 700; }

@@ -1,7 +1,7 @@
 import fields
 import extra/data_table { Query }
 import ../rules/checkpoints { max_checkpoints }
-import ../rules/notation { distance_text, time_text }
+import ../rules/notation { distance_text, spare_text, time_text }
 import ../rules/stages { Stage }
 import ../state
 import ./splits_table { Hills, column }
@@ -13,6 +13,7 @@ Row is fields.Fields
 const every_row = Query { page_size: max_checkpoints + 1 }
 
 pub view CheckpointsTable() {
+  live has_cutoffs = state.stages.any(stage => stage.end.cutoff is not none)
   live columns = [
     column("name", "Checkpoint", numeric: false),
     column("distance", if state.unit is :mi { "Mile" } else { "Km" }),
@@ -20,7 +21,9 @@ pub view CheckpointsTable() {
     column("leg", "Leg"),
     column("arrival", "Arrive"),
     column("leaving", "Leave"),
-  ]
+    column("cutoff", "Cutoff"),
+    column("spare", "To spare"),
+  ].filter(one => @has_cutoffs or one.field is not "cutoff" | "spare")
   live rows = state.stages.map(stage => Row { stage })
   live table = data_table.table(@rows, row => "{row.stage.span.to}", @columns, every_row)
 
@@ -39,6 +42,12 @@ view Cell(stage: Stage, field: Str) {
     "hills" => <Hills span={stage.span}/>
     "leg" => <span class="leg">{time_text(stage.seconds)}</span>
     "arrival" => <span class="arrival">{time_text(stage.arrival)}</span>
-    else => <strong class="leaving">{time_text(stage.leaving)}</strong>
+    "leaving" => <strong class="leaving">{time_text(stage.leaving)}</strong>
+    "cutoff" => if stage.end.cutoff is some(cutoff) {
+      <span class="cutoff">{time_text(cutoff)}</span>
+    }
+    else => if stage.to_spare() is some(seconds) {
+      <span class="spare" class.late={seconds < 0}>{spare_text(seconds)}</span>
+    }
   }
 }

@@ -6,12 +6,12 @@ import ./hills_editor { HillsEditor }
 import ./pins_editor { PinsEditor }
 import ./water_editor { WaterEditor }
 
-table Editor | label: Str {
-  hills      | "Hills"
-  water      | "Water"
+table Editor  | label: Str {
+  hills       | "Hills"
+  water       | "Water"
   checkpoints | "Checkpoints"
-  pins       | "Pins"
-  curve      | "Slope curve"
+  pins        | "Pins"
+  curve       | "Slope curve"
 }
 
 pub view Editors() {

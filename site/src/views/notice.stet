@@ -4,6 +4,7 @@ import ../rules/legs { Leg }
 import ../rules/notation { length_text, pace_with_unit, span_text, time_text }
 import ../rules/plan { Aim }
 import ../rules/schedule { Schedule }
+import ../rules/stages { Stage, first_missed, tightest }
 import ../rules/units { Pace }
 import ../rules/verdict { Verdict, nearest_goal }
 import ../state
@@ -24,7 +25,10 @@ pub view Notice() {
     }
     <p>
       <strong>{headline(state.verdict, state.plan.aim, @has_limit)}</strong>
-      " {reason(state.schedule, state.verdict)}"
+      " {reason(state.schedule, state.verdict, state.stages)}"
+      if state.verdict is :within_reach and tightest(state.stages) is some((stage, to_spare)) {
+        " Your tightest cutoff is {stage.end.name}, with {time_text(to_spare)} to spare."
+      }
     </p>
     if @offer is some(goal) {
       <button class="small" on.click={state.change(it => it.goal = goal)}>
@@ -44,11 +48,12 @@ table headline(verdict: Verdict, aim: Aim, has_limit: Bool) -> Str {
   :within_reach  | _          | true  => "Within reach."
   :within_reach  | _          | false => "No limit set."
   :time_to_spare | _          | _     => "Too much time."
+  :misses_cutoff | _          | _     => "Misses a cutoff."
   _              | :goal_time | _     => "Out of reach."
   _              | :flat_pace | _     => "Over your limit."
 }
 
-fn reason(run: Schedule, verdict: Verdict) -> Text {
+fn reason(run: Schedule, verdict: Verdict, stages: [Stage]) -> Text {
   match verdict {
     :within_reach => match run.plan.limit {
       some(limit) if run.held_length() > 0 => holding_back(run, limit)
@@ -62,7 +67,14 @@ fn reason(run: Schedule, verdict: Verdict) -> Text {
       "The whole course is pinned, which fixes the finish at {time_text(run.finish())}."
     :no_time_left => "After any stops and pinned sections, this goal leaves too little time to run."
     :time_to_spare => "You couldn't go slowly enough to fill this goal."
+    :misses_cutoff => too_late(run, stages)
   }
+}
+
+fn too_late(run: Schedule, stages: [Stage]) -> Text {
+  (stage, to_spare) = first_missed(stages) else panic("a cutoff that's missed has a row")
+  verb = if stage.end.at == run.plan.length { "reach" } else { "leave" }
+  "You {verb} {stage.end.name} at {time_text(stage.leaving)}, {time_text(-to_spare)} after it closes."
 }
 
 fn holding_back(run: Schedule, limit: Pace) -> Text {

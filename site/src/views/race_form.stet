@@ -96,7 +96,7 @@ fn set_length(text: Str) {
 }
 
 fn set_goal(text: Str) {
-  goal = entries.goal(text) else return
+  goal = entries.goal(text, state.plan.length) else return
   state.change(it => it.goal = goal)
 }
 

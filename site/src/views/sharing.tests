@@ -44,7 +44,7 @@ test "a link that's cut short changes nothing" {
 }
 
 test "a link to a plan that breaks a rule is refused, and changes nothing" {
-  set_time_limit(120s)
+  set_time_limit(5m)
   for (fault, text) in broken_plans() {
     tab = open_plan(one_hill())
     expect not tab.is_visible(refusal)

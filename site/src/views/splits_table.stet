@@ -32,7 +32,7 @@ pub view SplitsTable() {
 
   <section class="panel splits" aria-labelledby="splits-title">
     <h2 id="splits-title">"Splits"</h2>
-    if state.has_paces and state.verdict is not :within_reach {
+    if state.has_paces and state.verdict is :over_limit | :pin_over_limit {
       <p class="hint over-limit">"These splits would take you faster than your limit."</p>
     }
     <data_table.Table

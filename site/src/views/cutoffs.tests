@@ -1,0 +1,57 @@
+// What the notice, the tables and the band say about cutoffs.
+import test_tabs { css }
+import ../rules/fixtures { late_valley, pin_km, staged_valley, valley_to_the_park, with_cutoffs }
+import ../rules/plan { Aim, Plan }
+import ../steps { enter, notice, open_plan }
+
+with test_tabs
+
+const holding = "Within reach. You hold back to your limit of 4:50/km for 2 km in all."
+
+test "the notice ends with the tightest cutoff, or the first of those that tie" {
+  tab = open_plan(staged_valley())
+  expect notice(tab) == holding
+  tab.click("Checkpoints")
+  enter(tab, "Cutoff at checkpoint 2", "26:00")
+  enter(tab, "Cutoff at checkpoint 3", "43:40")
+  expect tab.texts(css(".cutoff, .spare")) == ["26:00", "+0:50", "43:40", "+0:50"]
+  expect notice(tab) == "{holding} Your tightest cutoff is Bridge, with 0:50 to spare."
+  enter(tab, "Cutoff at checkpoint 3", "43:39")
+  expect notice(tab) == "{holding} Your tightest cutoff is Gate, with 0:49 to spare."
+  enter(tab, "Cutoff at checkpoint 2", "25:10")
+  expect notice(tab) == "{holding} Your tightest cutoff is Bridge, with 0:00 to spare."
+  expect tab.texts(css(".spare")) == ["+0:00", "+0:49"] and tab.count(css(".late")) == 0
+}
+
+test "a plan that misses a cutoff has both tables and no band, and the first missed is named" {
+  tab = open_plan(Plan { ..late_valley(), aim: each(Aim.goal_time, Aim.flat_pace) })
+  expect notice(tab) == "Misses a cutoff. You leave Bridge at 25:10, 0:10 after it closes."
+  expect tab.texts(css(".late")) == ["−0:10", "−0:50"] and tab.count(css(".splits .clock")) == 10
+  expect tab.is_disabled("Print wristband") and tab.count(css(".band")) == 0
+  expect tab.count(css(".over-limit, .too-fast")) == 0
+}
+
+test "a slow pin after the cutoffs gets her through them sooner" {
+  var plan = late_valley()
+  expect plan.pins.add(pin_km(9, 10, 420))
+  tab = open_plan(plan)
+  expect notice(tab).starts_with("Within reach.")
+  expect tab.texts(css(".leaving"))[1..] == ["24:41", "41:48", "52:12"]
+}
+
+test "a cutoff counts with no limit too" {
+  tab = open_plan(with_cutoffs(Plan { ..staged_valley(), limit: none }, [("Bridge", "24:00")]))
+  expect notice(tab) == "Misses a cutoff. You leave Bridge at 24:52, 0:52 after it closes."
+  expect tab.is_visible(css(".notice.refused"))
+  enter(tab, "Goal time", "50:23")
+  expect notice(tab).starts_with("No limit set.")
+  expect notice(tab).ends_with("this plan. Your tightest cutoff is Bridge, with 0:00 to spare.")
+}
+
+test "a cutoff at the finish counts, and those at the start or past the finish don't" {
+  tab = open_plan(valley_to_the_park())
+  expect tab.texts(css(".checkpoints .name")) == ["Mill", "Bridge", "Gate", "Park"]
+  expect notice(tab) == "Misses a cutoff. You reach Park at 52:12, 0:12 after it closes."
+  tab.click("Checkpoints")
+  expect tab.count(css(".entries .warning")) == 2
+}
