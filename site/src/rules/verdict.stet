@@ -77,9 +77,9 @@ pub fn nearest_goal(plan: Plan) -> Goal? {
 // If any other goal is in reach, this is the nearest one.
 fn proposed_goal(schedule: Schedule) -> Goal? {
   match judge(schedule) {
-    :time_to_spare => Goal.of(schedule.finish())
+    :time_to_spare | :misses_cutoff => latest_goal(schedule)
     :over_limit | :no_time_left => soonest_goal(schedule)
-    :within_reach | :pin_over_limit | :misses_cutoff => none
+    :within_reach | :pin_over_limit => none
   }
 }
 
@@ -106,7 +106,20 @@ fn soonest_goal(schedule: Schedule) -> Goal {
   late_enough
 }
 
+// Likewise, the goals that are too late all come last.
+fn latest_goal(schedule: Schedule) -> Goal {
+  var soon_enough: Goal = 1, too_late: Goal = schedule.plan.goal
+  while too_late - soon_enough > 1 {
+    middle = (soon_enough + too_late) / 2
+    tried = schedule.with_goal(middle)
+    if is_too_late(tried) { too_late = middle } else { soon_enough = middle }
+  }
+
+  soon_enough
+}
+
 fn is_too_soon(schedule: Schedule) -> Bool { judge(schedule) is :over_limit | :no_time_left }
+fn is_too_late(schedule: Schedule) -> Bool { judge(schedule) is :misses_cutoff | :time_to_spare }
 
 spec fn is_turned_down(schedule: Schedule, goal: Goal) -> Bool {
   if schedule.with_goal(goal) returns tried and judge(tried) returns verdict {

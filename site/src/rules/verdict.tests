@@ -1,4 +1,6 @@
-import ./fixtures { Sketch, one_hill, per_km, pin_km }
+import ./fixtures {
+  Sketch, late_valley, one_hill, per_km, pin_km, staged_valley, valley_to_the_park, with_cutoffs,
+}
 import ./model { Model }
 import ./pins { Pin }
 import ./plan { Aim }
@@ -54,6 +56,30 @@ test "a prediction can be over the limit too, and has no goal to change" {
   plan = Plan { ..one_hill(), aim: :flat_pace, limit: per_km(301) }
   expect judge(Schedule(plan)) is :over_limit
   expect nearest_goal(plan) is none
+}
+
+test "other reasons come before a cutoff, and the offer makes every cutoff" {
+  (goal, verdict, offer) = each(
+    (50 * 60, Verdict.over_limit, 50 * 60 + 49),
+    (51 * 60 + 8, Verdict.misses_cutoff, 51 * 60 + 7),
+    (52 * 60 + 12, Verdict.misses_cutoff, 51 * 60 + 7),
+    (20 * 3600, Verdict.time_to_spare, 51 * 60 + 7),
+  )
+  expect judge_goal(late_valley(), goal) == verdict
+  expect nearest_goal(Plan { ..late_valley(), goal }) == offer
+  expect nearest_goal(Plan { ..late_valley(), goal, aim: :flat_pace }) is none
+}
+
+test "no goal is offered if her limit can't get her to a cutoff in time" {
+  plan = with_cutoffs(staged_valley(), [("Mill", "7:14")])
+  (goal, verdict) = each((52 * 60 + 12, Verdict.misses_cutoff), (50 * 60, Verdict.over_limit))
+  expect judge_goal(plan, goal) == verdict and nearest_goal(Plan { ..plan, goal }) is none
+}
+
+test "a sooner goal is offered with no limit, or for a cutoff at the finish" {
+  unlimited = with_cutoffs(Plan { ..staged_valley(), limit: none }, [("Bridge", "24:00")])
+  expect nearest_goal(unlimited) == 50 * 60 + 23
+  expect nearest_goal(valley_to_the_park()) == 52 * 60
 }
 
 test "the goal that's offered is the soonest in reach" (sketch: Sketch) {

@@ -31,6 +31,13 @@ test "a plan that misses a cutoff has both tables and no band, and the first mis
   expect tab.count(css(".over-limit, .too-fast")) == 0
 }
 
+test "taking the offer of a sooner goal gives a band" {
+  tab = open_plan(late_valley())
+  tab.click("Aim for 51:07")
+  expect tab.texts(css(".spare")) == ["+0:13", "+0:00"]
+  expect tab.is_enabled("Print wristband") and tab.texts(css(".band .last b")) == ["51:07"]
+}
+
 test "a slow pin after the cutoffs gets her through them sooner" {
   var plan = late_valley()
   expect plan.pins.add(pin_km(9, 10, 420))
