@@ -6,7 +6,7 @@ import ./rules/checkpoints { Name, longest_name }
 import ./rules/notation
 import ./rules/placing
 import ./rules/plan { StopTime }
-import ./rules/units { Goal, Height, Pace, Position, RaceLength }
+import ./rules/units { Goal, Height, Pace, Position, RaceLength, TimeOfDay }
 import ./state
 
 pub fn refuse(reason: Str) { toasts.show(reason, kind: :error) }
@@ -51,4 +51,8 @@ pub fn checkpoint_name(text: Str) -> Name? {
 
 pub fn checkpoint_place(text: Str) -> Position? {
   placing.checkpoint_place(state.plan, try position(text))
+}
+
+pub fn start_time(text: Str) -> TimeOfDay? {
+  or_refuse(notation.read_time_of_day(text), "Enter a time of day from 00:00 to 23:59.")
 }

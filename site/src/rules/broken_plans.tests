@@ -9,7 +9,7 @@ pub const sound_plan = `{"name":"Sound","unit":"km","length":4500000,"aim":"goal
   + `{"span":{"from":5000,"to":5001},"pace":8000000},`
   + `{"span":{"from":2000,"to":3000},"pace":9000000}]},`
   + `"checkpoints":{"all":[{"name":"A","at":7,"cutoff":3599999},`
-  + `{"name":"Refuge de la Croix Bénie","at":399999999}]},`
+  + `{"name":"Refuge de la Croix Bénie","at":399999999}]},"start_time":1439,`
   + `"curve":{"changes":[-40,-6,-12,-9,0,17,46,85,200]}}`
 
 fn changed(part: Str, replacement: Str) -> Text {
@@ -65,6 +65,8 @@ pub fn broken_plans() -> List<(Text, Text)> {
     ("a name of 25 characters", changed("Bénie", "Bénite")),
     ("a cutoff of no time", changed("3599999", "0")),
     ("a cutoff of 1,000 hours", changed("3599999", "3600000")),
+    ("a start at 24:00", changed("1439", "1440")),
+    ("a start before 00:00", changed("1439", "-1")),
     ("a race that's too short", changed("4500000", "99999")),
     ("a race that's too long", changed("4500000", "400000001")),
     ("a goal of no time", changed("1400", "0")),

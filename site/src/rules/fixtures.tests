@@ -92,6 +92,24 @@ pub fn valley_to_the_park() -> Plan {
   plan
 }
 
+// A flat 160 km at 12:00, with half an hour at Lake.
+pub fn two_nights() -> Plan {
+  var plan = Plan {
+    name: "Two Nights",
+    unit: :km,
+    length: 160 * kilometer,
+    goal: 32 * 3600 + 1800,
+    flat_pace: per_km(720),
+    stops: [Stop { at: 60 * kilometer, seconds: 1800 }],
+    start_time: 18 * 60,
+  }
+
+  expect plan.checkpoints.add(Checkpoint { name: "Hut", at: 30 * kilometer })
+  expect plan.checkpoints.add(Checkpoint { name: "Lake", at: 60 * kilometer })
+  expect plan.checkpoints.add(Checkpoint { name: "Col", at: 150_050 * meter })
+  plan
+}
+
 // The parts of a plan, in sizes small enough that generated ones fall on the course and collide.
 type Hectometers = Int where 0 <= it <= 90
 type Meters = Int where 0 <= it <= 150

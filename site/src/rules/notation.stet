@@ -3,7 +3,7 @@ import unicode
 import ./checkpoints { Name }
 import ./plan { StopTime }
 import ./span { Span }
-import ./units { Goal, Height, Pace, Position, RaceLength, Unit }
+import ./units { Goal, Height, Pace, Position, RaceLength, TimeOfDay, Unit, minutes_a_day }
 
 pub fn time_text(seconds: Int) -> Text {
   minutes = seconds / 60
@@ -14,6 +14,13 @@ pub fn time_text(seconds: Int) -> Text {
 
 pub fn spare_text(seconds: Int) -> Text {
   if seconds < 0 { "−{time_text(-seconds)}" } else { "+{time_text(seconds)}" }
+}
+
+// The time of day this long after the start, with any midnights counted, as in "06:30 +1".
+pub fn time_of_day_text(start: TimeOfDay, seconds: Int) -> Text {
+  minutes = start + seconds / 60
+  clock = "{(minutes / 60 % 24).zero_pad(2)}:{(minutes % 60).zero_pad(2)}"
+  if minutes < minutes_a_day { clock } else { "{clock} +{minutes / minutes_a_day}" }
 }
 
 // A pace stays in minutes and seconds even past the hour, as in 75:00.
@@ -80,6 +87,12 @@ pub fn read_goal(text: Str, length: Position) -> Goal? {
   (seconds, parts) = try read_clock(text)
   is_in_hours = parts < 3 and seconds * units.ticks_per_second < units.fastest_pace * length
   Goal.of(if is_in_hours { seconds * 60 } else { seconds })
+}
+
+// Hours and minutes are written just as minutes and seconds are. "0015" isn't taken for 15:00.
+pub fn read_time_of_day(text: Str) -> TimeOfDay? {
+  (minutes, parts) = try read_clock(text)
+  if parts == 2 or text.trim().size <= 2 { TimeOfDay.of(minutes) } else { none }
 }
 
 pub fn read_pace(text: Str, unit: Unit) -> Pace? {

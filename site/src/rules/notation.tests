@@ -76,3 +76,24 @@ test "a name has 1 to 24 characters, however many bytes they take" {
   expect read_name(letter.repeat(25)) is none
   expect read_name(each("", "  ", "\u{3000}", "\u{200b}")) is none
 }
+
+test time_of_day_text {
+  0, 0          => "00:00"
+  390, 59       => "06:30"
+  1439, 59      => "23:59"
+  1439, 60      => "00:00 +1"
+  1080, 109_836 => "00:30 +2"
+  0, 3_599_999  => "15:59 +41"
+}
+
+test read_time_of_day {
+  "00:00"   => 0
+  " 6.30 "  => 390
+  "18"      => 1080
+  "23:59"   => 1439
+  "24:00"   => none
+  "6:60"    => none
+  "0015"    => none
+  "0:06:30" => none
+  "6:30 pm" => none
+}

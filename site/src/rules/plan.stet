@@ -5,7 +5,7 @@ import ./curve { Curve }
 import ./pins { Pins }
 import ./profile { Profile }
 import ./span { Span }
-import ./units { Goal, Pace, Position, RaceLength, Unit }
+import ./units { Goal, Pace, Position, RaceLength, TimeOfDay, Unit }
 
 pub const max_stops = 100
 pub const longest_stop = 6 * 3600
@@ -32,6 +32,7 @@ pub data Plan {
   pins: Pins = Pins(),
   curve: Curve = Curve(:typical),
   checkpoints: Checkpoints = Checkpoints(),
+  start_time: TimeOfDay? = none,
 } where stops.size <= max_stops
 
 pub Plan is Json

@@ -21,6 +21,10 @@ pub type Height = Int where lowest_height <= it <= highest_height
 pub const longest_goal = 1000 * 3600 - 1
 pub type Goal = Int where 1 <= it <= longest_goal
 
+// Minutes after midnight.
+pub const minutes_a_day = 24 * 60
+pub type TimeOfDay = Int where 0 <= it < minutes_a_day
+
 // A pace is the seconds that it takes to run 25,146 km, which is exactly 15,625 miles. A larger
 // pace is a slower one. A runner can enter any from 1:00 to 60:00 a kilometer.
 const pace_distance = 25_146 * kilometer

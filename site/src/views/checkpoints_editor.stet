@@ -1,7 +1,7 @@
 import icons { Icon }
 import ../entries
 import ../rules/checkpoints { Checkpoint, max_checkpoints }
-import ../rules/notation { distance_text, time_text }
+import ../rules/notation { distance_text, time_of_day_text, time_text }
 import ../rules/placing
 import ../state
 import ./entry_row { EntryRow, in_course_order }
@@ -10,6 +10,16 @@ import ./field { Field }
 pub view CheckpointsEditor() {
   live all = state.plan.checkpoints.all
 
+  <label>
+    "Start time"
+    <Field
+      label="Start time"
+      text={state.plan.start_time.map(start => time_of_day_text(start, 0)) else ""}
+      unit="24-hour clock"
+      placeholder="None"
+      on.enter={set_start_time(value)}
+    />
+  </label>
   if @all.is_empty() {
     <p class="hint">
       "Add aid stations, or places to meet your crew, to see when you'll be there."
@@ -100,4 +110,10 @@ fn add_checkpoint() {
   if not state.change(it => it.checkpoints.add(added)) {
     entries.refuse("There's no room for another checkpoint.")
   }
+}
+
+fn set_start_time(text: Str) {
+  if text.is_blank() { return state.change(it => it.start_time = none) }
+  start = entries.start_time(text) else return
+  state.change(it => it.start_time = start)
 }

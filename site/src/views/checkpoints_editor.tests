@@ -36,6 +36,7 @@ test "an entry that's refused is explained, and changes nothing" {
     ("Distance of checkpoint 3", "5", "There's already a checkpoint at that distance."),
     ("Distance of checkpoint 3", "5.004", "There's already a checkpoint at that distance."),
     ("Cutoff at checkpoint 3", "42:75", "Enter a time such as 1:55:00 or 24:30."),
+    ("Start time", "24:00", "Enter a time of day from 00:00 to 23:59."),
     ("Name of checkpoint 3", " ", "Enter a name of 1 to 24 characters."),
     ("Name of checkpoint 3", "The gate at the very top!", "Enter a name of 1 to 24 characters."),
   )

@@ -9,3 +9,5 @@
 
 .name { white-space: normal; overflow-wrap: anywhere; }
 .late { color: var(--too-fast); font-weight: 700; }
+.leaving { font-weight: 700; }
+small { display: block; color: var(--muted-foreground); font-weight: 400; white-space: nowrap; }

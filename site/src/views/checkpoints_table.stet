@@ -1,7 +1,7 @@
 import fields
 import extra/data_table { Query }
 import ../rules/checkpoints { max_checkpoints }
-import ../rules/notation { distance_text, spare_text, time_text }
+import ../rules/notation { distance_text, spare_text, time_of_day_text, time_text }
 import ../rules/stages { Stage }
 import ../state
 import ./splits_table { Hills, column }
@@ -41,13 +41,20 @@ view Cell(stage: Stage, field: Str) {
     "distance" => <span class="at">{distance_text(stage.end.at, state.unit)}</span>
     "hills" => <Hills span={stage.span}/>
     "leg" => <span class="leg">{time_text(stage.seconds)}</span>
-    "arrival" => <span class="arrival">{time_text(stage.arrival)}</span>
-    "leaving" => <strong class="leaving">{time_text(stage.leaving)}</strong>
+    "arrival" => <Time kind="arrival" seconds={stage.arrival}/>
+    "leaving" => <Time kind="leaving" seconds={stage.leaving}/>
     "cutoff" => if stage.end.cutoff is some(cutoff) {
-      <span class="cutoff">{time_text(cutoff)}</span>
+      <Time kind="cutoff" seconds={cutoff}/>
     }
     else => if stage.to_spare() is some(seconds) {
       <span class="spare" class.late={seconds < 0}>{spare_text(seconds)}</span>
     }
   }
+}
+
+view Time(kind: Literal, seconds: Int) {
+  <span class={kind}>
+    {time_text(seconds)}
+    if state.plan.start_time is some(start) { <small>" {time_of_day_text(start, seconds)}"</small> }
+  </span>
 }

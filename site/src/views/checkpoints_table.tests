@@ -1,6 +1,6 @@
 import test_tabs { BrowserTab, css }
 import ../rules/checkpoints { Checkpoints }
-import ../rules/fixtures { staged_valley }
+import ../rules/fixtures { staged_valley, two_nights }
 import ../rules/plan { Plan }
 import ../steps { enter, open_plan }
 
@@ -48,4 +48,24 @@ test "there's no table on paper, without splits, or if no checkpoint counts" {
   expect rows(tab) == ["Mill 1.5 −75 7:15 7:15 7:15"]
   enter(tab, "Distance", "1.4")
   expect tab.count(css(".checkpoints")) == 0
+}
+
+test "with a start time, arrivals, leavings and cutoffs also show the time of day" {
+  tab = open_plan(two_nights())
+  tab.click("Checkpoints")
+  enter(tab, "Cutoff at checkpoint 2", "13:00")
+  expect tab.value("Cutoff at checkpoint 2") == "13:00:00" and tab.value("Start time") == "18:00"
+  expect rows(tab) == [
+    "Hut 30 6:00:00 6:00:00 00:00 +1 6:00:00 00:00 +1",
+    "Lake 60 6:00:00 12:00:00 06:00 +1 12:30:00 06:30 +1 13:00:00 07:00 +1 +30:00",
+    "Col 150.05 18:00:36 30:30:36 00:30 +2 30:30:36 00:30 +2",
+    "Finish 160 1:59:24 32:30:00 02:30 +2 32:30:00 02:30 +2",
+  ]
+
+  enter(tab, "Start time", "0:00")
+  expect tab.texts(css(".cutoff")) == ["13:00:00 13:00"]
+  enter(tab, "Start time", "")
+  expect tab.texts(css(".cutoff")) == ["13:00:00"]
+  tab.click("Undo")
+  expect tab.value("Start time") == "00:00"
 }
