@@ -11,17 +11,27 @@ const races = [
   { kilometers: 100, titles: [2], times: [100] },
   { kilometers: 161, titles: [2, 1], times: [108, 53] },
   { kilometers: 400, titles: [2, 2, 2, 2], times: [108, 108, 108, 76] },
+  { kilometers: 171, checkpoints: 11, titles: [1], times: [12] },
+  { kilometers: 171, checkpoints: 12, titles: [2], times: [13] },
+  { kilometers: 400, checkpoints: 100, titles: [2, 2, 2, 2, 1], times: [24, 24, 24, 24, 5] },
 ];
 
 // US Letter and A4, in inches, with the printer set either way round.
 const papers = [{ paperWidth: 8.5, paperHeight: 11 }, { paperWidth: 8.27, paperHeight: 11.69 }]
   .flatMap(size => [size, { ...size, landscape: true }]);
 
-// A flat race at 5:00 a kilometer. Unlike the opening example, it has a second column.
-function openRace(open, kilometers) {
+// A flat race at 5:00 a kilometer. Unlike the opening example's, its band has a second column or
+// is by checkpoint.
+function openRace(open, { kilometers, checkpoints }) {
   const length = Math.round(kilometers * 1e6);
   const plan = { name: "", unit: "km", length, aim: "flat_pace", goal: 1, flat_pace: 300 * 25146 };
-  return open(`/#plan=${Buffer.from(JSON.stringify(plan)).toString("base64url")}`, ".band ol + ol");
+  if (checkpoints) {
+    const all = Array.from({ length: checkpoints }, (_, i) =>
+      ({ name: "Aid", at: (i + 1) * 1e6, cutoff: 100 * 3600 }));
+    Object.assign(plan, { checkpoints: { all }, start_time: 23 * 60, band: "by_checkpoint" });
+  }
+  const link = `/#plan=${Buffer.from(JSON.stringify(plan)).toString("base64url")}`;
+  return open(link, ".band ol + ol, .band .stages");
 }
 
 // Chromium draws each sheet of a PDF in a stream of its own.
@@ -42,7 +52,7 @@ async function countTexts(tab, sheets, selector) {
 
 async function checkThatNoBandIsCut(open) {
   for (const race of races) {
-    const tab = await openRace(open, race.kilometers);
+    const tab = await openRace(open, race);
     for (const paper of papers) {
       const sheets = await printSheets(tab, paper);
       const titles = await countTexts(tab, sheets, ".band .title b");

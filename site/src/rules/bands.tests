@@ -1,4 +1,4 @@
-import ./fixtures { one_hill }
+import ./fixtures { one_hill, with_checkpoints }
 import ./plan { Plan }
 import ./schedule { Schedule }
 import ./units { kilometer }
@@ -6,7 +6,14 @@ import ./units { kilometer }
 // The rows in each column of each band, for a race of this many kilometers.
 fn layout(kilometers: Int) -> List<List<Int>> {
   run = Schedule(Plan { ..one_hill(), length: kilometers * kilometer })
-  bands_of(splits.splits_of(run)).map(band => band.columns.map(column => Int(column.size)))
+  bands_of(splits.splits_of(run)).map(column_sizes)
+}
+
+fn column_sizes(band: Band) -> List<Int> {
+  match band {
+    :by_marker(columns) => columns.map(column => Int(column.size))
+    :by_checkpoint(rows) => [rows.size]
+  }
 }
 
 test layout {
@@ -25,4 +32,18 @@ test "no race has more bands than it needs, or a column of just a few rows left 
     expect bands.size == kilometers.ceil_div(54)
     expect bands.all(band => band.all(rows => rows >= min(kilometers, 13)))
   }
+}
+
+// The rows on each band, for this many checkpoints and the finish.
+fn checkpoint_layout(count: Int) -> List<Int> {
+  run = Schedule(with_checkpoints(one_hill(), count))
+  checkpoint_bands_of(stages.stages_of(run)).flat_map(column_sizes)
+}
+
+test checkpoint_layout {
+  1   => [2]
+  11  => [12]
+  12  => [7, 6]
+  23  => [12, 12]
+  100 => [12, 12, 12, 12, 12, 12, 12, 12, 5]
 }

@@ -9,7 +9,7 @@ pub const sound_plan = `{"name":"Sound","unit":"km","length":4500000,"aim":"goal
   + `{"span":{"from":5000,"to":5001},"pace":8000000},`
   + `{"span":{"from":2000,"to":3000},"pace":9000000}]},`
   + `"checkpoints":{"all":[{"name":"A","at":7,"cutoff":3599999},`
-  + `{"name":"Refuge de la Croix Bénie","at":399999999}]},"start_time":1439,`
+  + `{"name":"Refuge de la Croix Bénie","at":399999999}]},"start_time":1439,"band":"by_marker",`
   + `"curve":{"changes":[-40,-6,-12,-9,0,17,46,85,200]}}`
 
 fn changed(part: Str, replacement: Str) -> Text {
@@ -76,6 +76,7 @@ pub fn broken_plans() -> List<(Text, Text)> {
     ("a flat pace that's too slow", changed("90525600", "90525601")),
     ("a limit that's too fast", changed("1508760", "1508759")),
     ("an unknown unit", changed(`"km"`, `"furlong"`)),
+    ("an unknown kind of band", changed("by_marker", "by_ear")),
     ("an unknown aim", changed("goal_time", "win")),
   ]
 }

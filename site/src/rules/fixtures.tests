@@ -1,5 +1,5 @@
 // Small plans whose answers can be worked out by hand.
-import ./checkpoints { Checkpoint }
+import ./checkpoints { Checkpoint, Name }
 import ./pins { Pin, Pins }
 import ./plan { Aim, Plan, Stop, max_stops }
 import ./profile { Point, Profile }
@@ -165,12 +165,23 @@ pub fn gpx_track(heights: [Int]) -> Text {
   gpx + "</trkseg></trk></gpx>"
 }
 
-// The longest race, with as many points, stops and pins as a plan can have.
+// Adds evenly spaced checkpoints before the finish, each with the latest cutoff.
+pub fn with_checkpoints(plan: Plan, count: Int, name: Name = "Aid") -> Plan {
+  var changed = plan
+  for i in 1..=count {
+    at = plan.length * i / (count + 1)
+    expect changed.checkpoints.add(Checkpoint { name, at, cutoff: units.longest_goal })
+  }
+
+  changed
+}
+
+// The longest race, with as many points, stops, pins and checkpoints as a plan can have.
 pub fn largest() -> Plan {
   var plan = Plan { ..one_hill(), length: 400 * kilometer, goal: 40 * 3600, limit: per_km(330) }
   plan.profile =
     Profile(List.filled_by(100, i => Point { at: i * 4 * kilometer, height: i % 2 * 300 * meter }))
   expect plan.space_stops(3990 * meter, 60)
   for i in 0..100 { expect plan.pins.add(pin_km(4 * i + 1, 4 * i + 2, 400)) }
-  plan
+  with_checkpoints(plan, 100)
 }

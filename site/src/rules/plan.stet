@@ -17,6 +17,9 @@ pub Stop is Json
 // Whether the runner gives a finish time and wants a pace, or the other way round.
 pub type Aim = goal_time | flat_pace
 
+// Whether she wants a row of her wristband for each mile or kilometer, or for each checkpoint.
+pub type BandKind = by_marker | by_checkpoint
+
 // Points, stops, pins and checkpoints that lie past the finish are kept, so that shortening the
 // race by mistake loses nothing.
 pub data Plan {
@@ -33,6 +36,7 @@ pub data Plan {
   curve: Curve = Curve(:typical),
   checkpoints: Checkpoints = Checkpoints(),
   start_time: TimeOfDay? = none,
+  band: BandKind = :by_marker,
 } where stops.size <= max_stops
 
 pub Plan is Json

@@ -1,5 +1,5 @@
 // What the page shows for a plan. It's all worked out together, so the parts can't disagree.
-import ./bands { Band, bands_of, rows_on }
+import ./bands { Band, bands_of, checkpoint_bands_of, rows_on, stages_on }
 import ./plan { Plan }
 import ./schedule { Schedule }
 import ./splits { Split, splits_of }
@@ -22,9 +22,14 @@ pub type Results {
   }
   // The checkpoints' table has every stage, whenever there are splits.
   claim if @splits.is_empty() { @stages.is_empty() } else { @stages == stages_of(@schedule) }
-  // There's a band if the plan is in reach, and only then. Its rows are the table's, in order.
+  // There's a band if the plan is in reach, and only then. Its rows are one table's, in order.
   claim @bands.is_empty() == (@verdict is not :within_reach)
-  claim @bands.is_empty() or rows_on(@bands) == @splits
+  claim @bands.is_empty()
+    or if @schedule.plan.band is :by_checkpoint and not @stages.is_empty() {
+      stages_on(@bands) == @stages and rows_on(@bands).is_empty()
+    } else {
+      rows_on(@bands) == @splits and stages_on(@bands).is_empty()
+    }
 
 pub fn Results.new(plan: Plan) -> Results {
   claim never panics
@@ -38,7 +43,14 @@ pub fn Results.new(plan: Plan) -> Results {
   has_paces = plan.aim is :flat_pace or run.finish() == plan.goal
   shown = if has_paces { splits_of(run) } else { [] }
   staged = if has_paces { stages_of(run) } else { [] }
-  printed = if verdict is :within_reach { bands_of(shown) } else { [] }
+  printed = if verdict is not :within_reach {
+    []
+  } else if plan.band is :by_checkpoint and not staged.is_empty() {
+    checkpoint_bands_of(staged)
+  } else {
+    bands_of(shown)
+  }
+
   Results { schedule: run, verdict, splits: shown, stages: staged, bands: printed }
 }
 

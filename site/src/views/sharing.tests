@@ -1,6 +1,6 @@
-import test_tabs { BrowserTab, css, open_tab }
+import test_tabs { BrowserTab, css, open_blank_tab, open_tab }
 import ../rules/broken_plans { broken_plans, sound_plans }
-import ../rules/fixtures { largest, one_hill }
+import ../rules/fixtures { largest, one_hill, two_nights, with_cutoffs }
 import ../rules/random_plans { random_plan }
 import ../steps { enter, figures, link_to, open_plan, saved_plan }
 
@@ -26,6 +26,33 @@ test "a link opens the plan in another browser" {
   tab = open_tab(link_to_a_two_hour_plan())
   expect figures(tab)[0] == "2:00:00" and tab.count(css(".bar.pinned")) == 1
   expect tab.address() == "/"
+}
+
+test "a link opens with the band that was chosen" {
+  sender = open_plan(with_cutoffs(two_nights(), [("Lake", "13:00")]))
+  sender.click("By checkpoint")
+  tab = open_tab(copy_a_link(sender), browser: "crew")
+  expect tab.count(css(".band")) == 1
+  expect tab.texts(css(".band li")) == [
+    "Hut 6:00:00 30 km 00:00 +1",
+    "Lake 12:30:00 60 km cutoff 13:00:00 06:30 +1",
+    "Col 30:30:36 150.05 km 00:30 +2",
+    "Finish 32:30:00 160 km 02:30 +2",
+  ]
+}
+
+// It has just the fields that a plan had before there were checkpoints.
+const older_plan = `{"name":"Older","unit":"km","length":2000000,"aim":"goal_time","goal":620,`
+  + `"flat_pace":7543800,"limit":7292340,"profile":{"points":[]},`
+  + `"stops":[{"at":1000000,"seconds":20}],"pins":{"all":[]},`
+  + `"curve":{"changes":[5,-6,-12,-9,0,17,46,85,130]}}`
+
+test "a link or a save from before there were checkpoints still opens" {
+  is_link = each(true, false)
+  tab = open_blank_tab()
+  if not is_link { tab.store(:local, "plan", older_plan) }
+  tab.visit(if is_link { link_to(older_plan) } else { "/" })
+  expect tab.texts(css(".band li")) == ["1 5:20", "2 10:20"]
 }
 
 test "a link asks before it replaces someone's own plan" {

@@ -1,4 +1,6 @@
 .wristband { display: grid; gap: 0.7rem; }
+.segmented { display: flex; width: 100%; }
+.segmented button { flex: auto; }
 
 .bands {
   display: flex;
@@ -72,6 +74,22 @@ li.last { background: #ffe27a; }
 li > :first-child { min-width: 2ch; }
 li b { margin-inline-start: auto; font-size: 11pt; }
 
+/* Only a name is ever cut short. It takes no part in the band's width, which the times decide. */
+.stages { min-width: 60mm; white-space: nowrap; }
+.stages li { display: grid; align-content: center; gap: 0.5mm; height: 12mm; }
+.stages li > div { display: flex; align-items: center; gap: 1.5mm; }
+.details { font-size: 8pt; }
+.time-of-day { margin-inline-start: auto; font-weight: 700; }
+
+.place {
+  flex: 1;
+  contain: inline-size;
+  overflow: hidden;
+  font-weight: 700;
+  line-height: 1.4;
+  text-overflow: ellipsis;
+}
+
 .signs, .signs span { display: flex; align-items: center; font-size: 7pt; }
 .signs :global(svg) { width: 2.6mm; height: 2.6mm; fill: currentColor; }
 .up { color: #c4460f; }
@@ -85,7 +103,7 @@ li b { margin-inline-start: auto; font-size: 11pt; }
 }
 
 @media print {
-  h2 { display: none; }
+  h2, .choice { display: none; }
   .wristband { padding: 0; border: none; }
   .bands { justify-content: start; }
 

@@ -1,45 +1,76 @@
 // The wristband, which is drawn at its real size both on the screen and on paper.
 import icons { Icon }
-import ../rules/notation { marker_text, time_text }
+import ../rules/notation { distance_text, marker_text, time_of_day_text, time_text }
+import ../rules/plan { BandKind }
 import ../rules/splits { Split }
+import ../rules/stages { Stage }
 import ../state
 
 pub view Wristband() {
   <section class="panel wristband" aria-labelledby="wristband-title">
     <h2 id="wristband-title">"Wristband"</h2>
+    <div class="segmented choice" role="group" aria-label="Kind of wristband">
+      <KindButton kind={:by_marker} label="By the {state.unit.noun}"/>
+      <KindButton kind={:by_checkpoint} label="By checkpoint"/>
+    </div>
     if state.results.has_band() {
+      if state.plan.band is :by_checkpoint and state.stages.is_empty() {
+        <p class="hint choice">"No checkpoint counts yet, so this is by the {state.unit.noun}."</p>
+      }
       <div class="bands">
-        for i, band in state.results.bands key i { <Band columns={band.columns}/> }
+        for i, band in state.results.bands key i {
+          match band {
+            :by_marker(columns) => <MarkerBand columns={columns}/>
+            :by_checkpoint(stages) => <CheckpointBand stages={stages}/>
+          }
+        }
       </div>
       <p class="hint">"Print at 100%, cut it out, cover it in clear tape and join the ends."</p>
-      <p class="hint legend">
-        <span>"▲ climb"</span>
-        <span>"▽ descent"</span>
-        <span><Icon name={icons.droplet}/>" water"</span>
-        <span><Icon name={icons.pin}/>" pinned"</span>
-      </p>
+      <Legend is_by_marker={state.results.bands.first() is some(:by_marker(_))}/>
     } else {
       <p class="hint">"There will be a wristband once the plan is within reach."</p>
     }
   </section>
 }
 
-view Band(columns: [List<Split>]) {
+view KindButton(kind: BandKind, label: Str) {
+  <button aria-pressed={state.plan.band == kind} on.click={state.change(it => it.band = kind)}>
+    {label}
+  </button>
+}
+
+view Legend(is_by_marker: Bool) {
+  <p class="hint legend">
+    if is_by_marker { <span>"▲ climb"</span><span>"▽ descent"</span> }
+    <span><Icon name={icons.droplet}/>" water"</span>
+    if is_by_marker {
+      <span><Icon name={icons.pin}/>" pinned"</span>
+    } else {
+      <span>"Each time is when you leave."</span>
+    }
+  </p>
+}
+
+view Band(subtitle: Str, children: view()) {
   <div class="band">
     <div class="title">
       <span>{state.plan.name}</span>
       <b>{time_text(state.schedule.finish())}</b>
-      <span>"by the {state.unit.noun}"</span>
+      <span>{subtitle}</span>
     </div>
-    <div class="times">
-      for i, column in columns key i {
-        <ol>
-          for split in column key split.span.to { <Marker split={split}/> }
-        </ol>
-      }
-    </div>
+    <div class="times">children()</div>
     <div class="tab" aria-hidden="true"></div>
   </div>
+}
+
+view MarkerBand(columns: [List<Split>]) {
+  <Band subtitle="by the {state.unit.noun}">
+    for i, column in columns key i {
+      <ol>
+        for split in column key split.span.to { <Marker split={split}/> }
+      </ol>
+    }
+  </Band>
 }
 
 view Marker(split: Split) {
@@ -54,13 +85,40 @@ view Marker(split: Split) {
     <span class="signs">
       if is_climb { <span class="up">"▲"</span> }
       if is_descent { <span class="down">"▽"</span> }
-      if split.has_stop {
-        <span class="water" role="img" aria-label="water"><Icon name={icons.droplet}/></span>
-      }
+      if split.has_stop { <WaterSign/> }
       if state.plan.pins.overlap(split.span) {
         <span class="pin" role="img" aria-label="pinned"><Icon name={icons.pin}/></span>
       }
     </span>
     <b>{time_text(split.clock)}</b>
   </li>
+}
+
+view CheckpointBand(stages: [Stage]) {
+  <Band subtitle="by checkpoint">
+    <ol class="stages">
+      for stage in stages key stage.span.to { <CheckpointRow stage={stage}/> }
+    </ol>
+  </Band>
+}
+
+view CheckpointRow(stage: Stage) {
+  <li class.last={stage.end.at == state.plan.length}>
+    <div>
+      <span class="place">{stage.end.name}</span>
+      if stage.has_stop { <span class="signs"><WaterSign/></span> }
+      <b>{time_text(stage.leaving)}</b>
+    </div>
+    <div class="details">
+      <span>"{distance_text(stage.end.at, state.unit)} {state.unit.name}"</span>
+      if stage.end.cutoff is some(cutoff) { <span>"cutoff {time_text(cutoff)}"</span> }
+      if state.plan.start_time is some(start) {
+        <span class="time-of-day">{time_of_day_text(start, stage.leaving)}</span>
+      }
+    </div>
+  </li>
+}
+
+view WaterSign() {
+  <span class="water" role="img" aria-label="water"><Icon name={icons.droplet}/></span>
 }

@@ -1,7 +1,9 @@
 import json
 import test_tabs { BoundingBox, BrowserTab, css, open_tab }
 import ../rules/examples { Example }
-import ../rules/fixtures { largest, one_hill, per_km, pin_km, valley }
+import ../rules/fixtures {
+  late_valley, one_hill, per_km, pin_km, staged_valley, valley, with_checkpoints,
+}
 import ../rules/model { Model }
 import ../rules/plan { Plan, Stop }
 import ../rules/profile { Point, Profile }
@@ -87,6 +89,8 @@ test "however a plan is out of reach, it has no band on the screen or on paper" 
     (Plan { ..pinned(5, 300), goal: 1375 }, "Out of reach. The whole course"),
     (Plan { ..pinned(5, 300), goal: 1377 }, "Too much time. The whole course"),
     (Plan { ..one_hill(), goal: 99_999 }, "Too much time. You couldn't"),
+    (late_valley(), "Misses a cutoff."),
+    (Plan { ..late_valley(), band: :by_checkpoint }, "Misses a cutoff."),
   )
   tab = open_plan(plan)
   expect notice(tab).starts_with(reason)
@@ -168,7 +172,7 @@ fn is_inside(inner: BoundingBox, outer: BoundingBox) -> Bool {
     and inner.y + inner.height <= outer.y + outer.height
 }
 
-fn expect_bands_to_cut_out(tab: BrowserTab, layout: [List<Int>]) {
+fn expect_bands_to_cut_out(tab: BrowserTab, layout: [List<Int>], row_height: F64 = 5.4) {
   expect not tab.is_visible(css("#chart, .race, .splits, .editors, h1"))
   expect not tab.overflows_horizontally(css("html, .band, .band .title, .band li"))
   bands = tab.bounding_boxes(css(".band"))
@@ -177,13 +181,13 @@ fn expect_bands_to_cut_out(tab: BrowserTab, layout: [List<Int>]) {
     expect (band.height / pixels_per_mm).is_near(210.0, 0.5)
     expect band.x >= 0.0 and (band.x + band.width) / pixels_per_mm <= sheet_width
     expect not bands[..i].any(other => other.overlaps(band))
-    expect_columns(tab, ".band:nth-child({i + 1})", layout[i])
+    expect_columns(tab, ".band:nth-child({i + 1})", layout[i], row_height)
   }
 }
 
 // The columns stand side by side under the title. No row is cut off, or hidden under the tab when
 // the band's ends are joined.
-fn expect_columns(tab: BrowserTab, band: Str, sizes: [Int]) {
+fn expect_columns(tab: BrowserTab, band: Str, sizes: [Int], row_height: F64) {
   paper = tab.bounding_box(css(band))
   (title, end) = (tab.bounding_box(css("{band} .title")), tab.bounding_box(css("{band} .tab")))
   expect end.height / pixels_per_mm >= 12.0
@@ -198,7 +202,7 @@ fn expect_columns(tab: BrowserTab, band: Str, sizes: [Int]) {
     for j, row in rows {
       expect is_inside(row, paper) and is_inside(times[j], row)
       expect row.x >= left and row.y.is_near(top, 0.1)
-      expect (row.height / pixels_per_mm).is_near(5.4, 0.05)
+      expect (row.height / pixels_per_mm).is_near(row_height, 0.05)
       top = row.y + row.height
     }
 
@@ -232,8 +236,7 @@ test "a race of 100 km prints as two bands side by side, each with its title" {
     == List.filled(2, Text("High Pass 50K 14:00:00 by the kilometer"))
 }
 
-test "the longest race prints whole, with the longest name and times, and every sign on a row" {
-  set_time_limit(120s)
+fn slowest_race() -> Plan {
   var plan = Plan {
     ..pinned(400, 3600),
     name: "W".repeat(40),
@@ -244,7 +247,52 @@ test "the longest race prints whole, with the longest name and times, and every 
   plan.profile =
     Profile([Point { at: 0, height: 0 }, Point { at: plan.length, height: 8000 * meter }])
   expect plan.space_stops(3999 * meter, 6 * 3600)
-  tab = on_paper(plan)
+  plan
+}
+
+test "the longest race prints whole, with the longest name and times, and every sign on a row" {
+  set_time_limit(120s)
+  tab = on_paper(slowest_race())
   expect tab.texts(css(".band .last:has(.water):has(.pin)")) == ["399.99 ▲ 999:59:24"]
   expect_bands_to_cut_out(tab, List.filled_by(8, i => if i < 7 { [27, 27] } else { [22] }))
+}
+
+test "the band by checkpoint has each leaving time, and a drop where she stops" {
+  tab = open_plan(staged_valley())
+  tab.click("By checkpoint")
+  expect tab.texts(css(".band .title")) == ["Ten K 52:12 by checkpoint"]
+  expect tab.texts(css(".band li"))
+    == ["Mill 7:15 1.5 km", "Bridge 25:10 5 km", "Gate 42:50 8.4 km", "Finish 52:12 10 km"]
+  expect tab.texts(css(".band li:has(.water) .place")) == ["Bridge"]
+  tab.click("Undo")
+  expect_a_band(tab, true)
+}
+
+test "if no checkpoint counts, the band is by the kilometer" {
+  tab = open_plan(Plan {
+    ..staged_valley(),
+    aim: :flat_pace,
+    length: 1400 * meter,
+    band: :by_checkpoint,
+  })
+
+  expect_a_band(tab, true)
+  expect tab.is_visible("No checkpoint counts yet, so this is by the kilometer.")
+}
+
+test "100 checkpoints print whole, no wider than the widest other band, with only names cut short" {
+  set_time_limit(120s)
+  plan = with_checkpoints(Plan { ..slowest_race(), start_time: 1439 }, 100, name: "W".repeat(24))
+  tab = on_paper(plan)
+  widest = tab.bounding_boxes(css(".band")).map(band => band.width).max() else panic("no band")
+  tab.store(:local, "plan", json.encode(Plan { ..plan, band: :by_checkpoint }))
+  expect_bands_to_cut_out(
+    tab,
+    List.filled_by(9, i => if i < 8 { [12] } else { [5] }),
+    row_height: 12.0,
+  )
+  expect tab.bounding_boxes(css(".band")).all(band => band.width <= widest)
+  expect tab.overflows_horizontally(css(".band .place"))
+  expect not tab.overflows_horizontally(css(".band li div, .band li b, .details span"))
+  expect not tab.is_visible("By checkpoint")
 }
