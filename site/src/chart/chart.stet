@@ -4,6 +4,7 @@ import ../rules/placing { next_place, snapped }
 import ../rules/profile { Point }
 import ../rules/units { Position }
 import ../state
+import ./checkpoint_marks { CheckpointMarks }
 import ./drag { Drag, Grip, height_at_pixel }
 import ./frame { Frame, chart_height, hills_bottom, pace_bottom, pace_top }
 import ./handles { Handles }
@@ -54,6 +55,7 @@ pub view Chart() {
       on.dblclick={add_point_or_unpin(event)}
     >
       <Drawing/>
+      <CheckpointMarks frame={@frame}/>
       if @pointed_at is some(at) and at <= state.plan.length { <Readout frame={@frame} at={at}/> }
       <Handles frame={@frame} on.grab={@grabbed = value}/>
     </div>
