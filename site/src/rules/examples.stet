@@ -1,4 +1,5 @@
 // Standard distances, and some made-up races to start from.
+import ./checkpoints { Checkpoint, Checkpoints, Name }
 import ./plan { Plan, Stop, StopTime }
 import ./profile { Point, Profile }
 import ./units { Position, Unit, kilometer, mile }
@@ -95,6 +96,11 @@ fn high_pass() -> Plan {
       (40.0, 1220), (43.0, 1430), (50.0, 820),
     ]),
     stops: water(:km, [12.0, 23.0, 32.0, 43.0], 180),
+    checkpoints: aid_stations(:km, [
+      ("Larch Hut", 12.0, 150), ("Tarn", 23.0, 270), ("High Pass", 32.0, 390),
+      ("Last Crag", 43.0, 510),
+    ]),
+    start_time: 7 * 60,
   }
 }
 
@@ -111,4 +117,14 @@ fn hills(unit: Unit, points: [(F64, Int)]) -> Profile {
 
 fn water(unit: Unit, places: [F64], seconds: StopTime) -> List<Stop> {
   places.map(at => Stop { at: position(unit, at), seconds })
+}
+
+// Each has a name, a place and a cutoff in minutes.
+fn aid_stations(unit: Unit, stations: [(Name, F64, Int)]) -> Checkpoints {
+  var all = Checkpoints()
+  for (name, at, minutes) in stations {
+    _ = all.add(Checkpoint { name, at: position(unit, at), cutoff: minutes * 60 })
+  }
+
+  all
 }

@@ -1,5 +1,6 @@
 import json
 import test_tabs { BoundingBox, BrowserTab, css, open_tab }
+import ../rules/checkpoints { Checkpoints }
 import ../rules/examples { Example }
 import ../rules/fixtures {
   late_valley, one_hill, per_km, pin_km, staged_valley, valley, with_checkpoints,
@@ -39,8 +40,7 @@ test "a stop of 0 seconds is marked, unless it's on the start or the finish line
 }
 
 test "a long race runs on over columns and bands, with no marker lost" {
-  tab = open_tab("/")
-  choose_example(tab, "High Pass 50K")
+  tab = open_plan(Plan { ..Example.trail.plan(), checkpoints: Checkpoints() })
   enter(tab, "Distance", "100")
   enter(tab, "Goal time", "14:00")
   expect tab.count(css(".band")) == 2 and tab.count(css(".band ol")) == 4
