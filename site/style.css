@@ -57,6 +57,7 @@ main {
 
 /* The editors' lists of points, stops and pins. */
 .editors { padding-top: 0.4rem; }
+.editors [role="tablist"] { justify-content: space-between; gap: 0.4rem; max-width: 24rem; }
 
 .editor {
   display: grid;
@@ -86,10 +87,14 @@ main {
 .three { --fields: 3; }
 .three .input { padding-inline: 0.45rem; }
 .three .input input { padding-inline: 0; }
-.named li, .named.entry-heads { grid-template-columns: minmax(0, 1fr) 5.5rem 5.2rem 1.9rem; }
-.named li > input { min-width: 0; padding-inline: 0.45rem; text-overflow: ellipsis; }
 .entries small { grid-column: 1 / -1; }
 .entry-heads { margin-bottom: -0.35rem; color: var(--muted-foreground); font-size: 0.8rem; }
+
+/* A name has a line to itself. */
+.named { gap: 0.8rem; }
+.named li { row-gap: 0.2rem; }
+.named li > input { grid-column: 1 / 3; font-weight: 700; }
+.named li > input + * { grid-column: 1; }
 
 @media screen and (width < 62rem) {
   .page { padding-inline: 0.6rem; }

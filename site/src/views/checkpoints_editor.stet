@@ -25,19 +25,14 @@ pub view CheckpointsEditor() {
       "Add aid stations, or places to meet your crew, to see when you'll be there."
     </p>
   } else {
-    <div class="entry-heads three named" aria-hidden="true">
-      <span>"Name"</span><span>"At"</span><span>"Cutoff"</span>
-    </div>
+    <p class="hint">"A cutoff is a time since the start, not a time of day."</p>
   }
-  <ul class="entries three named" aria-label="Your checkpoints" tabindex="-1">
+  <ul class="entries named" aria-label="Your checkpoints" tabindex="-1">
     for place, index in in_course_order(@all.map(one => one.at)) key index {
       checkpoint = @all.get(index) else continue
       <CheckpointRow label="checkpoint {place + 1}" index={index} checkpoint={checkpoint}/>
     }
   </ul>
-  if not @all.is_empty() {
-    <p class="hint">"A cutoff is a time since the start, not a time of day."</p>
-  }
   <div class="row">
     <button disabled={@all.size == max_checkpoints} on.click={add_checkpoint()}>
       <Icon name={icons.plus}/>"Add a checkpoint"
@@ -96,7 +91,7 @@ view CheckpointRow(label: Str, index: Int, checkpoint: Checkpoint) {
     <Field
       label="Cutoff at {label}"
       text={checkpoint.cutoff.map(cutoff => time_text(cutoff)) else ""}
-      unit=""
+      unit="cutoff"
       placeholder="None"
       on.enter={set_cutoff(value)}
     />

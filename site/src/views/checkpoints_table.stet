@@ -29,8 +29,13 @@ pub view CheckpointsTable() {
 
   <section class="panel checkpoints" aria-labelledby="checkpoints-title">
     <h2 id="checkpoints-title">"Checkpoint times"</h2>
-    <data_table.Table table={@table} label="Checkpoint times">
-      view cell(row, field) { <Cell stage={row.stage} field={field}/> }
+    <data_table.Table table={@table} label="Checkpoint times" cards={false}>
+      view cell(row, field) {
+        if field != "name" and @table.column_for(field) is some(one) {
+          <small class="heading">{one.label}</small>
+        }
+        <Cell stage={row.stage} field={field}/>
+      }
     </data_table.Table>
   </section>
 }

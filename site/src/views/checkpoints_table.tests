@@ -1,7 +1,9 @@
 import test_tabs { BrowserTab, css }
 import ../rules/checkpoints { Checkpoints }
-import ../rules/fixtures { staged_valley, two_nights }
+import ../rules/fixtures { staged_valley, two_nights, with_checkpoints }
 import ../rules/plan { Plan }
+import ../rules/profile { Point, Profile }
+import ../rules/units { kilometer, meter }
 import ../steps { enter, open_plan }
 
 with test_tabs
@@ -68,4 +70,19 @@ test "with a start time, arrivals, leavings and cutoffs also show the time of da
   expect tab.texts(css(".cutoff")) == ["13:00:00"]
   tab.click("Undo")
   expect tab.value("Start time") == "00:00"
+}
+
+test "long names, climbs and times aren't cut off, from a phone to a laptop" {
+  set_time_limit(120s)
+  var plan = Plan { ..two_nights(), unit: :mi, goal: 200 * 3600, band: :by_checkpoint }
+  plan.profile =
+    Profile(List.filled_by(17, i => Point { at: i * 10 * kilometer, height: i % 2 * 2000 * meter }))
+  tab = open_plan(with_checkpoints(plan, 2, name: "W".repeat(24)))
+  tab.click("Checkpoints")
+  for width in [360, 600, 700, 1000, 1100, 1280] {
+    tab.resize(width, 800)
+    for part in ["html", ".panel", "[role=tablist]", ".input input", ".checkpoints :is(div, td)"] {
+      expect (width, part, tab.overflows_horizontally(css(part))) == (width, part, false)
+    }
+  }
 }

@@ -13,5 +13,5 @@
 .passed { --tone: var(--downhill); }
 .unchecked { --tone: var(--muted-foreground); }
 .refused { --tone: var(--too-fast); }
-p { flex: 1 1 14rem; margin: 0; color: var(--foreground); }
+p { flex: 1 1 14rem; margin: 0; color: var(--foreground); overflow-wrap: anywhere; }
 button { background: var(--foreground); color: var(--panel); }
