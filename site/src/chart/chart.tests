@@ -1,5 +1,7 @@
+import json
 import test_tabs { BrowserTab, css, open_tab }
 import ../rules/fixtures { pin_km, valley }
+import ../rules/random_plans { random_plan }
 import ../steps { drawn_paces, enter, middle_of, open_plan }
 
 with test_tabs
@@ -111,4 +113,17 @@ test "either arrow key reaches every readout that the pointer can" {
   }
 
   expect forward == pointed and backward == pointed.reversed()
+}
+
+test "on random plans, no two labels overlap" {
+  set_time_limit(120s)
+  tab = open_tab("/")
+  tab.resize(each(360, 1280), 800)
+  for seed in 0..40 {
+    tab.store(:local, "plan", json.encode(random_plan(u64(seed))))
+    labels = tab.bounding_boxes(css("#chart text, .checkpoint-name"))
+    for i, label in labels {
+      expect (seed, labels[..i].count(other => other.overlaps(label))) == (seed, 0)
+    }
+  }
 }

@@ -7,8 +7,14 @@ import ../rules/verdict { is_over_limit }
 import ../state
 import ./frame { Frame, hills_bottom, hills_top, pace_bottom, pace_top }
 
-// A leg needs this many pixels to have its pace written on it.
+// A leg needs this many pixels to have its pace written on it, and more for a long one.
 const label_width = 30.0
+const digit_width = 7.0
+
+// The room that the limit's label and the title of the paces each take, at the left.
+const caption_width = 120.0
+const caption_height = 14.0
+const title_baseline = pace_bottom - 5.0
 
 // A slope's color is at its strongest from this grade on.
 const steep_grade = 6 * one_percent
@@ -92,6 +98,8 @@ fn steps(frame: Frame, schedule: Schedule) -> Text {
   treads.join(" ")
 }
 
+fn limit_baseline(frame: Frame, limit: Int) -> F64 { frame.pace.pixel(limit) - 4.0 }
+
 pub view Paces(frame: Frame) {
   <pattern
     id="stripes"
@@ -112,7 +120,7 @@ pub view Paces(frame: Frame) {
   if state.plan.limit is some(limit) and frame.pace.low <= limit <= frame.pace.high {
     y = frame.pace.pixel(limit)
     <line class="limit" x1={frame.distance.start} x2={frame.distance.end} y1={y} y2={y}/>
-    <text class="limit-label" x={frame.distance.start + 4.0} y={y - 4.0}>
+    <text class="limit-label" x={frame.distance.start + 4.0} y={limit_baseline(frame, limit)}>
       "Your limit, {pace_text(limit, state.unit)}"
     </text>
   }
@@ -121,7 +129,7 @@ pub view Paces(frame: Frame) {
   }
   <polyline class="steps" points={steps(frame, state.schedule)}/>
   for i, leg in state.schedule.legs key i { <PaceBar frame={frame} leg={leg}/> }
-  <text class="axis title" x={frame.distance.start + 4.0} y={pace_bottom - 5.0}>
+  <text class="axis title" x={frame.distance.start + 4.0} y={title_baseline}>
     "Pace per {state.unit.noun}"
   </text>
 }
@@ -148,17 +156,22 @@ view PaceBar(frame: Frame, leg: Leg) {
     />
     if state.schedule.is_held(leg) { <HeldMarks left={left} right={right} y={y}/> }
     <line x1={left} x2={right} y1={y} y2={y}/>
-    if right - left >= label_width {
-      has_room_below = y + 20.0 < pace_bottom
-      <text
-        x={(left + right) / 2.0}
-        y={if has_room_below { y + 16.0 } else { y - 7.0 }}
-        text-anchor="middle"
-      >
-        {pace_text(pace, state.unit)}
-      </text>
-    }
+    <PaceLabel frame={frame} label={pace_text(pace, state.unit)} left={left} right={right} y={y}/>
   </g>
+}
+
+// It's left out if it would overlap another label.
+view PaceLabel(frame: Frame, label: Str, left: F64, right: F64, y: F64) {
+  (middle, width) = ((left + right) / 2.0, max(label_width, digit_width * F64(label.size)))
+  has_room_below = y + 20.0 < pace_bottom
+  baseline = if has_room_below { y + 16.0 } else { y - 7.0 }
+  captions = [title_baseline, state.plan.limit.map(limit => limit_baseline(frame, limit))]
+  meets_a_caption = middle - width / 2.0 < frame.distance.start + caption_width
+    and captions.any(caption => caption is some(other) and (baseline - other).abs() < caption_height)
+
+  if right - left >= width and not meets_a_caption {
+    <text x={middle} y={baseline} text-anchor="middle">{label}</text>
+  }
 }
 
 // A held leg is striped. It also has a post at each end, which shows even if it's a few steps long.
