@@ -167,7 +167,9 @@ view PaceLabel(frame: Frame, label: Str, left: F64, right: F64, y: F64) {
   baseline = if has_room_below { y + 16.0 } else { y - 7.0 }
   captions = [title_baseline, state.plan.limit.map(limit => limit_baseline(frame, limit))]
   meets_a_caption = middle - width / 2.0 < frame.distance.start + caption_width
-    and captions.any(caption => caption is some(other) and (baseline - other).abs() < caption_height)
+    and captions.any(
+      caption => caption is some(other) and (baseline - other).abs() < caption_height
+    )
 
   if right - left >= width and not meets_a_caption {
     <text x={middle} y={baseline} text-anchor="middle">{label}</text>

@@ -305,3 +305,32 @@ pub proof fn more_time_never_finishes_sooner(sooner: Schedule, later: Schedule) 
     equal_paces_take_equal_time(course, sooner.pacing, later.pacing, end)
   }
 }
+
+// Of two goals that can both be run, the later gets her nowhere sooner. That's so even if holding
+// begins between them, since the sooner had nothing to hold.
+pub proof fn more_time_is_nowhere_sooner(sooner: Schedule, later: Schedule, at: Position) {
+  require has_later_goal(sooner, later)
+  require sooner.plan.aim is :flat_pace
+    or (sooner.finish() == sooner.plan.goal and later.finish() == later.plan.goal)
+  require if sooner.plan.limit is some(limit) {
+    every leg in sooner.legs { sooner.pace_of(leg) >= limit }
+  }
+
+  claim sooner.clock_at(at) <= later.clock_at(at)
+
+  (course, end) = (sooner.legs, sooner.plan.length)
+  prove later.plan.stopped_by(at) == sooner.plan.stopped_by(at)
+  if sooner.plan.aim is :flat_pace or sooner.plan.goal == later.plan.goal { return }
+  prove later.plan.stopped_by(end) == sooner.plan.stopped_by(end)
+  prove sooner.pacing.held_at is none or sooner.pacing.held_at == later.pacing.held_at
+
+  alike = Pacing { ..later.pacing, flat_pace: sooner.pacing.flat_pace }
+  prove every leg in course { leg.pace(sooner.pacing) == leg.pace(alike) }
+  equal_paces_take_equal_time(course, sooner.pacing, alike, end)
+  equal_paces_take_equal_time(course, sooner.pacing, alike, at)
+  if later.pacing.flat_pace < alike.flat_pace {
+    a_slower_flat_pace_takes_longer(course, later.pacing, alike, end)
+  }
+
+  a_slower_flat_pace_takes_longer(course, alike, later.pacing, at)
+}

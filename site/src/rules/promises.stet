@@ -1,5 +1,6 @@
 // The rules that a runner relies on, stated for every plan. None of this file runs in the page.
-import ./bands { rows_on }
+import ./bands { rows_on, stages_on }
+import ./checkpoints { Checkpoint }
 import ./curve { Grade }
 import ./legs { Leg, Pacing }
 import ./pins { Pin }
@@ -9,6 +10,7 @@ import ./results { Results }
 import ./schedule { Schedule, held_time }
 import ./span { Span }
 import ./splits { Split, splits_of }
+import ./stages { Stage, stages_of }
 import ./units { Goal, Pace, Position, ticks_per_second }
 import ./verdict { judge, nearest_goal }
 
@@ -148,21 +150,35 @@ pub proof fn nothing_in_reach_breaks_the_limit(run: Schedule, limit: Pace, stret
   schedule.ticks_bound_the_average(run, stretch, limit)
 }
 
-// A plan is turned down only if it misses its goal or breaks the limit.
+// She leaves each checkpoint that counts no later than its cutoff.
+spec fn makes_every_cutoff(run: Schedule) -> Bool {
+  every one in run.plan.checkpoints.all {
+    if 0 < one.at <= run.plan.length and one.cutoff is some(cutoff) {
+      run.clock_at(one.at) <= cutoff
+    }
+  }
+}
+
+// It's within reach, unless it misses a cutoff and is turned down for that.
+spec fn is_judged_by_its_cutoffs(run: Schedule) -> Bool {
+  if makes_every_cutoff(run) { judge(run) is :within_reach } else { judge(run) is :misses_cutoff }
+}
+
+// Cutoffs aside, a plan is turned down only if it misses its goal or breaks the limit.
 pub proof fn a_fair_plan_is_in_reach(run: Schedule) {
   require run.plan.aim is :flat_pace or run.finish() == run.plan.goal
   require if run.plan.limit is some(limit) {
     every leg in run.legs { run.pace_of(leg) >= limit }
   }
 
-  claim judge(run) is :within_reach
+  claim is_judged_by_its_cutoffs(run)
 }
 
 // The same, judged by the ground and her own pins, and not by the legs that the verdict reads.
 pub proof fn a_plan_that_is_fair_everywhere_is_in_reach(run: Schedule, limit: Pace) {
   require run.plan.aim is :flat_pace or run.finish() == run.plan.goal
   require run.plan.limit == limit and every at in 0..run.plan.length { pace_due(run, at) >= limit }
-  claim judge(run) is :within_reach
+  claim is_judged_by_its_cutoffs(run)
 
   prove every leg in run.legs { run.pace_of(leg) >= limit } by {
     a_leg_has_the_pace_due(run, leg, leg.span.from)
@@ -205,7 +221,7 @@ spec fn pins_keep_to(plan: Plan, limit: Pace) -> Bool {
   every pin in plan.pins.all { pin.pace >= limit or pin.span.from >= plan.length }
 }
 
-// A goal is never turned down if holding would meet it with no flat pace or pin faster than her
+// Only a cutoff turns down a goal that holding would meet with no flat pace or pin faster than her
 // limit. That flat pace needn't be a whole number, so it's given as lying between two.
 pub proof fn a_goal_that_holding_meets_is_in_reach(
   run: Schedule,
@@ -217,7 +233,7 @@ pub proof fn a_goal_that_holding_meets_is_in_reach(
   require limit <= faster and pins_keep_to(run.plan, limit)
   require held_time(run.legs, faster, limit) <= time_to_run(run.plan)
   require held_time(run.legs, slower, limit) >= time_to_run(run.plan)
-  claim judge(run) is :within_reach
+  claim is_judged_by_its_cutoffs(run)
 
   schedule.holding_is_quickest_at_the_limit(run.legs, limit, faster)
   prove run.pacing.held_at == limit
@@ -235,11 +251,11 @@ pub proof fn a_goal_that_holding_meets_is_in_reach(
   prove every leg in run.legs { run.pace_of(leg) >= limit }
 }
 
-// Nor is a prediction, if neither its flat pace nor a pin is faster than her limit.
+// Likewise for a prediction, if neither its flat pace nor a pin is faster than her limit.
 pub proof fn a_prediction_that_can_hold_is_in_reach(run: Schedule, limit: Pace) {
   require run.plan.aim is :flat_pace and run.plan.limit == limit
   require limit <= run.plan.flat_pace and pins_keep_to(run.plan, limit)
-  claim judge(run) is :within_reach
+  claim is_judged_by_its_cutoffs(run)
 }
 
 // If even effort already keeps to her limit, nothing is held, and the limit changes no time.
@@ -300,4 +316,77 @@ pub proof fn the_clock_never_runs_backward(run: Schedule, stretch: Span) {
   claim run.clock_at(stretch.from) <= run.clock_at(stretch.to)
 
   schedule.legs_bound_the_pace(run.legs, run.plan.length, run.pacing, stretch, 0)
+}
+
+pub proof fn a_plan_that_misses_a_cutoff_has_no_band(
+  shown: Results,
+  one: Checkpoint,
+  cutoff: Goal,
+) {
+  spec run = shown.schedule
+
+  require run.plan.checkpoints.all.has(one) and 0 < one.at <= run.plan.length
+  require one.cutoff == cutoff and run.clock_at(one.at) > cutoff
+
+  claim judge(run) is not :within_reach and shown.bands.is_empty()
+}
+
+// No plan is turned down for a cutoff that it makes, and any other reason comes first.
+pub proof fn only_a_missed_cutoff_is_blamed(run: Schedule) {
+  require judge(run) is :misses_cutoff
+  claim not makes_every_cutoff(run)
+  claim run.plan.aim is :flat_pace or run.finish() == run.plan.goal
+  claim if run.plan.limit is some(limit) {
+    every leg in run.legs { run.pace_of(leg) >= limit }
+  }
+}
+
+// A plan that's turned down for a cutoff has a row for the notice to name.
+pub proof fn a_missed_cutoff_shows(run: Schedule, rows: [Stage]) {
+  require judge(run) is :misses_cutoff and rows == stages_of(run)
+  claim any row in rows { row.to_spare() is some(seconds) and seconds < 0 }
+
+  only_a_missed_cutoff_is_blamed(run)
+}
+
+pub proof fn no_row_of_a_plan_in_reach_is_late(run: Schedule, row: Stage, cutoff: Goal) {
+  require judge(run) is :within_reach and stages_of(run).has(row) and row.end.cutoff == cutoff
+  claim row.leaving <= cutoff
+
+  prove run.plan.checkpoints.all.has(row.end)
+  prove row.leaving == run.clock_at(row.end.at)
+}
+
+// Checkpoints, their cutoffs, the start time and the kind of band change no pace and no split.
+pub proof fn checkpoints_change_no_split(run: Schedule, other: Schedule) {
+  require other.plan == Plan {
+    ..run.plan,
+    checkpoints: other.plan.checkpoints,
+    start_time: other.plan.start_time,
+    band: other.plan.band,
+  }
+
+  claim other.legs == run.legs and other.pacing == run.pacing
+  claim splits_of(other) == splits_of(run)
+
+  prove other.legs == run.legs
+  prove other.plan.stopped_by(run.plan.length) == run.plan.stopped_by(run.plan.length)
+  prove other.pacing == run.pacing
+}
+
+pub proof fn a_checkpoint_at_a_marker_is_left_at_its_time(
+  shown: Results,
+  stage: Stage,
+  split: Split,
+) {
+  require shown.stages.has(stage) and shown.splits.has(split) and stage.end.at == split.span.to
+  claim stage.leaving == split.clock
+}
+
+pub proof fn a_band_by_checkpoint_ends_at_the_goal(shown: Results) {
+  spec (plan, rows) = (shown.schedule.plan, stages_on(shown.bands))
+
+  require plan.aim is :goal_time and not rows.is_empty()
+
+  claim rows[rows.size - 1].leaving == plan.goal
 }

@@ -20,6 +20,7 @@ pub type Results {
   } else {
     @splits == splits_of(@schedule)
   }
+  claim if @verdict is :misses_cutoff { not @splits.is_empty() }
   // The checkpoints' table has every stage, whenever there are splits.
   claim if @splits.is_empty() { @stages.is_empty() } else { @stages == stages_of(@schedule) }
   // There's a band if the plan is in reach, and only then. Its rows are one table's, in order.

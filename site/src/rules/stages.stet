@@ -27,10 +27,28 @@ fn with_cutoffs(stages: [Stage]) -> List<(Stage, Int)> {
 }
 
 pub fn first_missed(stages: [Stage]) -> (Stage, Int)? {
-  with_cutoffs(stages).first_where(((_, to_spare)) => to_spare < 0)
+  claim if result is some((named, seconds)) {
+    stages.has(named) and named.to_spare() == seconds and seconds < 0
+  }
+
+  claim every stage in stages {
+    if stage.to_spare() is some(seconds) and seconds < 0 {
+      result is some((named, _)) and named.end.at <= stage.end.at
+    }
+  }
+
+  with_cutoffs(stages).filter(((_, to_spare)) => to_spare < 0).min_by(((stage, _)) => stage.end.at)
 }
 
 pub fn tightest(stages: [Stage]) -> (Stage, Int)? {
+  claim if result is some((named, least)) { stages.has(named) and named.to_spare() == least }
+  claim every stage in stages {
+    if stage.to_spare() is some(seconds) {
+      result is some((named, least))
+        and (least < seconds or (least == seconds and named.end.at <= stage.end.at))
+    }
+  }
+
   with_cutoffs(stages).min_by(((stage, to_spare)) => (to_spare, stage.end.at))
 }
 

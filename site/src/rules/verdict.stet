@@ -108,10 +108,21 @@ fn soonest_goal(schedule: Schedule) -> Goal {
 
 // Likewise, the goals that are too late all come last.
 fn latest_goal(schedule: Schedule) -> Goal {
+  proved require is_too_late(schedule)
+  claim result == 1 or result < schedule.plan.goal
+  claim none_in_reach_from(schedule, result + 1)
+  claim result == 1 or not is_too_late(schedule.with_goal(result))
+
+  proof later_is_no_better(schedule, schedule)
   var soon_enough: Goal = 1, too_late: Goal = schedule.plan.goal
   while too_late - soon_enough > 1 {
+    invariant soon_enough == 1 or not is_too_late(schedule.with_goal(soon_enough))
+    invariant none_in_reach_from(schedule, too_late)
+    invariant (soon_enough == 1 or soon_enough < too_late) and too_late <= schedule.plan.goal
+
     middle = (soon_enough + too_late) / 2
     tried = schedule.with_goal(middle)
+    proof later_is_no_better(schedule, tried)
     if is_too_late(tried) { too_late = middle } else { soon_enough = middle }
   }
 
@@ -130,5 +141,11 @@ spec fn is_turned_down(schedule: Schedule, goal: Goal) -> Bool {
 spec fn none_in_reach_up_to(schedule: Schedule, latest: Int) -> Bool {
   every goal: Goal {
     if goal <= latest { is_turned_down(schedule, goal) }
+  }
+}
+
+spec fn none_in_reach_from(schedule: Schedule, soonest: Int) -> Bool {
+  every goal: Goal {
+    if goal >= soonest { is_turned_down(schedule, goal) }
   }
 }
