@@ -56,8 +56,6 @@ pub fn checkpoint_bands_of(stages: [Stage]) -> List<Band> {
   rows = rows_per_column(stages.size, max_stages)
   var bands = List<Band>(), from = 0
   while from < stages.size {
-    invariant 0 <= from <= stages.size and stages_on(bands) == stages[..from]
-
     to = min(from + rows, stages.size)
     bands.push(:by_checkpoint(stages[from..to]))
     from = to

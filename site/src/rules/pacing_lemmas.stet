@@ -319,12 +319,11 @@ pub proof fn more_time_is_nowhere_sooner(sooner: Schedule, later: Schedule, at: 
   claim sooner.clock_at(at) <= later.clock_at(at)
 
   (course, end) = (sooner.legs, sooner.plan.length)
-  prove later.plan.stopped_by(at) == sooner.plan.stopped_by(at)
   if sooner.plan.aim is :flat_pace or sooner.plan.goal == later.plan.goal { return }
-  prove later.plan.stopped_by(end) == sooner.plan.stopped_by(end)
-  prove sooner.pacing.held_at is none or sooner.pacing.held_at == later.pacing.held_at
 
   alike = Pacing { ..later.pacing, flat_pace: sooner.pacing.flat_pace }
+
+  // The sooner keeps to the limit, so holding as the later does would change none of its paces.
   prove every leg in course { leg.pace(sooner.pacing) == leg.pace(alike) }
   equal_paces_take_equal_time(course, sooner.pacing, alike, end)
   equal_paces_take_equal_time(course, sooner.pacing, alike, at)

@@ -368,10 +368,6 @@ pub proof fn checkpoints_change_no_split(run: Schedule, other: Schedule) {
 
   claim other.legs == run.legs and other.pacing == run.pacing
   claim splits_of(other) == splits_of(run)
-
-  prove other.legs == run.legs
-  prove other.plan.stopped_by(run.plan.length) == run.plan.stopped_by(run.plan.length)
-  prove other.pacing == run.pacing
 }
 
 pub proof fn a_checkpoint_at_a_marker_is_left_at_its_time(

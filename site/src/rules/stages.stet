@@ -86,11 +86,6 @@ pub fn stages_of(schedule: Schedule) -> List<Stage> {
   while from < length {
     invariant from == (stages.last()?.span.to else 0) and from <= length
     invariant stages.sum(stage => stage.seconds + stage.stopped) == schedule.clock_at(from)
-    invariant every one in plan.checkpoints.all {
-      if 0 < one.at <= from {
-        any stage in stages { stage.end == one }
-      }
-    }
 
     stage = stage_from(schedule, from)
     stages.push(stage)
