@@ -1,6 +1,6 @@
 # Race Splits With Hills
 
-A pace calculator for hilly races. Give it a goal time, and it spreads your effort evenly over the course. Or give it your pace on the flat, and it predicts your finish. Either way you get a wristband to print, with the time at each mile or kilometer.
+A pace calculator for hilly races. Give it a goal time, and it spreads your effort evenly over the course. Or give it your pace on the flat, and it predicts your finish. Either way you get a wristband to print, with the time at each mile or kilometer, or at each checkpoint.
 
 It runs in the browser, with no server. It's written in Stet, whose pages are experimental, and it has only been tried in Chromium.
 
@@ -10,7 +10,8 @@ It runs in the browser, with no server. It's written in Stet, whose pages are ex
 2. Under **Hills** and **Water**, enter elevation points and stops. You can also drag them on the chart, or take the hills from a GPX file.
 3. Under **Slope curve**, set how much each grade slows or speeds you. The ready-made curves are rules of thumb, and the example races are made up. Nothing allows for fatigue, heat or wind.
 4. To pin a section, drag its pace down on the chart, press the pin beside a split, or use **Pins**. With a goal, the rest of the course makes up for it. In a prediction, the finish moves instead.
-5. Press **Print wristband**, and print at 100%. The sheet is always upright.
+5. Under **Checkpoints**, name your aid stations, and give any cutoffs and a start time.
+6. Choose a kind of band, press **Print wristband**, and print at 100%. The sheet is always upright.
 
 Point at the chart to read the grade, the pace and the clock at any place. Or tab to it, and use the left and right arrows, Page Up, Page Down, Home and End.
 
@@ -20,7 +21,7 @@ The plan is saved in your browser. Changes can be undone, and the link button co
 
 ### Proved for every plan
 
-Most of the claims are in [promises.stet](site/src/rules/promises.stet), [splits.stet](site/src/rules/splits.stet) and [results.stet](site/src/rules/results.stet).
+Most of the claims are in [promises.stet](site/src/rules/promises.stet), [splits.stet](site/src/rules/splits.stet), [stages.stet](site/src/rules/stages.stet) and [results.stet](site/src/rules/results.stet).
 
 - **The effort is even.** Every millimeter that isn't pinned or held is run at one flat pace, times the curve's cost for the grade there. The running time to any place is the sum of the millimeters before it, to the nearest second.
 - **What's held is run at exactly your limit.** It's just the unpinned ground that even effort would take faster than that. It's held whenever that needs no flat pace faster than your limit, and only then. If even effort already keeps to your limit, nothing is held, and every time is as it would be with no limit.
@@ -29,25 +30,29 @@ Most of the claims are in [promises.stet](site/src/rules/promises.stet), [splits
 - **The finish is the goal, to the second,** whenever the goal lies between what flat paces of 1:00 and 60:00 a kilometer would give. A plan that misses its goal is never called within reach. A prediction uses the flat pace that you gave.
 - **Pinned sections keep their pace.** Any part of one is timed to within less than a second, so a mile that's pinned at 9:00 a mile takes exactly 9:00. No two pins overlap.
 - The pace that a button gives a new pin is slower than that section's average was. It gives none only if the section is already as slow as a pin can be, or within a second of that. Choosing the section, and dragging, are only tested.
-- **A plan that goes faster than your limit anywhere is out of reach.** A plan that meets its goal and keeps to the limit is never turned down. The reason for turning one down is true: a pin or an unpinned slope is faster than your limit, or the schedule that was found finishes after your goal, or before it.
-- **A goal is never turned down if holding would meet it,** with a flat pace between your limit and 60:00 a kilometer, and no pin faster than your limit. Nor is a prediction with such a flat pace and pins.
-- **If your goal is out of reach and any other is in reach, the nearest such goal is offered.** That an offered goal is in reach is also checked on every call. The shortcut that the search takes gives the same schedule as starting afresh.
-- **A plan has a wristband if it's within reach, and only then.** The band's rows are the table's, all of them and in order, with at most 27 to a column and two columns to a band. The last is your goal, if you have one, and rounding puts no split as much as a second under your limit.
+- **A plan that goes faster than your limit anywhere is out of reach.** A plan that meets its goal, keeps to the limit and makes its cutoffs is never turned down. The reason for turning one down is true: a pin or an unpinned slope is faster than your limit, or the schedule that was found finishes after your goal, or before it, or misses a cutoff.
+- **Only a cutoff turns down a goal that holding would meet,** with a flat pace between your limit and 60:00 a kilometer, and no pin faster than your limit. The same goes for a prediction with such a flat pace and pins.
+- **No plan that misses a cutoff is within reach or has a band, and none is turned down for a cutoff that it makes.** Any other reason comes first. The cutoff that's picked for the notice is the first that's missed, or the first of the tightest.
+- **The legs and the stops at checkpoints add up to the finish, to the second.** There's a row for each checkpoint that counts, in course order, and one for the finish. You arrive before the stops exactly there, and leave after them. No two checkpoints are at one place.
+- **Checkpoints change no pace and no split,** and nor do their cutoffs, the start time or the kind of band. One at a marker is left at that marker's time.
+- **If your goal is out of reach and any other is in reach, the nearest such goal is offered.** That counts cutoffs. That an offered goal is in reach is also checked on every call. The shortcut that the search takes gives the same schedule as starting afresh.
+- **A plan has a wristband if it's within reach, and only then.** The band's rows are its table's, all of them and in order. Splits go at most 27 to a column and two columns to a band. Checkpoints' rows go at most 12 to a band, and up to 12 take just one. The last is your goal, if you have one, and rounding puts no split as much as a second under your limit.
 - Only one function starts a print, and it does so just when the plan that it's given is within reach.
 - The clock never runs backward.
-- Working out the schedule, the verdict, the splits, the bands and the offered goal always ends, and never overflows.
+- Working out the schedule, the verdict, the splits, the checkpoints' times, the bands and the offered goal always ends, and never overflows.
 
 ### Only tested
 
 The proofs start from a plan, and stop at the numbers that are handed to the views. They assume that memory doesn't run out. These parts lie outside them:
 
-- **That the page draws those numbers.** Page tests read back the figures, the chart, the table and the band. They check that the notice, the print button, the band and the table agree for each way of being out of reach, through edits and undo, and on 40 random plans.
+- **That the page draws those numbers.** Page tests read back the figures, the chart, the tables and the bands. They check that the notice, the print button, the band and the table agree for each way of being out of reach, through edits and undo, and on 40 random plans.
 - **The notice's words,** including "No limit set.", and adding up the distance that's held.
-- **The printed layout.** Bands of one and two columns, and races of up to eight bands, are measured in Chromium at a sheet's width. [A script](test/sheets.mjs) prints PDFs on US Letter and A4, and checks that no band is cut by the end of a sheet, that the button starts a print, and that what's printed is for the goal in the field. Nothing has been tried on real paper.
-- **Links and saved plans.** These are checked against the rules of a plan each time they're read. The tests try 33 plans that each break one rule, and some that only just keep them.
-- **Making the plan:** reading and writing times, units and GPX files, and what editing, dragging, unpinning and undo do to it.
+- **Times of day, each leg's climb and descent,** and that the chart's labels don't overlap.
+- **The printed layout.** Bands of one and two columns and by checkpoint, and races of up to nine bands, are measured in Chromium at a sheet's width. [A script](test/sheets.mjs) prints PDFs on US Letter and A4, and checks that no band is cut by the end of a sheet, that the button starts a print, and that what's printed is for the goal in the field. Nothing has been tried on real paper.
+- **Links and saved plans.** These are checked against the rules of a plan each time they're read. The tests try 44 plans that each break one rule, some that only just keep them, and one from before there were checkpoints.
+- **Making the plan:** reading and writing times, units and GPX files, where a typed checkpoint goes, and what editing, dragging, unpinning and undo do to it.
 
-In case a claim says the wrong thing, the clock, the stops, the verdict and the offer are also compared with [a plain model](site/src/rules/model.tests) that shares no code with them. That's done on the examples, and on random courses of up to 400 km with any curve. What's held is compared on random plans that are near their limit.
+In case a claim says the wrong thing, the clock, the stops, the checkpoints' rows, the verdict and the offer are also compared with [a plain model](site/src/rules/model.tests) that shares no code with them. That's done on the examples, and on random courses of up to 400 km with any curve. What's held is compared on random plans that are near their limit.
 
 ## Your limit
 
@@ -89,6 +94,11 @@ A plan has up to 100, and no two at one place. Each has a name of 1 to 24 charac
 - A point or a comma in a time stands for a colon, so `8.30` is 8:30. There are no hundredths: a goal of `2:05.30` is 2:05:30, and a stop of `12.50` is 770 seconds. The field shows what was understood.
 - What you type counts once you press Enter, leave the field, print, or leave the page.
 - A race is from 100 m to 400 km, with up to 100 each of points, stops and pins. A GPX track is thinned to at most 40 points, so its smallest hills are lost.
+- A checkpoint stays where it is if you later move a stop or change the race's length. Type its distance again to put it at the stop. Of two stops that are equally near, it takes the earlier.
+- A new checkpoint goes in the middle of the longest stretch without one. A name loses the spaces at its ends, and its characters are counted as Unicode code points, so a flag is two.
+- A start time is on the 24-hour clock, and a number by itself is an hour. A band's cutoffs are times since the start.
+- Of two names that would overlap on the chart, the earlier is shown. A pace that would overlap another label is left out.
+- More than 12 checkpoints' rows are shared about evenly, so 13 make bands of 7 and 6.
 - The tracks in a GPX file are run one after another. If one starts more than 200 m from the end of the last, the file is refused.
 
 ## Known limits
@@ -104,9 +114,10 @@ A plan has up to 100, and no two at one place. Each has a name of 1 to 24 charac
     stet prove           # proves the claims
     stet release         # writes the site to site/dist
 
-In site/src, `rules/` has the calculation, with no state or views. Start at units.stet, and then read legs.stet, schedule.stet, verdict.stet and results.stet. state.stet holds the plan, `chart/` draws and drags it, and `views/` has the rest of the page.
+In site/src, `rules/` has the calculation, with no state or views. Start at units.stet, and then read legs.stet, schedule.stet, verdict.stet and results.stet. In the code, a leg is a stretch with one pace, and the way to a checkpoint is a stage. state.stet holds the plan, `chart/` draws and drags it, and `views/` has the rest of the page.
 
-The page uses Stet's look, data table, undo, uploads, icons, tabs, menus, dialog, toasts, tooltips and shortcuts. Two parts that might have fitted were left:
+The page uses Stet's look, data table, undo, uploads, icons, tabs, menus, dialog, toasts, tooltips and shortcuts. Three parts that might have fitted were left:
 
+- **The data table's cards, for checkpoints on a phone.** A card took eight lines, so the style sheet folds each row into three.
 - **The data table, for the editors and the wristband.** The editors are short forms whose fields are always open, and the band is laid out in millimeters.
 - **The range slider, for a pin's ends.** Those are dragged on the chart, where they line up with the hills.
