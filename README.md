@@ -6,9 +6,9 @@ It runs in the browser, with no server. It's written in Stet, whose pages are ex
 
 ## Using it
 
-1. Enter the distance, your goal or flat pace, and the pace that you never want to go faster than.
+1. Enter the distance, your goal or flat pace, and the pace that you never want to go faster than. If you expect to slow down in the second half, enter a **Fade**.
 2. Under **Hills** and **Water**, enter elevation points and stops. You can also drag them on the chart, or take the hills from a GPX file.
-3. Under **Slope curve**, set how much each grade slows or speeds you. The ready-made curves are rules of thumb, and the example races are made up. Nothing allows for fatigue, heat or wind.
+3. Under **Slope curve**, set how much each grade slows or speeds you. The ready-made curves are rules of thumb, and the example races are made up. Nothing allows for heat or wind, and only the fade allows for fatigue.
 4. To pin a section, drag its pace down on the chart, press the pin beside a split, or use **Pins**. With a goal, the rest of the course makes up for it. In a prediction, the finish moves instead.
 5. Under **Checkpoints**, name your aid stations, and give any cutoffs and a start time.
 6. Choose a kind of band, press **Print wristband**, and print at 100%. The sheet is always upright.
@@ -54,6 +54,17 @@ The proofs start from a plan, and stop at the numbers that are handed to the vie
 
 In case a claim says the wrong thing, the clock, the stops, the checkpoints' rows, the verdict and the offer are also compared with [a plain model](site/src/rules/model.tests) that shares no code with them. That's done on the examples, and on random courses of up to 400 km with any curve. What's held is compared on random plans that are near their limit.
 
+## Fade
+
+The fade is how much slower you run the second half, as a whole percent from 0 to 50. Type it with or without "%". Blank means 0, which is what the examples and older plans and links have. With 0, it changes nothing.
+
+- Halfway is half the race's distance, wherever that falls in a split or a slope. An odd millimeter goes to the second half.
+- The second half is slower by the fade, however steep. With 10, ground that would take 5:00 before halfway takes 5:30 after it. So "even effort", here and below, is even within each half. Stops take as long as before.
+- With a goal, the finish stays, and the first half gets quicker to pay for the second. In a prediction, the finish moves later.
+- The flat pace, whether you give it or it's worked out, is the first half's. With a fade, the summary also gives the second half's, as in "5:00/km, then 5:30".
+- **Pins don't fade.** A pinned section keeps its pace in either half, and across halfway.
+- **Your limit doesn't fade.** It's compared with the faded pace, so a descent that's held before halfway may be free after it. One that's still held is run at exactly the limit. The quicker first half may put a goal out of reach.
+
 ## Your limit
 
 The limit applies to the pace that you'd really run on every slope, with a goal or in a prediction. A plan that breaks it shows its paces and splits, but has no wristband.
@@ -83,11 +94,11 @@ A plan has up to 100, and no two at one place. Each has a name of 1 to 24 charac
 
 ## Where the brief is silent
 
-- You can pin several sections, to any pace, so long as they don't overlap. A new pin from the chart or **Pins** covers a whole slope. If that's most of the race, it covers a mile or kilometer of it, and never more than half the race.
+- You can pin several sections, to any pace, so long as they don't overlap. A new pin from the chart or **Pins** covers a whole slope. If that's most of the race, it covers a mile or kilometer of it, and never more than half the race. Halfway doesn't end a slope, so a fade doesn't change which section that is. If you drag the quicker part of a section that crosses halfway, its pace starts from the section's average.
 - Only the running total is rounded to seconds, so two splits on the same slope may differ by a second.
 - A grade is rounded toward level, to a hundredth of a percent, and its cost is kept to four decimal places. So a prediction on steep ground is a little early: 9 seconds in a marathon that's all slopes of 16%, and 43 in 160 km of them. A goal's finish isn't affected.
 - Paces are rounded up, which adds about a tenth of a second at most in 400 km. A slope that this rounding brings to your limit isn't counted as held.
-- Past 20% up or down, the curve goes on rising if it was, and otherwise stays level. No slope takes more than six times as long as the flat.
+- Past 20% up or down, the curve goes on rising if it was, and otherwise stays level. No slope takes more than six times as long as the flat in the same half.
 - A stop right at a marker counts in the split that ends there. One on the start or finish line doesn't count. Any other gets a drop on the band and a time in the table, even if it takes 0 seconds.
 - The ground is straight between elevation points, and level before the first and after the last. Points, stops and pins past the finish are kept, in case you lengthen the race again.
 - A place that's very near the finish, such as 26.2 in a marathon, is taken as the finish. A goal of `3:30` is taken as hours if it's impossible as minutes.
