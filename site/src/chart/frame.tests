@@ -21,6 +21,9 @@ test "a pace axis that spans only a few seconds still has ticks" {
 test "so does the widest one, for a crawl up a cliff" {
   wide = Scale { low: 0, high: 52_200, start: pace_top, end: pace_bottom }
   expect wide.ticks(1.0, round_seconds, 24.0).size == 4
+
+  // The greatest fade makes that half as wide again.
+  expect Scale { ..wide, high: 78_300 }.ticks(1.0, round_seconds, 24.0).size == 6
 }
 
 test "any plan fits in its frame" (plan: Plan) {

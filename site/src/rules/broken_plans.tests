@@ -10,6 +10,7 @@ pub const sound_plan = `{"name":"Sound","unit":"km","length":4500000,"aim":"goal
   + `{"span":{"from":2000,"to":3000},"pace":9000000}]},`
   + `"checkpoints":{"all":[{"name":"A","at":7,"cutoff":3599999},`
   + `{"name":"Refuge de la Croix Bénie","at":399999999}]},"start_time":1439,"band":"by_marker",`
+  + `"fade":50,`
   + `"curve":{"changes":[-40,-6,-12,-9,0,17,46,85,200]}}`
 
 fn changed(part: Str, replacement: Str) -> Text {
@@ -75,6 +76,9 @@ pub fn broken_plans() -> List<(Text, Text)> {
     ("no goal", changed(`"goal":1400,`, "")),
     ("a flat pace that's too slow", changed("90525600", "90525601")),
     ("a limit that's too fast", changed("1508760", "1508759")),
+    ("a fade of 51", changed(`"fade":50`, `"fade":51`)),
+    ("a fade that speeds her up", changed(`"fade":50`, `"fade":-1`)),
+    ("a fade with part of a percent", changed(`"fade":50`, `"fade":2.5`)),
     ("an unknown unit", changed(`"km"`, `"furlong"`)),
     ("an unknown kind of band", changed("by_marker", "by_ear")),
     ("an unknown aim", changed("goal_time", "win")),

@@ -1,7 +1,7 @@
 // Small plans whose answers can be worked out by hand.
 import ./checkpoints { Checkpoint, Name }
 import ./pins { Pin, Pins }
-import ./plan { Aim, Plan, Stop, max_stops }
+import ./plan { Aim, Fade, Plan, Stop, max_stops }
 import ./profile { Point, Profile }
 import ./span { Span }
 import ./units { Goal, Pace, Unit, kilometer, meter }
@@ -46,6 +46,16 @@ pub fn ten_k(points: [(Int, Int)], goal: Goal) -> Plan {
       height: height * meter,
     })),
   }
+}
+
+// A level race with no limit.
+pub fn flat_race(kilometers: Int, goal: Goal, fade: Fade) -> Plan {
+  Plan { ..ten_k([], goal), length: kilometers * kilometer, limit: none, fade }
+}
+
+// It climbs at 5% for all of its 10 km, and is predicted from 5:00 with a fade of 20.
+pub fn fading_climb() -> Plan {
+  Plan { ..ten_k([(0, 0), (10, 500)], 3600), aim: :flat_pace, limit: none, fade: 20 }
 }
 
 // Two kilometers down at 5%, which cost 0.91 each, six flat ones, and two up, which cost 1.17.
@@ -120,6 +130,7 @@ pub data Sketch {
   aim: Aim,
   length: Hectometers,
   pace: SecondsPerKm,
+  fade: Fade?,
   limit: SecondsPerKm?,
   points: List<(Hectometers, Meters)>,
   stops: List<(Hectometers, u8)>,
@@ -144,6 +155,7 @@ pub fn Sketch.plan(self) -> Plan {
     aim: @aim,
     goal: (@length + 10) * @pace / 10,
     flat_pace: per_km(@pace),
+    fade: @fade else 0,
     limit: @limit.map(per_km),
     profile: Profile(@points.map(((at, height)) => Point {
       at: at * hectometer,

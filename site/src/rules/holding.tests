@@ -115,7 +115,9 @@ test "the plain model agrees on what's held, and on the clock" (seed: u64) {
 }
 
 test "the plain model agrees when rounding takes a descent just to the limit" {
-  expect_the_models_holding(random_plan_near_its_limit(4_409_867_790_462_600_211))
+  plan = random_plan_near_its_limit(4_409_867_790_462_600_211)
+  expect plan.fade == 0
+  expect_the_models_holding(plan)
 }
 
 test "a limit that even effort keeps to changes no time" (seed: u64) {

@@ -1,23 +1,31 @@
 // A leg is a stretch with one slope that's all pinned or all unpinned, so it has just one pace.
-import ./curve { Cost, Curve, flat_cost }
+// With a fade, an unpinned one also lies in just one half of the race.
+import ./curve { Cost, Curve, flat_cost, greatest_cost, least_cost }
 import ./pins { Pins }
-import ./plan { Plan }
+import ./plan { Fade, Plan, greatest_fade }
 import ./profile { Profile, grade_changes_only_at_points }
 import ./span { Span }
 import ./units { Pace, Position }
 
-pub data Leg { span: Span, cost: Cost, pinned: Pace? }
+// A load is a cost with the fade added. It's in millionths, so that adding the fade rounds nothing.
+pub const flat_load = flat_cost * 100
+pub const greatest_load = greatest_cost * (100 + greatest_fade)
+pub type Load = Int where least_cost * 100 <= it <= greatest_load
+
+pub fn load_of(cost: Cost, fade: Fade) -> Load { cost * (100 + fade) }
+
+pub data Leg { span: Span, cost: Cost, load: Load, pinned: Pace? }
 
 // How the legs that aren't pinned are run. `held_at` is the runner's limit, if she holds back to
 // it.
 pub data Pacing { flat_pace: Pace, held_at: Pace? }
 
-// This is what even effort means: every free leg is run at one flat pace, times its slope's cost.
+// This is what even effort means: every free leg is run at one flat pace, times its load.
 // It rounds up, so that rounding never makes a leg look faster than the runner's limit.
-fn Leg.even_pace(self, flat_pace: Pace) -> Int { (flat_pace * @cost).ceil_div(flat_cost) }
+pub fn even_pace(flat_pace: Pace, load: Load) -> Int { (flat_pace * load).ceil_div(flat_load) }
 
 pub fn Leg.is_held(self, pacing: Pacing) -> Bool {
-  @pinned is none and pacing.held_at is some(limit) and @even_pace(pacing.flat_pace) < limit
+  @pinned is none and pacing.held_at is some(limit) and even_pace(pacing.flat_pace, @load) < limit
 }
 
 // The pace of a leg that's pinned or held. Any other leg is free.
@@ -26,7 +34,7 @@ pub fn Leg.fixed_pace(self, pacing: Pacing) -> Pace? {
 }
 
 pub fn Leg.pace(self, pacing: Pacing) -> Int {
-  @fixed_pace(pacing) else @even_pace(pacing.flat_pace)
+  @fixed_pace(pacing) else even_pace(pacing.flat_pace, @load)
 }
 
 // The legs run from the start to `end`, with no gap and no overlap.
@@ -91,6 +99,9 @@ fn leg_from(plan: Plan, from: Position) -> Leg {
     if from < pin.span.to < to { to = pin.span.to }
   }
 
+  pinned = plan.pins.pace_at(from)
+  if plan.fade > 0 and pinned is none and from < plan.halfway() < to { to = plan.halfway() }
+
   prove every at: Position {
     if from <= at < to { plan.profile.grade_at(at) == plan.profile.grade_at(from) }
   } by {
@@ -98,5 +109,5 @@ fn leg_from(plan: Plan, from: Position) -> Leg {
   }
 
   cost = plan.curve.cost(plan.profile.grade_at(from))
-  Leg { span: Span { from, to }, cost, pinned: plan.pins.pace_at(from) }
+  Leg { span: Span { from, to }, cost, load: load_of(cost, plan.fade_at(from)), pinned }
 }

@@ -5,8 +5,9 @@ import ./plan { Plan }
 // One second a kilometer, in the units of a plan's paces.
 const second_per_km = 25_146.0
 
-// A stretch with no elevation point or end of a pin inside it. Paces are in seconds a kilometer.
-data Piece { from: Int, to: Int, cost: F64, pinned: F64? }
+// A stretch with no elevation point, end of a pin or halfway inside it. `slowing` is 1.1 in the
+// second half with a fade of 10. Paces are in seconds a kilometer.
+data Piece { from: Int, to: Int, cost: F64, slowing: F64, pinned: F64? }
 
 // No unpinned piece is run faster than `floor`, which is 0 if nothing may be held.
 pub type Model { plan: Plan, pieces: List<Piece>, flat_pace: F64, floor: F64 }
@@ -35,11 +36,11 @@ pub fn Model.new(plan: Plan) -> Model {
 }
 
 fn Model.is_held(self, piece: Piece) -> Bool {
-  piece.pinned is none and @flat_pace * piece.cost < @floor
+  piece.pinned is none and @flat_pace * piece.cost * piece.slowing < @floor
 }
 
 fn Model.pace(self, piece: Piece) -> F64 {
-  if @is_held(piece) { @floor } else { piece.pinned else (@flat_pace * piece.cost) }
+  if @is_held(piece) { @floor } else { piece.pinned else (@flat_pace * piece.cost * piece.slowing) }
 }
 
 pub fn Model.held_length(self) -> Int {
@@ -58,12 +59,20 @@ fn Model.running_by(self, at: Int) -> F64 {
   seconds
 }
 
-// Whether this is the running time to a place, to the nearest second. The page also rounds its
-// paces up to a whole unit: first the flat pace, which a cost then multiplies by 6 at most, and
-// then the slope's. So it may be later than the model by 7 units, which is 0.11 seconds in 400 km.
+// The page rounds its paces up to a whole unit: first the flat pace, which a cost then multiplies
+// by 6 at most, and then the slope's. So it may be slower than the model by 7 units, which is 0.11
+// seconds in 400 km. In the second half, a fade multiplies the 6 too.
+fn Model.faded_rounding(self) -> F64 { 6.0 * F64(@plan.fade) / 100.0 }
+
+// The most seconds that this part of the rounding adds by a place.
+fn Model.faded_drift(self, at: Int) -> F64 {
+  @faded_rounding() / second_per_km * F64(max(at - @plan.length / 2, 0)) / 1e6
+}
+
+// Whether this is the running time to a place, to the nearest second, allowing for that rounding.
 pub fn Model.agrees_with(self, seconds: Int, at: Int) -> Bool {
   late = F64(seconds) - @running_by(at)
-  -0.500001 < late < 0.500001 + 7.0 / second_per_km * F64(at) / 1e6
+  -0.500001 < late < 0.500001 + 7.0 / second_per_km * F64(at) / 1e6 + @faded_drift(at)
 }
 
 // How long after each cutoff she leaves, with no rounding. Under half a second doesn't show.
@@ -91,11 +100,13 @@ pub fn Model.is_in_reach(self) -> Bool? {
   to_spare = @pieces
     .filter(piece => not @is_held(piece))
     .map(piece => @pace(piece) * second_per_km - F64(@plan.limit else 0))
-  if missed_by > 0.62 or to_spare.any(margin => margin < -7.0) { return false }
+  drift = @faded_drift(@plan.length)
+  if missed_by > 0.62 + drift { return false }
+  if to_spare.any(margin => margin < -7.0 - @faded_rounding()) { return false }
   late = @lateness()
   if late.any(seconds => seconds > 0.500001) { return false }
-  if late.any(seconds => seconds >= 0.38) { return none }
-  if missed_by < 0.38 and to_spare.all(margin => margin > 0.0) { true } else { none }
+  if late.any(seconds => seconds >= 0.38 - drift) { return none }
+  if missed_by < 0.38 - drift and to_spare.all(margin => margin > 0.0) { true } else { none }
 }
 
 fn time_to_run(plan: Plan) -> F64 { F64(plan.goal - stopped(plan, 0, plan.length)) }
@@ -131,7 +142,7 @@ pub fn checkpoint_rows(plan: Plan) -> List<(Text, Int)> {
 
 // The places where the pace may change, in order, from the start to the finish.
 pub fn corners(plan: Plan) -> List<Int> {
-  var places: List<Int> = [0, plan.length]
+  var places: List<Int> = [0, plan.length / 2, plan.length]
   for point in plan.profile.points { places.push(point.at) }
   for pin in plan.pins.all { places.extend([pin.span.from, pin.span.to]) }
   places.filter(at => at <= plan.length).sorted()
@@ -148,6 +159,7 @@ fn pieces_of(plan: Plan) -> List<Piece> {
       from,
       to,
       cost: cost(plan, grade(plan, from, to)),
+      slowing: if to <= plan.length / 2 { 1.0 } else { 1.0 + F64(plan.fade) / 100.0 },
       pinned: pin.map(one => F64(one.pace) / second_per_km),
     })
   }

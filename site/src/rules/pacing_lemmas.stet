@@ -2,11 +2,11 @@
 part of schedule
 
 // How long a leg takes if it's held wherever it needs to be, with no rounding at all. It's in
-// ten-thousandths of a tick.
+// millionths of a tick.
 spec fn held_time_of(leg: Leg, flat_pace: Pace, limit: Pace) -> Int {
   pace = match leg.pinned {
-    some(pinned) => pinned * 10_000
-    none => max(flat_pace * leg.cost, limit * 10_000)
+    some(pinned) => pinned * 1_000_000
+    none => max(flat_pace * leg.load, limit * 1_000_000)
   }
 
   pace * leg.span.length()
@@ -18,15 +18,15 @@ pub spec fn held_time(course: [Leg], flat_pace: Pace, limit: Pace) -> Int {
 
 // The same, if it's held just where `so_far` holds it. That's what a round of the search assumes.
 spec fn assumed_time_of(leg: Leg, so_far: Pacing, flat_pace: Pace) -> Int {
-  fixed_ticks(leg, so_far) * flat_cost + flat_pace * free_effort(leg, so_far)
+  fixed_ticks(leg, so_far) * flat_load + flat_pace * free_effort(leg, so_far)
 }
 
 spec fn assumed_time(course: [Leg], so_far: Pacing, flat_pace: Pace) -> Int {
-  total_fixed(course, so_far) * flat_cost + flat_pace * total_effort(course, so_far)
+  total_fixed(course, so_far) * flat_load + flat_pace * total_effort(course, so_far)
 }
 
 proof fn a_leg_takes_what_is_assumed_or_more(leg: Leg, so_far: Pacing, flat_pace: Pace) {
-  spec taken = leg.pace(Pacing { ..so_far, flat_pace }) * leg.span.length() * flat_cost
+  spec taken = leg.pace(Pacing { ..so_far, flat_pace }) * leg.span.length() * flat_load
   claim assumed_time_of(leg, so_far, flat_pace) <= taken
   claim if so_far.held_at is some(limit) {
     assumed_time_of(leg, so_far, flat_pace) <= held_time_of(leg, flat_pace, limit) <= taken
@@ -41,7 +41,7 @@ pub proof fn a_course_takes_what_is_assumed_or_more(
 ) {
   require every leg in course { leg.span.to <= end }
 
-  spec taken = exact_ticks(course, Pacing { ..so_far, flat_pace }, end) * flat_cost
+  spec taken = exact_ticks(course, Pacing { ..so_far, flat_pace }, end) * flat_load
   claim assumed_time(course, so_far, flat_pace) <= taken
   claim if so_far.held_at is some(limit) {
     assumed_time(course, so_far, flat_pace) <= held_time(course, flat_pace, limit) <= taken
@@ -112,7 +112,7 @@ spec fn may_hold(plan: Plan, course: [Leg]) -> Bool {
   limit = plan.limit else return false
   if plan.aim is :flat_pace { return plan.flat_pace >= limit }
   seconds = plan.goal - plan.stopped_by(plan.length)
-  held_time(course, limit, limit) <= seconds * ticks_per_second * flat_cost
+  held_time(course, limit, limit) <= seconds * ticks_per_second * flat_load
 }
 
 spec fn serves_the_aim(plan: Plan, course: [Leg], pacing: Pacing) -> Bool {
@@ -130,13 +130,13 @@ proof fn a_round_never_goes_too_far(course: [Leg], seconds: TimeLeft, so_far: Pa
   total_is_nearly_exact(course, end, end, so_far)
   a_course_takes_what_is_assumed_or_more(course, end, so_far, found)
   prove found == slowest_pace
-    or assumed_time(course, so_far, found) >= seconds * ticks_per_second * flat_cost
+    or assumed_time(course, so_far, found) >= seconds * ticks_per_second * flat_load
 }
 
 proof fn a_round_keeps_to_the_limit(course: [Leg], seconds: TimeLeft, so_far: Pacing, limit: Pace) {
   require run_to(course, end_of(course))
   require so_far.held_at == limit and has_time_to_hold(course, seconds, limit)
-  claim assumed_time(course, so_far, limit) <= seconds * ticks_per_second * flat_cost
+  claim assumed_time(course, so_far, limit) <= seconds * ticks_per_second * flat_load
   claim flat_pace_for(course, seconds, so_far) >= limit
 
   end = end_of(course)
@@ -144,7 +144,7 @@ proof fn a_round_keeps_to_the_limit(course: [Leg], seconds: TimeLeft, so_far: Pa
   total_is_nearly_exact(course, end, end, so_far)
   a_course_takes_what_is_assumed_or_more(course, end, so_far, limit)
   holding_is_quickest_at_the_limit(course, limit, limit)
-  prove assumed_time(course, so_far, limit) <= seconds * ticks_per_second * flat_cost
+  prove assumed_time(course, so_far, limit) <= seconds * ticks_per_second * flat_load
 }
 
 proof fn the_last_round_goes_far_enough(course: [Leg], seconds: TimeLeft, so_far: Pacing) {
@@ -160,7 +160,7 @@ proof fn the_last_round_goes_far_enough(course: [Leg], seconds: TimeLeft, so_far
   effort = total_effort(course, so_far)
   if effort == 0 or found < so_far.flat_pace or so_far.flat_pace == fastest_pace { return }
 
-  wanted = (seconds * ticks_per_second - total_fixed(course, so_far)) * flat_cost
+  wanted = (seconds * ticks_per_second - total_fixed(course, so_far)) * flat_load
   prove found * effort < wanted + effort
 }
 
@@ -173,7 +173,7 @@ spec fn even_flat_pace(course: [Leg], seconds: Int) -> Pace {
   effort = total_effort(course, unheld(slowest_pace))
   if effort <= 0 { return slowest_pace }
   ticks = seconds * ticks_per_second - total_fixed(course, unheld(slowest_pace))
-  ((ticks * flat_cost + effort - 1) / effort).clamp(fastest_pace, slowest_pace)
+  ((ticks * flat_load + effort - 1) / effort).clamp(fastest_pace, slowest_pace)
 }
 
 proof fn with_nothing_held_only_pins_are_fixed(course: [Leg], faster: Pacing, slower: Pacing) {

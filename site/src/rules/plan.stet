@@ -14,6 +14,10 @@ pub type StopTime = Int where 0 <= it <= longest_stop
 pub data Stop { at: Position, seconds: StopTime }
 pub Stop is Json
 
+// The percent of extra time that ground takes in the second half.
+pub const greatest_fade = 50
+pub type Fade = Int where 0 <= it <= greatest_fade
+
 // Whether the runner gives a finish time and wants a pace, or the other way round.
 pub type Aim = goal_time | flat_pace
 
@@ -29,6 +33,7 @@ pub data Plan {
   aim: Aim = :goal_time,
   goal: Goal,
   flat_pace: Pace,
+  fade: Fade = 0,
   limit: Pace? = none,
   profile: Profile = Profile([]),
   stops: List<Stop> = [],
@@ -40,6 +45,13 @@ pub data Plan {
 } where stops.size <= max_stops
 
 pub Plan is Json
+
+pub fn Plan.halfway(self) -> Position { @length / 2 }
+
+// The fade on the ground just ahead of a runner who's at this place.
+pub fn Plan.fade_at(self, at: Position) -> Fade {
+  if at < @halfway() { 0 } else { @fade }
+}
 
 // Nobody stops for water on the start line or the finish line with the clock running.
 pub fn Stop.is_on_course(self, length: Int) -> Bool { 0 < @at < length }

@@ -187,7 +187,7 @@ pub proof fn a_plan_that_is_fair_everywhere_is_in_reach(run: Schedule, limit: Pa
 
 // The time that her goal leaves for running, in the unit of `held_time`.
 spec fn time_to_run(plan: Plan) -> Int {
-  (plan.goal - plan.stopped_by(plan.length)) * ticks_per_second * 10_000
+  (plan.goal - plan.stopped_by(plan.length)) * ticks_per_second * 1_000_000
 }
 
 // She holds back, to her own limit, whenever that needs no flat pace faster than it, and only then.

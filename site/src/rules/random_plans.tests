@@ -1,5 +1,6 @@
-// Plans of every size, with any curve, and with points, stops and pins at any millimeter. Stet's
-// own generated numbers lean small and would leave a long course bare, so these grow from a seed.
+// Plans of every size, with any curve and fade, and with points, stops and pins at any millimeter.
+// Stet's own generated numbers lean small and would leave a long course bare, so these grow from a
+// seed.
 import random { Rng }
 import ./checkpoints { Checkpoint }
 import ./curve { Curve, Style }
@@ -55,15 +56,21 @@ pub fn random_plan(seed: u64) -> Plan {
     _ = plan.checkpoints.add(Checkpoint { name: "Aid {i}", at, cutoff })
   }
 
+  if rng.below(2) == 0 {
+    plan.fade = one_of(edit rng, [1, 50, rng.between(1, 50), rng.between(1, 15)])
+  }
+
   plan
 }
 
-// Its limit is near both its flat pace and its goal's average pace, so its descents are often held.
+// Its limit is near both its flat pace and the one that its goal would need on level ground, so its
+// descents are often held.
 pub fn random_plan_near_its_limit(seed: u64) -> Plan {
   var plan = random_plan(seed), rng = random.new(~seed)
   seconds = rng.between(200, 360)
   plan.flat_pace = per_km(seconds)
-  plan.goal = plan.length * seconds / kilometer + plan.stopped_by(plan.length)
+  plan.goal =
+    plan.length * seconds * (200 + plan.fade) / 200 / kilometer + plan.stopped_by(plan.length)
   plan.limit = plan.flat_pace * rng.between(one_of(edit rng, [850, 970]), 1005) / 1000
   plan
 }

@@ -1,6 +1,7 @@
 // A plan with a pace for every leg, from which the clock can be read at any place on the course.
-import ./curve { flat_cost }
-import ./legs { Leg, Pacing, end_of, follows_ground, follows_pins, run_to }
+import ./legs {
+  Leg, Pacing, end_of, flat_load, follows_ground, follows_pins, greatest_load, run_to,
+}
 import ./plan { Plan, longest_stop, max_stops }
 import ./span { Span }
 import ./units {
@@ -70,11 +71,11 @@ type TimeLeft = Int where -max_stops * longest_stop <= it <= longest_goal
 // than her limit. Nothing is rounded here.
 fn has_time_to_hold(course: [Leg], seconds: TimeLeft, limit: Pace) -> Bool {
   proved require run_to(course, end_of(course))
-  claim result == (held_time(course, limit, limit) <= seconds * ticks_per_second * flat_cost)
+  claim result == (held_time(course, limit, limit) <= seconds * ticks_per_second * flat_load)
 
   proof holding_is_quickest_at_the_limit(course, limit, limit)
   (effort, ticks) = left_for_free_legs(course, seconds, Pacing { flat_pace: limit, held_at: limit })
-  i128(effort) * limit <= i128(ticks) * flat_cost
+  i128(effort) * limit <= i128(ticks) * flat_load
 }
 
 // The pacing at which these legs take this many seconds. Making up for the legs that are held may
@@ -112,7 +113,7 @@ fn flat_pace_for(course: [Leg], seconds: TimeLeft, so_far: Pacing) -> Pace {
   (effort, ticks) = left_for_free_legs(course, seconds, so_far)
   if effort == 0 { return slowest_pace }
 
-  exact = (i128(ticks) * flat_cost + effort - 1) / effort
+  exact = (i128(ticks) * flat_load + effort - 1) / effort
   Int(exact.clamp(fastest_pace, slowest_pace))
 }
 
@@ -126,7 +127,7 @@ fn left_for_free_legs(course: [Leg], seconds: TimeLeft, pacing: Pacing) -> (Int,
 }
 
 fn free_effort(leg: Leg, pacing: Pacing) -> Int {
-  if leg.fixed_pace(pacing) is none { leg.cost * leg.span.length() } else { 0 }
+  if leg.fixed_pace(pacing) is none { leg.load * leg.span.length() } else { 0 }
 }
 
 fn fixed_ticks(leg: Leg, pacing: Pacing) -> Int {

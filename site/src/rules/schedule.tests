@@ -57,10 +57,11 @@ test "the clock matches a plain model on any course, with any curve" (seed: u64)
 }
 
 test "the clock matches a plain model on each example, and on the largest plan" {
+  fade = each(0, 7, 50)
   for race in Example.all.map(example => example.plan()) + [largest()] {
     for style in Style.all {
       for aim in Aim.all {
-        plan = Plan { ..race, aim, curve: Curve(style) }
+        plan = Plan { ..race, aim, fade, curve: Curve(style) }
         expect_the_models_clock(plan, model.markers(plan) + model.corners(plan))
       }
     }

@@ -26,11 +26,11 @@ proof fn last_leg_adds(course: [Leg], pacing: Pacing, at: Position) {
   claim exact_ticks(course, pacing, at) == earlier + last.pace(pacing) * last.span.length_behind(at)
 }
 
-const slowest_on_any_slope = slowest_pace * curve.greatest_cost / flat_cost
+const slowest_on_any_slope = slowest_pace * greatest_load / flat_load
 
 proof fn a_leg_adds_little(leg: Leg, pacing: Pacing, at: Position) {
   spec length = leg.span.length()
-  claim 0 <= free_effort(leg, pacing) <= length * curve.greatest_cost
+  claim 0 <= free_effort(leg, pacing) <= length * greatest_load
   claim 0 <= fixed_ticks(leg, pacing) <= length * slowest_pace
   claim 0 <= leg.pace(pacing) * leg.span.length_behind(at) <= length * slowest_on_any_slope
 }
@@ -38,7 +38,7 @@ proof fn a_leg_adds_little(leg: Leg, pacing: Pacing, at: Position) {
 // No sum over a course's legs can overflow.
 proof fn sums_stay_small(course: [Leg], end: Position, pacing: Pacing, at: Position) {
   require run_to(course, end)
-  claim 0 <= total_effort(course, pacing) <= end * curve.greatest_cost
+  claim 0 <= total_effort(course, pacing) <= end * greatest_load
   claim 0 <= total_fixed(course, pacing) <= end * slowest_pace
   claim 0 <= exact_ticks(course, pacing, at) <= end * slowest_on_any_slope
 
@@ -98,18 +98,18 @@ pub spec fn is_possible(course: [Leg], seconds: Int, end: Position) -> Bool {
 
 // Rounding a leg's pace up adds at most one tick for each millimeter.
 proof fn leg_is_nearly_exact(leg: Leg, pacing: Pacing) {
-  spec exact = fixed_ticks(leg, pacing) * flat_cost + pacing.flat_pace * free_effort(leg, pacing)
+  spec exact = fixed_ticks(leg, pacing) * flat_load + pacing.flat_pace * free_effort(leg, pacing)
   spec length = leg.span.length()
-  claim exact <= leg.pace(pacing) * length * flat_cost <= exact + length * flat_cost
+  claim exact <= leg.pace(pacing) * length * flat_load <= exact + length * flat_load
 }
 
 pub proof fn total_is_nearly_exact(course: [Leg], end: Position, at: Position, pacing: Pacing) {
   require run_to(course, end) and end <= at
 
   spec effort = total_effort(course, pacing)
-  spec exact = total_fixed(course, pacing) * flat_cost + pacing.flat_pace * effort
-  claim exact <= exact_ticks(course, pacing, at) * flat_cost <= exact + end * flat_cost
-  claim 0 <= effort <= end * curve.greatest_cost
+  spec exact = total_fixed(course, pacing) * flat_load + pacing.flat_pace * effort
+  claim exact <= exact_ticks(course, pacing, at) * flat_load <= exact + end * flat_load
+  claim 0 <= effort <= end * greatest_load
   claim if effort == 0 {
     exact_ticks(course, pacing, at) == total_fixed(course, pacing)
       and every leg in course { leg.fixed_pace(pacing) is not none }

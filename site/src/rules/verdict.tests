@@ -128,6 +128,7 @@ test "no goal is offered if even the longest would break the limit" {
 test "the most extreme plan stays in range" {
   var plan = Plan { ..one_hill(), length: units.longest_race, flat_pace: units.slowest_pace }
   (plan.aim, plan.goal) = (each(Aim.goal_time, Aim.flat_pace), each(1, longest_goal))
+  plan.fade = each(0, 50)
   plan.profile = Profile(List.filled_by(100, i => Point {
     at: i * 4 * units.kilometer,
     height: i % 2 * units.highest_height,
