@@ -34,12 +34,13 @@ pub view Handles(frame: Frame, on.grab: Grip) {
 
 view PaceHandles(frame: Frame, on.grab: Grip) {
   fn grab_section(at: Int, pace: Int) {
-    span = match state.plan.pins.index_at(at) {
-      some(index) => state.plan.pins.all[index].span
-      none => placing.section_at(state.schedule, at) else return
+    if state.plan.pins.index_at(at) is some(index) {
+      return on.grab(:section(state.plan.pins.all[index].span, pace))
     }
 
-    on.grab(:section(span, pace))
+    // A section may fade partway, and dragging its quicker part down mustn't speed it up.
+    span = placing.section_at(state.schedule, at) else return
+    on.grab(:section(span, max(pace, state.schedule.pace_over(span))))
   }
 
   for i, leg in state.schedule.legs key i {

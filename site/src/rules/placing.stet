@@ -68,11 +68,16 @@ pub fn new_checkpoint_place(plan: Plan) -> Position {
   if 0 < round <= plan.length and not plan.checkpoints.has_one_at(round) { round } else { middle }
 }
 
+// The legs as they'd be with no fade, since halfway doesn't end a slope.
+fn slopes_of(schedule: Schedule) -> List<Leg> {
+  if schedule.plan.fade == 0 { schedule.legs } else { legs.cut(Plan { ..schedule.plan, fade: 0 }) }
+}
+
 // The section to pin for a runner who points at this place, which is the slope that it's on. If
 // that's most of the race, too little would be left to make up the time, so it's a mile or a
 // kilometer of it, or half of a short race. That runs from marker to marker if the slope does.
 pub fn section_at(schedule: Schedule, at: Int) -> Span? {
-  slope = (try schedule.legs.first_where(leg => leg.span.has(at))).span
+  slope = (try slopes_of(schedule).first_where(leg => leg.span.has(at))).span
   half_the_race = schedule.plan.length / 2
   if slope.length() <= half_the_race { return slope }
 
@@ -102,9 +107,9 @@ pub fn slower_pin(schedule: Schedule, span: Span) -> Pin? {
   if pace > current { Pin { span, pace } } else { none }
 }
 
-// A section of the free leg with the most extra effort in it, or else of the longest.
+// A section of the free slope with the most extra effort in it, or else of the longest.
 pub fn hardest_section(schedule: Schedule) -> Span? {
-  free = schedule.legs.filter(leg => leg.pinned is none)
+  free = slopes_of(schedule).filter(leg => leg.pinned is none)
   hardest = try free.max_by(leg => (extra_effort(leg), leg.span.length()))
   section_at(schedule, hardest.span.from)
 }

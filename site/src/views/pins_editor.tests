@@ -1,9 +1,9 @@
 import test_tabs { BrowserTab, css, open_tab }
-import ../rules/fixtures { one_hill, per_km }
+import ../rules/fixtures { flat_race, one_hill, per_km, ten_k }
 import ../rules/plan { Plan }
 import ../rules/profile { Point, Profile }
 import ../rules/units { meter }
-import ../steps { choose_example, drawn_paces, enter, notice, open_plan }
+import ../steps { choose_example, drawn_paces, enter, middle_of, notice, open_plan }
 
 with test_tabs
 
@@ -133,4 +133,39 @@ test "a climb that's slower than any pin can be isn't pinned to a faster pace" {
   }
 
   expect drawn_paces(tab) == ["68:15", "15:00"]
+}
+
+test "with a fade, a new pin on a flat course is still a kilometer, and not a whole half" {
+  tab = open_plan(flat_race(10, 3150, 10))
+  tab.click("Pins")
+  tab.click("Pin a section")
+  expect [tab.value("Start of pin 1"), tab.value("End of pin 1")] == ["0", "1"]
+}
+
+// It climbs from 4 to 6 km, at 5:51 up to halfway and 7:01 after it. That averages 6:26.
+fn open_a_climb_across_halfway() -> BrowserTab {
+  open_plan(Plan { ..ten_k([(4, 0), (6, 100)], 3600), aim: :flat_pace, fade: 20 })
+}
+
+test "a slope that crosses halfway is pinned whole, at one pace" {
+  tab = open_a_climb_across_halfway()
+  expect drawn_paces(tab) == ["5:00", "5:51", "7:01", "6:00"]
+  tab.click("Pins")
+  tab.click("Pin a section")
+  expect drawn_paces(tab) == ["5:00", "6:56", "6:00"]
+  enter(tab, "Pace of pin 1", "4:00")
+  expect notice(tab).starts_with("Over your limit. You pinned 4:00/km for 4–6 km")
+}
+
+test "dragging either part of that slope down slows both that part and the whole" {
+  (rail, before) = each((2, "6:26"), (3, "7:01"))
+  tab = open_a_climb_across_halfway()
+  (box, (x, y)) = (tab.bounding_box(css("#chart")), middle_of(tab, css(".rail:nth-child({rail})")))
+  tab.point_at(css("#chart"), x - box.x, y - box.y)
+  tab.pointer_down()
+  tab.point_at(css("#chart"), x - box.x, y - box.y + 5.0)
+  tab.pointer_up()
+  tab.click("Pins")
+  expect [tab.value("Start of pin 1"), tab.value("End of pin 1")] == ["4", "6"]
+  expect tab.value("Pace of pin 1") > before
 }
