@@ -5,7 +5,7 @@ import widgets/toasts
 import ./rules/checkpoints { Name, longest_name }
 import ./rules/notation
 import ./rules/placing
-import ./rules/plan { StopTime }
+import ./rules/plan { Fade, StopTime, greatest_fade }
 import ./rules/units { Goal, Height, Pace, Position, RaceLength, TimeOfDay }
 import ./state
 
@@ -28,6 +28,10 @@ pub fn goal(text: Str, length: Position) -> Goal? {
 pub fn pace(text: Str) -> Pace? {
   range = if state.unit is :km { "5:15, from 1:00 to 60:00" } else { "8:30, from 1:37 to 96:33" }
   or_refuse(notation.read_pace(text, state.unit), "Enter a pace such as {range}.")
+}
+
+pub fn fade(text: Str) -> Fade? {
+  or_refuse(notation.read_fade(text), "Enter a whole percent from 0 to {greatest_fade}.")
 }
 
 pub fn position(text: Str) -> Position? {

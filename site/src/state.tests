@@ -22,6 +22,7 @@ test "an entry in any field outlasts a reload, even without Enter" {
     ("Hills", "Distance", "12"),
     ("Hills", "Goal time", "2:10:00"),
     ("Hills", "Never faster than", ""),
+    ("Hills", "Fade", "12"),
     ("Hills", "Distance of point 2", "1.5"),
     ("Hills", "Elevation of point 2", "200"),
     ("Water", "Distance of stop 1", "3"),

@@ -1,7 +1,7 @@
 // How times, paces, distances and heights are written, and how what a runner types is read.
 import unicode
 import ./checkpoints { Name }
-import ./plan { StopTime }
+import ./plan { Fade, StopTime }
 import ./span { Span }
 import ./units { Goal, Height, Pace, Position, RaceLength, TimeOfDay, Unit, minutes_a_day }
 
@@ -104,6 +104,12 @@ pub fn read_pace(text: Str, unit: Unit) -> Pace? {
 pub fn read_stop_time(text: Str) -> StopTime? {
   if text.trim().to_int() is some(seconds) { return StopTime.of(seconds) }
   StopTime.of((try read_clock(text)).0)
+}
+
+pub fn read_fade(text: Str) -> Fade? {
+  if text.is_blank() { return 0 }
+  percent = text.trim().strip_suffix("%") else text
+  Fade.of(Int(try percent.trim().parse_digits(10)))
 }
 
 pub fn read_position(text: Str, unit: Unit) -> Position? {

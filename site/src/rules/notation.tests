@@ -56,7 +56,7 @@ test "a pace reads back as it was written" (pace: Pace) {
 }
 
 test "no text makes a reader panic" (text: Text, unit: Unit, length: RaceLength) {
-  _ = (read_goal(text, length), read_pace(text, unit))
+  _ = (read_goal(text, length), read_pace(text, unit), read_fade(text))
   _ = (read_position(text, unit), read_height(text, unit))
 }
 
@@ -96,4 +96,23 @@ test read_time_of_day {
   "0015"    => none
   "0:06:30" => none
   "6:30 pm" => none
+}
+
+test read_fade {
+  ""                     => 0
+  "  "                   => 0
+  "0"                    => 0
+  "10"                   => 10
+  "50%"                  => 50
+  " 7 % "                => 7
+  "51"                   => none
+  "-5"                   => none
+  "2.5"                  => none
+  "2,5"                  => none
+  "lots"                 => none
+  "%"                    => none
+  "5%%"                  => none
+  "1 0"                  => none
+  "18446744073709551615" => none
+  "99999999999999999999" => none
 }

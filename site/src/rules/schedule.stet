@@ -1,4 +1,5 @@
 // A plan with a pace for every leg, from which the clock can be read at any place on the course.
+import ./curve
 import ./legs {
   Leg, Pacing, end_of, flat_load, follows_ground, follows_pins, greatest_load, run_to,
 }
@@ -153,6 +154,11 @@ pub fn Schedule.running_by(self, at: Position) -> Int {
 pub fn Schedule.clock_at(self, at: Position) -> Int { @running_by(at) + @plan.stopped_by(at) }
 
 pub fn Schedule.finish(self) -> Int { @clock_at(@plan.length) }
+
+// Her pace on the flat after halfway. The pacing's is the one before it.
+pub fn Schedule.faded_flat_pace(self) -> Int {
+  legs.even_pace(@pacing.flat_pace, legs.load_of(curve.flat_cost, @plan.fade))
+}
 
 pub fn Schedule.pace_of(self, leg: Leg) -> Int { leg.pace(@pacing) }
 pub fn Schedule.is_held(self, leg: Leg) -> Bool { leg.is_held(@pacing) }

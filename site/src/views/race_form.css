@@ -1,7 +1,7 @@
 .race { display: grid; gap: 0.85rem; }
 .pair { display: grid; grid-template-columns: 1fr 1fr; gap: 0.6rem; }
 
-.distance {
+.distance, .fade {
   display: grid;
   grid-template-columns: 6.3rem 1fr;
   gap: 0.6rem;

@@ -21,6 +21,7 @@ pub view RaceForm() {
       <AimButton aim={:flat_pace} label="Predict my finish"/>
     </div>
     <div class="pair"><AimField/><LimitField/></div>
+    <FadeField/>
   </section>
 }
 
@@ -90,6 +91,16 @@ view LimitField() {
   </label>
 }
 
+view FadeField() {
+  <div class="fade">
+    <label>
+      "Fade"
+      <Field label="Fade" text="{state.plan.fade}" unit="%" on.enter={set_fade(value)}/>
+    </label>
+    <p class="hint">"How much slower you run the second half of the race."</p>
+  </div>
+}
+
 fn set_length(text: Str) {
   length = entries.race_length(text) else return
   state.change(it => it.length = length)
@@ -103,6 +114,11 @@ fn set_goal(text: Str) {
 fn set_flat_pace(text: Str) {
   pace = entries.pace(text) else return
   state.change(it => it.flat_pace = pace)
+}
+
+fn set_fade(text: Str) {
+  fade = entries.fade(text) else return
+  state.change(it => it.fade = fade)
 }
 
 fn set_limit(text: Str) {

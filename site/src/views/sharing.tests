@@ -1,6 +1,6 @@
 import test_tabs { BrowserTab, css, open_blank_tab, open_tab }
 import ../rules/broken_plans { broken_plans, sound_plans }
-import ../rules/fixtures { largest, one_hill, two_nights, with_cutoffs }
+import ../rules/fixtures { flat_race, largest, one_hill, two_nights, with_cutoffs }
 import ../rules/random_plans { random_plan }
 import ../steps { enter, figures, link_to, open_plan, saved_plan }
 
@@ -53,6 +53,19 @@ test "a link or a save from before there were checkpoints still opens" {
   if not is_link { tab.store(:local, "plan", older_plan) }
   tab.visit(if is_link { link_to(older_plan) } else { "/" })
   expect tab.texts(css(".band li")) == ["1 5:20", "2 10:20"]
+  expect tab.value("Fade") == "0"
+}
+
+test "a link opens with the fade" {
+  tab = open_tab(copy_a_link(open_plan(flat_race(10, 3150, 10))), browser: "crew")
+  expect tab.value("Fade") == "10" and figures(tab)[1] == "5:00/km, then 5:30"
+}
+
+test "a link from before there was a fade opens with none, and has the times that it had" {
+  tab = open_plan(flat_race(10, 3150, 10))
+  tab.visit(link_to(older_plan.replace(`"pins"`, `"checkpoints":{"all":[]},"band":"by_marker","pins"`)))
+  tab.click("Open it")
+  expect tab.value("Fade") == "0" and tab.texts(css(".band li")) == ["1 5:20", "2 10:20"]
 }
 
 test "a link asks before it replaces someone's own plan" {

@@ -18,6 +18,7 @@ pub view Summary() {
     <PaceFigure
       label="Flat pace"
       pace={if state.schedule.has_free_legs() { state.schedule.pacing.flat_pace } else { none }}
+      later={if state.plan.fade > 0 { state.schedule.faded_flat_pace() } else { none }}
     />
     <PaceFigure label="Average moving" pace={state.schedule.pace_over(@course)}/>
     <div>
@@ -30,11 +31,14 @@ pub view Summary() {
   </dl>
 }
 
-view PaceFigure(label: Str, pace: Int?) {
+view PaceFigure(label: Str, pace: Int?, later: Int? = none) {
   <div>
     <dt>{label}</dt>
     if state.has_paces and pace is some(known) {
-      <dd>{pace_text(known, state.unit)}<small>"/{state.unit.name}"</small></dd>
+      <dd>
+        {pace_text(known, state.unit)}<small>"/{state.unit.name}"</small>
+        if later is some(faded) { <small>", then "</small>{pace_text(faded, state.unit)} }
+      </dd>
     } else {
       <dd>"–"</dd>
     }
