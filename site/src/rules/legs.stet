@@ -61,11 +61,21 @@ pub spec fn follows_ground(leg: Leg, profile: Profile, slope_curve: Curve) -> Bo
   }
 }
 
+// Unless a leg is pinned, its load has the fade at every place on it that's past halfway, and at no
+// other.
+pub spec fn follows_fade(leg: Leg, length: Int, fade: Fade) -> Bool {
+  if leg.pinned is none {
+    (leg.span.from >= length / 2 or leg.load == leg.cost * 100)
+      and (leg.span.to <= length / 2 or leg.load == leg.cost * (100 + fade))
+  }
+}
+
 pub fn cut(plan: Plan) -> List<Leg> {
   claim run_to(result, plan.length)
   claim every leg in result { leg.span.to <= plan.length }
   claim every leg in result { follows_pins(leg, plan.pins) }
   claim every leg in result { follows_ground(leg, plan.profile, plan.curve) }
+  claim every leg in result { follows_fade(leg, plan.length, plan.fade) }
 
   var legs = List<Leg>(), from: Position = 0
   while from < plan.length {
@@ -83,6 +93,7 @@ fn leg_from(plan: Plan, from: Position) -> Leg {
   claim result.span.from == from and result.span.to <= plan.length
   claim follows_pins(result, plan.pins)
   claim follows_ground(result, plan.profile, plan.curve)
+  claim follows_fade(result, plan.length, plan.fade)
   claim every point in plan.profile.points { not from < point.at < result.span.to }
 
   var to: Position = plan.length

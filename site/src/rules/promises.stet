@@ -16,20 +16,25 @@ import ./verdict { judge, nearest_goal }
 
 part promises_lemmas
 
-// Even effort: the one flat pace of the whole race, times the curve's cost for this grade.
-spec fn even_pace(run: Schedule, grade: Grade) -> Int {
-  (run.pacing.flat_pace * run.plan.curve.cost(grade)).ceil_div(10_000)
+// The millimeter after this place ends beyond half the race's distance.
+spec fn is_past_halfway(plan: Plan, at: Int) -> Bool { 2 * (at + 1) > plan.length }
+
+// Even effort: the one flat pace of the whole race, times the curve's cost for this grade, and
+// slower by the fade in the second half.
+spec fn even_pace(run: Schedule, grade: Grade, at: Int) -> Int {
+  percent = if is_past_halfway(run.plan, at) { 100 + run.plan.fade } else { 100 }
+  (run.pacing.flat_pace * (run.plan.curve.cost(grade) * percent)).ceil_div(1_000_000)
 }
 
 // Unpinned ground is run at even effort, or at her limit if she holds back and that would be
 // faster.
-spec fn unpinned_pace(run: Schedule, grade: Grade) -> Int {
-  max(even_pace(run, grade), run.pacing.held_at else 0)
+spec fn unpinned_pace(run: Schedule, grade: Grade, at: Int) -> Int {
+  max(even_pace(run, grade, at), run.pacing.held_at else 0)
 }
 
 // The pace that's due over the millimeter after this place. It knows nothing of legs.
 spec fn pace_due(run: Schedule, at: Position) -> Int {
-  run.plan.pins.pace_at(at) else unpinned_pace(run, run.plan.profile.grade_at(at))
+  run.plan.pins.pace_at(at) else unpinned_pace(run, run.plan.profile.grade_at(at), at)
 }
 
 spec fn ticks_due(run: Schedule, at: Position) -> Int {
@@ -45,18 +50,22 @@ pub proof fn the_clock_follows_the_ground(run: Schedule, at: Position) {
 }
 
 // Any unpinned stretch between two neighboring points is run at the even pace for the slope they
-// make, unless it's held.
+// make, unless it's held. If there's a fade, that goes for a stretch in either half.
 pub proof fn a_free_slope_is_run_at_even_effort(run: Schedule, a: Point, b: Point, stretch: Span) {
   require run.plan.profile.are_neighbors(a, b) and a.at <= stretch.from and stretch.to <= b.at
   require not run.plan.pins.overlap(stretch) and stretch.to <= run.plan.length
+  require run.plan.fade == 0
+    or is_past_halfway(run.plan, stretch.from) == is_past_halfway(run.plan, stretch.to - 1)
 
-  spec pace = unpinned_pace(run, grade_between(a, b))
+  spec pace = unpinned_pace(run, grade_between(a, b), stretch.from)
   claim run.pace_over(stretch) == pace
 
   prove every leg in run.legs {
     if leg.span.overlaps(stretch) { leg.pace(run.pacing) == pace }
   } by {
-    prove run.plan.profile.grade_at(max(leg.span.from, stretch.from)) == grade_between(a, b)
+    at = max(leg.span.from, stretch.from)
+    prove run.plan.profile.grade_at(at) == grade_between(a, b)
+    if leg.span.has(at) { a_leg_has_the_pace_due(run, leg, at) }
   }
 
   schedule.legs_bound_the_pace(run.legs, run.plan.length, run.pacing, stretch, pace)
@@ -71,8 +80,52 @@ pub proof fn no_climb_is_faster_than_the_flat(run: Schedule, a: Point, b: Point,
   require every knot in curve.flat_knot..curve.knot_count { run.plan.curve.changes[knot] >= 0 }
   claim run.pace_over(stretch) >= run.pacing.flat_pace
 
-  a_free_slope_is_run_at_even_effort(run, a, b, stretch)
-  a_climb_takes_longer(run, grade_between(a, b))
+  prove every leg in run.legs {
+    if leg.span.overlaps(stretch) { leg.pace(run.pacing) >= run.pacing.flat_pace }
+  } by {
+    at = max(leg.span.from, stretch.from)
+    prove run.plan.profile.grade_at(at) == grade_between(a, b)
+    a_climb_takes_longer(run, grade_between(a, b), at)
+    if leg.span.has(at) { a_leg_has_the_pace_due(run, leg, at) }
+  }
+
+  schedule.legs_bound_the_pace(run.legs, run.plan.length, run.pacing, stretch, run.pacing.flat_pace)
+  schedule.ticks_bound_the_average(run, stretch, run.pacing.flat_pace)
+}
+
+// In the first half, or anywhere with a fade of 0, even effort is just the flat pace times the
+// cost.
+pub proof fn only_a_fade_slows_the_second_half(run: Schedule, grade: Grade, at: Position) {
+  require run.plan.fade == 0 or not is_past_halfway(run.plan, at)
+  claim even_pace(run, grade, at)
+    == (run.pacing.flat_pace * run.plan.curve.cost(grade)).ceil_div(10_000)
+}
+
+// However steep a slope is, it's slower by the fade after halfway, but for the rounding of paces.
+pub proof fn every_slope_fades(run: Schedule, grade: Grade, early: Position, late: Position) {
+  require not is_past_halfway(run.plan, early) and is_past_halfway(run.plan, late)
+
+  spec (first, second) = (even_pace(run, grade, early), even_pace(run, grade, late))
+  claim (second * 100 - first * (100 + run.plan.fade)).abs() < 150
+}
+
+// The two flat paces in the summary are those of level ground in each half.
+pub proof fn the_flat_paces_are_run_on_the_level(run: Schedule, at: Position) {
+  require run.plan.pins.pace_at(at) is none and run.plan.profile.grade_at(at) == 0
+  claim pace_due(run, at)
+    == if is_past_halfway(run.plan, at) { run.faded_flat_pace() } else { run.pacing.flat_pace }
+}
+
+// In a prediction, a fade changes no time up to halfway, and gets her nowhere sooner after it.
+pub proof fn a_fade_only_delays_a_prediction(run: Schedule, even: Schedule, at: Position) {
+  require run.plan.aim is :flat_pace and even.plan == Plan { ..run.plan, fade: 0 }
+  require at <= run.plan.length
+  claim run.clock_at(at) >= even.clock_at(at)
+  claim if 2 * at <= run.plan.length { run.clock_at(at) == even.clock_at(at) }
+
+  a_fade_only_adds_ticks(run, even, at)
+  legs_take_what_is_due(run, at)
+  legs_take_what_is_due(even, at)
 }
 
 // The seconds at the stops after one place, up to and including another, but not on the finish
@@ -209,7 +262,7 @@ pub proof fn what_is_held_is_at_the_limit(run: Schedule, leg: Leg, at: Position)
 
   spec grade = run.plan.profile.grade_at(at)
   claim run.is_held(leg)
-    == (run.plan.pins.pace_at(at) is none and pace_due(run, at) > even_pace(run, grade))
+    == (run.plan.pins.pace_at(at) is none and pace_due(run, at) > even_pace(run, grade, at))
   claim if run.is_held(leg) {
     run.plan.limit is some(limit)
       and pace_due(run, at) == limit

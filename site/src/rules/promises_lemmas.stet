@@ -20,10 +20,18 @@ proof fn legs_take_what_is_due(run: Schedule, at: Position) {
   schedule.legs_bound_the_pace(run.legs, run.plan.length, run.pacing, step, pace)
 }
 
-proof fn a_climb_takes_longer(run: Schedule, grade: Grade) {
+proof fn a_climb_takes_longer(run: Schedule, grade: Grade, at: Position) {
   require grade >= 0
   require every knot in curve.flat_knot..curve.knot_count { run.plan.curve.changes[knot] >= 0 }
-  claim even_pace(run, grade) >= run.pacing.flat_pace
+  claim even_pace(run, grade, at) >= run.pacing.flat_pace
+}
+
+proof fn a_fade_only_adds_ticks(run: Schedule, even: Schedule, at: Position) {
+  require run.plan.aim is :flat_pace and even.plan == Plan { ..run.plan, fade: 0 }
+  claim ticks_due(run, at) >= ticks_due(even, at)
+  claim if 2 * at <= run.plan.length { ticks_due(run, at) == ticks_due(even, at) }
+
+  if at > 0 { a_fade_only_adds_ticks(run, even, at - 1) }
 }
 
 proof fn stopped_by_counts_the_stops(plan: Plan, from: Position, to: Position) {

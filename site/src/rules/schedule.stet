@@ -1,7 +1,7 @@
 // A plan with a pace for every leg, from which the clock can be read at any place on the course.
 import ./curve
 import ./legs {
-  Leg, Pacing, end_of, flat_load, follows_ground, follows_pins, greatest_load, run_to,
+  Leg, Pacing, end_of, flat_load, follows_fade, follows_ground, follows_pins, greatest_load, run_to,
 }
 import ./plan { Plan, longest_stop, max_stops }
 import ./span { Span }
@@ -21,6 +21,7 @@ pub type Schedule {
   claim run_to(@legs, @plan.length)
   claim every leg in @legs { follows_pins(leg, @plan.pins) }
   claim every leg in @legs { follows_ground(leg, @plan.profile, @plan.curve) }
+  claim every leg in @legs { follows_fade(leg, @plan.length, @plan.fade) }
   claim @pacing.held_at == if may_hold(@plan, @legs) { @plan.limit } else { none }
   claim if @pacing.held_at is some(limit) { @pacing.flat_pace >= limit }
   claim serves_the_aim(@plan, @legs, @pacing)

@@ -63,7 +63,9 @@ test "a link opens with the fade" {
 
 test "a link from before there was a fade opens with none, and has the times that it had" {
   tab = open_plan(flat_race(10, 3150, 10))
-  tab.visit(link_to(older_plan.replace(`"pins"`, `"checkpoints":{"all":[]},"band":"by_marker","pins"`)))
+  tab.visit(
+    link_to(older_plan.replace(`"pins"`, `"checkpoints":{"all":[]},"band":"by_marker","pins"`))
+  )
   tab.click("Open it")
   expect tab.value("Fade") == "0" and tab.texts(css(".band li")) == ["1 5:20", "2 10:20"]
 }
