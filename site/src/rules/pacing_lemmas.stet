@@ -129,8 +129,6 @@ proof fn a_round_never_goes_too_far(course: [Leg], seconds: TimeLeft, so_far: Pa
   end = end_of(course)
   total_is_nearly_exact(course, end, end, so_far)
   a_course_takes_what_is_assumed_or_more(course, end, so_far, found)
-  prove found == slowest_pace
-    or assumed_time(course, so_far, found) >= seconds * ticks_per_second * flat_load
 }
 
 proof fn a_round_keeps_to_the_limit(course: [Leg], seconds: TimeLeft, so_far: Pacing, limit: Pace) {

@@ -65,7 +65,6 @@ pub proof fn a_free_slope_is_run_at_even_effort(run: Schedule, a: Point, b: Poin
   } by {
     at = max(leg.span.from, stretch.from)
     prove run.plan.profile.grade_at(at) == grade_between(a, b)
-    if leg.span.has(at) { a_leg_has_the_pace_due(run, leg, at) }
   }
 
   schedule.legs_bound_the_pace(run.legs, run.plan.length, run.pacing, stretch, pace)
@@ -84,13 +83,14 @@ pub proof fn no_climb_is_faster_than_the_flat(run: Schedule, a: Point, b: Point,
     if leg.span.overlaps(stretch) { leg.pace(run.pacing) >= run.pacing.flat_pace }
   } by {
     at = max(leg.span.from, stretch.from)
+
+    // The leg lies on this climb, whichever half it's in.
     prove run.plan.profile.grade_at(at) == grade_between(a, b)
     a_climb_takes_longer(run, grade_between(a, b), at)
     if leg.span.has(at) { a_leg_has_the_pace_due(run, leg, at) }
   }
 
   schedule.legs_bound_the_pace(run.legs, run.plan.length, run.pacing, stretch, run.pacing.flat_pace)
-  schedule.ticks_bound_the_average(run, stretch, run.pacing.flat_pace)
 }
 
 // In the first half, or anywhere with a fade of 0, even effort is just the flat pace times the
