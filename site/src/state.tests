@@ -2,6 +2,7 @@ import json
 import test_tabs { css, open_blank_tab, open_tab }
 import ./rules/broken_plans { broken_plans, sound_plan }
 import ./rules/fixtures { largest }
+import ./rules/plan { Plan }
 import ./steps { choose_example, enter, figures }
 
 with test_tabs
@@ -102,7 +103,7 @@ test "the page still calculates when it can't save" {
 test "the largest plan opens, and can be brought within reach" {
   set_time_limit(120s)
   tab = open_blank_tab()
-  tab.store(:local, "plan", json.encode(largest()))
+  tab.store(:local, "plan", json.encode(Plan { ..largest(), fade: each(0, 50) }))
   tab.visit("/")
   tab.click(css(".notice button"))
   expect tab.count(css(".band li")) == 400
