@@ -1,6 +1,6 @@
 # Race Splits With Hills
 
-A pace calculator for hilly races. Give it a goal time, and it spreads your effort evenly over the course. Or give it your pace on the flat, and it predicts your finish. Either way you get a wristband to print, with the time at each mile or kilometer, or at each checkpoint.
+A pace calculator for hilly races. Give it a goal time, and it spreads your effort evenly over the course, or lets you fade in the second half. Or give it your pace on the flat, and it predicts your finish. Either way you get a wristband to print, with the time at each mile or kilometer, or at each checkpoint.
 
 It runs in the browser, with no server. It's written in Stet, whose pages are experimental, and it has only been tried in Chromium.
 
@@ -23,7 +23,8 @@ The plan is saved in your browser. Changes can be undone, and the link button co
 
 Most of the claims are in [promises.stet](site/src/rules/promises.stet), [splits.stet](site/src/rules/splits.stet), [stages.stet](site/src/rules/stages.stet) and [results.stet](site/src/rules/results.stet).
 
-- **The effort is even.** Every millimeter that isn't pinned or held is run at one flat pace, times the curve's cost for the grade there. The running time to any place is the sum of the millimeters before it, to the nearest second.
+- **The effort is even within each half.** Every millimeter that isn't pinned or held is run at one flat pace, times the curve's cost for the grade there, and past halfway it's slower by the fade, however steep. The running time to any place is the sum of the millimeters before it, to the nearest second.
+- With a fade of 0, even effort is just the flat pace times the cost, from start to finish. In a prediction, a fade changes no time up to halfway, and makes none sooner after it. The two flat paces are the ones that unpinned level ground is run at in each half.
 - **What's held is run at exactly your limit.** It's just the unpinned ground that even effort would take faster than that. It's held whenever that needs no flat pace faster than your limit, and only then. If even effort already keeps to your limit, nothing is held, and every time is as it would be with no limit.
 - A grade is the rise over the run between the elevation points on either side, and its cost lies on the curve's straight line from knot to knot. No climb is faster than your flat pace, unless your own curve or a pin says so.
 - **The splits and stops add up to the finish time, to the second,** and to the time at every marker. There's a split for each mile or kilometer, including the last partial one. Each stop between the start and the finish counts once, in the split where it lies. That split is marked for water, however short the stop, and no split without one is.
@@ -46,13 +47,15 @@ Most of the claims are in [promises.stet](site/src/rules/promises.stet), [splits
 The proofs start from a plan, and stop at the numbers that are handed to the views. They assume that memory doesn't run out. These parts lie outside them:
 
 - **That the page draws those numbers.** Page tests read back the figures, the chart, the tables and the bands. They check that the notice, the print button, the band and the table agree for each way of being out of reach, through edits and undo, and on 40 random plans.
+- **That a fade of 0 gives the very times and offers that there were before it.** They're compared with the earlier program's on 300 random plans.
+- **That a fade never slows the first half of a goal,** on random plans with no limit.
 - **The notice's words,** including "No limit set.", and adding up the distance that's held.
 - **Times of day, each leg's climb and descent,** and that the chart's labels don't overlap.
 - **The printed layout.** Bands of one and two columns and by checkpoint, and races of up to nine bands, are measured in Chromium at a sheet's width. [A script](test/sheets.mjs) prints PDFs on US Letter and A4, and checks that no band is cut by the end of a sheet, that the button starts a print, and that what's printed is for the goal in the field. Nothing has been tried on real paper.
-- **Links and saved plans.** These are checked against the rules of a plan each time they're read. The tests try 44 plans that each break one rule, some that only just keep them, and one from before there were checkpoints.
-- **Making the plan:** reading and writing times, units and GPX files, where a typed checkpoint goes, and what editing, dragging, unpinning and undo do to it.
+- **Links and saved plans.** These are checked against the rules of a plan each time they're read. The tests try 47 plans that each break one rule, some that only just keep them, and ones from before there were checkpoints or a fade.
+- **Making the plan:** reading and writing times, the fade, units and GPX files, where a typed checkpoint goes, and what editing, dragging, unpinning and undo do to it.
 
-In case a claim says the wrong thing, the clock, the stops, the checkpoints' rows, the verdict and the offer are also compared with [a plain model](site/src/rules/model.tests) that shares no code with them. That's done on the examples, and on random courses of up to 400 km with any curve. What's held is compared on random plans that are near their limit.
+In case a claim says the wrong thing, the clock, the stops, the checkpoints' rows, the verdict and the offer are also compared with [a plain model](site/src/rules/model.tests) that shares no code with them. That's done on the examples, and on random courses of up to 400 km with any curve and fade. What's held is compared on random plans that are near their limit.
 
 ## Fade
 
@@ -97,7 +100,7 @@ A plan has up to 100, and no two at one place. Each has a name of 1 to 24 charac
 - You can pin several sections, to any pace, so long as they don't overlap. A new pin from the chart or **Pins** covers a whole slope. If that's most of the race, it covers a mile or kilometer of it, and never more than half the race. Halfway doesn't end a slope, so a fade doesn't change which section that is. If you drag the quicker part of a section that crosses halfway, its pace starts from the section's average.
 - Only the running total is rounded to seconds, so two splits on the same slope may differ by a second.
 - A grade is rounded toward level, to a hundredth of a percent, and its cost is kept to four decimal places. So a prediction on steep ground is a little early: 9 seconds in a marathon that's all slopes of 16%, and 43 in 160 km of them. A goal's finish isn't affected.
-- Paces are rounded up, which adds about a tenth of a second at most in 400 km. A slope that this rounding brings to your limit isn't counted as held.
+- Paces are rounded up, which adds about a tenth of a second at most in 400 km, or a seventh with the greatest fade. A slope that this rounding brings to your limit isn't counted as held.
 - Past 20% up or down, the curve goes on rising if it was, and otherwise stays level. No slope takes more than six times as long as the flat in the same half.
 - A stop right at a marker counts in the split that ends there. One on the start or finish line doesn't count. Any other gets a drop on the band and a time in the table, even if it takes 0 seconds.
 - The ground is straight between elevation points, and level before the first and after the last. Points, stops and pins past the finish are kept, in case you lengthen the race again.
@@ -125,7 +128,7 @@ A plan has up to 100, and no two at one place. Each has a name of 1 to 24 charac
     stet prove           # proves the claims
     stet release         # writes the site to site/dist
 
-In site/src, `rules/` has the calculation, with no state or views. Start at units.stet, and then read legs.stet, schedule.stet, verdict.stet and results.stet. In the code, a leg is a stretch with one pace, and the way to a checkpoint is a stage. state.stet holds the plan, `chart/` draws and drags it, and `views/` has the rest of the page.
+In site/src, `rules/` has the calculation, with no state or views. Start at units.stet, and then read legs.stet, schedule.stet, verdict.stet and results.stet. In the code, a leg is a stretch with one pace, its load is its slope's cost with the fade added, and the way to a checkpoint is a stage. state.stet holds the plan, `chart/` draws and drags it, and `views/` has the rest of the page.
 
 The page uses Stet's look, data table, undo, uploads, icons, tabs, menus, dialog, toasts, tooltips and shortcuts. Three parts that might have fitted were left:
 
