@@ -21,39 +21,64 @@ The plan is saved in your browser. Changes can be undone, and the link button co
 
 ### Proved for every plan
 
-Most of the claims are in [promises.stet](site/src/rules/promises.stet), [splits.stet](site/src/rules/splits.stet), [stages.stet](site/src/rules/stages.stet) and [results.stet](site/src/rules/results.stet).
+A few words first. Your *flat pace* is your pace on level ground in the first half. Your *limit* is the pace that you never want to go faster than. A slope is *held* when you run it at your limit because even effort would be faster. A plan is *within reach* if it meets your goal, keeps to your limit and makes your cutoffs. If you've left out one of those, it isn't checked.
 
-- **The effort is even within each half.** Every millimeter that isn't pinned or held is run at one flat pace, times the curve's cost for the grade there, and past halfway it's slower by the fade, however steep. The running time to any place is the sum of the millimeters before it, to the nearest second.
-- With a fade of 0, even effort is just the flat pace times the cost, from start to finish. In a prediction, a fade changes no time up to halfway, and makes none sooner after it. The two flat paces are the ones that unpinned level ground is run at in each half.
-- **What's held is run at exactly your limit.** It's just the unpinned ground that even effort would take faster than that. It's held whenever that needs no flat pace faster than your limit, and only then. If even effort already keeps to your limit, nothing is held, and every time is as it would be with no limit.
-- A grade is the rise over the run between the elevation points on either side, and its cost lies on the curve's straight line from knot to knot. No climb is faster than your flat pace, unless your own curve or a pin says so.
-- **The splits and stops add up to the finish time, to the second,** and to the time at every marker. There's a split for each mile or kilometer, including the last partial one. Each stop between the start and the finish counts once, in the split where it lies. That split is marked for water, however short the stop, and no split without one is.
-- **The finish is the goal, to the second,** whenever the goal lies between what flat paces of 1:00 and 60:00 a kilometer would give. A plan that misses its goal is never called within reach. A prediction uses the flat pace that you gave.
-- **Pinned sections keep their pace.** Any part of one is timed to within less than a second, so a mile that's pinned at 9:00 a mile takes exactly 9:00. No two pins overlap.
-- The pace that a button gives a new pin is slower than that section's average was. It gives none only if the section is already as slow as a pin can be, or within a second of that. Choosing the section, and dragging, are only tested.
-- **A plan that goes faster than your limit anywhere is out of reach.** A plan that meets its goal, keeps to the limit and makes its cutoffs is never turned down. The reason for turning one down is true: a pin or an unpinned slope is faster than your limit, or the schedule that was found finishes after your goal, or before it, or misses a cutoff.
-- **Only a cutoff turns down a goal that holding would meet,** with a flat pace between your limit and 60:00 a kilometer, and no pin faster than your limit. The same goes for a prediction with such a flat pace and pins.
-- **No plan that misses a cutoff is within reach or has a band, and none is turned down for a cutoff that it makes.** Any other reason comes first. The cutoff that's picked for the notice is the first that's missed, or the first of the tightest.
-- **The legs and the stops at checkpoints add up to the finish, to the second.** There's a row for each checkpoint that counts, in course order, and one for the finish. You arrive before the stops exactly there, and leave after them. No two checkpoints are at one place.
-- **Checkpoints change no pace and no split,** and nor do their cutoffs, the start time or the kind of band. One at a marker is left at that marker's time.
-- **If your goal is out of reach and any other is in reach, the nearest such goal is offered.** That counts cutoffs. That an offered goal is in reach is also checked on every call. The shortcut that the search takes gives the same schedule as starting afresh.
-- **A plan has a wristband if it's within reach, and only then.** The band's rows are its table's, all of them and in order. Splits go at most 27 to a column and two columns to a band. Checkpoints' rows go at most 12 to a band, and up to 12 take just one. The last is your goal, if you have one, and rounding puts no split as much as a second under your limit.
-- Only one function starts a print, and it does so just when the plan that it's given is within reach.
-- The clock never runs backward.
-- Working out the schedule, the verdict, the splits, the checkpoints' times, the bands and the offered goal always ends, and never overflows.
+**Pace**
+
+- **The effort is even within each half.** Ground that isn't pinned or held is run at your flat pace, adjusted by the slope curve for its grade. Past halfway it's also slower by the fade, however steep.
+- A grade is the rise over the run between the elevation points on either side. The curve is read along straight lines between its dots.
+- No climb is faster than your flat pace, unless your own curve or a pin says so. Unpinned level ground is run at the summary's flat pace for its half.
+- A fade of 0 slows nothing. In a prediction, a fade changes no time up to halfway, and makes none sooner after it.
+- **Pinned sections keep their pace.** Any part of one is timed to within less than a second, so a mile that's pinned at 9:00 takes exactly 9:00, plus any stops. No two pins overlap.
+- A pin button gives a pace that's slower than the section's average was, though its slowest part may get quicker. There's always such a pace, unless the section is already within a second of the slowest pace that a pin can have, or slower.
+
+**Times**
+
+- **The splits and stops add up to the finish, to the second,** and to the time at every marker. There's a split for each mile or kilometer, including the last partial one.
+- The running time to any place is what those paces give, to the nearest second. The clock never runs backward.
+- Each stop between the start and the finish counts once, in the split where it lies. Just those splits are marked for water, however short the stop.
+- **The finish is your goal, to the second,** if even effort can meet it with a flat pace from 1:00 to 60:00 a kilometer. A prediction uses the flat pace that you gave.
+
+**Your limit**
+
+- **A plan that goes faster than your limit anywhere is out of reach.** So is one that misses its goal. A plan that meets its goal, keeps to your limit and makes its cutoffs is never turned down.
+- **What's held is run at exactly your limit.** Unpinned ground that would be faster is always held, unless your flat pace would then be faster than your limit too. In that case nothing is held.
+- If even effort already keeps to your limit, the limit changes no time.
+- If holding can meet your goal, only a cutoff can turn the plan down. That takes a flat pace between your limit and 60:00 a kilometer, and no pin faster than your limit. The same goes for a prediction.
+- The reason for turning a plan down is true: a pin or a slope is faster than your limit, the closest plan that was found finishes after your goal or before it, or you miss a cutoff.
+- **If your goal is out of reach and another is in reach, the nearest one is offered.** It makes your cutoffs too. That an offered goal is in reach is also checked on every call.
+
+**Checkpoints**
+
+These rules go by exact places, which the page shows rounded. **A checkpoint even a meter past the finish is ignored, and so is its cutoff. A stop even a meter past a checkpoint doesn't count toward that cutoff.**
+
+- **A plan that misses a cutoff is turned down, and has no band.** None is turned down for a cutoff that it makes, and any other reason comes first.
+- The notice is given the first cutoff that's missed, or else the first of the tightest, going by the time to spare at each.
+- **The legs and the stops at checkpoints add up to the finish, to the second.** The table has a row for each checkpoint after the start, in course order, and ends at the finish. You arrive before the stops there, and leave after them. No two checkpoints are at one place.
+- **Checkpoints change no pace and no split.** Nor do cutoffs, the start time or the kind of band. You leave a checkpoint that's at a marker at that marker's time.
+
+**The wristband**
+
+- **A plan has a band if it's within reach, and only then.** The same goes for starting a print from the page.
+- The band has all of its table's rows, in order, and ends at your goal if you have one. Rounding never makes a split a whole second faster than your limit.
+- A band has up to two columns of 27 splits, or up to 12 checkpoints' rows. Twelve of those or fewer take just one band.
+
+Working out the times, the bands, whether a plan is in reach and the goal to offer always ends, and never overflows.
+
+Most of the claims are in [promises.stet](site/src/rules/promises.stet), [splits.stet](site/src/rules/splits.stet), [stages.stet](site/src/rules/stages.stet) and [results.stet](site/src/rules/results.stet).
 
 ### Only tested
 
-The proofs start from a plan, and stop at the numbers that are handed to the views. They assume that memory doesn't run out. These parts lie outside them:
+The proofs cover the calculation, from a plan to its numbers, and assume that memory doesn't run out. They don't show that the plan is what you typed or what your GPX file held, or that the page draws the numbers rightly. These parts are only tested:
 
 - **That the page draws those numbers.** Page tests read back the figures, the chart, the tables and the bands. They check that the notice, the print button, the band and the table agree for each way of being out of reach, through edits and undo, and on 40 random plans.
-- **That a fade of 0 gives the very times and offers that there were before it.** They're compared with the earlier program's on 300 random plans.
+- **That a fade of 0 gives the same times and offers as before Fade was added.** They're compared with the earlier program's on 300 random plans.
 - **That a fade never slows the first half of a goal,** on random plans with no limit.
 - **The notice's words,** including "No limit set.", and adding up the distance that's held.
-- **Times of day, each leg's climb and descent,** and that the chart's labels don't overlap.
-- **The printed layout.** Bands of one and two columns and by checkpoint, and races of up to nine bands, are measured in Chromium at a sheet's width. [A script](test/sheets.mjs) prints PDFs on US Letter and A4, and checks that no band is cut by the end of a sheet, that the button starts a print, and that what's printed is for the goal in the field. Nothing has been tried on real paper.
+- **The time to spare at a cutoff, times of day, each leg's climb and descent,** and that the chart's labels don't overlap.
+- **The printed layout.** Bands of one and two columns and by checkpoint, and races of up to nine bands, are measured in Chromium at a sheet's width. [A script](test/sheets.mjs) prints PDFs on US Letter and A4, and checks that no band is cut by the end of a sheet, that the button starts a print, and that what's printed is for the goal in the field, even with the browser's own Print command. Nothing has been tried on real paper.
 - **Links and saved plans.** These are checked against the rules of a plan each time they're read. The tests try 47 plans that each break one rule, some that only just keep them, and ones from before there were checkpoints or a fade.
-- **Making the plan:** reading and writing times, the fade, units and GPX files, where a typed checkpoint goes, and what editing, dragging, unpinning and undo do to it.
+- **Making the plan:** reading and writing times, the fade, units and GPX files, where a typed checkpoint goes, which section a new pin covers, and what editing, dragging, unpinning and undo do to it.
 
 In case a claim says the wrong thing, the clock, the stops, the checkpoints' rows, the verdict and the offer are also compared with [a plain model](site/src/rules/model.tests) that shares no code with them. That's done on the examples, and on random courses of up to 400 km with any curve and fade. What's held is compared on random plans that are near their limit.
 
