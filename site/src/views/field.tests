@@ -1,0 +1,62 @@
+// What she types counts once it's finished, even if it's the text that was there.
+import test_tabs { BrowserTab, css }
+import ../rules/examples { Distance }
+import ../rules/fixtures { flat_race }
+import ../rules/plan { Plan }
+import ../steps { enter, notice, open_plan }
+
+with test_tabs
+
+const in_time = "Your tightest cutoff is Aid, with 2:31 to spare."
+const too_late = "Misses a cutoff. You leave Aid at 59:31, 2:31 after it closes."
+
+// Aid is 6 m before a stop of five minutes, and both show as 6.21 miles.
+fn aid_just_before_a_stop() -> BrowserTab {
+  tab = open_plan(Plan { ..flat_race(21, 2 * 3600, 0), unit: :mi, length: Distance.half.length })
+  enter(tab, "Never faster than", "7:00")
+  tab.click("Checkpoints")
+  tab.click("Add a checkpoint")
+  enter(tab, "Name of checkpoint 1", "Aid")
+  enter(tab, "Distance of checkpoint 1", "6.21")
+  enter(tab, "Cutoff at checkpoint 1", "57:00")
+  tab.click("km")
+  tab.click("Water")
+  tab.click("Add a stop")
+  enter(tab, "Distance of stop 1", "10")
+  enter(tab, "Seconds at stop 1", "300")
+  tab.click("mi")
+  tab.click("Checkpoints")
+  tab
+}
+
+test "typing a checkpoint's distance again puts it at the stop, and passing through doesn't" {
+  tab = aid_just_before_a_stop()
+  tab.press_in("Name of checkpoint 1", "tab")
+  expect tab.is_focused("Distance of checkpoint 1")
+  tab.press("tab")
+  expect notice(tab).ends_with(in_time)
+
+  tab.type("Distance of checkpoint 1", "")
+  tab.type("Distance of checkpoint 1", "6.21")
+  tab.press(each("enter", "tab"))
+  expect notice(tab) == too_late and tab.count(css(".band")) == 0
+  tab.click("Undo")
+  expect notice(tab).ends_with(in_time) and tab.count(css(".band")) == 1
+}
+
+test "typing a checkpoint's distance again puts it at the finish" {
+  tab = open_plan(flat_race(42, 6 * 3600 + 1800, 0))
+  enter(tab, "Distance", "42.2")
+  enter(tab, "Never faster than", "4:00")
+  tab.click("Checkpoints")
+  tab.click("Add a checkpoint")
+  enter(tab, "Name of checkpoint 1", "End")
+  enter(tab, "Distance of checkpoint 1", "42.2")
+  enter(tab, "Cutoff at checkpoint 1", "6:00:00")
+  tab.click("Marathon")
+  expect notice(tab).starts_with("Within reach.")
+
+  enter(tab, "Distance of checkpoint 1", "42.2")
+  expect notice(tab) == "Misses a cutoff. You reach End at 6:30:00, 30:00 after it closes."
+  expect tab.count(css(".band")) == 0
+}
