@@ -1,9 +1,10 @@
 // What she types counts once it's finished, even if it's the text that was there.
+import json
 import test_tabs { BrowserTab, css }
 import ../rules/examples { Distance }
-import ../rules/fixtures { flat_race }
+import ../rules/fixtures { flat_race, pin_km, staged_valley }
 import ../rules/plan { Plan }
-import ../steps { enter, notice, open_plan }
+import ../steps { enter, notice, open_plan, saved_plan }
 
 with test_tabs
 
@@ -59,4 +60,70 @@ test "typing a checkpoint's distance again puts it at the finish" {
   enter(tab, "Distance of checkpoint 1", "42.2")
   expect notice(tab) == "Misses a cutoff. You reach End at 6:30:00, 30:00 after it closes."
   expect tab.count(css(".band")) == 0
+}
+
+// It was made in kilometers, so in miles each of these fields shows a rounded value.
+fn rounded_plan() -> Plan {
+  var plan = Plan { ..staged_valley(), unit: :mi, aim: :flat_pace }
+  expect plan.pins.add(pin_km(3, 4, 360))
+  plan
+}
+
+const rounded_fields: List<(Text, Text)> = [
+  ("Hills", "Distance"),
+  ("Hills", "Pace on the flat"),
+  ("Hills", "Never faster than"),
+  ("Hills", "Distance of point 2"),
+  ("Hills", "Elevation of point 2"),
+  ("Water", "Distance of stop 1"),
+  ("Checkpoints", "Distance of checkpoint 1"),
+  ("Pins", "Start of pin 1"),
+  ("Pins", "End of pin 1"),
+  ("Pins", "Pace of pin 1"),
+]
+
+type Ending = enter | next_field | press_on_handle | reload
+
+fn end_entry(tab: BrowserTab, ending: Ending) {
+  match ending {
+    :enter => tab.press("enter")
+    :next_field => tab.press("tab")
+    :press_on_handle => tab.click(css(".knob.pin-end"))
+    :reload => tab.reload()
+  }
+}
+
+fn plan_after_typing(
+  tab: BrowserTab,
+  editor: Str,
+  field: Str,
+  prefix: Str,
+  ending: Ending,
+) -> Plan? {
+  tab.store(:local, "plan", json.encode(rounded_plan()))
+  tab.click(editor)
+  tab.type(field, prefix + tab.value(field))
+  end_entry(tab, ending)
+  saved_plan(tab)
+}
+
+test "in any field, an entry does the same whether or not it's the text that was there" {
+  set_time_limit(3m)
+  (tab, ending) = (open_plan(rounded_plan()), each(Ending.all))
+  for (editor, field) in rounded_fields {
+    respelled = plan_after_typing(tab, editor, field, "0", :enter)
+    expect respelled != rounded_plan()
+    expect (field, plan_after_typing(tab, editor, field, "", ending)) == (field, respelled)
+  }
+}
+
+test "passing through any field without typing changes nothing" {
+  set_time_limit(3m)
+  (tab, ending) = (open_plan(rounded_plan()), each(Ending.all))
+  for (editor, field) in rounded_fields {
+    tab.click(editor)
+    tab.press_in(field, "left")
+    end_entry(tab, ending)
+    expect (field, saved_plan(tab)) == (field, rounded_plan())
+  }
 }
