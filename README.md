@@ -131,7 +131,7 @@ A plan has up to 100, and no two at one place. Each has a name of 1 to 24 charac
 - The ground is straight between elevation points, and level before the first and after the last. Points, stops and pins past the finish are kept, in case you lengthen the race again.
 - A place that's very near the finish, such as 26.2 in a marathon, is taken as the finish. A goal of `3:30` is taken as hours if it's impossible as minutes.
 - A point or a comma in a time stands for a colon, so `8.30` is 8:30. There are no hundredths: a goal of `2:05.30` is 2:05:30, and a stop of `12.50` is 770 seconds. The field shows what was understood.
-- What you type counts once you press Enter, leave the field, print, or leave the page.
+- What you type counts once you press Enter, leave the field, print, or leave the page. That's so even if it's the text that was there, which may have been rounded. Passing through a field without typing changes nothing.
 - A race is from 100 m to 400 km, with up to 100 each of points, stops and pins. A GPX track is thinned to at most 40 points, so its smallest hills are lost.
 - A checkpoint stays where it is if you later move a stop or change the race's length. Type its distance again to put it at the stop. Of two stops that are equally near, it takes the earlier.
 - A new checkpoint goes in the middle of the longest stretch without one. A name loses the spaces at its ends, and its characters are counted as Unicode code points, so a flag is two.

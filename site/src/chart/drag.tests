@@ -143,3 +143,12 @@ test "a double click on any point or drop leaves the hills as they were" {
     expect tab.count(css(".knob.point")) == 9 and saved_plan(tab) == before
   }
 }
+
+test "a drag that starts before an entry is finished keeps both" {
+  tab = open_tab("/")
+  tab.type("Goal time", "1:54:00")
+  start_slowing_the_descent(tab)
+  tab.pointer_up()
+  plan = saved_plan(tab) else panic("the plan has changed")
+  expect plan.goal == 114 * 60 and plan.pins.all.size == 1
+}

@@ -4,6 +4,7 @@ import test_tabs { BrowserTab, css }
 import ../rules/examples { Distance }
 import ../rules/fixtures { flat_race, pin_km, staged_valley }
 import ../rules/plan { Plan }
+import ../rules/units { mile }
 import ../steps { enter, notice, open_plan, saved_plan }
 
 with test_tabs
@@ -126,4 +127,21 @@ test "passing through any field without typing changes nothing" {
     end_entry(tab, ending)
     expect (field, saved_plan(tab)) == (field, rounded_plan())
   }
+}
+
+test "an entry counts once, and the rounded text that it leaves isn't another" {
+  tab = open_plan(rounded_plan())
+  tab.click("Checkpoints")
+  enter(tab, "Distance of checkpoint 2", "4.125")
+  end_entry(tab, each(Ending.all))
+  expect saved_plan(tab)?.checkpoints.has_one_at(4125 * mile / 1000) == true
+}
+
+test "typing in one field doesn't count for the next" {
+  tab = open_plan(rounded_plan())
+  tab.type("Race name", "Valley")
+  tab.press("tab")
+  expect tab.is_focused("Distance")
+  tab.press("tab")
+  expect saved_plan(tab) == Plan { ..rounded_plan(), name: "Valley" }
 }
