@@ -1,7 +1,11 @@
 // What the notice, the tables and the band say about cutoffs.
 import test_tabs { css }
-import ../rules/fixtures { late_valley, pin_km, staged_valley, valley_to_the_park, with_cutoffs }
+import ../rules/checkpoints { Checkpoint }
+import ../rules/fixtures {
+  flat_race, late_valley, pin_km, staged_valley, valley_to_the_park, with_cutoffs,
+}
 import ../rules/plan { Aim, Plan }
+import ../rules/units { meter, mile }
 import ../steps { enter, notice, open_plan }
 
 with test_tabs
@@ -61,4 +65,34 @@ test "a cutoff at the finish counts, and those at the start or past the finish d
   expect notice(tab) == "Misses a cutoff. You reach Park at 52:12, 0:12 after it closes."
   tab.click("Checkpoints")
   expect tab.count(css(".entries .warning")) == 2
+}
+
+fn unchecked(name: Str) -> Text {
+  "The cutoff at {name} is past the finish, and isn't checked."
+}
+
+test "a cutoff that a shorter race leaves past the finish is named" {
+  var plan = Plan { ..flat_race(42, 6 * 3600 + 1800, 0), length: 42_200 * meter }
+  expect plan.checkpoints.add(Checkpoint { name: "End", at: plan.length, cutoff: 6 * 3600 })
+  tab = open_plan(plan)
+  enter(tab, "Never faster than", "4:00")
+  tab.click("Marathon")
+  expect notice(tab)
+    == "Within reach. Your fastest stretch is 9:15/km for 0–42.2 km. {unchecked("End")}"
+  expect tab.texts(css(".band .last b")) == ["6:30:00"]
+}
+
+test "the first cutoff past the finish is named, after the tightest of the others" {
+  var plan = Plan { ..flat_race(50, 9 * 3600, 0), unit: :mi }
+  expect plan.checkpoints.add(Checkpoint { name: "Car", at: 32 * mile, cutoff: 9 * 3600 + 1800 })
+  expect plan.checkpoints.add(Checkpoint { name: "Line", at: 311 * mile / 10, cutoff: 8 * 3600 })
+  expect plan.checkpoints.add(Checkpoint { name: "Mid", at: 15 * mile, cutoff: 5 * 3600 })
+  tab = open_plan(plan)
+  tightest = "Your tightest cutoff is Mid, with 39:17 to spare."
+  expect notice(tab).ends_with("{tightest} {unchecked("Line")}")
+  tab.click("Checkpoints")
+  enter(tab, "Cutoff at checkpoint 2", "")
+  expect notice(tab).ends_with("{tightest} {unchecked("Car")}")
+  enter(tab, "Cutoff at checkpoint 3", "")
+  expect notice(tab).ends_with(tightest)
 }
