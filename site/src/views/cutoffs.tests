@@ -1,11 +1,15 @@
 // What the notice, the tables and the band say about cutoffs.
-import test_tabs { css }
+import json
+import test_tabs { css, open_tab }
 import ../rules/checkpoints { Checkpoint }
 import ../rules/fixtures {
   flat_race, late_valley, pin_km, staged_valley, valley_to_the_park, with_cutoffs,
 }
 import ../rules/plan { Aim, Plan }
-import ../rules/units { meter, mile }
+import ../rules/random_plans { random_plan }
+import ../rules/schedule { Schedule }
+import ../rules/units { RaceLength, meter, mile }
+import ../rules/verdict { Verdict, judge }
 import ../steps { enter, notice, open_plan }
 
 with test_tabs
@@ -95,4 +99,30 @@ test "the first cutoff past the finish is named, after the tightest of the other
   expect notice(tab).ends_with("{tightest} {unchecked("Car")}")
   enter(tab, "Cutoff at checkpoint 3", "")
   expect notice(tab).ends_with(tightest)
+}
+
+test "on random plans, whatever the verdict, no cutoff past the finish goes unmentioned" {
+  set_time_limit(120s)
+  tab = open_tab("/")
+  var kinds = Set<(Verdict, Bool)>()
+  for seed in 0..1000 {
+    // Shortening the race to a checkpoint, or to just short of one, strands those after it.
+    var plan = random_plan(u64(seed))
+    in_order = plan.checkpoints.all.sorted_by(one => one.at)
+    last = in_order.get(in_order.size / 2) else continue
+    plan.length = RaceLength.of(last.at - seed % 2) else continue
+    stranded = in_order.first_where(one => one.at > plan.length and one.cutoff is not none)
+
+    // Drawing is slow, so the later plans are only searched for the rarer verdicts.
+    is_new_kind = kinds.add((judge(Schedule(plan)), stranded is none))
+    if seed >= 30 and not is_new_kind { continue }
+
+    tab.store(:local, "plan", json.encode(plan))
+    match stranded {
+      some(first) => expect notice(tab).ends_with(" {unchecked(first.name)}")
+      none => expect not notice(tab).contains("past the finish")
+    }
+  }
+
+  expect Verdict.all.all(verdict => kinds.has((verdict, false)))
 }
