@@ -50,10 +50,11 @@ A few words first. Your *flat pace* is your pace on level ground in the first ha
 
 **Checkpoints**
 
-These rules go by exact places, which the page shows rounded. **A checkpoint even a meter past the finish is ignored, and so is its cutoff. A stop even a meter past a checkpoint doesn't count toward that cutoff.**
+These rules go by exact places, which the page shows rounded. **A checkpoint even a meter past the finish doesn't count, and its cutoff isn't checked. A stop even a meter past a checkpoint doesn't count toward that cutoff.**
 
 - **A plan that misses a cutoff is turned down, and has no band.** None is turned down for a cutoff that it makes, and any other reason comes first.
 - The notice is given the first cutoff that's missed, or else the first of the tightest, going by the time to spare at each.
+- **If any cutoff is past the finish, the first of them is found,** and otherwise none is. That the notice then names it is only tested.
 - **The legs and the stops at checkpoints add up to the finish, to the second.** The table has a row for each checkpoint after the start, in course order, and ends at the finish. You arrive before the stops there, and leave after them. No two checkpoints are at one place.
 - **Checkpoints change no pace and no split.** Nor do cutoffs, the start time or the kind of band. You leave a checkpoint that's at a marker at that marker's time.
 
@@ -74,7 +75,7 @@ The proofs cover the calculation, from a plan to its numbers, and assume that me
 - **That the page draws those numbers.** Page tests read back the figures, the chart, the tables and the bands. They check that the notice, the print button, the band and the table agree for each way of being out of reach, through edits and undo, and on 40 random plans.
 - **That a fade of 0 gives the same times and offers as before Fade was added.** They're compared with the earlier program's on 300 random plans.
 - **That a fade never slows the first half of a goal,** on random plans with no limit.
-- **The notice's words,** including "No limit set.", and adding up the distance that's held.
+- **The notice's words,** including "No limit set.", and adding up the distance that's held. That it names a cutoff past the finish is read back on random plans, with every verdict.
 - **The time to spare at a cutoff, times of day, each leg's climb and descent,** and that the chart's labels don't overlap.
 - **The printed layout.** Bands of one and two columns and by checkpoint, and races of up to nine bands, are measured in Chromium at a sheet's width. [A script](test/sheets.mjs) prints PDFs on US Letter and A4, and checks that no band is cut by the end of a sheet, that the button starts a print, and that what's printed is for the goal in the field, even with the browser's own Print command. Nothing has been tried on real paper.
 - **Links and saved plans.** These are checked against the rules of a plan each time they're read. The tests try 47 plans that each break one rule, some that only just keep them, and ones from before there were checkpoints or a fade.
@@ -110,6 +111,7 @@ A plan has up to 100, and no two at one place. Each has a name of 1 to 24 charac
 
 - A typed distance that's very near the finish is the finish. Otherwise, one that shows the same as a stop's becomes the nearest such stop's place.
 - Those after the start, up to and including the finish, count. Others are kept, with a warning, and ignored.
+- If any past the finish has a cutoff, the notice ends by naming the first in course order, whatever the verdict: "The cutoff at End is past the finish, and isn't checked." That changes no verdict, offer or band.
 - You arrive before any stops exactly there, and leave after them. Checkpoints and cutoffs never change a pace or a split.
 - The chart marks each that counts, and names it where there's room.
 - **Their table** shows whenever there are splits and a checkpoint counts. It has a row for each in course order, and then "Finish" unless one is there. A row's leg runs from leaving the row before, or the start, to arriving, and includes stops on the way.

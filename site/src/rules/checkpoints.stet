@@ -26,6 +26,22 @@ pub fn Checkpoints.new() -> Checkpoints { Checkpoints { all: [] } }
 
 pub fn Checkpoints.has_one_at(self, at: Int) -> Bool { @all.any(one => one.at == at) }
 
+// The first whose cutoff isn't checked, because a race of this length ends before it.
+pub fn Checkpoints.first_cutoff_past(self, length: Int) -> Checkpoint? {
+  claim if result is some(named) {
+    @all.has(named) and named.cutoff is not none and named.at > length
+  }
+
+  // Any cutoff after the start is checked, or else it or an earlier one is named.
+  claim every one in @all {
+    if one.cutoff is not none and one.at > 0 and not one.counts(length) {
+      result is some(named) and named.at <= one.at
+    }
+  }
+
+  @all.filter(one => one.at > length and one.cutoff is not none).min_by(one => one.at)
+}
+
 // Returns false if there's already one at that place, or no room for another.
 pub fn Checkpoints.add(edit self, checkpoint: Checkpoint) -> Bool {
   claim result == (old @all.size < max_checkpoints and not old @has_one_at(checkpoint.at))

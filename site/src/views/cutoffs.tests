@@ -66,7 +66,8 @@ test "a cutoff counts with no limit too" {
 test "a cutoff at the finish counts, and those at the start or past the finish don't" {
   tab = open_plan(valley_to_the_park())
   expect tab.texts(css(".checkpoints .name")) == ["Mill", "Bridge", "Gate", "Park"]
-  expect notice(tab) == "Misses a cutoff. You reach Park at 52:12, 0:12 after it closes."
+  expect notice(tab)
+    == "Misses a cutoff. You reach Park at 52:12, 0:12 after it closes. {unchecked("Far")}"
   tab.click("Checkpoints")
   expect tab.count(css(".entries .warning")) == 2
 }

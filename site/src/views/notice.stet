@@ -29,6 +29,9 @@ pub view Notice() {
       if state.verdict is :within_reach and tightest(state.stages) is some((stage, to_spare)) {
         " Your tightest cutoff is {stage.end.name}, with {time_text(to_spare)} to spare."
       }
+      if state.plan.checkpoints.first_cutoff_past(state.plan.length) is some(unchecked) {
+        " The cutoff at {unchecked.name} is past the finish, and isn't checked."
+      }
     </p>
     if @offer is some(goal) {
       <button class="small" on.click={state.change(it => it.goal = goal)}>
