@@ -177,6 +177,18 @@ pub fn gpx_track(heights: [Int]) -> Text {
   gpx + "</trkseg></trk></gpx>"
 }
 
+// A track that heads north from the equator. Each point is a distance and a height, in millimeters.
+pub fn gpx_through(points: [(Int, Int)]) -> Text {
+  var gpx = "<gpx><trk><trkseg>"
+  for (at, height) in points {
+    latitude = (F64(at) / (6371.0 * F64(kilometer))).to_degrees().to_fixed(12)
+    elevation = (F64(height) / F64(meter)).to_fixed(3)
+    gpx.add("<trkpt lat=\"{latitude}\" lon=\"8\"><ele>{elevation}</ele></trkpt>")
+  }
+
+  gpx + "</trkseg></trk></gpx>"
+}
+
 // Adds evenly spaced checkpoints before the finish, each with the latest cutoff.
 pub fn with_checkpoints(plan: Plan, count: Int, name: Name = "Aid") -> Plan {
   var changed = plan

@@ -1,0 +1,84 @@
+import test_tabs { BrowserTab, css }
+import ../rules/checkpoints { Checkpoint }
+import ../rules/fixtures { flat_race, gpx_through, pin_km }
+import ../rules/plan { Plan, Stop }
+import ../rules/profile { Point, Profile }
+import ../rules/units { kilometer, meter }
+import ../steps { enter, figures, open_plan, saved_plan }
+
+with test_tabs
+
+const fit = "Fit hills to the distance"
+
+const advice =
+  "Check that against the race's official distance. If they differ, enter it and press {fit}."
+
+// It's predicted from 5:00. Each point is a distance and a height, in meters.
+fn ten_k_over(points: [(Int, Int)]) -> Plan {
+  hills = points.map(((at, height)) => Point { at: at * meter, height: height * meter })
+  Plan { ..flat_race(10, 3000, 0), aim: :flat_pace, profile: Profile(hills) }
+}
+
+fn open_track(gpx: Str) -> BrowserTab {
+  tab = open_plan(ten_k_over([]))
+  tab.add_file("course.gpx", "application/gpx+xml", gpx.bytes)
+  tab.drop_files("Open a GPX file", ["course.gpx"])
+  tab
+}
+
+fn track_over(points: [(Int, Int)]) -> Text {
+  gpx_through(points.map(((at, height)) => (at * meter, height * meter)))
+}
+
+test "fitting the hills moves only the points, as one step to undo" {
+  var plan = ten_k_over([(0, 100), (4750, 100), (9500, 350)])
+  expect plan.pins.add(pin_km(1, 2, 360))
+  plan.stops.push(Stop { at: 7 * kilometer, seconds: 30 })
+  expect plan.checkpoints.add(Checkpoint { name: "Aid", at: 8 * kilometer })
+  tab = open_plan(plan)
+  expect figures(tab)[0] == "55:54"
+
+  tab.click(fit)
+  fitted = ten_k_over([(0, 100), (5000, 100), (10_000, 350)]).profile
+  expect saved_plan(tab) == Plan { ..plan, profile: fitted }
+  expect figures(tab)[0] == "55:45" and tab.is_disabled(fit)
+  tab.click("Undo")
+  expect figures(tab)[0] == "55:54" and tab.is_disabled("Undo") and tab.is_enabled(fit)
+}
+
+test "a track that measures long gets its closing climb back" {
+  tab = open_track(track_over([(0, 0), (9800, 0), (10_300, 50)]))
+  expect tab.is_visible("Loaded 10.3 km of hills. {advice}")
+  tab.click("10K")
+  expect figures(tab)[3] == "20 m"
+  tab.click(fit)
+  expect (figures(tab)[0], figures(tab)[3]) == ("51:10", "50 m")
+}
+
+test "a track that measures short gets the true course's times" {
+  tab = open_track(track_over([(0, 0), (19_000, 0), (28_500, 1000), (38_000, 0), (47_500, 0)]))
+  enter(tab, "Distance", "50")
+  expect tab.texts(css(".band li b"))[27] == "2:42:31"
+  tab.click(fit)
+  expect tab.texts(css(".band li b"))[27] == "2:38:24" and figures(tab)[0] == "4:27:00"
+}
+
+test "it takes two points to fit the hills, and the furthest can't be at the finish" {
+  (points, can_fit) = each<(List<(Int, Int)>, Bool)>(
+    ([], false),
+    ([(5000, 10)], false),
+    ([(10_000, 10), (0, 0)], false),
+    ([(5000, 10), (2000, 0)], true),
+    ([(10_001, 10), (10_000, 0)], true),
+  )
+  expect open_plan(ten_k_over(points)).is_enabled(fit) == can_fit
+}
+
+test "a fit that would put two points at one place is refused" {
+  var plan = ten_k_over([(0, 0), (40_000, 10)])
+  expect plan.profile.add(Point { at: 1, height: 0 })
+  tab = open_plan(plan)
+  tab.click(fit)
+  expect tab.is_visible("Two points would land on one place. Move or remove one of them first.")
+  expect saved_plan(tab) == plan and tab.is_disabled("Undo")
+}
