@@ -1,9 +1,11 @@
-import test_tabs { BrowserTab, css }
+import json
+import test_tabs { BrowserTab, css, open_tab }
 import ../rules/checkpoints { Checkpoint }
 import ../rules/fixtures { flat_race, gpx_through, pin_km }
 import ../rules/plan { Plan, Stop }
 import ../rules/profile { Point, Profile }
-import ../rules/units { kilometer, meter }
+import ../rules/random_plans { random_plan }
+import ../rules/units { kilometer, longest_race, meter }
 import ../steps { enter, figures, open_plan, saved_plan }
 
 with test_tabs
@@ -81,4 +83,32 @@ test "a fit that would put two points at one place is refused" {
   tab.click(fit)
   expect tab.is_visible("Two points would land on one place. Move or remove one of them first.")
   expect saved_plan(tab) == plan and tab.is_disabled("Undo")
+}
+
+test "on random plans, hills that were measured long or short go back to their true places" {
+  set_time_limit(120s)
+  tab = open_tab("/")
+  var fits = 0
+  for seed in 0..20 {
+    plan = random_plan(u64(seed))
+    percent = [90, 97, 103, 110][seed % 4]
+    if plan.length * percent / 100 > longest_race { continue }
+
+    // The true course has a point on the finish, and no two in the same meter.
+    on_course = plan.profile.points.filter(point => point.at < plan.length - meter)
+    whole = on_course.map(point => Point { ..point, at: point.at / meter * meter })
+    truth = Profile([Point { at: plan.length, height: 0 }] + whole).points
+    if truth.size < 2 { continue }
+
+    measured = Profile(truth.map(point => Point { ..point, at: point.at * percent / 100 }))
+    tab.store(:local, "plan", json.encode(Plan { ..plan, profile: measured }))
+    tab.click(fit)
+    fitted = saved_plan(tab) else panic("a plan is saved")
+    expect fitted == Plan { ..plan, profile: fitted.profile } and tab.is_disabled(fit)
+    expect fitted.profile.points.map(point => point.height) == truth.map(point => point.height)
+    for i, point in fitted.profile.points { expect (point.at - truth[i].at).abs() <= 1 }
+    fits += 1
+  }
+
+  expect fits >= 12
 }
