@@ -7,7 +7,7 @@ It runs in the browser, with no server. It's written in Stet, whose pages are ex
 ## Using it
 
 1. Enter the distance, your goal or flat pace, and the pace that you never want to go faster than. If you expect to slow down in the second half, enter a **Fade**.
-2. Under **Hills** and **Water**, enter elevation points and stops. You can also drag them on the chart, or take the hills from a GPX file.
+2. Under **Hills** and **Water**, enter elevation points and stops. You can also drag them on the chart, or take the hills from a GPX file. If its track doesn't measure the official distance, enter that and press **Fit hills to the distance**.
 3. Under **Slope curve**, set how much each grade slows or speeds you. The ready-made curves are rules of thumb, and the example races are made up. Nothing allows for heat or wind, and only the fade allows for fatigue.
 4. To pin a section, drag its pace down on the chart, press the pin beside a split, or use **Pins**. With a goal, the rest of the course makes up for it. In a prediction, the finish moves instead.
 5. Under **Checkpoints**, name your aid stations, and give any cutoffs and a start time.
@@ -58,6 +58,11 @@ These rules go by exact places, which the page shows rounded. **A checkpoint eve
 - **The legs and the stops at checkpoints add up to the finish, to the second.** The table has a row for each checkpoint after the start, in course order, and ends at the finish. You arrive before the stops there, and leave after them. No two checkpoints are at one place.
 - **Checkpoints change no pace and no split.** Nor do cutoffs, the start time or the kind of band. You leave a checkpoint that's at a marker at that marker's time.
 
+**Fitting the hills**
+
+- **Fitting keeps every point, its elevation and its order, and changes nothing else in the plan.** Each distance is scaled by one ratio, to the nearest millimeter, and the furthest point lands exactly on the finish.
+- It's only refused if two points would be less than a millimeter apart, and then nothing changes.
+
 **The wristband**
 
 - **A plan has a band if it's within reach, and only then.** The same goes for starting a print from the page.
@@ -66,7 +71,7 @@ These rules go by exact places, which the page shows rounded. **A checkpoint eve
 
 Working out the times, the bands, whether a plan is in reach and the goal to offer always ends, and never overflows.
 
-Most of the claims are in [promises.stet](site/src/rules/promises.stet), [splits.stet](site/src/rules/splits.stet), [stages.stet](site/src/rules/stages.stet) and [results.stet](site/src/rules/results.stet).
+Most of the claims are in [promises.stet](site/src/rules/promises.stet), [splits.stet](site/src/rules/splits.stet), [stages.stet](site/src/rules/stages.stet), [profile.stet](site/src/rules/profile.stet) and [results.stet](site/src/rules/results.stet).
 
 ### Only tested
 
@@ -79,9 +84,14 @@ The proofs cover the calculation, from a plan to its numbers, and assume that me
 - **The time to spare at a cutoff, times of day, each leg's climb and descent,** and that the chart's labels don't overlap.
 - **The printed layout.** Bands of one and two columns and by checkpoint, and races of up to nine bands, are measured in Chromium at a sheet's width. [A script](test/sheets.mjs) prints PDFs on US Letter and A4, and checks that no band is cut by the end of a sheet, that the button starts a print, and that what's printed is for the goal in the field, even with the browser's own Print command. Nothing has been tried on real paper.
 - **Links and saved plans.** These are checked against the rules of a plan each time they're read. The tests try 47 plans that each break one rule, some that only just keep them, and ones from before there were checkpoints or a fade.
-- **Making the plan:** reading and writing times, the fade, units and GPX files, where a typed checkpoint goes, which section a new pin covers, and what editing, dragging, unpinning and undo do to it.
+- **Making the plan:** reading and writing times, the fade, units and GPX files, where a typed checkpoint goes, which section a new pin covers, when the hills can be fitted, and what editing, dragging, unpinning and undo do to it.
 
 In case a claim says the wrong thing, the clock, the stops, the checkpoints' rows, the verdict and the offer are also compared with [a plain model](site/src/rules/model.tests) that shares no code with them. That's done on the examples, and on random courses of up to 400 km with any curve and fade. What's held is compared on random plans that are near their limit.
+
+## Hills
+
+- Changing the race's distance moves no point, since the page can't know whether it's a correction.
+- **Fit hills to the distance** stretches or shrinks the hills, so that the furthest point is at the finish. It's enabled when there are at least two points, and the furthest isn't there already. Stops, pins and checkpoints stay where they are, and one Undo takes it back. It's refused if two points would land on the same millimeter.
 
 ## Fade
 

@@ -74,3 +74,19 @@ pub fn Plan.space_stops(edit self, spacing: Position, seconds: StopTime) -> Bool
   @stops = List.filled_by(count, i => Stop { at: (i + 1) * spacing, seconds })
   true
 }
+
+pub fn Plan.can_fit_hills(self) -> Bool {
+  @profile.points.size >= 2 and @profile.furthest() != @length
+}
+
+// Returns false if two points would land on one place.
+pub fn Plan.fit_hills(edit self) -> Bool {
+  require @profile.points.size >= 2
+  claim match (old @profile).fitted_to(@length) {
+    some(profile) => result and identical(self, Plan { ..old self, profile })
+    none => not result and identical(self, old self)
+  }
+
+  @profile = @profile.fitted_to(@length) else return false
+  true
+}

@@ -2,7 +2,7 @@
 // before the first and after the last.
 import json { Json }
 import ./curve { Grade }
-import ./units { Height, Position }
+import ./units { Height, Position, RaceLength }
 
 pub data Point { at: Position, height: Height }
 pub Point is Json
@@ -43,6 +43,62 @@ pub fn Profile.move(edit self, index: Int, point: Point) -> Bool {
 
 pub fn Profile.remove(edit self, index: Int) {
   if 0 <= index < @points.size { _ = @points.remove(index) }
+}
+
+pub fn Profile.furthest(self) -> Position? {
+  claim (result is none) == @points.is_empty()
+  claim if result is some(at) {
+    (any point in @points { point.at == at }) and every point in @points { point.at <= at }
+  }
+
+  @points.max_by(point => point.at)?.at
+}
+
+// The same hills, stretched or shrunk so that the furthest point is at the finish. It's none if two
+// points would land on one place.
+pub fn Profile.fitted_to(self, length: RaceLength) -> Profile? {
+  require @points.size >= 2
+
+  spec old_end = @furthest() else 0
+
+  // Every point is kept, with its height, and is scaled by one ratio to the nearest millimeter.
+  claim if result is some(fitted) {
+    fitted.points.size == @points.size
+      and every i, point in @points {
+        fitted.points[i].height == point.height
+          and 2 * (fitted.points[i].at * old_end - point.at * length).abs() <= old_end
+      }
+  }
+
+  claim if result is some(fitted) { fitted.furthest() == length }
+
+  // They stay in the same order along the course.
+  claim if result is some(fitted) {
+    every i, a in @points {
+      every j, b in @points { (a.at < b.at) == (fitted.points[i].at < fitted.points[j].at) }
+    }
+  }
+
+  // It's only refused if two points would be less than a millimeter apart.
+  claim if result is none {
+    any a in @points {
+      any b in @points { a.at < b.at and (b.at - a.at) * length < old_end }
+    }
+  }
+
+  end = @furthest() else panic("there are points")
+  var fitted = Profile([])
+  for done, point in @points {
+    invariant fitted.points.size == done
+    invariant every i in 0..done {
+      fitted.points[i].at == (@points[i].at * length + end / 2) / end
+        and fitted.points[i].height == @points[i].height
+    }
+
+    if not fitted.add(Point { ..point, at: (point.at * length + end / 2) / end }) { return none }
+  }
+
+  fitted
 }
 
 fn Profile.point_behind(self, at: Int) -> Point? {

@@ -34,6 +34,9 @@ pub view HillsEditor() {
     >
       <Icon name={icons.route}/>"Open a GPX file"
     </uploads.FileButton>
+    <button disabled={not state.plan.can_fit_hills()} on.click={fit_hills()}>
+      <Icon name={icons.move_horizontal}/>"Fit hills to the distance"
+    </button>
   </uploads.DropZone>
 }
 
@@ -74,6 +77,12 @@ fn add_point() {
   }
 }
 
+fn fit_hills() {
+  if not state.change(it => it.fit_hills()) {
+    entries.refuse("Two points would land on one place. Move or remove one of them first.")
+  }
+}
+
 action open_gpx(file: File) {
   restart if running
 
@@ -85,8 +94,10 @@ action open_gpx(file: File) {
   state.change(it => (it.length, it.profile) = (course.length, course.profile))
   length = "{distance_text(course.length, state.unit)} {state.unit.name}"
   toasts.show(
-    "Loaded {length} of hills. Check that against the race's official distance.",
+    "Loaded {length} of hills. Check that against the race's official distance. "
+      + "If they differ, enter it and press Fit hills to the distance.",
     kind: :success,
+    duration: 12s,
   )
 }
 
