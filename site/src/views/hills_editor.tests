@@ -112,3 +112,31 @@ test "on random plans, hills that were measured long or short go back to their t
 
   expect fits >= 12
 }
+
+// Each lap climbs steadily from 100 m, and comes down again. The sizes are in meters.
+fn laps(count: Int, lap: Int, hill: Int, spacing: Int) -> Text {
+  gpx_through(List.filled_by(count * lap / spacing + 1, i => {
+    at = i * spacing
+    (at * meter, 100 * meter + 2 * hill * meter * min(at % lap, lap - at % lap) / lap)
+  }))
+}
+
+test "a long track keeps its big hills" {
+  tab = open_track(laps(25, 6400, 200, 200))
+  enter(tab, "Pace on the flat", "6:00")
+  expect (figures(tab)[0], figures(tab)[3]) == ("17:09:36", "5,000 m")
+  expect tab.is_visible("Loaded 160 km of hills. {advice}")
+}
+
+test "a track with too many big hills loads, and says that some didn't fit" {
+  tab = open_track(laps(60, 2000, 100, 200))
+  expect tab.count(css(".entries li")) == 100
+  expect tab.is_visible(
+    "Loaded 120 km of hills. {advice} Some hills didn't fit, so the climb is too low."
+  )
+}
+
+test "a track of many small bumps keeps only 40 points, with no warning" {
+  tab = open_track(laps(60, 1000, 8, 100))
+  expect tab.count(css(".entries li")) == 40 and tab.is_visible("Loaded 60 km of hills. {advice}")
+}
