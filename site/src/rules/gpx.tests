@@ -1,4 +1,5 @@
-import ./fixtures { gpx_track }
+import random
+import ./fixtures { gpx_through, gpx_track }
 
 fn meters(course: Course) -> List<(Int, Int)> {
   course.profile.points.map(point => (point.at / meter, point.height / meter))
@@ -53,6 +54,61 @@ test "a file is read as a watch writes it" {
 test "a long, rough track keeps only so many points" {
   course = read_course(gpx_track(List.filled_by(3000, i => i * i % 97)))
   expect course.profile.points.size == most_points
+}
+
+// The corners of up to 130 slopes, from gentle to steep. In half the courses, some are under 150 m.
+fn random_corners(seed: u64) -> List<Point> {
+  var rng = random.new(seed), corners: List<Point> = [Point { at: 0, height: 4000 * meter }]
+  (steepest, has_short_ones) = ([2, 10, 40][rng.below(3)], rng.below(2) == 0)
+  for _ in 0..rng.between(2, 130) {
+    is_short = has_short_ones and corners.size != 2 and rng.below(4) == 0
+    run = if is_short { rng.between(10, 149) } else { rng.between(151, [300, 2000][rng.below(2)]) }
+    last = corners[corners.size - 1]
+    height =
+      Height.of(last.height + run * meter * rng.between(-steepest, steepest) / 100) else break
+    corners.push(Point { at: last.at + run * meter, height })
+  }
+
+  corners
+}
+
+// The corners, and points this far apart on the slopes between them.
+fn recorded(corners: [Point], spacing: Int) -> List<(Int, Int)> {
+  var points: List<(Int, Int)> = [(0, corners[0].height)]
+  for i in 1..corners.size {
+    (from, to) = (corners[i - 1], corners[i])
+    for at in (from.at + spacing)..to.at by spacing {
+      points.push(
+        (at, from.height + (to.height - from.height) * (at - from.at) / (to.at - from.at))
+      )
+    }
+
+    points.push((to.at, to.height))
+  }
+
+  points
+}
+
+// How far the ground ever is from the true course, away from any slope that's under 150 m long.
+fn greatest_error(ground: Profile, corners: [Point]) -> Int {
+  short = List
+    .filled_by(corners.size - 1, i => (corners[i].at, corners[i + 1].at))
+    .filter(((from, to)) => to - from < 150 * meter)
+  recorded(corners, 100 * meter)
+      .filter(
+        ((at, _)) => not short.any(((from, to)) => from - 150 * meter < at < to + 150 * meter)
+      )
+      .map(((at, height)) => (ground.height_at(at) - height).abs())
+      .max()
+    else 0
+}
+
+test "the ground is within 20 m of any track, unless there's no room for more points" (seed: u64) {
+  corners = random_corners(seed)
+  spacing = [40, 130, 2000][Int(seed % 3)] * meter
+  course = read_course(gpx_through(recorded(corners, spacing)))
+  is_close = greatest_error(course.profile, corners) <= 20 * meter
+  expect is_close or course.profile.points.size == 100
 }
 
 test "a file that gives no course says why" {
