@@ -84,12 +84,15 @@ The proofs cover the calculation, from a plan to its numbers, and assume that me
 - **The time to spare at a cutoff, times of day, each leg's climb and descent,** and that the chart's labels don't overlap.
 - **The printed layout.** Bands of one and two columns and by checkpoint, and races of up to nine bands, are measured in Chromium at a sheet's width. [A script](test/sheets.mjs) prints PDFs on US Letter and A4, and checks that no band is cut by the end of a sheet, that the button starts a print, and that what's printed is for the goal in the field, even with the browser's own Print command. Nothing has been tried on real paper.
 - **Links and saved plans.** These are checked against the rules of a plan each time they're read. The tests try 47 plans that each break one rule, some that only just keep them, and ones from before there were checkpoints or a fade.
+- **That a GPX track keeps its big hills.** On random courses of up to 200 slopes, the ground is within 20 m of each that's at least 150 m long, or else has 100 points and is reported as having lost hills.
 - **Making the plan:** reading and writing times, the fade, units and GPX files, where a typed checkpoint goes, which section a new pin covers, when the hills can be fitted, and what editing, dragging, unpinning and undo do to it.
 
 In case a claim says the wrong thing, the clock, the stops, the checkpoints' rows, the verdict and the offer are also compared with [a plain model](site/src/rules/model.tests) that shares no code with them. That's done on the examples, and on random courses of up to 400 km with any curve and fade. What's held is compared on random plans that are near their limit.
 
 ## Hills
 
+- A GPX track is thinned to at most 40 points, so its smallest hills are lost. If that would leave the ground more than 20 m from the track's elevation, more are kept, until it's that close or there are 100. Slopes under 150 m long may still be left out.
+- If 100 points aren't enough, the track still loads, and the message ends with "Some hills didn't fit, so the climb is too low."
 - Changing the race's distance moves no point, since the page can't know whether it's a correction.
 - **Fit hills to the distance** stretches or shrinks the hills, so that the furthest point is at the finish. It's enabled when there are at least two points, and the furthest isn't there already. Stops, pins and checkpoints stay where they are, and one Undo takes it back. It's refused if two points would land on the same millimeter.
 
@@ -144,7 +147,7 @@ A plan has up to 100, and no two at one place. Each has a name of 1 to 24 charac
 - A place that's very near the finish, such as 26.2 in a marathon, is taken as the finish. A goal of `3:30` is taken as hours if it's impossible as minutes.
 - A point or a comma in a time stands for a colon, so `8.30` is 8:30. There are no hundredths: a goal of `2:05.30` is 2:05:30, and a stop of `12.50` is 770 seconds. The field shows what was understood.
 - What you type counts once you press Enter, leave the field, print, or leave the page. That's so even if it's the text that was there, which may have been rounded. Passing through a field without typing changes nothing.
-- A race is from 100 m to 400 km, with up to 100 each of points, stops and pins. A GPX track is thinned to at most 40 points, so its smallest hills are lost.
+- A race is from 100 m to 400 km, with up to 100 each of points, stops and pins.
 - A checkpoint stays where it is if you later move a stop or change the race's length. Type its distance again to put it at the stop. Of two stops that are equally near, it takes the earlier.
 - A new checkpoint goes in the middle of the longest stretch without one. A name loses the spaces at its ends, and its characters are counted as Unicode code points, so a flag is two.
 - A start time is on the 24-hour clock, and a number by itself is an hour. A band's cutoffs are times since the start.

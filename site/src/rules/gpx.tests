@@ -53,14 +53,14 @@ test "a file is read as a watch writes it" {
 
 test "a long, rough track keeps only so many points" {
   course = read_course(gpx_track(List.filled_by(3000, i => i * i % 97)))
-  expect course.profile.points.size == most_points
+  expect course.profile.points.size == 100 and course.has_lost_hills
 }
 
-// The corners of up to 130 slopes, from gentle to steep. In half the courses, some are under 150 m.
+// The corners of up to 200 slopes, from gentle to steep. In half the courses, some are under 150 m.
 fn random_corners(seed: u64) -> List<Point> {
   var rng = random.new(seed), corners: List<Point> = [Point { at: 0, height: 4000 * meter }]
   (steepest, has_short_ones) = ([2, 10, 40][rng.below(3)], rng.below(2) == 0)
-  for _ in 0..rng.between(2, 130) {
+  for _ in 0..rng.between(2, 200) {
     is_short = has_short_ones and corners.size != 2 and rng.below(4) == 0
     run = if is_short { rng.between(10, 149) } else { rng.between(151, [300, 2000][rng.below(2)]) }
     last = corners[corners.size - 1]
@@ -74,7 +74,7 @@ fn random_corners(seed: u64) -> List<Point> {
 
 // The corners, and points this far apart on the slopes between them.
 fn recorded(corners: [Point], spacing: Int) -> List<(Int, Int)> {
-  var points: List<(Int, Int)> = [(0, corners[0].height)]
+  var points: List<(Int, Int)> = [(corners[0].at, corners[0].height)]
   for i in 1..corners.size {
     (from, to) = (corners[i - 1], corners[i])
     for at in (from.at + spacing)..to.at by spacing {
@@ -89,26 +89,42 @@ fn recorded(corners: [Point], spacing: Int) -> List<(Int, Int)> {
   points
 }
 
-// How far the ground ever is from the true course, away from any slope that's under 150 m long.
+// How far the ground ever is from the true course, on the slopes that are at least 150 m long.
 fn greatest_error(ground: Profile, corners: [Point]) -> Int {
-  short = List
-    .filled_by(corners.size - 1, i => (corners[i].at, corners[i + 1].at))
-    .filter(((from, to)) => to - from < 150 * meter)
-  recorded(corners, 100 * meter)
-      .filter(
-        ((at, _)) => not short.any(((from, to)) => from - 150 * meter < at < to + 150 * meter)
-      )
-      .map(((at, height)) => (ground.height_at(at) - height).abs())
-      .max()
-    else 0
+  var greatest = 0
+  for i in 1..corners.size {
+    if corners[i].at - corners[i - 1].at < 150 * meter { continue }
+    for (at, height) in recorded(corners[i - 1..i + 1], 100 * meter) {
+      greatest = max(greatest, (ground.height_at(at) - height).abs())
+    }
+  }
+
+  greatest
 }
 
-test "the ground is within 20 m of any track, unless there's no room for more points" (seed: u64) {
+test "the ground is within 20 m of any track, or has 100 points and says so" (seed: u64) {
   corners = random_corners(seed)
   spacing = [40, 130, 2000][Int(seed % 3)] * meter
   course = read_course(gpx_through(recorded(corners, spacing)))
-  is_close = greatest_error(course.profile, corners) <= 20 * meter
-  expect is_close or course.profile.points.size == 100
+  if course.has_lost_hills {
+    expect course.profile.points.size == 100
+    expect corners.any(one => (course.profile.height_at(one.at) - one.height).abs() > 20 * meter)
+  } else {
+    expect greatest_error(course.profile, corners) <= 20 * meter
+  }
+}
+
+test "more than 40 points are kept only for hills of more than 20 m, and 100 may be just enough" {
+  (corners, hill, points, has_lost_hills) =
+    each((61, 20, 40, false), (61, 40, 61, false), (100, 200, 100, false), (101, 200, 100, true))
+  track = List.filled_by(corners, i => (i * kilometer, i % 2 * hill * meter))
+  course = read_course(gpx_through(track))
+  expect (course.profile.points.size, course.has_lost_hills) == (points, has_lost_hills)
+}
+
+test "a GPS's jitter isn't taken for hills that need more points" {
+  course = read_course(gpx_through(List.filled_by(500, i => (i * 10 * meter, i % 2 * 30 * meter))))
+  expect course.profile.points.size < 40 and not course.has_lost_hills
 }
 
 test "a file that gives no course says why" {

@@ -10,6 +10,9 @@ import ../state
 import ./entry_row { EntryRow, in_course_order }
 import ./field { Field }
 
+// The message for a loaded track is too long for a toast's usual time.
+const reading_time = 12s
+
 pub view HillsEditor() {
   live points = state.plan.profile.points
 
@@ -93,12 +96,14 @@ action open_gpx(file: File) {
 
   state.change(it => (it.length, it.profile) = (course.length, course.profile))
   length = "{distance_text(course.length, state.unit)} {state.unit.name}"
-  toasts.show(
-    "Loaded {length} of hills. Check that against the race's official distance. "
-      + "If they differ, enter it and press Fit hills to the distance.",
-    kind: :success,
-    duration: 12s,
-  )
+  loaded = "Loaded {length} of hills. Check that against the race's official distance. "
+    + "If they differ, enter it and press Fit hills to the distance."
+  if course.has_lost_hills {
+    warning = "{loaded} Some hills didn't fit, so the climb is too low."
+    toasts.show(warning, kind: :warning, duration: reading_time)
+  } else {
+    toasts.show(loaded, kind: :success, duration: reading_time)
+  }
 }
 
 table explain(problem: GpxError) -> Str {
