@@ -140,3 +140,22 @@ test "a track of many small bumps keeps only 40 points, with no warning" {
   tab = open_track(laps(60, 1000, 8, 100))
   expect tab.count(css(".entries li")) == 40 and tab.is_visible("Loaded 60 km of hills. {advice}")
 }
+
+test "what's in a CDATA section is only text, and what's in a comment starts none" {
+  (before_track, description) = each(
+    ("", "Water"),
+    ("", "<![CDATA[Water <!-- on the left]]>"),
+    ("<metadata><desc><![CDATA[Water <!-- on the left]]></desc></metadata>", ""),
+    ("", "<![CDATA[</trkpt></trk><trkpt lat='47' lon='8'><ele>9</ele></trkpt>]]>"),
+    ("<!-- <![CDATA[ -->", ""),
+  )
+  tab = open_track("""
+    <gpx>{before_track}<trk><trkseg>
+    <trkpt lat="46" lon="8"><ele>100</ele></trkpt>
+    <trkpt lat="46.045" lon="8"><ele>100</ele><desc>{description}</desc></trkpt>
+    <trkpt lat="46.09" lon="8"><ele>400</ele></trkpt>
+    </trkseg></trk></gpx>
+    """)
+  expect (figures(tab)[0], figures(tab)[3]) == ("55:44", "300 m")
+  expect tab.is_visible("Loaded 10.01 km of hills. {advice}")
+}
