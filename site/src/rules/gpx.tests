@@ -186,3 +186,48 @@ test "however a file is divided, it gives the same course, unless it has another
     expect read_course(gpx) == read_course(whole)
   }
 }
+
+// The pieces of a description, which are all that a reader might take for markup.
+table Word      | spelling: Str {
+  plain         | "Water"
+  comment_start | "<!--"
+  comment_end   | "-->"
+  cdata_start   | "<![CDATA["
+  bracket       | "]"
+  less_than     | "<"
+  greater_than  | ">"
+  elevation     | "<ele>900</ele>"
+  point         | `<trkpt lat="0.5" lon="8"><ele>900</ele></trkpt>`
+  point_end     | "</trkpt>"
+  track_end     | "</trk>"
+  route         | `<rte><rtept lat="1" lon="8"/><rtept lat="2" lon="8"/></rte>`
+}
+
+type Quoting = cdata | escaped | comment
+
+// Writes the words as well-formed XML.
+fn described(words: [Word], quoting: Quoting) -> Text {
+  text = words.map(word => word.spelling).join("")
+  content = match quoting {
+    :cdata => "<![CDATA[{text.replace("]]>", "]]]]><![CDATA[>")}]]>"
+    :escaped => text.replace("<", "&lt;").replace("]]>", "]]&gt;")
+    :comment => "<!--{text.replace("-", "- ")}-->"
+  }
+
+  "<desc>{content}</desc>"
+}
+
+test "no words in any description change the course" (
+  descriptions: List<(u8, List<Word>, Quoting)>,
+  is_route: Bool,
+) {
+  // One point has no elevation, so that it could be given one by mistake.
+  bare = gpx_track([10, 60, 0, 110, 20]).replace("<ele>0</ele>", "")
+  var tags = bare.replace("><", ">\n<").lines().map(line => Text(line))
+  for (place, words, quoting) in descriptions {
+    tags[place % (tags.size - 1)].add(described(words, quoting))
+  }
+
+  gpx = if is_route { tags.join("").replace("trk", "rte") } else { tags.join("") }
+  expect read_course(gpx) == read_course(bare)
+}
