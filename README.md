@@ -85,7 +85,8 @@ The proofs cover the calculation, from a plan to its numbers, and assume that me
 - **The printed layout.** Bands of one and two columns and by checkpoint, and races of up to nine bands, are measured in Chromium at a sheet's width. [A script](test/sheets.mjs) prints PDFs on US Letter and A4, and checks that no band is cut by the end of a sheet, that the button starts a print, and that what's printed is for the goal in the field, even with the browser's own Print command. Nothing has been tried on real paper.
 - **Links and saved plans.** These are checked against the rules of a plan each time they're read. The tests try 47 plans that each break one rule, some that only just keep them, and ones from before there were checkpoints or a fade.
 - **That a GPX track keeps its big hills.** On random courses of up to 200 slopes, the ground is within 20 m of each that's at least 150 m long, or else has 100 points and is reported as having lost hills.
-- **Making the plan:** reading and writing times, the fade, units and GPX files, where a typed checkpoint goes, which section a new pin covers, when the hills can be fitted, and what editing, dragging, unpinning and undo do to it.
+- **That descriptions don't change a GPX file's course,** with random ones that look like markup.
+- **Making the plan:** reading and writing times, the fade, units and GPX files, when an entry counts, where a typed checkpoint goes, which section a new pin covers, when the hills can be fitted, and what editing, dragging, unpinning and undo do to it.
 
 In case a claim says the wrong thing, the clock, the stops, the checkpoints' rows, the verdict and the offer are also compared with [a plain model](site/src/rules/model.tests) that shares no code with them. That's done on the examples, and on random courses of up to 400 km with any curve and fade. What's held is compared on random plans that are near their limit.
 
@@ -93,6 +94,7 @@ In case a claim says the wrong thing, the clock, the stops, the checkpoints' row
 
 - A GPX track is thinned to at most 40 points, so its smallest hills are lost. If that would leave the ground more than 20 m from the track's elevation, more are kept, until it's that close or there are 100. Slopes under 150 m long may still be left out.
 - If 100 points aren't enough, the track still loads, and the message ends with "Some hills didn't fit, so the climb is too low."
+- The words in a GPX file's descriptions never change its course. What's in a CDATA section is only text, whatever it looks like, and comments are skipped.
 - Changing the race's distance moves no point, since the page can't know whether it's a correction.
 - **Fit hills to the distance** stretches or shrinks the hills, so that the furthest point is at the finish. It's enabled when there are at least two points, and the furthest isn't there already. Stops, pins and checkpoints stay where they are, and one Undo takes it back. It's refused if two points would land on the same millimeter.
 

@@ -22,7 +22,7 @@ pub type GpxError = no_track | separate_tracks | no_elevations | wrong_length
 data Fix { latitude: F64, longitude: F64, height: Height? }
 
 pub fn read_course(file: Str) -> Course {
-  gpx = without_comments(file)
+  gpx = without_comments_or_cdata(file)
   var fixes = read_tracks(gpx, "trk")
   if fixes.is_empty() { fixes = read_tracks(gpx, "rte") }
   if fixes.size < 2 { fail GpxError.no_track }
@@ -40,8 +40,24 @@ pub fn read_course(file: Str) -> Course {
   Course { length, profile: Profile(outline), has_lost_hills }
 }
 
-fn without_comments(gpx: Str) -> Text {
-  gpx.split_text("-->").list().map(piece => piece.cut_text("<!--").0).join("")
+// Drops each comment, and turns each CDATA section into plain text, so that any `<` that's left
+// starts a tag. Either may hold what looks like the other, so they're read in one pass.
+fn without_comments_or_cdata(gpx: Str) -> Text {
+  var plain = "", rest: Str = gpx
+  loop {
+    (before, after) = rest.cut_text("<!")
+    plain.add(before)
+    rest = after else return plain
+    if rest.strip_prefix("--") is some(comment) {
+      rest = comment.cut_text("-->").1 else ""
+    } else if rest.strip_prefix("[CDATA[") is some(section) {
+      (text, following) = section.cut_text("]]>")
+      plain.add(text.replace("<", "&lt;"))
+      rest = following else ""
+    } else {
+      plain.add("<!")
+    }
+  }
 }
 
 // A file may hold the stages of one race, which join up, or several races, which don't.

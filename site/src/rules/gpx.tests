@@ -152,6 +152,11 @@ test "a point that's commented out isn't on the course" {
   expect meters(read_course(gpx)) == [(0, 300), (111, 300)]
 }
 
+test "an elevation in a CDATA section is read like any other text" {
+  gpx = gpx_track([300, 310]).replace("310", "<![CDATA[310]]>")
+  expect meters(read_course("<!DOCTYPE gpx>{gpx}")) == [(0, 300), (111, 310)]
+}
+
 // What a file may have between one point of a course and the next.
 table Interruption | markup: Str {
   nothing          | ""
