@@ -87,7 +87,7 @@ test "the keys read out the grade, the pace and the clock between two markers" {
 
 // What's read out from one end of the course, until an arrow goes no further.
 fn read_by_keys(tab: BrowserTab, end: Str, arrow: Str) -> List<Text> {
-  tab.press_in("Open a GPX file", "tab")
+  tab.press_in("Fit hills to the distance", "tab")
   tab.press(end)
   var readouts = List<Text>()
   while tab.texts(css(".readout")).first() is some(readout) and readouts.last() != readout {
