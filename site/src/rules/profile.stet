@@ -63,11 +63,10 @@ pub fn Profile.fitted_to(self, length: RaceLength) -> Profile? {
 
   // Every point is kept, with its height, and is scaled by one ratio to the nearest millimeter.
   claim if result is some(fitted) {
-    fitted.points.size == @points.size
-      and every i, point in @points {
-        fitted.points[i].height == point.height
-          and 2 * (fitted.points[i].at * old_end - point.at * length).abs() <= old_end
-      }
+    fitted.points.size == @points.size and every i, point in @points {
+      fitted.points[i].height == point.height
+        and 2 * (fitted.points[i].at * old_end - point.at * length).abs() <= old_end
+    }
   }
 
   claim if result is some(fitted) { fitted.furthest() == length }
