@@ -44,7 +44,7 @@ test "halfway may fall inside a slope" {
 
 test "ground that's as steep as the curve goes still fades" {
   plan = Plan {
-    ..ten_k([(0, 0), (10, 9000)], 1),
+    ..ten_k([(0, 0), (10_000, 9000)], 1),
     aim: :flat_pace,
     flat_pace: per_km(3600),
     fade: 50,
@@ -56,7 +56,7 @@ test "ground that's as steep as the curve goes still fades" {
 
 test "adding the fade to a slope's cost rounds nothing" {
   // At 0.01%, the cost is 1.0003. That's 200 km at 3,601.08 seconds, and 200 at 3,781.134.
-  plan = Plan { ..ten_k([(0, 0), (400, 40)], 1), length: 400 * kilometer, aim: :flat_pace }
+  plan = Plan { ..ten_k([(0, 0), (400_000, 40)], 1), length: 400 * kilometer, aim: :flat_pace }
   expect Schedule(Plan { ..plan, flat_pace: per_km(3600), fade: 5 }).finish() == 1_476_443
 }
 
@@ -68,7 +68,7 @@ test "a pin keeps its pace across halfway, and the rest makes up for it" {
 }
 
 test "a descent is held only if its faded pace would break the limit" {
-  plan = Plan { ..ten_k([(0, 200), (2, 100), (8, 100), (10, 0)], 1), aim: :flat_pace }
+  plan = Plan { ..ten_k([(0, 200), (2000, 100), (8000, 100), (10_000, 0)], 1), aim: :flat_pace }
 
   // Even effort takes the last descent at 273 seconds, which these fades make 286.65 and 300.3.
   (slight, more) = (Plan { ..plan, fade: 5 }, Plan { ..plan, fade: 10 })

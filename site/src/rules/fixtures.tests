@@ -13,6 +13,11 @@ pub fn pin_km(from: Int, to: Int, seconds: Int) -> Pin {
   Pin { span: Span { from: from * kilometer, to: to * kilometer }, pace: per_km(seconds) }
 }
 
+// The points of some hills, each given as a distance and a height in meters.
+pub fn hills(points: [(Int, Int)]) -> List<Point> {
+  points.map(((at, height)) => Point { at: at * meter, height: height * meter })
+}
+
 // One flat kilometer, one up at 5%, one down at 5%, and a flat one and a half. That's as hard as
 // 1 + 1.17 + 0.91 + 1.5 = 4.58 flat kilometers, which take 1,374 seconds at 5:00. A stop of 26
 // seconds in the fourth kilometer makes 23:20.
@@ -23,16 +28,12 @@ pub fn one_hill() -> Plan {
     length: 4500 * meter,
     goal: 1400,
     flat_pace: per_km(300),
-    profile: Profile([
-      Point { at: 1 * kilometer, height: 10 * meter },
-      Point { at: 2 * kilometer, height: 60 * meter },
-      Point { at: 3 * kilometer, height: 10 * meter },
-    ]),
+    profile: Profile(hills([(1000, 10), (2000, 60), (3000, 10)])),
     stops: [Stop { at: 3500 * meter, seconds: 26 }],
   }
 }
 
-// A race of 10 km with a limit of 4:50. Each point is a kilometer and a height in meters.
+// A race of 10 km over these hills, with a limit of 4:50.
 pub fn ten_k(points: [(Int, Int)], goal: Goal) -> Plan {
   Plan {
     name: "Ten K",
@@ -41,11 +42,13 @@ pub fn ten_k(points: [(Int, Int)], goal: Goal) -> Plan {
     goal,
     flat_pace: per_km(300),
     limit: per_km(290),
-    profile: Profile(points.map(((at, height)) => Point {
-      at: at * kilometer,
-      height: height * meter,
-    })),
+    profile: Profile(hills(points)),
   }
+}
+
+// The same race, predicted from 5:00 with no limit.
+pub fn predicted_ten_k(points: [(Int, Int)]) -> Plan {
+  Plan { ..ten_k(points, 3000), aim: :flat_pace, limit: none }
 }
 
 // A level race with no limit.
@@ -55,11 +58,13 @@ pub fn flat_race(kilometers: Int, goal: Goal, fade: Fade) -> Plan {
 
 // It climbs at 5% for all of its 10 km, and is predicted from 5:00 with a fade of 20.
 pub fn fading_climb() -> Plan {
-  Plan { ..ten_k([(0, 0), (10, 500)], 3600), aim: :flat_pace, limit: none, fade: 20 }
+  Plan { ..predicted_ten_k([(0, 0), (10_000, 500)]), fade: 20 }
 }
 
 // Two kilometers down at 5%, which cost 0.91 each, six flat ones, and two up, which cost 1.17.
-pub fn valley(goal: Goal) -> Plan { ten_k([(0, 200), (2, 100), (8, 100), (10, 200)], goal) }
+pub fn valley(goal: Goal) -> Plan {
+  ten_k([(0, 200), (2000, 100), (8000, 100), (10_000, 200)], goal)
+}
 
 // The valley at a flat pace of 5:00, with its descent held, two stops and three checkpoints.
 pub fn staged_valley() -> Plan {
@@ -166,23 +171,17 @@ pub fn Sketch.plan(self) -> Plan {
   }
 }
 
-// A track that heads north from the equator, with a point at every 0.001°, which is 111.195 m.
-pub fn gpx_track(heights: [Int]) -> Text {
-  var gpx = "<gpx><trk><trkseg>"
-  for i, height in heights {
-    latitude = (F64(i) / 1000.0).to_fixed(3)
-    gpx.add("<trkpt lat=\"{latitude}\" lon=\"8\"><ele>{height}</ele></trkpt>")
-  }
-
-  gpx + "</trkseg></trk></gpx>"
+// Hills with these heights in meters, at every 0.001° of latitude, which is 111.195 m.
+pub fn evenly_spaced(heights: [Int]) -> List<Point> {
+  List.filled_by(heights.size, i => Point { at: i * 111_195, height: heights[i] * meter })
 }
 
-// A track that heads north from the equator. Each point is a distance and a height, in millimeters.
-pub fn gpx_through(points: [(Int, Int)]) -> Text {
+// A GPX file whose track has each point that far north of the equator.
+pub fn gpx_track(points: [Point]) -> Text {
   var gpx = "<gpx><trk><trkseg>"
-  for (at, height) in points {
-    latitude = (F64(at) / (6371.0 * F64(kilometer))).to_degrees().to_fixed(12)
-    elevation = (F64(height) / F64(meter)).to_fixed(3)
+  for point in points {
+    latitude = (F64(point.at) / (6371.0 * F64(kilometer))).to_degrees().to_fixed(12)
+    elevation = (F64(point.height) / F64(meter)).to_fixed(3)
     gpx.add("<trkpt lat=\"{latitude}\" lon=\"8\"><ele>{elevation}</ele></trkpt>")
   }
 

@@ -1,12 +1,13 @@
 import random
-import ./fixtures { gpx_through, gpx_track }
+import ./fixtures { evenly_spaced, gpx_track, hills }
 
 fn meters(course: Course) -> List<(Int, Int)> {
   course.profile.points.map(point => (point.at / meter, point.height / meter))
 }
 
 test "a hill is thinned to its feet and its summit, without the noise" {
-  course = read_course(gpx_track(List.filled_by(41, i => 300 - 5 * (i - 20).abs() + i % 2 * 2)))
+  heights = List.filled_by(41, i => 300 - 5 * (i - 20).abs() + i % 2 * 2)
+  course = read_course(gpx_track(evenly_spaced(heights)))
   expect course.length / meter == 4447
   expect meters(course) == [(0, 200), (2223, 300), (4447, 200)]
 }
@@ -52,7 +53,7 @@ test "a file is read as a watch writes it" {
 }
 
 test "a long, rough track keeps only so many points" {
-  course = read_course(gpx_track(List.filled_by(3000, i => i * i % 97)))
+  course = read_course(gpx_track(evenly_spaced(List.filled_by(3000, i => i * i % 97))))
   expect course.profile.points.size == 100 and course.has_lost_hills
 }
 
@@ -73,17 +74,16 @@ fn random_corners(seed: u64) -> List<Point> {
 }
 
 // The corners, and points this far apart on the slopes between them.
-fn recorded(corners: [Point], spacing: Int) -> List<(Int, Int)> {
-  var points: List<(Int, Int)> = [(corners[0].at, corners[0].height)]
+fn recorded(corners: [Point], spacing: Int) -> List<Point> {
+  var points: List<Point> = [corners[0]]
   for i in 1..corners.size {
     (from, to) = (corners[i - 1], corners[i])
     for at in (from.at + spacing)..to.at by spacing {
-      points.push(
-        (at, from.height + (to.height - from.height) * (at - from.at) / (to.at - from.at))
-      )
+      height = from.height + (to.height - from.height) * (at - from.at) / (to.at - from.at)
+      points.push(Point { at, height })
     }
 
-    points.push((to.at, to.height))
+    points.push(to)
   }
 
   points
@@ -94,8 +94,8 @@ fn greatest_error(ground: Profile, corners: [Point]) -> Int {
   var greatest = 0
   for i in 1..corners.size {
     if corners[i].at - corners[i - 1].at < 150 * meter { continue }
-    for (at, height) in recorded(corners[i - 1..i + 1], 100 * meter) {
-      greatest = max(greatest, (ground.height_at(at) - height).abs())
+    for point in recorded(corners[i - 1..i + 1], 100 * meter) {
+      greatest = max(greatest, (ground.height_at(point.at) - point.height).abs())
     }
   }
 
@@ -105,7 +105,7 @@ fn greatest_error(ground: Profile, corners: [Point]) -> Int {
 test "the ground is within 20 m of any track, or has 100 points and says so" (seed: u64) {
   corners = random_corners(seed)
   spacing = [40, 130, 2000][Int(seed % 3)] * meter
-  course = read_course(gpx_through(recorded(corners, spacing)))
+  course = read_course(gpx_track(recorded(corners, spacing)))
   if course.has_lost_hills {
     expect course.profile.points.size == 100
     expect corners.any(one => (course.profile.height_at(one.at) - one.height).abs() > 20 * meter)
@@ -117,13 +117,13 @@ test "the ground is within 20 m of any track, or has 100 points and says so" (se
 test "more than 40 points are kept only for hills of more than 20 m, and 100 may be just enough" {
   (corners, hill, points, has_lost_hills) =
     each((61, 20, 40, false), (61, 40, 61, false), (100, 200, 100, false), (101, 200, 100, true))
-  track = List.filled_by(corners, i => (i * kilometer, i % 2 * hill * meter))
-  course = read_course(gpx_through(track))
+  track = hills(List.filled_by(corners, i => (i * 1000, i % 2 * hill)))
+  course = read_course(gpx_track(track))
   expect (course.profile.points.size, course.has_lost_hills) == (points, has_lost_hills)
 }
 
 test "a GPS's jitter isn't taken for hills that need more points" {
-  course = read_course(gpx_through(List.filled_by(500, i => (i * 10 * meter, i % 2 * 30 * meter))))
+  course = read_course(gpx_track(hills(List.filled_by(500, i => (i * 10, i % 2 * 30)))))
   expect course.profile.points.size < 40 and not course.has_lost_hills
 }
 
@@ -132,28 +132,32 @@ test "a file that gives no course says why" {
   expect read_course(
     `<trkpt lat="0" lon="0"/><trkpt lat="1" lon="0"/>`
   ) fails GpxError.no_elevations
-  expect read_course(gpx_track(List.filled(3700, 0))) fails GpxError.wrong_length
+
+  // It goes 300 km north, and 111 back.
+  too_long = gpx_track(hills([(0, 0), (300_000, 0), (189_000, 0)]))
+  expect read_course(too_long) fails GpxError.wrong_length
 }
 
 test "a file that's cut off anywhere gives the points before the cut, or is refused" {
-  gpx = gpx_track([1, 2, 3])
+  gpx = gpx_track(evenly_spaced([1, 2, 3]))
   course = read_course(gpx.first_bytes(each(0..gpx.size))) catch _ { return }
   expect course.length / meter is 111 | 222
 }
 
 test "a file with two separate races isn't taken for one long one" {
-  five_k = gpx_track(List.filled(46, 300))
+  five_k = gpx_track(evenly_spaced(List.filled(46, 300)))
   expect read_course((five_k + five_k).replace("</gpx><gpx>", "")) fails GpxError.separate_tracks
 }
 
 test "a point that's commented out isn't on the course" {
   comment = `<!-- <trkpt lat="0.1" lon="8"><ele>5</ele></trkpt> -->`
-  gpx = gpx_track([300, 300]).replace("<trkseg>", "<trkseg>{comment}")
+  gpx = gpx_track(evenly_spaced([300, 300])).replace("<trkseg>", "<trkseg>{comment}")
   expect meters(read_course(gpx)) == [(0, 300), (111, 300)]
 }
 
 test "an elevation in a CDATA section is read like any other text" {
-  gpx = gpx_track([300, 310]).replace("310", "<![CDATA[310]]>")
+  gpx = gpx_track(evenly_spaced([300, 310])).replace("<ele>310.000", "<ele><![CDATA[310]]>")
+  expect gpx.contains("CDATA")
   expect meters(read_course("<!DOCTYPE gpx>{gpx}")) == [(0, 300), (111, 310)]
 }
 
@@ -171,7 +175,7 @@ test "however a file is divided, it gives the same course, unless it has another
   interruptions: List<Interruption>,
   is_route: Bool,
 ) {
-  whole = gpx_track(List.filled_by(12, i => i * i % 50))
+  whole = gpx_track(evenly_spaced(List.filled_by(12, i => i * i % 50)))
   var gpx = ""
   for i, piece in whole.split_text("</trkpt><trkpt").list() {
     if i > 0 {
@@ -227,7 +231,8 @@ test "no words in any description change the course" (
   is_route: Bool,
 ) {
   // One point has no elevation, so that it could be given one by mistake.
-  bare = gpx_track([10, 60, 0, 110, 20]).replace("<ele>0</ele>", "")
+  bare = gpx_track(evenly_spaced([10, 60, 0, 110, 20])).replace("<ele>0.000</ele>", "")
+  expect bare.contains(`lon="8"></trkpt>`)
   var tags = bare.replace("><", ">\n<").lines().map(line => Text(line))
   for (place, words, quoting) in descriptions {
     tags[place % (tags.size - 1)].add(described(words, quoting))

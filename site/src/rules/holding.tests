@@ -35,13 +35,13 @@ test "whether there's time to hold is judged before any rounding" {
 
   // Ten kilometers down and ten up take exactly 2,900 + 3,393 seconds, but the climb's pace is
   // rounded up.
-  plan = Plan { ..ten_k([(0, 500), (10, 0), (20, 500)], 6293), length: 20 * kilometer }
+  plan = Plan { ..ten_k([(0, 500), (10_000, 0), (20_000, 500)], 6293), length: 20 * kilometer }
   expect judge(Schedule(plan)) is :within_reach and Schedule(plan).pacing.flat_pace == per_km(290)
   expect judge_goal(plan, 6292) is :over_limit
 }
 
 test "making up for one descent can bring another to the limit" {
-  plan = Plan { ..ten_k([(0, 300), (2, 100), (4, 0)], 47 * 60 + 30), limit: per_km(270) }
+  plan = Plan { ..ten_k([(0, 300), (2000, 100), (4000, 0)], 47 * 60 + 30), limit: per_km(270) }
   even = Schedule(Plan { ..plan, limit: none })
   expect even.legs.map(leg => even.pace_of(leg) < per_km(270)) == [true, false, false]
 
@@ -52,7 +52,11 @@ test "making up for one descent can bring another to the limit" {
 
 test "a slope that even effort takes just to the limit isn't held" {
   // With the first descent held, the flat pace is 5:00, so the second is run at 4:33.
-  run = Schedule(Plan { ..ten_k([(0, 300), (2, 100), (4, 0)], 4 * 273 + 1800), limit: per_km(273) })
+  run = Schedule(Plan {
+    ..ten_k([(0, 300), (2000, 100), (4000, 0)], 4 * 273 + 1800),
+    limit: per_km(273),
+  })
+
   expect judge(run) is :within_reach and run.held_length() == 2 * kilometer
 }
 
@@ -81,19 +85,19 @@ test "a prediction holds back unless its flat pace is over the limit" {
 }
 
 test "a race that's all uphill may have a flat pace that's over the limit" {
-  run = Schedule(ten_k([(0, 0), (10, 500)], 50 * 60))
+  run = Schedule(ten_k([(0, 0), (10_000, 500)], 50 * 60))
   expect judge(run) is :within_reach and pace_text(run.pacing.flat_pace, :km) == "4:16"
   expect splits_of(run).all(split => split.running == 300)
 }
 
 test "a race that's all downhill has nowhere to make up time" {
-  plan = ten_k([(0, 500), (10, 0)], 48 * 60 + 19)
+  plan = ten_k([(0, 500), (10_000, 0)], 48 * 60 + 19)
   expect judge(Schedule(plan)) is :over_limit and nearest_goal(plan) == 48 * 60 + 20
   expect Schedule(plan).with_goal(48 * 60 + 20).held_length() == 0
 }
 
 test "a race of two descents can be run at the limit from end to end" {
-  run = Schedule(ten_k([(0, 750), (5, 250), (10, 0)], 48 * 60 + 20))
+  run = Schedule(ten_k([(0, 750), (5000, 250), (10_000, 0)], 48 * 60 + 20))
   expect judge(run) is :within_reach and splits_of(run).all(split => split.running == 290)
 }
 

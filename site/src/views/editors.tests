@@ -1,5 +1,5 @@
 import test_tabs { css, open_tab }
-import ../rules/fixtures { gpx_track }
+import ../rules/fixtures { evenly_spaced, gpx_track }
 import ../steps { choose_example, drawn_paces, enter, figures }
 
 with test_tabs
@@ -73,7 +73,7 @@ test "a GPX file sets the distance and the hills" {
   tab.add_file(
     "course.gpx",
     "application/gpx+xml",
-    gpx_track(List.filled_by(181, i => 500 - 3 * (i - 90).abs())).bytes,
+    gpx_track(evenly_spaced(List.filled_by(181, i => 500 - 3 * (i - 90).abs()))).bytes,
   )
   tab.drop_files("Open a GPX file", ["course.gpx"])
   expect tab.value("Distance") == "20.015" and figures(tab)[3] == "270 m"

@@ -1,7 +1,7 @@
 import json
 import test_tabs { BrowserTab, css, open_tab }
 import ../rules/checkpoints { Checkpoint }
-import ../rules/fixtures { flat_race, gpx_through, pin_km }
+import ../rules/fixtures { gpx_track, hills, pin_km, predicted_ten_k }
 import ../rules/plan { Plan, Stop }
 import ../rules/profile { Point, Profile }
 import ../rules/random_plans { random_plan }
@@ -15,25 +15,15 @@ const fit = "Fit hills to the distance"
 const advice =
   "Check that against the race's official distance. If they differ, enter it and press {fit}."
 
-// It's predicted from 5:00. Each point is a distance and a height, in meters.
-fn ten_k_over(points: [(Int, Int)]) -> Plan {
-  hills = points.map(((at, height)) => Point { at: at * meter, height: height * meter })
-  Plan { ..flat_race(10, 3000, 0), aim: :flat_pace, profile: Profile(hills) }
-}
-
 fn open_track(gpx: Str) -> BrowserTab {
-  tab = open_plan(ten_k_over([]))
+  tab = open_plan(predicted_ten_k([]))
   tab.add_file("course.gpx", "application/gpx+xml", gpx.bytes)
   tab.drop_files("Open a GPX file", ["course.gpx"])
   tab
 }
 
-fn track_over(points: [(Int, Int)]) -> Text {
-  gpx_through(points.map(((at, height)) => (at * meter, height * meter)))
-}
-
 test "fitting the hills moves only the points, as one step to undo" {
-  var plan = ten_k_over([(0, 100), (4750, 100), (9500, 350)])
+  var plan = predicted_ten_k([(0, 100), (4750, 100), (9500, 350)])
   expect plan.pins.add(pin_km(1, 2, 360))
   plan.stops.push(Stop { at: 7 * kilometer, seconds: 30 })
   expect plan.checkpoints.add(Checkpoint { name: "Aid", at: 8 * kilometer })
@@ -41,7 +31,7 @@ test "fitting the hills moves only the points, as one step to undo" {
   expect figures(tab)[0] == "55:54"
 
   tab.click(fit)
-  fitted = ten_k_over([(0, 100), (5000, 100), (10_000, 350)]).profile
+  fitted = predicted_ten_k([(0, 100), (5000, 100), (10_000, 350)]).profile
   expect saved_plan(tab) == Plan { ..plan, profile: fitted }
   expect figures(tab)[0] == "55:45" and tab.is_disabled(fit)
   tab.click("Undo")
@@ -49,7 +39,7 @@ test "fitting the hills moves only the points, as one step to undo" {
 }
 
 test "a track that measures long gets its closing climb back" {
-  tab = open_track(track_over([(0, 0), (9800, 0), (10_300, 50)]))
+  tab = open_track(gpx_track(hills([(0, 0), (9800, 0), (10_300, 50)])))
   expect tab.is_visible("Loaded 10.3 km of hills. {advice}")
   tab.click("10K")
   expect figures(tab)[3] == "20 m"
@@ -58,7 +48,9 @@ test "a track that measures long gets its closing climb back" {
 }
 
 test "a track that measures short gets the true course's times" {
-  tab = open_track(track_over([(0, 0), (19_000, 0), (28_500, 1000), (38_000, 0), (47_500, 0)]))
+  tab = open_track(gpx_track(hills([
+    (0, 0), (19_000, 0), (28_500, 1000), (38_000, 0), (47_500, 0),
+  ])))
   enter(tab, "Distance", "50")
   expect tab.texts(css(".band li b"))[27] == "2:42:31"
   tab.click(fit)
@@ -73,11 +65,11 @@ test "it takes two points to fit the hills, and the furthest can't be at the fin
     ([(5000, 10), (2000, 0)], true),
     ([(10_001, 10), (10_000, 0)], true),
   )
-  expect open_plan(ten_k_over(points)).is_enabled(fit) == can_fit
+  expect open_plan(predicted_ten_k(points)).is_enabled(fit) == can_fit
 }
 
 test "a fit that would put two points at one place is refused" {
-  var plan = ten_k_over([(0, 0), (40_000, 10)])
+  var plan = predicted_ten_k([(0, 0), (40_000, 10)])
   expect plan.profile.add(Point { at: 1, height: 0 })
   tab = open_plan(plan)
   tab.click(fit)
@@ -115,9 +107,10 @@ test "on random plans, hills that were measured long or short go back to their t
 
 // Each lap climbs steadily from 100 m, and comes down again. The sizes are in meters.
 fn laps(count: Int, lap: Int, hill: Int, spacing: Int) -> Text {
-  gpx_through(List.filled_by(count * lap / spacing + 1, i => {
+  gpx_track(List.filled_by(count * lap / spacing + 1, i => {
     at = i * spacing
-    (at * meter, 100 * meter + 2 * hill * meter * min(at % lap, lap - at % lap) / lap)
+    climbed = 2 * hill * meter * min(at % lap, lap - at % lap) / lap
+    Point { at: at * meter, height: 100 * meter + climbed }
   }))
 }
 

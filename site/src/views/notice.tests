@@ -54,7 +54,7 @@ test "a few steps downhill don't put a goal out of reach" {
 }
 
 test "a pace that rounds to the limit, but breaks it, is a shade faster" {
-  tab = open_plan(ten_k([(0, 500), (10, 0)], 48 * 60 + 19))
+  tab = open_plan(ten_k([(0, 500), (10_000, 0)], 48 * 60 + 19))
   expect notice(tab).ends_with("a shade faster than your limit of 4:50/km.")
   tab.click("Aim for 48:20")
   expect notice(tab) == "Within reach. Your fastest stretch is 4:50/km for 0–10 km."

@@ -1,8 +1,7 @@
 import test_tabs { BrowserTab, css, open_tab }
-import ../rules/fixtures { flat_race, one_hill, per_km, ten_k }
+import ../rules/fixtures { flat_race, hills, one_hill, per_km, ten_k }
 import ../rules/plan { Plan }
-import ../rules/profile { Point, Profile }
-import ../rules/units { meter }
+import ../rules/profile { Profile }
 import ../steps { choose_example, drawn_paces, enter, middle_of, notice, open_plan }
 
 with test_tabs
@@ -109,23 +108,20 @@ test "in a road mile, a pin leaves some of the race to make up for it" {
   expect drawn_paces(tab) == ["6:30", "5:30"]
 }
 
-// A race of 4.5 km that's level but for one slope. These are in meters.
-fn one_slope(from: Int, to: Int, rise: Int) -> Plan {
-  ends = [Point { at: from * meter, height: 0 }, Point { at: to * meter, height: rise * meter }]
-  Plan { ..one_hill(), profile: Profile(ends) }
-}
-
 test "a new pin is a section, and not the few steps before a marker or the finish" {
-  (plan, ends) =
-    each((one_slope(990, 4500, 150), ["0.99", "1.99"]), (one_slope(0, 4490, -200), ["0", "1"]))
-  tab = open_plan(plan)
+  (slope, ends) = each(
+    (hills([(990, 0), (4500, 150)]), ["0.99", "1.99"]),
+    (hills([(0, 0), (4490, -200)]), ["0", "1"]),
+  )
+  tab = open_plan(Plan { ..one_hill(), profile: Profile(slope) })
   tab.click("Pins")
   tab.click("Pin a section")
   expect [tab.value("Start of pin 1"), tab.value("End of pin 1")] == ends
 }
 
 test "a climb that's slower than any pin can be isn't pinned to a faster pace" {
-  tab = open_plan(Plan { ..one_slope(0, 1000, 450), aim: :flat_pace, flat_pace: per_km(900) })
+  wall = Profile(hills([(0, 0), (1000, 450)]))
+  tab = open_plan(Plan { ..one_hill(), profile: wall, aim: :flat_pace, flat_pace: per_km(900) })
   tab.click("Pins")
   match each("drag", "Pin a section", "Pin 0–1 km") {
     "drag" => tab.drag(css(".rail:first-child"), css("figcaption"))
@@ -144,7 +140,7 @@ test "with a fade, a new pin on a flat course is still a kilometer, and not a wh
 
 // It climbs from 4 to 6 km, at 5:51 up to halfway and 7:01 after it. That averages 6:26.
 fn open_a_climb_across_halfway() -> BrowserTab {
-  open_plan(Plan { ..ten_k([(4, 0), (6, 100)], 3600), aim: :flat_pace, fade: 20 })
+  open_plan(Plan { ..ten_k([(4000, 0), (6000, 100)], 3600), aim: :flat_pace, fade: 20 })
 }
 
 test "a slope that crosses halfway is pinned whole, at one pace" {
