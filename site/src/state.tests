@@ -1,9 +1,8 @@
-import json
-import test_tabs { css, open_blank_tab, open_tab }
+import test_tabs { css, open_tab }
 import ./rules/broken_plans { broken_plans, sound_plan }
 import ./rules/fixtures { largest }
 import ./rules/plan { Plan }
-import ./steps { choose_example, enter, figures }
+import ./steps { choose_example, enter, figures, open_plan, open_saved }
 
 with test_tabs
 
@@ -70,16 +69,12 @@ test "two tabs build on each other's changes, and neither undoes the other's" {
 }
 
 test "a damaged save gives the example" {
-  tab = open_blank_tab()
-  tab.store(:local, "plan", `{"length": -1}`)
-  tab.visit("/")
+  tab = open_saved(`{"length": -1}`)
   expect figures(tab)[0] == "1:55:00"
 }
 
 fn name_after_saving(text: Str) -> Text {
-  tab = open_blank_tab()
-  tab.store(:local, "plan", text)
-  tab.visit("/")
+  tab = open_saved(text)
   name = tab.value("Race name")
   tab.close()
   name
@@ -102,9 +97,7 @@ test "the page still calculates when it can't save" {
 
 test "the largest plan opens, and can be brought within reach" {
   set_time_limit(120s)
-  tab = open_blank_tab()
-  tab.store(:local, "plan", json.encode(Plan { ..largest(), fade: each(0, 50) }))
-  tab.visit("/")
+  tab = open_plan(Plan { ..largest(), fade: each(0, 50) })
   tab.click(css(".notice button"))
   expect tab.count(css(".band li")) == 400
   expect tab.texts(css(".band .last b")) == [tab.value("Goal time")]

@@ -1,8 +1,7 @@
-import json
 import test_tabs { BrowserTab, css, open_tab }
 import ../rules/fixtures { pin_km, valley }
 import ../rules/random_plans { random_plan }
-import ../steps { drawn_paces, enter, middle_of, open_plan }
+import ../steps { drawn_paces, enter, middle_of, open_plan, swap_plan, tab_to_chart }
 
 with test_tabs
 
@@ -59,7 +58,7 @@ test "a held stretch is drawn at the limit, with marks that no free or pinned on
 
 test "the readout says where she's held" {
   tab = open_plan(valley(51 * 60 + 22))
-  tab.press_in("Open a GPX file", "tab")
+  tab_to_chart(tab)
   tab.press("pageup")
   expect tab.texts(css(".readout")) == ["1 km · 150 m · -5.0% · 4:50/km held · 4:50"]
   for _ in 0..4 { tab.press("pageup") }
@@ -75,7 +74,7 @@ test "an impossible goal draws the hills but no pace" {
 
 test "the keys read out the grade, the pace and the clock between two markers" {
   tab = open_tab("/")
-  tab.press_in("Open a GPX file", "tab")
+  tab_to_chart(tab)
   for _ in 0..3 { tab.press("pageup") }
   for _ in 0..5 { tab.press("right") }
 
@@ -87,7 +86,7 @@ test "the keys read out the grade, the pace and the clock between two markers" {
 
 // What's read out from one end of the course, until an arrow goes no further.
 fn read_by_keys(tab: BrowserTab, end: Str, arrow: Str) -> List<Text> {
-  tab.press_in("Fit hills to the distance", "tab")
+  tab_to_chart(tab)
   tab.press(end)
   var readouts = List<Text>()
   while tab.texts(css(".readout")).first() is some(readout) and readouts.last() != readout {
@@ -120,7 +119,7 @@ test "on random plans, no two labels overlap" {
   tab = open_tab("/")
   tab.resize(each(360, 1280), 800)
   for seed in 0..40 {
-    tab.store(:local, "plan", json.encode(random_plan(u64(seed))))
+    swap_plan(tab, random_plan(u64(seed)))
     labels = tab.bounding_boxes(css("#chart text, .checkpoint-name"))
     for i, label in labels {
       expect (seed, labels[..i].count(other => other.overlaps(label))) == (seed, 0)

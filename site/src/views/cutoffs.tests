@@ -1,5 +1,4 @@
 // What the notice, the tables and the band say about cutoffs.
-import json
 import test_tabs { css, open_tab }
 import ../rules/checkpoints { Checkpoint }
 import ../rules/fixtures {
@@ -10,7 +9,7 @@ import ../rules/random_plans { random_plan }
 import ../rules/schedule { Schedule }
 import ../rules/units { RaceLength, meter, mile }
 import ../rules/verdict { Verdict, judge }
-import ../steps { enter, notice, open_plan }
+import ../steps { enter, notice, open_plan, swap_plan }
 
 with test_tabs
 
@@ -118,7 +117,7 @@ test "on random plans, whatever the verdict, no cutoff past the finish goes unme
     is_new_kind = kinds.add((judge(Schedule(plan)), stranded is none))
     if seed >= 30 and not is_new_kind { continue }
 
-    tab.store(:local, "plan", json.encode(plan))
+    swap_plan(tab, plan)
     match stranded {
       some(first) => expect notice(tab).ends_with(" {unchecked(first.name)}")
       none => expect not notice(tab).contains("past the finish")

@@ -1,26 +1,26 @@
 // The Fade field, and what the summary, the chart, the tables and the bands show with a fade.
-import test_tabs { BrowserTab, css }
+import test_tabs { css }
 import ../rules/checkpoints { Checkpoint }
 import ../rules/fixtures { fading_climb, flat_race, pin_km, valley }
 import ../rules/plan { Plan }
 import ../rules/units { kilometer }
-import ../steps { drawn_paces, enter, figures, middle_of, notice, open_plan, saved_plan }
+import ../steps {
+  band_times, drawn_paces, enter, figures, middle_of, notice, open_plan, saved_plan, split_times,
+  tab_to_chart,
+}
 
 with test_tabs
-
-fn splits(tab: BrowserTab) -> Text { tab.texts(css(".splits .running")).join(" ") }
-fn band(tab: BrowserTab) -> List<Text> { tab.texts(css(".band li b")) }
 
 test "a fade changes the splits, the flat pace and the band, and a blank takes it off" {
   tab = open_plan(flat_race(10, 3150, 0))
   enter(tab, "Fade", "10")
-  expect splits(tab) == "5:00 5:00 5:00 5:00 5:00 5:30 5:30 5:30 5:30 5:30"
+  expect split_times(tab).join(" ") == "5:00 5:00 5:00 5:00 5:00 5:30 5:30 5:30 5:30 5:30"
   expect figures(tab)[..3] == ["52:30", "5:00/km, then 5:30", "5:15/km"]
-  expect band(tab)[4] == "25:00" and band(tab).last() == "52:30"
+  expect band_times(tab)[4] == "25:00" and band_times(tab).last() == "52:30"
 
   enter(tab, "Fade", each("0", ""))
   expect tab.value("Fade") == "0" and figures(tab)[1] == "5:15/km"
-  expect tab.texts(css(".splits .running")) == List.filled(10, Text("5:15"))
+  expect split_times(tab) == List.filled(10, Text("5:15"))
 }
 
 test "a fade that isn't a whole percent up to 50 is refused, and changes nothing" {
@@ -41,7 +41,7 @@ test "a fade may have a percent sign, and can be undone" {
 
 test "the flat pace is the first half's, whether it's worked out or given" {
   tab = open_plan(Plan { ..valley(50 * 60), limit: none, fade: 10 })
-  expect figures(tab)[..2] == ["50:00", "4:41/km, then 5:09"] and band(tab)[4] == "22:32"
+  expect figures(tab)[..2] == ["50:00", "4:41/km, then 5:09"] and band_times(tab)[4] == "22:32"
   tab.click("Predict my finish")
   expect tab.value("Pace on the flat") == "5:00"
   expect figures(tab)[..2] == ["53:28", "5:00/km, then 5:30"]
@@ -58,10 +58,10 @@ test "the chart's pace steps at halfway, with no new point on the hills" {
   expect drawn_paces(tab) == ["5:51", "7:01"]
   halfway = middle_of(tab, css(".marker-label", text: "5")).0
   expect tab.bounding_boxes(css(".bar rect"))[1].x.is_near(halfway, 1.0)
-  expect band(tab)[4] == "29:15" and figures(tab)[0] == "1:04:21"
+  expect band_times(tab)[4] == "29:15" and figures(tab)[0] == "1:04:21"
   expect tab.count(css(".entries li")) == 2 and tab.count(css(".knob.point")) == 2
 
-  tab.press_in("Open a GPX file", "tab")
+  tab_to_chart(tab)
   for _ in 0..5 { tab.press("pageup") }
   expect tab.texts(css(".readout")) == ["5 km · 250 m · 5.0% · 7:01/km · 29:15"]
 }
@@ -69,7 +69,7 @@ test "the chart's pace steps at halfway, with no new point on the hills" {
 test "a marathon in miles fades from partway through mile 14" {
   tab = open_plan(Plan { ..flat_race(10, 4 * 3600, 5), unit: :mi, length: 42_195_000 })
   expect figures(tab)[1] == "8:56/mi, then 9:23"
-  times = band(tab)
+  times = band_times(tab)
   expect [times[12], times[19]] == ["1:56:06", "3:01:41"] and times[25..] == ["3:57:57", "4:00:00"]
 }
 
@@ -87,8 +87,8 @@ test "the cutoffs, the offer and the band by checkpoint follow the fade" {
 
   enter(tab, "Fade", "25")
   expect notice(tab).ends_with("Your tightest cutoff is Ford, with 10:00 to spare.")
-  expect band(tab) == ["5:20:00", "10:00:00", "15:00:00"]
-  expect tab.texts(css(".checkpoints .leaving")) == band(tab)
+  expect band_times(tab) == ["5:20:00", "10:00:00", "15:00:00"]
+  expect tab.texts(css(".checkpoints .leaving")) == band_times(tab)
   expect tab.texts(css(".checkpoints .leg")) == ["5:20:00", "4:40:00", "5:00:00"]
 }
 

@@ -1,11 +1,10 @@
 // What she types counts once it's finished, even if it's the text that was there.
-import json
 import test_tabs { BrowserTab, css }
 import ../rules/examples { Distance }
 import ../rules/fixtures { flat_race, pin_km, staged_valley }
 import ../rules/plan { Plan }
 import ../rules/units { mile }
-import ../steps { enter, notice, open_plan, saved_plan }
+import ../steps { enter, notice, open_plan, saved_plan, swap_plan }
 
 with test_tabs
 
@@ -101,7 +100,7 @@ fn plan_after_typing(
   prefix: Str,
   ending: Ending,
 ) -> Plan? {
-  tab.store(:local, "plan", json.encode(rounded_plan()))
+  swap_plan(tab, rounded_plan())
   tab.click(editor)
   tab.type(field, prefix + tab.value(field))
   end_entry(tab, ending)

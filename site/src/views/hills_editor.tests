@@ -1,4 +1,3 @@
-import json
 import test_tabs { BrowserTab, css, open_tab }
 import ../rules/checkpoints { Checkpoint }
 import ../rules/fixtures { gpx_track, hills, pin_km, predicted_ten_k }
@@ -6,7 +5,7 @@ import ../rules/plan { Plan, Stop }
 import ../rules/profile { Point, Profile }
 import ../rules/random_plans { random_plan }
 import ../rules/units { kilometer, longest_race, meter }
-import ../steps { enter, figures, open_plan, saved_plan }
+import ../steps { band_times, enter, figures, open_plan, saved_plan, swap_plan }
 
 with test_tabs
 
@@ -52,9 +51,9 @@ test "a track that measures short gets the true course's times" {
     (0, 0), (19_000, 0), (28_500, 1000), (38_000, 0), (47_500, 0),
   ])))
   enter(tab, "Distance", "50")
-  expect tab.texts(css(".band li b"))[27] == "2:42:31"
+  expect band_times(tab)[27] == "2:42:31"
   tab.click(fit)
-  expect tab.texts(css(".band li b"))[27] == "2:38:24" and figures(tab)[0] == "4:27:00"
+  expect band_times(tab)[27] == "2:38:24" and figures(tab)[0] == "4:27:00"
 }
 
 test "it takes two points to fit the hills, and the furthest can't be at the finish" {
@@ -93,7 +92,7 @@ test "on random plans, hills that were measured long or short go back to their t
     if truth.size < 2 { continue }
 
     measured = Profile(truth.map(point => Point { ..point, at: point.at * percent / 100 }))
-    tab.store(:local, "plan", json.encode(Plan { ..plan, profile: measured }))
+    swap_plan(tab, Plan { ..plan, profile: measured })
     tab.click(fit)
     fitted = saved_plan(tab) else panic("a plan is saved")
     expect fitted == Plan { ..plan, profile: fitted.profile } and tab.is_disabled(fit)

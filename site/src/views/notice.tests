@@ -4,7 +4,7 @@ import ../rules/fixtures { ten_k, valley }
 import ../rules/plan { Aim, Plan }
 import ../rules/profile { Point }
 import ../rules/units { mile }
-import ../steps { enter, figures, notice, open_plan }
+import ../steps { band_times, enter, figures, notice, open_plan, split_times }
 
 with test_tabs
 
@@ -26,18 +26,16 @@ test "the notice says how far she holds back, and the table and the band have th
   tab = open_plan(Plan { ..valley(51 * 60 + 22), aim: each(Aim.goal_time, Aim.flat_pace) })
   expect notice(tab) == "Within reach. You hold back to your limit of 4:50/km for 2 km in all."
   expect figures(tab)[..2] == ["51:22", "5:00/km"]
-  expect tab.texts(css(".splits .running")).join(" ")
-    == "4:50 4:50 5:00 5:00 5:00 5:00 5:00 5:00 5:51 5:51"
-  expect tab.texts(css(".band li b")).join(" ")
-    == "4:50 9:40 14:40 19:40 24:40 29:40 34:40 39:40 45:31 51:22"
+  expect split_times(tab).join(" ") == "4:50 4:50 5:00 5:00 5:00 5:00 5:00 5:00 5:51 5:51"
+  expect band_times(tab).join(" ") == "4:50 9:40 14:40 19:40 24:40 29:40 34:40 39:40 45:31 51:22"
 }
 
 test "the offer is the first goal that holding brings within reach" {
   tab = open_plan(valley(49 * 60 + 58))
   expect notice(tab).starts_with("Out of reach.") and tab.count(css(".band")) == 0
-  expect tab.texts(css(".splits .running"))[0] == "4:29"
+  expect split_times(tab)[0] == "4:29"
   tab.click("Aim for 49:59")
-  times = tab.texts(css(".band li b"))
+  times = band_times(tab)
   expect times[..2] == ["4:50", "9:40"] and times.last() == "49:59"
 }
 
@@ -49,7 +47,7 @@ test "a few steps downhill don't put a goal out of reach" {
   expect plan.profile.add(Point { at, height: 36_576 - 1524 * at / (mile / 100) })
   tab = open_plan(plan)
   expect notice(tab) == "Within reach. You hold back to your limit of 7:15/mi for {held} in all."
-  times = tab.texts(css(".band li b"))
+  times = band_times(tab)
   expect times[0] == "8:06" and times.last() == "1:48:00"
 }
 

@@ -2,7 +2,7 @@ import test_tabs { BrowserTab, css, open_tab }
 import ../rules/fixtures { flat_race, hills, one_hill, per_km, ten_k }
 import ../rules/plan { Plan }
 import ../rules/profile { Profile }
-import ../steps { choose_example, drawn_paces, enter, middle_of, notice, open_plan }
+import ../steps { choose_example, drawn_paces, enter, middle_of, notice, open_plan, split_times }
 
 with test_tabs
 
@@ -14,17 +14,16 @@ fn pin_the_big_climb() -> BrowserTab {
   tab
 }
 
-fn splits(tab: BrowserTab) -> Text { tab.texts(css(".splits .running")).join(" ") }
-
 test "a pinned climb keeps its pace, and the rest makes up for it" {
   tab = pin_the_big_climb()
   expect drawn_paces(tab) == ["8:25", "9:10", "8:00", "8:28", "11:00", "7:42", "8:54", "7:57"]
-  expect splits(tab) == "8:25 8:25 9:10 8:35 8:00 8:28 11:00 11:00 7:42 7:42 8:18 8:25 7:58 0:52"
+  expect split_times(tab).join(" ")
+    == "8:25 8:25 9:10 8:35 8:00 8:28 11:00 11:00 7:42 7:42 8:18 8:25 7:58 0:52"
   expect tab.texts(css(".total")) == ["1:54:00 running + 1:00 at water = 1:55:00"]
   expect tab.has_text(css(".effect"), "flat pace from 8:31/mi to 8:19/mi")
 
   enter(tab, "Goal time", "2:03:17")
-  expect tab.texts(css(".splits .running"))[6..8] == ["11:00", "11:00"]
+  expect split_times(tab)[6..8] == ["11:00", "11:00"]
 }
 
 test "a pin that's too slow or too fast puts the goal out of reach" {

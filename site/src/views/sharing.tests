@@ -1,8 +1,8 @@
-import test_tabs { BrowserTab, css, open_blank_tab, open_tab }
+import test_tabs { BrowserTab, css, open_tab }
 import ../rules/broken_plans { broken_plans, sound_plans }
 import ../rules/fixtures { flat_race, largest, one_hill, two_nights, with_cutoffs }
 import ../rules/random_plans { random_plan }
-import ../steps { enter, figures, link_to, open_plan, saved_plan }
+import ../steps { enter, figures, link_to, open_plan, open_saved, saved_plan }
 
 with test_tabs
 
@@ -49,9 +49,7 @@ const older_plan = `{"name":"Older","unit":"km","length":2000000,"aim":"goal_tim
 
 test "a link or a save from before there were checkpoints still opens" {
   is_link = each(true, false)
-  tab = open_blank_tab()
-  if not is_link { tab.store(:local, "plan", older_plan) }
-  tab.visit(if is_link { link_to(older_plan) } else { "/" })
+  tab = if is_link { open_tab(link_to(older_plan)) } else { open_saved(older_plan) }
   expect tab.texts(css(".band li")) == ["1 5:20", "2 10:20"]
   expect tab.value("Fade") == "0"
 }

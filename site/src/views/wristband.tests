@@ -1,4 +1,3 @@
-import json
 import test_tabs { BoundingBox, BrowserTab, css, open_tab }
 import ../rules/checkpoints { Checkpoints }
 import ../rules/examples { Example }
@@ -10,7 +9,7 @@ import ../rules/plan { Plan, Stop }
 import ../rules/profile { Point, Profile }
 import ../rules/random_plans { random_plan }
 import ../rules/units { kilometer, meter }
-import ../steps { choose_example, enter, notice, open_plan }
+import ../steps { band_times, choose_example, enter, notice, open_plan, swap_plan }
 
 with test_tabs
 
@@ -66,7 +65,7 @@ fn expect_a_band(tab: BrowserTab, is_in_reach: Bool) {
   expect (tab.count(css(".band")) > 0) == is_in_reach
   if not is_in_reach { return }
 
-  times = tab.texts(css(".band li b"))
+  times = band_times(tab)
   expect times == tab.texts(css(".splits .clock"))
   expect tab.texts(css(".band li > :first-child")) == tab.texts(css(".splits .marker"))
   expect tab.texts(css(".band .title b")).all(finish => finish == times.last())
@@ -130,13 +129,13 @@ test "on random plans, there's a band when the plain model says so, with the mod
   tab = open_tab("/")
   for seed in 0..40 {
     plan = random_plan(u64(seed))
-    tab.store(:local, "plan", json.encode(plan))
+    swap_plan(tab, plan)
     plain = Model(plan)
     is_in_reach = plain.is_in_reach() else panic("none of these plans is a close call")
     expect_a_band(tab, is_in_reach)
     if not is_in_reach { continue }
 
-    (times, markers) = (tab.texts(css(".band li b")), model.markers(plan))
+    (times, markers) = (band_times(tab), model.markers(plan))
     expect times.size == markers.size
     for i, at in markers {
       expect plain.agrees_with(seconds_in(times[i]) - model.stopped(plan, 0, at), at)
@@ -285,7 +284,7 @@ test "100 checkpoints print whole, no wider than the widest other band, with onl
   plan = with_checkpoints(Plan { ..slowest_race(), start_time: 1439 }, 100, name: "W".repeat(24))
   tab = on_paper(plan)
   widest = tab.bounding_boxes(css(".band")).map(band => band.width).max() else panic("no band")
-  tab.store(:local, "plan", json.encode(Plan { ..plan, band: :by_checkpoint }))
+  swap_plan(tab, Plan { ..plan, band: :by_checkpoint })
   expect_bands_to_cut_out(
     tab,
     List.filled_by(9, i => if i < 8 { [12] } else { [5] }),
