@@ -1,18 +1,24 @@
 import test_tabs { BrowserTab, css, open_tab }
-import ./steps { choose_example, enter, figures }
+import ./steps { Figures, choose_example, enter, figures }
 
 with test_tabs
 
 // The opening course is 13.109 miles long, and as hard as 13.387 flat ones.
 test "the page opens on a worked example" {
-  expect figures(open_tab("/")) == ["1:55:00", "8:31/mi", "8:42/mi", "910 ft", "1:00"]
+  expect figures(open_tab("/")) == Figures {
+    finish: "1:55:00",
+    flat_pace: "8:31/mi",
+    average: "8:42/mi",
+    climb: "910 ft",
+    at_water: "1:00",
+  }
 }
 
 test "a goal in hours and minutes is written back in full" {
   tab = open_tab("/")
   enter(tab, "Goal time", "2:00")
   expect tab.value("Goal time") == "2:00:00"
-  expect figures(tab)[..3] == ["2:00:00", "8:53/mi", "9:05/mi"]
+  expect figures(tab) is Figures { finish: "2:00:00", flat_pace: "8:53/mi", average: "9:05/mi", .. }
 }
 
 test "a flat pace predicts the finish, and the goal is kept meanwhile" {
@@ -20,9 +26,9 @@ test "a flat pace predicts the finish, and the goal is kept meanwhile" {
   tab.click("Predict my finish")
   enter(tab, "Pace on the flat", "8:00")
   expect tab.is_visible("Predicted finish")
-  expect figures(tab)[..2] == ["1:48:06", "8:00/mi"]
+  expect figures(tab) is Figures { finish: "1:48:06", flat_pace: "8:00/mi", .. }
   tab.click("Aim for a time")
-  expect figures(tab)[0] == "1:55:00"
+  expect figures(tab).finish == "1:55:00"
 }
 
 fn below_the_top_bar(tab: BrowserTab) -> Text { tab.screen().lines()[2..].join("\n") }
@@ -31,7 +37,14 @@ test "switching units converts every figure, and back again" {
   tab = open_tab("/")
   in_miles = below_the_top_bar(tab)
   tab.click("km")
-  expect figures(tab) == ["1:55:00", "5:17/km", "5:24/km", "277 m", "1:00"]
+  expect figures(tab) == Figures {
+    finish: "1:55:00",
+    flat_pace: "5:17/km",
+    average: "5:24/km",
+    climb: "277 m",
+    at_water: "1:00",
+  }
+
   expect tab.value("Never faster than") == "4:30"
   tab.click("mi")
   expect below_the_top_bar(tab) == in_miles

@@ -49,11 +49,11 @@ test "each change is one step to undo, and a refused one is none" {
   choose_example(tab, "Harbor Hill 10K")
   tab.click("Open it")
   tab.press("ctrl+z")
-  expect figures(tab)[0] == "2:00:00"
+  expect figures(tab).finish == "2:00:00"
   tab.click("Undo")
-  expect figures(tab)[0] == "1:55:00" and tab.is_disabled("Undo")
+  expect figures(tab).finish == "1:55:00" and tab.is_disabled("Undo")
   tab.click("Redo")
-  expect figures(tab)[0] == "2:00:00"
+  expect figures(tab).finish == "2:00:00"
 }
 
 test "two tabs build on each other's changes, and neither undoes the other's" {
@@ -70,7 +70,7 @@ test "two tabs build on each other's changes, and neither undoes the other's" {
 
 test "a damaged save gives the example" {
   tab = open_saved(`{"length": -1}`)
-  expect figures(tab)[0] == "1:55:00"
+  expect figures(tab).finish == "1:55:00"
 }
 
 fn name_after_saving(text: Str) -> Text {
@@ -92,7 +92,7 @@ test "the page still calculates when it can't save" {
   tab = open_tab("/")
   tab.set_storage_full(true)
   enter(tab, "Goal time", "2:00:00")
-  expect figures(tab)[0] == "2:00:00"
+  expect figures(tab).finish == "2:00:00"
 }
 
 test "the largest plan opens, and can be brought within reach" {

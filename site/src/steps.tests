@@ -30,7 +30,14 @@ pub fn enter(tab: BrowserTab, field: Str, text: Str) {
   tab.press("enter")
 }
 
-pub fn figures(tab: BrowserTab) -> List<Text> { tab.texts(css(".summary dd")) }
+// What the summary shows. `finish` is the goal, or else the prediction.
+pub data Figures { finish: Text, flat_pace: Text, average: Text, climb: Text, at_water: Text }
+
+pub fn figures(tab: BrowserTab) -> Figures {
+  shown = tab.texts(css(".summary dd"))
+  [finish, flat_pace, average, climb, at_water] = shown else panic("the summary has five figures")
+  Figures { finish, flat_pace, average, climb, at_water }
+}
 
 pub fn choose_example(tab: BrowserTab, name: Str) {
   tab.click("Examples")

@@ -1,5 +1,5 @@
 import test_tabs { BrowserTab, css, open_tab }
-import ../steps { choose_example, drawn_paces, enter, figures, middle_of, saved_plan }
+import ../steps { Figures, choose_example, drawn_paces, enter, figures, middle_of, saved_plan }
 
 with test_tabs
 
@@ -43,7 +43,7 @@ test "dragging a pace down pins it, as one step to undo" {
 
   // A pixel is more than a second. At 9:00, the other 5,490 seconds go to 11.071 flat miles.
   expect ["8:59", "9:00", "9:01"].has(drawn_paces(tab)[5])
-  expect figures(tab)[..2] == ["1:55:00", "8:16/mi"]
+  expect figures(tab) is Figures { finish: "1:55:00", flat_pace: "8:16/mi", .. }
   tab.click("Pins")
   expect (tab.value("Start of pin 1"), tab.value("End of pin 1")) == ("8", "10.5")
   tab.click("Undo")
@@ -85,7 +85,7 @@ test "a change from another tab ends a drag, and isn't overwritten" {
   enter(other, "Goal time", "2:00:00")
   point_to(tab, 9.0, label("10:00"))
   tab.pointer_up()
-  expect figures(tab)[0] == "2:00:00" and tab.count(css(".bar.pinned")) == 0
+  expect figures(tab).finish == "2:00:00" and tab.count(css(".bar.pinned")) == 0
 }
 
 test "a finger drags too, unless it's interrupted" {

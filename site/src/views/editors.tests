@@ -1,6 +1,6 @@
 import test_tabs { css, open_tab }
 import ../rules/fixtures { evenly_spaced, gpx_track }
-import ../steps { choose_example, drawn_paces, enter, figures }
+import ../steps { Figures, choose_example, drawn_paces, enter, figures }
 
 with test_tabs
 
@@ -18,7 +18,13 @@ test "a hill that's typed in slows the climb and speeds the descent" {
   // At 5% each way, that's as hard as 5 * 1.17 + 5 * 0.91 = 10.4 flat kilometers.
   enter(tab, "Goal time", "52:00")
   expect drawn_paces(tab) == ["5:51", "4:33"]
-  expect figures(tab) == ["52:00", "5:00/km", "5:12/km", "250 m", "0:00"]
+  expect figures(tab) == Figures {
+    finish: "52:00",
+    flat_pace: "5:00/km",
+    average: "5:12/km",
+    climb: "250 m",
+    at_water: "0:00",
+  }
 }
 
 test "a point that's moved past others takes its row and the focus with it" {
@@ -62,9 +68,9 @@ test "shortening the race sets stops aside, and lengthening it brings them back"
   tab = open_tab("/")
   tab.click("Water")
   tab.click("10K")
-  expect tab.count(css(".entries .warning")) == 2 and figures(tab)[4] == "0:20"
+  expect tab.count(css(".entries .warning")) == 2 and figures(tab).at_water == "0:20"
   tab.click("Half")
-  expect tab.count(css(".entries .warning")) == 0 and figures(tab)[4] == "1:00"
+  expect tab.count(css(".entries .warning")) == 0 and figures(tab).at_water == "1:00"
 }
 
 test "a GPX file sets the distance and the hills" {
@@ -76,7 +82,7 @@ test "a GPX file sets the distance and the hills" {
     gpx_track(evenly_spaced(List.filled_by(181, i => 500 - 3 * (i - 90).abs()))).bytes,
   )
   tab.drop_files("Open a GPX file", ["course.gpx"])
-  expect tab.value("Distance") == "20.015" and figures(tab)[3] == "270 m"
+  expect tab.value("Distance") == "20.015" and figures(tab).climb == "270 m"
   expect tab.count(css(".entries li")) == 3
 }
 

@@ -5,7 +5,7 @@ import ../rules/plan { Plan, Stop }
 import ../rules/profile { Point, Profile }
 import ../rules/random_plans { random_plan }
 import ../rules/units { kilometer, longest_race, meter }
-import ../steps { band_times, enter, figures, open_plan, saved_plan, swap_plan }
+import ../steps { Figures, band_times, enter, figures, open_plan, saved_plan, swap_plan }
 
 with test_tabs
 
@@ -27,23 +27,23 @@ test "fitting the hills moves only the points, as one step to undo" {
   plan.stops.push(Stop { at: 7 * kilometer, seconds: 30 })
   expect plan.checkpoints.add(Checkpoint { name: "Aid", at: 8 * kilometer })
   tab = open_plan(plan)
-  expect figures(tab)[0] == "55:54"
+  expect figures(tab).finish == "55:54"
 
   tab.click(fit)
   fitted = predicted_ten_k([(0, 100), (5000, 100), (10_000, 350)]).profile
   expect saved_plan(tab) == Plan { ..plan, profile: fitted }
-  expect figures(tab)[0] == "55:45" and tab.is_disabled(fit)
+  expect figures(tab).finish == "55:45" and tab.is_disabled(fit)
   tab.click("Undo")
-  expect figures(tab)[0] == "55:54" and tab.is_disabled("Undo") and tab.is_enabled(fit)
+  expect figures(tab).finish == "55:54" and tab.is_disabled("Undo") and tab.is_enabled(fit)
 }
 
 test "a track that measures long gets its closing climb back" {
   tab = open_track(gpx_track(hills([(0, 0), (9800, 0), (10_300, 50)])))
   expect tab.is_visible("Loaded 10.3 km of hills. {advice}")
   tab.click("10K")
-  expect figures(tab)[3] == "20 m"
+  expect figures(tab).climb == "20 m"
   tab.click(fit)
-  expect (figures(tab)[0], figures(tab)[3]) == ("51:10", "50 m")
+  expect figures(tab) is Figures { finish: "51:10", climb: "50 m", .. }
 }
 
 test "a track that measures short gets the true course's times" {
@@ -53,7 +53,7 @@ test "a track that measures short gets the true course's times" {
   enter(tab, "Distance", "50")
   expect band_times(tab)[27] == "2:42:31"
   tab.click(fit)
-  expect band_times(tab)[27] == "2:38:24" and figures(tab)[0] == "4:27:00"
+  expect band_times(tab)[27] == "2:38:24" and figures(tab).finish == "4:27:00"
 }
 
 test "it takes two points to fit the hills, and the furthest can't be at the finish" {
@@ -116,7 +116,7 @@ fn laps(count: Int, lap: Int, hill: Int, spacing: Int) -> Text {
 test "a long track keeps its big hills" {
   tab = open_track(laps(25, 6400, 200, 200))
   enter(tab, "Pace on the flat", "6:00")
-  expect (figures(tab)[0], figures(tab)[3]) == ("17:09:36", "5,000 m")
+  expect figures(tab) is Figures { finish: "17:09:36", climb: "5,000 m", .. }
   expect tab.is_visible("Loaded 160 km of hills. {advice}")
 }
 
@@ -148,6 +148,6 @@ test "what's in a CDATA section is only text, and what's in a comment starts non
     <trkpt lat="46.09" lon="8"><ele>400</ele></trkpt>
     </trkseg></trk></gpx>
     """)
-  expect (figures(tab)[0], figures(tab)[3]) == ("55:44", "300 m")
+  expect figures(tab) is Figures { finish: "55:44", climb: "300 m", .. }
   expect tab.is_visible("Loaded 10.01 km of hills. {advice}")
 }

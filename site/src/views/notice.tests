@@ -4,7 +4,7 @@ import ../rules/fixtures { ten_k, valley }
 import ../rules/plan { Aim, Plan }
 import ../rules/profile { Point }
 import ../rules/units { mile }
-import ../steps { band_times, enter, figures, notice, open_plan, split_times }
+import ../steps { Figures, band_times, enter, figures, notice, open_plan, split_times }
 
 with test_tabs
 
@@ -25,7 +25,7 @@ test "a goal that breaks the limit is out of reach, and a reachable one is offer
 test "the notice says how far she holds back, and the table and the band have the held times" {
   tab = open_plan(Plan { ..valley(51 * 60 + 22), aim: each(Aim.goal_time, Aim.flat_pace) })
   expect notice(tab) == "Within reach. You hold back to your limit of 4:50/km for 2 km in all."
-  expect figures(tab)[..2] == ["51:22", "5:00/km"]
+  expect figures(tab) is Figures { finish: "51:22", flat_pace: "5:00/km", .. }
   expect split_times(tab).join(" ") == "4:50 4:50 5:00 5:00 5:00 5:00 5:00 5:00 5:51 5:51"
   expect band_times(tab).join(" ") == "4:50 9:40 14:40 19:40 24:40 29:40 34:40 39:40 45:31 51:22"
 }
@@ -65,7 +65,7 @@ test "with no limit, only an impossible goal is out of reach" {
   expect notice(tab).starts_with("No limit set.")
   enter(tab, "Goal time", "0:00:59")
   expect notice(tab).starts_with("Out of reach. After any stops")
-  expect figures(tab)[..3] == ["0:59", "–", "–"]
+  expect figures(tab) is Figures { finish: "0:59", flat_pace: "–", average: "–", .. }
 }
 
 test "with no limit, the notice says that nothing was checked, and there's still a band" {
@@ -90,5 +90,5 @@ test "a prediction that breaks the limit still gives its finish" {
   tab.click("Predict my finish")
   enter(tab, "Pace on the flat", "7:00")
   expect notice(tab).starts_with("Over your limit. It takes 6:29/mi")
-  expect figures(tab)[0] == "1:34:43"
+  expect figures(tab).finish == "1:34:43"
 }

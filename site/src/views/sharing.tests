@@ -24,7 +24,7 @@ fn copy_a_link(tab: BrowserTab) -> Text {
 
 test "a link opens the plan in another browser" {
   tab = open_tab(link_to_a_two_hour_plan())
-  expect figures(tab)[0] == "2:00:00" and tab.count(css(".bar.pinned")) == 1
+  expect figures(tab).finish == "2:00:00" and tab.count(css(".bar.pinned")) == 1
   expect tab.address() == "/"
 }
 
@@ -56,7 +56,7 @@ test "a link or a save from before there were checkpoints still opens" {
 
 test "a link opens with the fade" {
   tab = open_tab(copy_a_link(open_plan(flat_race(10, 3150, 10))), browser: "crew")
-  expect tab.value("Fade") == "10" and figures(tab)[1] == "5:00/km, then 5:30"
+  expect tab.value("Fade") == "10" and figures(tab).flat_pace == "5:00/km, then 5:30"
 }
 
 test "a link from before there was a fade opens with none, and has the times that it had" {
@@ -74,13 +74,13 @@ test "a link asks before it replaces someone's own plan" {
   enter(tab, "Goal time", "2:10:00")
   tab.visit(link_to_a_two_hour_plan())
   tab.click(answer)
-  expect figures(tab)[0] == goal
+  expect figures(tab).finish == goal
 }
 
 test "a link that's cut short changes nothing" {
   tab = open_tab(link_to_a_two_hour_plan().first_bytes(200))
   expect tab.is_visible(refusal)
-  expect figures(tab)[0] == "1:55:00"
+  expect figures(tab).finish == "1:55:00"
 }
 
 test "a link to a plan that breaks a rule is refused, and changes nothing" {
@@ -90,7 +90,7 @@ test "a link to a plan that breaks a rule is refused, and changes nothing" {
     expect not tab.is_visible(refusal)
     tab.visit(link_to(text))
     expect (fault, tab.is_visible(refusal)) == (fault, true)
-    expect figures(tab)[0] == "23:20" and saved_plan(tab) == one_hill()
+    expect figures(tab).finish == "23:20" and saved_plan(tab) == one_hill()
     expect tab.is_disabled("Undo") and tab.address() == "/"
     tab.close()
   }
@@ -106,7 +106,7 @@ test "a link to a plan that only just keeps the rules opens" {
 
 test "a link that holds no plan at all is refused" {
   tab = open_tab(each("/#plan=", "/#plan=!!!", link_to([0xff]), link_to("null"), link_to("[]")))
-  expect tab.is_visible(refusal) and figures(tab)[0] == "1:55:00"
+  expect tab.is_visible(refusal) and figures(tab).finish == "1:55:00"
 }
 
 test "a link carries every part of a plan" {
