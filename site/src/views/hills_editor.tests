@@ -1,11 +1,14 @@
 import test_tabs { BrowserTab, css, open_tab }
 import ../rules/checkpoints { Checkpoint }
-import ../rules/fixtures { gpx_track, hills, pin_km, predicted_ten_k }
+import ../rules/fixtures { evenly_spaced, gpx_track, hills, pin_km, predicted_ten_k }
 import ../rules/plan { Plan, Stop }
 import ../rules/profile { Point, Profile }
 import ../rules/random_plans { random_plan }
 import ../rules/units { kilometer, longest_race, meter }
-import ../steps { Figures, band_times, enter, figures, open_plan, saved_plan, swap_plan }
+import ../steps {
+  Figures, band_times, choose_example, drawn_paces, enter, figures, open_plan, saved_plan,
+  swap_plan,
+}
 
 with test_tabs
 
@@ -14,11 +17,60 @@ const fit = "Fit hills to the distance"
 const advice =
   "Check that against the race's official distance. If they differ, enter it and press {fit}."
 
-fn open_track(gpx: Str) -> BrowserTab {
-  tab = open_plan(predicted_ten_k([]))
+fn drop_track(tab: BrowserTab, gpx: Str) {
   tab.add_file("course.gpx", "application/gpx+xml", gpx.bytes)
   tab.drop_files("Open a GPX file", ["course.gpx"])
+}
+
+fn open_track(gpx: Str) -> BrowserTab {
+  tab = open_plan(predicted_ten_k([]))
+  drop_track(tab, gpx)
   tab
+}
+
+test "a hill that's typed in slows the climb and speeds the descent" {
+  tab = open_tab("/")
+  choose_example(tab, "A flat course to draw on")
+  tab.click("km")
+  tab.click("10K")
+  expect tab.is_visible("This is past the finish.")
+  enter(tab, "Distance of point 2", "10")
+  tab.click("Add a point")
+  expect tab.value("Distance of point 2") == "5"
+  enter(tab, "Elevation of point 2", "250")
+
+  // At 5% each way, that's as hard as 5 * 1.17 + 5 * 0.91 = 10.4 flat kilometers.
+  enter(tab, "Goal time", "52:00")
+  expect drawn_paces(tab) == ["5:51", "4:33"]
+  expect figures(tab) == Figures {
+    finish: "52:00",
+    flat_pace: "5:00/km",
+    average: "5:12/km",
+    climb: "250 m",
+    at_water: "0:00",
+  }
+}
+
+test "a point that's moved past others takes its row and the focus with it" {
+  tab = open_tab("/")
+  tab.type("Distance of point 2", "5.5")
+  tab.press("tab")
+  expect tab.value("Elevation of point 4") == "160"
+  expect tab.is_focused("Elevation of point 4")
+}
+
+test "two points can't be at one distance" {
+  tab = open_tab("/")
+  enter(tab, "Distance of point 2", each("5", "13.1"))
+  expect tab.is_visible("There's already a point at that distance.")
+  expect tab.value("Distance of point 2") == "2"
+}
+
+test "with every point removed, the course is flat" {
+  tab = open_tab("/")
+  for _ in 0..9 { tab.click("Remove point 1") }
+  expect tab.is_visible("With no elevation points, the course is flat.")
+  expect drawn_paces(tab) == ["8:42"]
 }
 
 test "fitting the hills moves only the points, as one step to undo" {
@@ -102,6 +154,21 @@ test "on random plans, hills that were measured long or short go back to their t
   }
 
   expect fits >= 12
+}
+
+test "a GPX file sets the distance and the hills" {
+  tab = open_tab("/")
+  tab.click("km")
+  drop_track(tab, gpx_track(evenly_spaced(List.filled_by(181, i => 500 - 3 * (i - 90).abs()))))
+  expect tab.value("Distance") == "20.015" and figures(tab).climb == "270 m"
+  expect tab.count(css(".entries li")) == 3
+}
+
+test "a file that isn't GPX changes nothing" {
+  tab = open_tab("/")
+  tab.add_file("notes.gpx", "text/plain", "Pack socks.".bytes)
+  tab.type(css("input[type=file]"), "notes.gpx")
+  expect tab.is_visible("That file has no GPX track or route in it.") and tab.is_disabled("Undo")
 }
 
 // Each lap climbs steadily from 100 m, and comes down again. The sizes are in meters.
