@@ -46,8 +46,9 @@ pub fn choose_example(tab: BrowserTab, name: Str) {
 
 pub fn notice(tab: BrowserTab) -> Text { tab.texts(css(".notice p")).join("") }
 
-// The running time of each split in the table, and the time on each row of the band.
+// A time from each row of the splits' table, the checkpoints' table or the band.
 pub fn split_times(tab: BrowserTab) -> List<Text> { tab.texts(css(".splits .running")) }
+pub fn leaving_times(tab: BrowserTab) -> List<Text> { tab.texts(css(".checkpoints .leaving")) }
 pub fn band_times(tab: BrowserTab) -> List<Text> { tab.texts(css(".band li b")) }
 
 pub fn drawn_paces(tab: BrowserTab) -> List<Text> { tab.texts(css(".bar text")) }

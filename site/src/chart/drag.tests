@@ -152,3 +152,14 @@ test "a drag that starts before an entry is finished keeps both" {
   plan = saved_plan(tab) else panic("the plan has changed")
   expect plan.goal == 114 * 60 and plan.pins.all.size == 1
 }
+
+test "a drag straight after retyping the text that was there keeps both too" {
+  tab = open_tab("/")
+  tab.type("Distance", tab.value("Distance"))
+  start_slowing_the_descent(tab)
+  tab.pointer_up()
+  plan = saved_plan(tab) else panic("the plan has changed")
+
+  // The half marathon showed as 13.109 miles, which is 61 cm shorter.
+  expect plan.length == 21_096_890 and plan.pins.all.size == 1
+}

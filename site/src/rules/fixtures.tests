@@ -56,9 +56,17 @@ pub fn flat_race(kilometers: Int, goal: Goal, fade: Fade) -> Plan {
   Plan { ..ten_k([], goal), length: kilometers * kilometer, limit: none, fade }
 }
 
-// It climbs at 5% for all of its 10 km, and is predicted from 5:00 with a fade of 20.
-pub fn fading_climb() -> Plan {
-  Plan { ..predicted_ten_k([(0, 0), (10_000, 500)]), fade: 20 }
+// It climbs at 5% for all of its 10 km, and is predicted from 5:00.
+pub fn steady_climb() -> Plan { predicted_ten_k([(0, 0), (10_000, 500)]) }
+
+pub fn fading_climb() -> Plan { Plan { ..steady_climb(), fade: 20 } }
+
+// With a pin and a stop on the way, she leaves Gate at 47:27, and finishes at 59:09.
+pub fn climb_to_the_gate() -> Plan {
+  var plan = Plan { ..steady_climb(), stops: [Stop { at: 7 * kilometer, seconds: 30 }] }
+  expect plan.pins.add(pin_km(1, 2, 360))
+  expect plan.checkpoints.add(Checkpoint { name: "Gate", at: 8 * kilometer })
+  plan
 }
 
 // Two kilometers down at 5%, which cost 0.91 each, six flat ones, and two up, which cost 1.17.

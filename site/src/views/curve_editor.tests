@@ -1,5 +1,6 @@
 import test_tabs { BrowserTab, css, open_tab }
-import ../steps { drawn_paces, middle_of }
+import ../rules/fixtures { steady_climb }
+import ../steps { drawn_paces, figures, middle_of, open_plan }
 
 with test_tabs
 
@@ -25,6 +26,15 @@ test "the arrow keys move a knot" {
   for _ in 0..5 { tab.press_in(gentle_climb, "down") }
   expect drawn_paces(tab) == climbers_paces
   expect tab.attribute("Typical", "aria-pressed") == "false"
+}
+
+test "Page Up and Page Down move a knot by ten" {
+  (key, change, finish) = each(("pageup", "27", "1:03:30"), ("pagedown", "7", "53:30"))
+  tab = open_plan(steady_climb())
+  tab.click("Slope curve")
+  expect tab.attribute(gentle_climb, "aria-valuenow") == "17"
+  tab.press_in(gentle_climb, key)
+  expect tab.attribute(gentle_climb, "aria-valuenow") == change and figures(tab).finish == finish
 }
 
 test "dragging moves a knot, unless Escape cancels it" {

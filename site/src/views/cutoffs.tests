@@ -2,14 +2,14 @@
 import test_tabs { css, open_tab }
 import ../rules/checkpoints { Checkpoint }
 import ../rules/fixtures {
-  flat_race, late_valley, pin_km, staged_valley, valley_to_the_park, with_cutoffs,
+  flat_race, late_valley, pin_km, staged_valley, ten_k, valley_to_the_park, with_cutoffs,
 }
 import ../rules/plan { Aim, Plan }
 import ../rules/random_plans { random_plan }
 import ../rules/schedule { Schedule }
 import ../rules/units { RaceLength, meter, mile }
 import ../rules/verdict { Verdict, judge }
-import ../steps { enter, notice, open_plan, swap_plan }
+import ../steps { band_times, enter, leaving_times, notice, open_plan, swap_plan }
 
 with test_tabs
 
@@ -50,7 +50,7 @@ test "a slow pin after the cutoffs gets her through them sooner" {
   expect plan.pins.add(pin_km(9, 10, 420))
   tab = open_plan(plan)
   expect notice(tab).starts_with("Within reach.")
-  expect tab.texts(css(".leaving"))[1..] == ["24:41", "41:48", "52:12"]
+  expect leaving_times(tab)[1..] == ["24:41", "41:48", "52:12"]
 }
 
 test "a cutoff counts with no limit too" {
@@ -84,6 +84,30 @@ test "a cutoff that a shorter race leaves past the finish is named" {
   expect notice(tab)
     == "Within reach. Your fastest stretch is 9:15/km for 0–42.2 km. {unchecked("End")}"
   expect tab.texts(css(".band .last b")) == ["6:30:00"]
+}
+
+test "a cutoff past the finish is named both before and after she takes the offer" {
+  var plan = ten_k([], 45 * 60)
+  expect plan.checkpoints.add(Checkpoint { name: "Car", at: 12_000 * meter, cutoff: 3600 })
+  tab = open_plan(plan)
+  too_fast = "Out of reach. It takes 4:30/km for 0–10 km, faster than your limit of 4:50/km."
+  expect notice(tab) == "{too_fast} {unchecked("Car")}"
+
+  tab.click("Aim for 48:20")
+  expect notice(tab)
+    == "Within reach. Your fastest stretch is 4:50/km for 0–10 km. {unchecked("Car")}"
+  expect band_times(tab).last() == "48:20"
+}
+
+test "a cutoff on the start line is ignored, and only its own row says so" {
+  var plan = ten_k([], 50 * 60)
+  expect plan.checkpoints.add(Checkpoint { name: "Line", at: 0, cutoff: 1 })
+  tab = open_plan(plan)
+  expect notice(tab) == "Within reach. Your fastest stretch is 5:00/km for 0–10 km."
+  expect band_times(tab).last() == "50:00" and tab.count(css(".checkpoints")) == 0
+  tab.click("Checkpoints")
+  expect tab.texts(css(".entries .warning"))
+    == ["Only checkpoints after the start, and up to the finish, count."]
 }
 
 test "the first cutoff past the finish is named, after the tightest of the others" {

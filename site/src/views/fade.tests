@@ -5,8 +5,8 @@ import ../rules/fixtures { fading_climb, flat_race, pin_km, valley }
 import ../rules/plan { Plan }
 import ../rules/units { kilometer }
 import ../steps {
-  Figures, band_times, drawn_paces, enter, figures, middle_of, notice, open_plan, saved_plan,
-  split_times, tab_to_chart,
+  Figures, band_times, drawn_paces, enter, figures, leaving_times, middle_of, notice, open_plan,
+  saved_plan, split_times, tab_to_chart,
 }
 
 with test_tabs
@@ -91,7 +91,7 @@ test "the cutoffs, the offer and the band by checkpoint follow the fade" {
   enter(tab, "Fade", "25")
   expect notice(tab).ends_with("Your tightest cutoff is Ford, with 10:00 to spare.")
   expect band_times(tab) == ["5:20:00", "10:00:00", "15:00:00"]
-  expect tab.texts(css(".checkpoints .leaving")) == band_times(tab)
+  expect leaving_times(tab) == band_times(tab)
   expect tab.texts(css(".checkpoints .leg")) == ["5:20:00", "4:40:00", "5:00:00"]
 }
 

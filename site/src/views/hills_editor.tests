@@ -1,13 +1,15 @@
 import test_tabs { BrowserTab, css, open_tab }
 import ../rules/checkpoints { Checkpoint }
-import ../rules/fixtures { evenly_spaced, gpx_track, hills, pin_km, predicted_ten_k }
+import ../rules/fixtures {
+  climb_to_the_gate, evenly_spaced, gpx_track, hills, per_km, pin_km, predicted_ten_k,
+}
 import ../rules/plan { Plan, Stop }
 import ../rules/profile { Point, Profile }
 import ../rules/random_plans { random_plan }
 import ../rules/units { kilometer, longest_race, meter }
 import ../steps {
-  Figures, band_times, choose_example, drawn_paces, enter, figures, open_plan, saved_plan,
-  swap_plan,
+  Figures, band_times, choose_example, drawn_paces, enter, figures, leaving_times, notice,
+  open_plan, saved_plan, swap_plan,
 }
 
 with test_tabs
@@ -108,6 +110,19 @@ test "a track that measures short gets the true course's times" {
   expect band_times(tab)[27] == "2:38:24" and figures(tab).finish == "4:27:00"
 }
 
+test "fitting the hills can bring a cutoff at the finish within reach" {
+  course = predicted_ten_k([(0, 200), (1600, 100), (6400, 100), (8000, 200)])
+  var plan = Plan { ..course, limit: per_km(290), fade: 10 }
+  expect plan.checkpoints.add(Checkpoint { name: "Top", at: plan.length, cutoff: 54 * 60 + 10 })
+  tab = open_plan(plan)
+  expect notice(tab) == "Misses a cutoff. You reach Top at 54:22, 0:12 after it closes."
+
+  tab.click(fit)
+  holding = "Within reach. You hold back to your limit of 4:50/km for 2 km in all."
+  expect notice(tab) == "{holding} Your tightest cutoff is Top, with 0:08 to spare."
+  expect band_times(tab).last() == "54:02"
+}
+
 test "it takes two points to fit the hills, and the furthest can't be at the finish" {
   (points, can_fit) = each<(List<(Int, Int)>, Bool)>(
     ([], false),
@@ -169,6 +184,46 @@ test "a file that isn't GPX changes nothing" {
   tab.add_file("notes.gpx", "text/plain", "Pack socks.".bytes)
   tab.type(css("input[type=file]"), "notes.gpx")
   expect tab.is_visible("That file has no GPX track or route in it.") and tab.is_disabled("Undo")
+}
+
+test "a track replaces only the distance and the hills, as one step to undo" {
+  plan = climb_to_the_gate()
+  tab = open_plan(plan)
+  expect leaving_times(tab) == ["47:27", "59:09"]
+
+  track = hills([(0, 100), (4000, 100), (6000, 200), (12_000, 200)])
+  drop_track(tab, gpx_track(track))
+  expect saved_plan(tab) == Plan { ..plan, length: 12 * kilometer, profile: Profile(track) }
+  expect leaving_times(tab) == ["43:12", "1:03:12"] and figures(tab).finish == "1:03:12"
+
+  tab.click("Undo")
+  expect saved_plan(tab) == plan and figures(tab).finish == "59:09"
+  tab.press("ctrl+shift+z")
+  expect figures(tab).finish == "1:03:12"
+}
+
+test "a track that's refused is explained, and changes nothing" {
+  (gpx, reason) = each(
+    (
+      gpx_track(hills([(0, 0), (5000, 0)])).replace("<ele>0.000</ele>", ""),
+      "That track has no elevations.",
+    ),
+    (
+      gpx_track(hills([(0, 0), (50, 0)])),
+      "That track is shorter than 100 m or longer than 400 km.",
+    ),
+    (
+      (gpx_track(hills([(0, 0), (5000, 0)])) + gpx_track(hills([(6000, 0), (10_000, 0)]))).replace(
+        "</gpx><gpx>",
+        "",
+      ),
+      "That file has tracks that don't join up. Open one that has just your race.",
+    ),
+  )
+  tab = open_plan(climb_to_the_gate())
+  drop_track(tab, gpx)
+  expect tab.is_visible(reason)
+  expect saved_plan(tab) == climb_to_the_gate() and tab.is_disabled("Undo")
 }
 
 // Each lap climbs steadily from 100 m, and comes down again. The sizes are in meters.

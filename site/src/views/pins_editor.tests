@@ -1,8 +1,12 @@
 import test_tabs { BrowserTab, css, open_tab }
-import ../rules/fixtures { flat_race, hills, one_hill, per_km, ten_k }
+import ../rules/fixtures { flat_race, hills, one_hill, per_km, predicted_ten_k, ten_k }
 import ../rules/plan { Plan }
 import ../rules/profile { Profile }
-import ../steps { choose_example, drawn_paces, enter, middle_of, notice, open_plan, split_times }
+import ../rules/units { kilometer }
+import ../steps {
+  choose_example, drawn_paces, enter, figures, middle_of, notice, open_plan, saved_plan,
+  split_times,
+}
 
 with test_tabs
 
@@ -128,6 +132,16 @@ test "a climb that's slower than any pin can be isn't pinned to a faster pace" {
   }
 
   expect drawn_paces(tab) == ["68:15", "15:00"]
+}
+
+test "a split's button says so if it can't pin that any slower" {
+  wall = predicted_ten_k([(0, 0), (1000, 450)])
+  plan = Plan { ..wall, length: 2 * kilometer, flat_pace: per_km(900) }
+  tab = open_plan(plan)
+  expect figures(tab).finish == "1:23:15"
+  tab.click("Pin 0–1 km")
+  expect tab.is_visible("That section is already as slow as a pin can be.")
+  expect saved_plan(tab) == plan and tab.is_disabled("Undo")
 }
 
 test "with a fade, a new pin on a flat course is still a kilometer, and not a whole half" {
