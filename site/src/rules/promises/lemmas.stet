@@ -23,7 +23,7 @@ proof fn legs_take_what_is_due(run: Schedule, at: Position) {
 proof fn a_climb_takes_longer(run: Schedule, grade: Grade, at: Position) {
   require grade >= 0
   require every knot in curve.flat_knot..curve.knot_count { run.plan.curve.changes[knot] >= 0 }
-  claim even_pace(run, grade, at) >= run.pacing.flat_pace
+  claim even_pace_due(run, grade, at) >= run.pacing.flat_pace
 }
 
 proof fn a_fade_only_adds_ticks(run: Schedule, even: Schedule, at: Position) {
