@@ -1,22 +1,8 @@
 // Facts about the pacing that's found for a goal, and about how it changes with the goal.
 part of schedule
 
-// How long a leg takes if it's held wherever it needs to be, with no rounding at all. It's in
-// millionths of a tick.
-spec fn held_time_of(leg: Leg, flat_pace: Pace, limit: Pace) -> Int {
-  pace = match leg.pinned {
-    some(pinned) => pinned * 1_000_000
-    none => max(flat_pace * leg.load, limit * 1_000_000)
-  }
-
-  pace * leg.span.length()
-}
-
-pub spec fn held_time(course: [Leg], flat_pace: Pace, limit: Pace) -> Int {
-  course.sum(leg => held_time_of(leg, flat_pace, limit))
-}
-
-// The same, if it's held just where `so_far` holds it. That's what a round of the search assumes.
+// How long a leg takes if it's held just where `so_far` holds it, in the unit of `held_time`.
+// That's what a round of the search assumes.
 spec fn assumed_time_of(leg: Leg, so_far: Pacing, flat_pace: Pace) -> Int {
   fixed_ticks(leg, so_far) * flat_load + flat_pace * free_effort(leg, so_far)
 }
@@ -81,45 +67,6 @@ pub proof fn holding_is_quickest_at_the_limit(course: [Leg], limit: Pace, flat_p
   a_leg_is_quickest_at_the_limit(last, limit, flat_pace)
 }
 
-spec fn ticks_late(course: [Leg], seconds: Int, pacing: Pacing) -> Int {
-  exact_ticks(course, pacing, end_of(course)) - seconds * ticks_per_second
-}
-
-spec fn is_all_pinned(course: [Leg]) -> Bool {
-  every leg in course { leg.pinned is not none }
-}
-
-// A time is missed only if the flat pace can go no further toward it, or makes no difference.
-spec fn is_slow_enough(course: [Leg], seconds: Int, pacing: Pacing) -> Bool {
-  ticks_late(course, seconds, pacing) >= 0 or pacing.flat_pace == slowest_pace
-}
-
-spec fn is_fast_enough(course: [Leg], seconds: Int, pacing: Pacing) -> Bool {
-  is_stuck = pacing.flat_pace == fastest_pace or is_all_pinned(course)
-  ticks_late(course, seconds, pacing) < ticks_per_second / 2
-    or (pacing.held_at is none and is_stuck)
-}
-
-// It comes as close to the time as it can, and is plain even effort if that needs nothing held.
-spec fn is_paced_for(course: [Leg], seconds: Int, pacing: Pacing) -> Bool {
-  even = Pacing { ..pacing, flat_pace: even_flat_pace(course, seconds) }
-  is_slow_enough(course, seconds, pacing)
-    and is_fast_enough(course, seconds, pacing)
-    and (pacing == even or not holds_nothing(course, even))
-}
-
-spec fn may_hold(plan: Plan, course: [Leg]) -> Bool {
-  limit = plan.limit else return false
-  if plan.aim is :flat_pace { return plan.flat_pace >= limit }
-  seconds = plan.goal - plan.stopped_by(plan.length)
-  held_time(course, limit, limit) <= seconds * ticks_per_second * flat_load
-}
-
-spec fn serves_the_aim(plan: Plan, course: [Leg], pacing: Pacing) -> Bool {
-  if plan.aim is :flat_pace { return pacing.flat_pace == plan.flat_pace }
-  is_paced_for(course, plan.goal - plan.stopped_by(plan.length), pacing)
-}
-
 proof fn a_round_never_goes_too_far(course: [Leg], seconds: TimeLeft, so_far: Pacing) {
   require run_to(course, end_of(course))
 
@@ -160,18 +107,6 @@ proof fn the_last_round_goes_far_enough(course: [Leg], seconds: TimeLeft, so_far
 
   wanted = (seconds * ticks_per_second - total_fixed(course, so_far)) * flat_load
   prove found * effort < wanted + effort
-}
-
-spec fn holds_nothing(course: [Leg], pacing: Pacing) -> Bool {
-  every leg in course { not leg.is_held(pacing) }
-}
-
-// The flat pace that even effort needs, with nothing held.
-spec fn even_flat_pace(course: [Leg], seconds: Int) -> Pace {
-  effort = total_effort(course, unheld(slowest_pace))
-  if effort <= 0 { return slowest_pace }
-  ticks = seconds * ticks_per_second - total_fixed(course, unheld(slowest_pace))
-  ((ticks * flat_load + effort - 1) / effort).clamp(fastest_pace, slowest_pace)
 }
 
 proof fn with_nothing_held_only_pins_are_fixed(course: [Leg], faster: Pacing, slower: Pacing) {

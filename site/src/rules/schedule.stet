@@ -10,6 +10,7 @@ import ./units {
   ticks_per_second,
 }
 
+part pacing_spec
 part schedule_lemmas
 part pacing_lemmas
 
@@ -28,6 +29,20 @@ pub type Schedule {
   // However a schedule was made, its plan decides the rest of it.
   claim @legs == legs.cut(@plan)
   claim @pacing == chosen_pacing(@plan, @legs)
+
+// She holds back if she has a limit, and that needs no flat pace faster than it.
+spec fn may_hold(plan: Plan, course: [Leg]) -> Bool {
+  limit = plan.limit else return false
+  if plan.aim is :flat_pace { return plan.flat_pace >= limit }
+  seconds = plan.goal - plan.stopped_by(plan.length)
+  held_time(course, limit, limit) <= seconds * ticks_per_second * flat_load
+}
+
+// A prediction runs at her flat pace, and a goal is paced for the time that the stops leave.
+spec fn serves_the_aim(plan: Plan, course: [Leg], pacing: Pacing) -> Bool {
+  if plan.aim is :flat_pace { return pacing.flat_pace == plan.flat_pace }
+  is_paced_for(course, plan.goal - plan.stopped_by(plan.length), pacing)
+}
 
 // If no flat pace meets the goal, this is the schedule that comes closest.
 pub fn Schedule.new(plan: Plan) -> Schedule {
