@@ -220,25 +220,6 @@ pub proof fn more_time_never_stops_holding(sooner: Schedule, later: Schedule) {
   holding_is_quickest_at_the_limit(course, limit, slowest_pace)
 }
 
-pub proof fn more_time_never_finishes_sooner(sooner: Schedule, later: Schedule) {
-  require has_later_goal(sooner, later)
-  claim sooner.finish() <= later.finish()
-
-  if sooner.pacing.held_at == later.pacing.held_at {
-    more_time_is_never_faster(sooner, later)
-    return
-  }
-
-  (course, end) = (sooner.legs, sooner.plan.length)
-  prove later.plan.stopped_by(end) == sooner.plan.stopped_by(end)
-  more_time_never_stops_holding(sooner, later)
-  if sooner.pacing.flat_pace <= later.pacing.flat_pace {
-    a_slower_flat_pace_takes_longer(course, sooner.pacing, later.pacing, end)
-  } else if is_all_pinned(course) {
-    equal_paces_take_equal_time(course, sooner.pacing, later.pacing, end)
-  }
-}
-
 // Of two goals that can both be run, the later gets her nowhere sooner. That's so even if holding
 // begins between them, since the sooner had nothing to hold.
 pub proof fn more_time_is_nowhere_sooner(sooner: Schedule, later: Schedule, at: Position) {
