@@ -1,16 +1,8 @@
-// Reads a course from a GPX file, and thins its thousands of points to the few that give its shape.
-import ./profile { Point, Profile, max_points }
-import ./units { Height, Position, RaceLength, kilometer, meter }
-
-const earth_radius = 6371.0 * F64(kilometer)
-
-// A track gets more than the usual points only while the ground is further from it than this.
-const usual_points = 40
-const close_enough = 20 * meter
-
-// Smaller bumps and shorter slopes than these are more likely to be a GPS's noise than hills.
-const smallest_bump = 4 * meter
-const shortest_slope = 150 * meter
+// Reads a course from a GPX file.
+import ./earth { Location, distance }
+import ./profile { Point, Profile }
+import ./thinning { thinned }
+import ./units { Height, Position, RaceLength, meter }
 
 // A track carries on from the one before if it starts within this distance of that one's end.
 const widest_join = F64(200 * meter)
@@ -18,8 +10,8 @@ const widest_join = F64(200 * meter)
 pub data Course { length: RaceLength, profile: Profile, has_lost_hills: Bool }
 pub type GpxError = no_track | separate_tracks | no_elevations | wrong_length
 
-// One point of the track, in radians.
-data Fix { latitude: F64, longitude: F64, height: Height? }
+// One point of the track.
+data Fix { location: Location, height: Height? }
 
 pub fn read_course(file: Str) -> Course {
   gpx = without_comments_or_cdata(file)
@@ -29,7 +21,7 @@ pub fn read_course(file: Str) -> Course {
 
   var points = List<Point>(), traveled = 0.0, at: Position = 0
   for i, fix in fixes {
-    if i > 0 { traveled += distance(fixes[i - 1], fix) }
+    if i > 0 { traveled += distance(fixes[i - 1].location, fix.location) }
     at = traveled.round().to_int(0, units.longest_race) else fail GpxError.wrong_length
     if fix.height is some(height) { points.push(Point { at, height }) }
   }
@@ -66,7 +58,7 @@ fn read_tracks(gpx: Str, tag: Str) -> List<Fix> {
   for track in gpx.split_text("</{tag}>") {
     stage = read_fixes(track, "{tag}pt")
     if (fixes.last(), stage.first()) is (some(end), some(start)) {
-      if distance(end, start) > widest_join { fail GpxError.separate_tracks }
+      if distance(end.location, start.location) > widest_join { fail GpxError.separate_tracks }
     }
 
     fixes.append(stage)
@@ -83,11 +75,12 @@ fn read_fixes(track: Str, tag: Str) -> List<Fix> {
 // Reads what follows a tag's name, such as ` lat="47.1" lon="8.2"><ele>431</ele>`.
 fn read_fix(element: Str) -> Fix? {
   (attributes, some(content)) = element.cut('>') else return none
-  Fix {
+  location = Location {
     latitude: try read_angle(attributes, "lat"),
     longitude: try read_angle(attributes, "lon"),
-    height: if attributes.ends_with("/") { none } else { read_height(content) },
   }
+
+  Fix { location, height: if attributes.ends_with("/") { none } else { read_height(content) } }
 }
 
 fn read_angle(attributes: Str, name: Str) -> F64? {
@@ -99,64 +92,4 @@ fn read_angle(attributes: Str, name: Str) -> F64? {
 fn read_height(content: Str) -> Height? {
   meters = try (try content.cut_text("<ele>").1).cut('<').0.trim().to_float()
   Height.of(try (meters * F64(meter)).round().to_int())
-}
-
-// The haversine formula, for the distance along the ground in millimeters.
-fn distance(a: Fix, b: Fix) -> F64 {
-  north = ((b.latitude - a.latitude) / 2.0).sin()
-  east = ((b.longitude - a.longitude) / 2.0).sin()
-  half_chord =
-    (north * north + a.latitude.cos() * b.latitude.cos() * east * east).clamp(0.0, 1.0).sqrt()
-  2.0 * earth_radius * half_chord.asin()
-}
-
-// Starts from the two ends, and keeps adding the point that the outline so far misses by most. It
-// also says whether it ran out of room before it was close enough.
-fn thinned(points: [Point]) -> (List<Point>, Bool) {
-  var kept: List<Int> = [0, points.size - 1]
-  while kept.size < usual_points {
-    kept.push(worst_missed(points, kept, smallest_bump, _ => false) else break)
-    kept.sort()
-  }
-
-  is_on_long_slope = on_long_slopes(points)
-  while worst_missed(points, kept, close_enough, i => is_on_long_slope[i]) is some(missed) {
-    if kept.size == max_points { return (kept.map(i => points[i]), true) }
-    kept.push(missed)
-    kept.sort()
-  }
-
-  (kept.map(i => points[i]), false)
-}
-
-// A point that's near a kept one would make a short slope, so it's passed over unless `is_sure`.
-fn worst_missed(points: [Point], kept: [Int], tolerance: Int, is_sure: fn(Int) -> Bool) -> Int? {
-  var worst: Int? = none, worst_miss = tolerance
-  for gap in 1..kept.size {
-    (from, to) = (points[kept[gap - 1]], points[kept[gap]])
-    for i in kept[gap - 1]..kept[gap] {
-      margin = if is_sure(i) { 1 } else { shortest_slope }
-      if not from.at + margin <= points[i].at <= to.at - margin { continue }
-      miss = (points[i].height - profile.height_between(from, to, points[i].at)).abs()
-      if miss > worst_miss { (worst, worst_miss) = (i, miss) }
-    }
-  }
-
-  worst
-}
-
-// Whether each point is on a stretch that rises, falls or stays level for too long to be noise.
-fn on_long_slopes(points: [Point]) -> List<Bool> {
-  var is_on_one = List.filled(points.size, false), start = 0
-  for end in 1..points.size {
-    if end + 1 < points.size and direction(points, end) == direction(points, end + 1) { continue }
-    if points[end].at - points[start].at >= shortest_slope { is_on_one[start..end + 1].fill(true) }
-    start = end
-  }
-
-  is_on_one
-}
-
-fn direction(points: [Point], to: Int) -> Int {
-  (points[to].height - points[to - 1].height).clamp(-1, 1)
 }
