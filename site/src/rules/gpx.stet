@@ -28,8 +28,8 @@ pub fn read_course(file: Str) -> Course {
 
   length = RaceLength.of(at) else fail GpxError.wrong_length
   if points.size < 2 { fail GpxError.no_elevations }
-  (outline, has_lost_hills) = thinned(points)
-  Course { length, profile: Profile(outline), has_lost_hills }
+  outline = thinned(points)
+  Course { length, profile: Profile(outline.points), has_lost_hills: outline.has_lost_hills }
 }
 
 // Drops each comment, and turns each CDATA section into plain text, so that any `<` that's left
