@@ -66,12 +66,12 @@ test "a cutoff at the finish counts, and those at the start or past the finish d
   tab = open_plan(valley_to_the_park())
   expect tab.texts(css(".checkpoints .name")) == ["Mill", "Bridge", "Gate", "Park"]
   expect notice(tab)
-    == "Misses a cutoff. You reach Park at 52:12, 0:12 after it closes. {unchecked("Far")}"
+    == "Misses a cutoff. You reach Park at 52:12, 0:12 after it closes. {past_the_finish("Far")}"
   tab.click("Checkpoints")
   expect tab.count(css(".entries .warning")) == 2
 }
 
-fn unchecked(name: Str) -> Text {
+fn past_the_finish(name: Str) -> Text {
   "The cutoff at {name} is past the finish, and isn't checked."
 }
 
@@ -82,7 +82,7 @@ test "a cutoff that a shorter race leaves past the finish is named" {
   enter(tab, "Never faster than", "4:00")
   tab.click("Marathon")
   expect notice(tab)
-    == "Within reach. Your fastest stretch is 9:15/km for 0–42.2 km. {unchecked("End")}"
+    == "Within reach. Your fastest stretch is 9:15/km for 0–42.2 km. {past_the_finish("End")}"
   expect tab.texts(css(".band .last b")) == ["6:30:00"]
 }
 
@@ -91,11 +91,11 @@ test "a cutoff past the finish is named both before and after she takes the offe
   expect plan.checkpoints.add(Checkpoint { name: "Car", at: 12_000 * meter, cutoff: 3600 })
   tab = open_plan(plan)
   too_fast = "Out of reach. It takes 4:30/km for 0–10 km, faster than your limit of 4:50/km."
-  expect notice(tab) == "{too_fast} {unchecked("Car")}"
+  expect notice(tab) == "{too_fast} {past_the_finish("Car")}"
 
   tab.click("Aim for 48:20")
   expect notice(tab)
-    == "Within reach. Your fastest stretch is 4:50/km for 0–10 km. {unchecked("Car")}"
+    == "Within reach. Your fastest stretch is 4:50/km for 0–10 km. {past_the_finish("Car")}"
   expect band_times(tab).last() == "48:20"
 }
 
@@ -117,10 +117,10 @@ test "the first cutoff past the finish is named, after the tightest of the other
   expect plan.checkpoints.add(Checkpoint { name: "Mid", at: 15 * mile, cutoff: 5 * 3600 })
   tab = open_plan(plan)
   tightest = "Your tightest cutoff is Mid, with 39:17 to spare."
-  expect notice(tab).ends_with("{tightest} {unchecked("Line")}")
+  expect notice(tab).ends_with("{tightest} {past_the_finish("Line")}")
   tab.click("Checkpoints")
   enter(tab, "Cutoff at checkpoint 2", "")
-  expect notice(tab).ends_with("{tightest} {unchecked("Car")}")
+  expect notice(tab).ends_with("{tightest} {past_the_finish("Car")}")
   enter(tab, "Cutoff at checkpoint 3", "")
   expect notice(tab).ends_with(tightest)
 }
@@ -143,7 +143,7 @@ test "on random plans, whatever the verdict, no cutoff past the finish goes unme
 
     swap_plan(tab, plan)
     match stranded {
-      some(first) => expect notice(tab).ends_with(" {unchecked(first.name)}")
+      some(first) => expect notice(tab).ends_with(" {past_the_finish(first.name)}")
       none => expect not notice(tab).contains("past the finish")
     }
   }

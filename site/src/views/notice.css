@@ -11,7 +11,7 @@
 }
 
 .passed { --tone: var(--downhill); }
-.unchecked { --tone: var(--muted-foreground); }
+.no_limit { --tone: var(--muted-foreground); }
 .refused { --tone: var(--too-fast); }
 p { flex: 1 1 14rem; margin: 0; color: var(--foreground); overflow-wrap: anywhere; }
 button { background: var(--foreground); color: var(--panel); }

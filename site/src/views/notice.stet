@@ -1,38 +1,31 @@
-// Says why a plan can't be run, and offers the nearest goal that can.
+// Says whether the plan is within reach and why, and how it stands with its cutoffs. If her goal
+// can't be run, it offers the nearest that can.
 import icons { Icon }
 import ../rules/legs { Leg }
 import ../rules/notation { length_text, pace_with_unit, span_text, time_text }
-import ../rules/plan { Aim }
+import ../rules/results { Results }
 import ../rules/schedule { Schedule }
 import ../rules/stages { Stage, first_missed, tightest }
 import ../rules/units { Pace }
-import ../rules/verdict { Verdict, nearest_goal }
+import ../rules/verdict { nearest_goal }
 import ../state
 
 // A plan with no limit isn't turned down, but nor has it passed anything.
-type Tone = passed | unchecked | refused
+type Tone = passed | no_limit | refused
+
+data Message { tone: Tone, headline: Text, sentences: List<Text> }
 
 pub view Notice() {
+  live message = message_for(state.results)
   live offer = nearest_goal(state.plan)
-  live has_limit = state.plan.limit is not none
-  live tone = tone_of(state.verdict, @has_limit)
 
-  <div class="notice {@tone.name}" role="status">
-    match @tone {
+  <div class="notice {@message.tone.name}" role="status">
+    match @message.tone {
       :passed => <Icon name={icons.circle_check}/>
-      :unchecked => <Icon name={icons.info}/>
+      :no_limit => <Icon name={icons.info}/>
       :refused => <Icon name={icons.triangle_alert}/>
     }
-    <p>
-      <strong>{headline(state.verdict, state.plan.aim, @has_limit)}</strong>
-      " {reason(state.schedule, state.verdict, state.stages)}"
-      if state.verdict is :within_reach and tightest(state.stages) is some((stage, to_spare)) {
-        " Your tightest cutoff is {stage.end.name}, with {time_text(to_spare)} to spare."
-      }
-      if state.plan.checkpoints.first_cutoff_past(state.plan.length) is some(unchecked) {
-        " The cutoff at {unchecked.name} is past the finish, and isn't checked."
-      }
-    </p>
+    <p><strong>{@message.headline}</strong>" {@message.sentences.join(" ")}"</p>
     if @offer is some(goal) {
       <button class="small" on.click={state.change(it => it.goal = goal)}>
         "Aim for {time_text(goal)}"
@@ -41,37 +34,59 @@ pub view Notice() {
   </div>
 }
 
-table tone_of(verdict: Verdict, has_limit: Bool) -> Tone {
-  :within_reach | true  => :passed
-  :within_reach | false => :unchecked
-  _             | _     => :refused
-}
-
-table headline(verdict: Verdict, aim: Aim, has_limit: Bool) -> Str {
-  :within_reach  | _          | true  => "Within reach."
-  :within_reach  | _          | false => "No limit set."
-  :time_to_spare | _          | _     => "Too much time."
-  :misses_cutoff | _          | _     => "Misses a cutoff."
-  _              | :goal_time | _     => "Out of reach."
-  _              | :flat_pace | _     => "Over your limit."
-}
-
-fn reason(run: Schedule, verdict: Verdict, stages: [Stage]) -> Text {
-  match verdict {
-    :within_reach => match run.plan.limit {
-      some(limit) if run.held_length() > 0 => holding_back(run, limit)
-      some(_) => "Your fastest stretch is {fastest(run, run.legs)}."
-      none =>
-        "Your fastest stretch is {fastest(run, run.legs)}. Enter your limit to check this plan."
-    }
-    :over_limit => "It takes {fastest(run, run.legs)}."
-    :pin_over_limit => "You pinned {fastest(run, run.legs.filter(leg => leg.pinned is not none))}."
-    :no_time_left | :time_to_spare if not run.has_free_legs() =>
-      "The whole course is pinned, which fixes the finish at {time_text(run.finish())}."
-    :no_time_left => "After any stops and pinned sections, this goal leaves too little time to run."
-    :time_to_spare => "You couldn't go slowly enough to fill this goal."
-    :misses_cutoff => too_late(run, stages)
+fn message_for(shown: Results) -> Message {
+  plan = shown.schedule.plan
+  var message = about_the_verdict(shown)
+  if shown.verdict is :within_reach and tightest(shown.stages) is some((stage, to_spare)) {
+    spare = time_text(to_spare)
+    message.sentences.push("Your tightest cutoff is {stage.end.name}, with {spare} to spare.")
   }
+
+  if plan.checkpoints.first_cutoff_past(plan.length) is some(beyond) {
+    message.sentences.push("The cutoff at {beyond.name} is past the finish, and isn't checked.")
+  }
+
+  message
+}
+
+fn about_the_verdict(shown: Results) -> Message {
+  run = shown.schedule
+  too_fast = if run.plan.aim is :goal_time { "Out of reach." } else { "Over your limit." }
+  too_slow = "Too much time."
+  match shown.verdict {
+    :within_reach => in_reach(run)
+    :over_limit => refusal(too_fast, "It takes {fastest(run, run.legs)}.")
+    :pin_over_limit => {
+      pinned = run.legs.filter(leg => leg.pinned is not none)
+      refusal(too_fast, "You pinned {fastest(run, pinned)}.")
+    }
+    :no_time_left if not run.has_free_legs() => refusal(too_fast, all_pinned(run))
+    :no_time_left => refusal(
+      too_fast,
+      "After any stops and pinned sections, this goal leaves too little time to run.",
+    )
+    :time_to_spare if not run.has_free_legs() => refusal(too_slow, all_pinned(run))
+    :time_to_spare => refusal(too_slow, "You couldn't go slowly enough to fill this goal.")
+    :misses_cutoff => refusal("Misses a cutoff.", too_late(run, shown.stages))
+  }
+}
+
+fn in_reach(run: Schedule) -> Message {
+  limit = run.plan.limit else {
+    sentences: List<Text> = [fastest_stretch(run), "Enter your limit to check this plan."]
+    return Message { tone: :no_limit, headline: "No limit set.", sentences }
+  }
+
+  how = if run.held_length() > 0 { holding_back(run, limit) } else { fastest_stretch(run) }
+  Message { tone: :passed, headline: "Within reach.", sentences: [how] }
+}
+
+fn refusal(headline: Str, reason: Str) -> Message {
+  Message { tone: :refused, headline, sentences: [reason] }
+}
+
+fn all_pinned(run: Schedule) -> Text {
+  "The whole course is pinned, which fixes the finish at {time_text(run.finish())}."
 }
 
 fn too_late(run: Schedule, stages: [Stage]) -> Text {
@@ -85,6 +100,8 @@ fn holding_back(run: Schedule, limit: Pace) -> Text {
   length = length_text(run.held_length(), run.plan.unit)
   "You hold back to your limit of {pace} for {length} in all."
 }
+
+fn fastest_stretch(run: Schedule) -> Text { "Your fastest stretch is {fastest(run, run.legs)}." }
 
 // The fastest of these legs, and how it compares with the limit if it breaks that.
 fn fastest(run: Schedule, among: [Leg]) -> Text {

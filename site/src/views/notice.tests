@@ -77,7 +77,7 @@ test "with no limit, the notice says that nothing was checked, and there's still
 
   expect notice(tab)
     == "No limit set. Your fastest stretch is 4:33/km for 0–2 km. Enter your limit to check this plan."
-  expect tab.is_visible(css(".notice.unchecked"))
+  expect tab.is_visible(css(".notice.no_limit"))
   expect tab.is_enabled("Print wristband") and tab.texts(css(".band .last b")) == ["50:48"]
 
   enter(tab, "Never faster than", "4:30")
