@@ -3,7 +3,7 @@ import ./splits { Split }
 import ./stages { Stage }
 
 // This many rows go round a wrist. A longer race has two columns on a band, and then more bands.
-const max_rows = 27
+const max_splits = 27
 
 // A checkpoint's row has two lines, and is as wide as two columns.
 const max_stages = 12
@@ -11,7 +11,7 @@ const max_stages = 12
 pub type Band = by_marker(columns: List<List<Split>>) | by_checkpoint(stages: List<Stage>)
 
 // The splits on these bands, in the order that they're read.
-pub spec fn rows_on(bands: [Band]) -> [Split] {
+pub spec fn splits_on(bands: [Band]) -> [Split] {
   bands.flat_map(band => if band is :by_marker(columns) {
     columns.flat_map(column => column)
   } else {
@@ -23,8 +23,8 @@ pub spec fn stages_on(bands: [Band]) -> [Stage] {
   bands.flat_map(band => if band is :by_checkpoint(stages) { stages } else { [] })
 }
 
-pub fn bands_of(splits: [Split]) -> List<Band> {
-  claim rows_on(result) == splits
+pub fn marker_bands_of(splits: [Split]) -> List<Band> {
+  claim splits_on(result) == splits
   claim result.is_empty() == splits.is_empty()
   claim every band in result {
     band is :by_marker(columns)
@@ -33,13 +33,13 @@ pub fn bands_of(splits: [Split]) -> List<Band> {
   }
 
   if splits.is_empty() { return [] }
-  rows = rows_per_column(splits.size, max_rows)
+  rows = rows_per_column(splits.size, max_splits)
   var bands = List<Band>(), from = 0
   while from < splits.size {
-    invariant 0 <= from <= splits.size and rows_on(bands) == splits[..from]
+    invariant 0 <= from <= splits.size and splits_on(bands) == splits[..from]
 
     to = min(from + 2 * rows, splits.size)
-    bands.push(band_of(splits[from..to], rows))
+    bands.push(marker_band_of(splits[from..to], rows))
     from = to
   }
 
@@ -72,7 +72,7 @@ fn rows_per_column(count: Size, most: Size) -> Int {
   count.ceil_div(count.ceil_div(most))
 }
 
-fn band_of(splits: [Split], rows: Size) -> Band {
+fn marker_band_of(splits: [Split], rows: Size) -> Band {
   if splits.size <= rows { return :by_marker([splits]) }
   :by_marker([splits[..rows], splits[rows..]])
 }

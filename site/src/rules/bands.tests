@@ -6,7 +6,7 @@ import ./units { kilometer }
 // The rows in each column of each band, for a race of this many kilometers.
 fn layout(kilometers: Int) -> List<List<Int>> {
   run = Schedule(Plan { ..one_hill(), length: kilometers * kilometer })
-  bands_of(splits.splits_of(run)).map(column_sizes)
+  marker_bands_of(splits.splits_of(run)).map(column_sizes)
 }
 
 fn column_sizes(band: Band) -> List<Int> {

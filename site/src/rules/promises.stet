@@ -1,6 +1,6 @@
 // The rules that a runner relies on, stated for every plan. Each part has the rules on one subject,
 // and this file has the terms that they share. None of it runs in the page.
-import ./bands { rows_on, stages_on }
+import ./bands { splits_on, stages_on }
 import ./checkpoints { Checkpoint }
 import ./curve { Grade }
 import ./legs { Leg, Pacing }

@@ -1,6 +1,6 @@
 // What the page shows for a plan. It's all worked out together, so the parts can't disagree.
-import ./bands { Band, bands_of, checkpoint_bands_of, rows_on, stages_on }
-import ./plan { Plan }
+import ./bands { Band, checkpoint_bands_of, marker_bands_of, splits_on, stages_on }
+import ./plan { BandKind, Plan }
 import ./schedule { Schedule }
 import ./splits { Split, splits_of }
 import ./stages { Stage, stages_of }
@@ -11,6 +11,7 @@ pub type Results {
   pub readonly verdict: Verdict,
   pub readonly splits: List<Split>,
   pub readonly stages: List<Stage>,
+  pub readonly band_kind: BandKind,
   pub readonly bands: List<Band>,
 }
   claim @verdict == judge(@schedule)
@@ -23,13 +24,16 @@ pub type Results {
   claim if @verdict is :misses_cutoff { not @splits.is_empty() }
   // The checkpoints' table has every stage, whenever there are splits.
   claim if @splits.is_empty() { @stages.is_empty() } else { @stages == stages_of(@schedule) }
+  // The band is by checkpoint if she chose that and there are stages, and otherwise by the marker.
+  claim (@band_kind is :by_checkpoint)
+    == (@schedule.plan.band is :by_checkpoint and not @stages.is_empty())
   // There's a band if the plan is in reach, and only then. Its rows are one table's, in order.
   claim @bands.is_empty() == (@verdict is not :within_reach)
   claim @bands.is_empty()
-    or if @schedule.plan.band is :by_checkpoint and not @stages.is_empty() {
-      stages_on(@bands) == @stages and rows_on(@bands).is_empty()
+    or if @band_kind is :by_checkpoint {
+      stages_on(@bands) == @stages and splits_on(@bands).is_empty()
     } else {
-      rows_on(@bands) == @splits and stages_on(@bands).is_empty()
+      splits_on(@bands) == @splits and stages_on(@bands).is_empty()
     }
 
 pub fn Results.new(plan: Plan) -> Results {
@@ -44,15 +48,14 @@ pub fn Results.new(plan: Plan) -> Results {
   has_paces = plan.aim is :flat_pace or run.finish() == plan.goal
   shown = if has_paces { splits_of(run) } else { [] }
   staged = if has_paces { stages_of(run) } else { [] }
-  printed = if verdict is not :within_reach {
-    []
-  } else if plan.band is :by_checkpoint and not staged.is_empty() {
-    checkpoint_bands_of(staged)
-  } else {
-    bands_of(shown)
+  band_kind = if staged.is_empty() { BandKind.by_marker } else { plan.band }
+  printed = match band_kind {
+    _ if verdict is not :within_reach => []
+    :by_marker => marker_bands_of(shown)
+    :by_checkpoint => checkpoint_bands_of(staged)
   }
 
-  Results { schedule: run, verdict, splits: shown, stages: staged, bands: printed }
+  Results { schedule: run, verdict, splits: shown, stages: staged, band_kind, bands: printed }
 }
 
 pub fn Results.has_band(self) -> Bool {

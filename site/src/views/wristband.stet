@@ -14,7 +14,7 @@ pub view Wristband() {
       <KindButton kind={:by_checkpoint} label="By checkpoint"/>
     </div>
     if state.results.has_band() {
-      if state.plan.band is :by_checkpoint and state.stages.is_empty() {
+      if state.results.band_kind != state.plan.band {
         <p class="hint choice">"No checkpoint counts yet, so this is by the {state.unit.noun}."</p>
       }
       <div class="bands">
@@ -26,7 +26,7 @@ pub view Wristband() {
         }
       </div>
       <p class="hint">"Print at 100%, cut it out, cover it in clear tape and join the ends."</p>
-      <Legend is_by_marker={state.results.bands.first() is some(:by_marker(_))}/>
+      <Legend kind={state.results.band_kind}/>
     } else {
       <p class="hint">"There will be a wristband once the plan is within reach."</p>
     }
@@ -39,11 +39,11 @@ view KindButton(kind: BandKind, label: Str) {
   </button>
 }
 
-view Legend(is_by_marker: Bool) {
+view Legend(kind: BandKind) {
   <p class="hint legend">
-    if is_by_marker { <span>"▲ climb"</span><span>"▽ descent"</span> }
+    if kind is :by_marker { <span>"▲ climb"</span><span>"▽ descent"</span> }
     <span><Icon name={icons.droplet}/>" water"</span>
-    if is_by_marker {
+    if kind is :by_marker {
       <span><Icon name={icons.pin}/>" pinned"</span>
     } else {
       <span>"Each time is when you leave."</span>
@@ -51,7 +51,8 @@ view Legend(is_by_marker: Bool) {
   </p>
 }
 
-view Band(subtitle: Str, children: view()) {
+// The strip of paper that either kind of band is printed on.
+view Strip(subtitle: Str, children: view()) {
   <div class="band">
     <div class="title">
       <span>{state.plan.name}</span>
@@ -64,13 +65,13 @@ view Band(subtitle: Str, children: view()) {
 }
 
 view MarkerBand(columns: [List<Split>]) {
-  <Band subtitle="by the {state.unit.noun}">
+  <Strip subtitle="by the {state.unit.noun}">
     for i, column in columns key i {
       <ol>
         for split in column key split.span.to { <Marker split={split}/> }
       </ol>
     }
-  </Band>
+  </Strip>
 }
 
 view Marker(split: Split) {
@@ -95,11 +96,11 @@ view Marker(split: Split) {
 }
 
 view CheckpointBand(stages: [Stage]) {
-  <Band subtitle="by checkpoint">
+  <Strip subtitle="by checkpoint">
     <ol class="stages">
       for stage in stages key stage.span.to { <CheckpointRow stage={stage}/> }
     </ol>
-  </Band>
+  </Strip>
 }
 
 view CheckpointRow(stage: Stage) {

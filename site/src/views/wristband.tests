@@ -5,7 +5,7 @@ import ../rules/fixtures {
   late_valley, one_hill, per_km, pin_km, staged_valley, valley, with_checkpoints,
 }
 import ../rules/model { Model }
-import ../rules/plan { Plan, Stop }
+import ../rules/plan { BandKind, Plan, Stop }
 import ../rules/profile { Point, Profile }
 import ../rules/random_plans { random_plan }
 import ../rules/units { kilometer, meter }
@@ -277,6 +277,20 @@ test "if no checkpoint counts, the band is by the kilometer" {
 
   expect_a_band(tab, true)
   expect tab.is_visible("No checkpoint counts yet, so this is by the kilometer.")
+}
+
+test "the legend and the hint go by the band that she gets" {
+  (by_marker, by_checkpoint) =
+    ("▲ climb ▽ descent water pinned", "water Each time is when you leave.")
+  (chosen, meters, legend, has_hint) = each(
+    (BandKind.by_marker, 10_000, by_marker, false),
+    (BandKind.by_marker, 1400, by_marker, false),
+    (BandKind.by_checkpoint, 10_000, by_checkpoint, false),
+    (BandKind.by_checkpoint, 1400, by_marker, true),
+  )
+  tab = open_plan(Plan { ..staged_valley(), aim: :flat_pace, length: meters * meter, band: chosen })
+  expect tab.texts(css(".legend > span")).join(" ") == legend
+  expect tab.is_visible("No checkpoint counts yet, so this is by the kilometer.") == has_hint
 }
 
 test "100 checkpoints print whole, no wider than the widest other band, with only names cut short" {

@@ -4,7 +4,7 @@ part of promises
 // What's on her wrist can be run: it ends at her goal, and no row asks her to beat her limit by as
 // much as a second.
 pub proof fn a_band_can_be_run(shown: Results, row: Split) {
-  spec (plan, rows) = (shown.schedule.plan, rows_on(shown.bands))
+  spec (plan, rows) = (shown.schedule.plan, splits_on(shown.bands))
 
   require rows.has(row)
 
