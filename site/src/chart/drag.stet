@@ -1,7 +1,8 @@
 // What dragging a part of the chart does to the plan.
 import ../rules/notation { whole_height }
+import ../rules/pinning { whole_pace }
 import ../rules/pins { Pin }
-import ../rules/placing { snapped, whole_pace }
+import ../rules/placing { snapped }
 import ../rules/plan { Plan }
 import ../rules/span { Span }
 import ../rules/units { Height, Position, Unit, highest_height, lowest_height }

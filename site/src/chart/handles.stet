@@ -1,6 +1,6 @@
 // The parts of the chart that can be dragged. They're laid over the drawing, so that a finger
 // anywhere else on it still scrolls the page.
-import ../rules/placing
+import ../rules/pinning
 import ../rules/span { Span }
 import ../state
 import ./drag { Grip }
@@ -39,7 +39,7 @@ view PaceHandles(frame: Frame, on.grab: Grip) {
     }
 
     // A section may fade partway, and dragging its quicker part down mustn't speed it up.
-    span = placing.section_at(state.schedule, at) else return
+    span = pinning.section_at(state.schedule, at) else return
     on.grab(:section(span, max(pace, state.schedule.pace_over(span))))
   }
 

@@ -1,8 +1,8 @@
 import icons { Icon }
 import ../entries
 import ../rules/notation { distance_text, pace_text, pace_with_unit, time_text }
+import ../rules/pinning
 import ../rules/pins { Pin, max_pins }
-import ../rules/placing
 import ../rules/schedule { Schedule }
 import ../rules/span { Span }
 import ../rules/units { Position }
@@ -14,7 +14,7 @@ const too_many = "A plan can have up to {max_pins} pins."
 
 pub view PinsEditor() {
   live pins = state.plan.pins.all
-  live hardest = placing.hardest_section(state.schedule)
+  live hardest = pinning.hardest_section(state.schedule)
 
   if @pins.is_empty() {
     <p class="hint">
@@ -105,7 +105,7 @@ view PinRow(name: Str, index: Int, pin: Pin) {
 }
 
 pub fn pin_slower(span: Span) {
-  pin = placing.slower_pin(state.schedule, span)
+  pin = pinning.slower_pin(state.schedule, span)
     else return entries.refuse("That section is already as slow as a pin can be.")
   if not state.change(it => it.pins.add(pin)) { entries.refuse(too_many) }
 }
