@@ -16,6 +16,11 @@ fn or_refuse<T>(take entry: T?, reason: Str) -> T? {
   entry
 }
 
+// For a field that may be left blank. The outer none is a refusal, and the inner one is a blank.
+fn unless_blank<T>(text: Str, read_entry: fn(Str) -> T?) -> T?? {
+  if text.is_blank() { some(none) } else { some(some(try read_entry(text))) }
+}
+
 pub fn race_length(text: Str) -> RaceLength? {
   range = if state.unit is :km { "0.1 to 400 km" } else { "0.1 to 248 miles" }
   or_refuse(notation.read_length(text, state.unit), "Enter a distance from {range}.")
@@ -30,14 +35,19 @@ pub fn pace(text: Str) -> Pace? {
   or_refuse(notation.read_pace(text, state.unit), "Enter a pace such as {range}.")
 }
 
+pub fn limit(text: Str) -> Pace?? { unless_blank(text, pace) }
+
 pub fn fade(text: Str) -> Fade? {
   or_refuse(notation.read_fade(text), "Enter a whole percent from 0 to {greatest_fade}.")
 }
 
-pub fn position(text: Str) -> Position? {
+fn exact_position(text: Str) -> Position? {
   range = if state.unit is :km { "0 to 400 km" } else { "0 to 248 miles" }
-  at = try or_refuse(notation.read_position(text, state.unit), "Enter a distance from {range}.")
-  placing.rounded_to_finish(state.plan, at)
+  or_refuse(notation.read_position(text, state.unit), "Enter a distance from {range}.")
+}
+
+pub fn position(text: Str) -> Position? {
+  placing.rounded_to_finish(state.plan, try exact_position(text))
 }
 
 pub fn height(text: Str) -> Height? {
@@ -54,9 +64,14 @@ pub fn checkpoint_name(text: Str) -> Name? {
 }
 
 pub fn checkpoint_place(text: Str) -> Position? {
-  placing.checkpoint_place(state.plan, try position(text))
+  placing.checkpoint_place(state.plan, try exact_position(text))
 }
 
-pub fn start_time(text: Str) -> TimeOfDay? {
+// A cutoff is read like the goal of a race that ends there.
+pub fn cutoff(text: Str, at: Position) -> Goal?? { unless_blank(text, time => goal(time, at)) }
+
+pub fn start_time(text: Str) -> TimeOfDay?? { unless_blank(text, time_of_day) }
+
+fn time_of_day(text: Str) -> TimeOfDay? {
   or_refuse(notation.read_time_of_day(text), "Enter a time of day from 00:00 to 23:59.")
 }

@@ -47,13 +47,8 @@ view CheckpointRow(label: Str, index: Int, checkpoint: Checkpoint) {
     }
   }
 
-  // A cutoff is read like the goal of a race that ends here.
   fn set_cutoff(text: Str) {
-    if text.is_blank() {
-      return replace_with(Checkpoint { ..checkpoint, cutoff: none })
-    }
-
-    cutoff = entries.goal(text, checkpoint.at) else return
+    cutoff = entries.cutoff(text, checkpoint.at) else return
     replace_with(Checkpoint { ..checkpoint, cutoff })
   }
 
@@ -108,7 +103,6 @@ fn add_checkpoint() {
 }
 
 fn set_start_time(text: Str) {
-  if text.is_blank() { return state.change(it => it.start_time = none) }
   start = entries.start_time(text) else return
   state.change(it => it.start_time = start)
 }

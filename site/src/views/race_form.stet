@@ -122,7 +122,6 @@ fn set_fade(text: Str) {
 }
 
 fn set_limit(text: Str) {
-  if text.is_blank() { return state.change(it => it.limit = none) }
-  limit = entries.pace(text) else return
+  limit = entries.limit(text) else return
   state.change(it => it.limit = limit)
 }
