@@ -4,7 +4,7 @@ import ../rules/checkpoints { max_checkpoints }
 import ../rules/notation { distance_text, spare_text, time_of_day_text, time_text }
 import ../rules/stages { Stage }
 import ../state
-import ./splits_table { Hills, column }
+import ./table_parts { Hills, column }
 
 data Row { stage: Stage }
 Row is fields.Fields

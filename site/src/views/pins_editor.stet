@@ -2,15 +2,14 @@ import icons { Icon }
 import ../entries
 import ../rules/notation { distance_text, pace_text, pace_with_unit, time_text }
 import ../rules/pinning
-import ../rules/pins { Pin, max_pins }
+import ../rules/pins { Pin }
 import ../rules/schedule { Schedule }
 import ../rules/span { Span }
 import ../rules/units { Position }
 import ../state
 import ./entry_row { EntryRow, in_course_order }
 import ./field { Field }
-
-const too_many = "A plan can have up to {max_pins} pins."
+import ./pin_actions { pin_slower }
 
 pub view PinsEditor() {
   live pins = state.plan.pins.all
@@ -102,14 +101,4 @@ view PinRow(name: Str, index: Int, pin: Pin) {
       on.enter={if entries.pace(value) is some(pace) { replace_with(Pin { ..pin, pace }) }}
     />
   </EntryRow>
-}
-
-pub fn pin_slower(span: Span) {
-  pin = pinning.slower_pin(state.schedule, span)
-    else return entries.refuse("That section is already as slow as a pin can be.")
-  if not state.change(it => it.pins.add(pin)) { entries.refuse(too_many) }
-}
-
-pub fn unpin(span: Span) {
-  if not state.change(it => it.pins.free(span)) { entries.refuse(too_many) }
 }

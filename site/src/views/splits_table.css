@@ -9,10 +9,6 @@
 
 .total { margin: 0; text-align: end; color: var(--muted-foreground); }
 .total strong { color: var(--foreground); }
-.hills { display: flex; font-size: 0.85em; white-space: pre; }
-.hills span { flex: none; min-width: 2.9em; }
-.up { color: color-mix(in srgb, var(--uphill) 80%, var(--foreground)); }
-.down { color: color-mix(in srgb, var(--downhill) 80%, var(--foreground)); }
 .splits .over-limit { color: var(--too-fast); }
 .stopped { color: var(--water); }
 

@@ -1,22 +1,19 @@
 import fields
 import icons { Icon }
 import extra/data_table { Query }
-import ../rules/notation { marker_text, pace_with_unit, span_text, time_text, whole_height }
+import ../rules/notation { marker_text, pace_with_unit, span_text, time_text }
 import ../rules/span { Span }
 import ../rules/splits { Split }
 import ../rules/units { kilometer, longest_race }
 import ../state
-import ./pins_editor { pin_slower, unpin }
+import ./pin_actions { pin_slower, unpin }
+import ./table_parts { Hills, column }
 
 data Row { split: Split }
 Row is fields.Fields
 
-// Splits are read in order and all at once, so they're on one page and can't be sorted.
+// Splits are read all at once, so they're on one page.
 const every_row = Query { page_size: longest_race / kilometer }
-
-pub fn column(field: Str, label: Str, numeric: Bool = true) -> data_table.Column {
-  data_table.column(field, label, sortable: false, numeric: numeric, has_data: false)
-}
 
 pub view SplitsTable() {
   live columns = [
@@ -67,19 +64,6 @@ view Cell(split: Split, field: Str) {
     "clock" => <strong class="clock">{time_text(split.clock)}</strong>
     else => <PinButton span={split.span}/>
   }
-}
-
-pub view Hills(span: Span) {
-  (gain, loss) = state.plan.profile.gain_and_loss(span.from, span.to)
-
-  <span class="hills">
-    <span class="up">
-      if whole_height(gain, state.unit) > 0 { "+{whole_height(gain, state.unit)} " }
-    </span>
-    <span class="down">
-      if whole_height(loss, state.unit) > 0 { "−{whole_height(loss, state.unit)}" }
-    </span>
-  </span>
 }
 
 view PinButton(span: Span) {
