@@ -1,5 +1,5 @@
 import test_tabs { BrowserTab, css, open_tab }
-import ./steps { Figures, choose_example, enter, figures }
+import ./steps { Figures, band_times, choose_example, enter, figures, notice }
 
 with test_tabs
 
@@ -12,6 +12,21 @@ test "the page opens on a worked example" {
     climb: "910 ft",
     at_water: "1:00",
   }
+}
+
+test "the example in README.md runs as it's shown" {
+  tab = open_tab("/")
+  choose_example(tab, "A flat course to draw on")
+  tab.click("km")
+  tab.click("10K")
+  enter(tab, "Distance of point 2", "10")
+  tab.click("Add a point")
+  enter(tab, "Elevation of point 2", "250")
+  enter(tab, "Goal time", "52:00")
+  enter(tab, "Never faster than", "4:30")
+  expect notice(tab) == "Within reach. Your fastest stretch is 4:33/km for 5–10 km."
+  expect band_times(tab).join(" ") == "5:51 11:42 17:33 23:24 29:15 33:48 38:21 42:54 47:27 52:00"
+  expect tab.is_enabled("Print wristband")
 }
 
 test "a goal in hours and minutes is written back in full" {
