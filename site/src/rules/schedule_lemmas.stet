@@ -1,4 +1,4 @@
-// Facts about the clock, for the proofs in promises.stet. Each induction takes off the last leg.
+// Facts about the clock, for proving the promises. Each induction takes off the last leg.
 part of schedule
 
 // The running time to a place, in numbers that can't overflow.

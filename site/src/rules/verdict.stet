@@ -28,7 +28,7 @@ fn is_missed(schedule: Schedule, checkpoint: Checkpoint) -> Bool {
 pub fn judge(schedule: Schedule) -> Verdict {
   claim never panics
 
-  // The reason that she's given is true. promises.stet says when a plan is within reach.
+  // The reason that she's given is true. promises/reach.stet says when a plan is within reach.
   spec plan = schedule.plan
   claim if result is :pin_over_limit {
     plan.limit is some(limit) and any pin in plan.pins.all { pin.pace < limit }
